@@ -19,3 +19,35 @@ pub fn plain_columns(offset: Int, digits: [u8], characters: [u8]) -> Text {
 pub fn plain_row(offset: Int, bytes: [u8]) -> Text {
   plain_columns(offset, bytes, bytes.map(plain_character))
 }
+
+pub fn plain_listing(file: [u8]) -> Text {
+  all_rows = file.chunks(16).list()
+  var text = "", at = 0
+  while at < all_rows.size {
+    var count = 1
+    while at + count < all_rows.size and all_rows[at + count] == all_rows[at] { count += 1 }
+    text.add(plain_row(16 * at, all_rows[at]))
+    text.add(if count > 1 { " * {count}\n" } else { "\n" })
+    at += count
+  }
+
+  "{text}{file.size.hex(8)}  end\n"
+}
+
+// A generated file is made of these, so that its rows often repeat.
+pub type Piece = zeros(u8) | repeated(row: [u8; 16], count: Few) | bytes(List<u8>)
+pub type Few = Int where 1 <= it <= 12
+pub type Pieces = List<Piece> where it.size <= 6
+
+pub fn file_of(pieces: Pieces) -> List<u8> {
+  pieces.flat_map(piece => match piece {
+    :zeros(size) => List.filled(size, u8(0))
+    :repeated(row, count) => row.repeat(count)
+    :bytes(bytes) => copy bytes
+  })
+}
+
+// Takes several reads, some of which end in the middle of a run, and ends with a short row.
+pub fn long_file() -> List<u8> {
+  List.filled_by(200_003, at => if at % 50_000 < 30_000 { u8(0) } else { u8(at * at / 7 % 251) })
+}

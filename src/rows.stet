@@ -4,6 +4,7 @@
 //
 // Each small array here is a vector, and each loop over one is a few instructions. The functions
 // are inline so that they become part of the `simd fn` that calls them.
+import masks
 
 pub const row_size = 16
 pub type Row = [u8; row_size]
@@ -55,6 +56,8 @@ pub inline fn load(bytes: [u8], at: Size) -> Row {
   for k in 0..row_size { row[k] = bytes[at + k] }
   row
 }
+
+pub inline fn is_same(a: Row, b: Row) -> Bool { masks.bitmask_x16(k => a[k] != b[k]) == 0 }
 
 // An offset has 8 digits, or as many more as it needs.
 inline fn offset_width(offset: Size) -> Size { max(8, (offset.bit_width() + 3) / 4) }
