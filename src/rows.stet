@@ -24,6 +24,8 @@ const hex_digits: [u8; 16] = [
 type Shuffle { source: [u8; 32], high: [u8; 32], low: [u8; 32], spacing: [u8; 32] }
 
 fn shuffle_at(start: Size) -> Shuffle {
+  require start + 32 <= layout.size
+
   var shuffle = Shuffle { source: [0; 32], high: [0; 32], low: [0; 32], spacing: [0; 32] }
   for k in 0..32 {
     shuffle.source[k] = u8(layout[..start + k].count("L") % row_size)

@@ -1,0 +1,74 @@
+// Reads one line of an edited listing. Blanks between its parts and the case of its digits are
+// free.
+must not panic
+
+import ./rows { Row, row_size }
+
+pub type RowSize = Int where 1 <= it <= row_size
+pub type Count = Size where it >= 1
+
+// A row as it's written in the listing. Only the first `size` items of each column are used.
+pub data ListedRow { offset: Size, size: RowSize, digits: Row, characters: Row, count: Count }
+
+pub type Line = blank | row(ListedRow) | end(offset: Size)
+
+pub table Mistake | message: Str {
+  bad_offset      | "expected an offset in hexadecimal"
+  no_bars         | "expected characters between two bars"
+  bad_digits      | "expected two hexadecimal digits for each byte"
+  bad_size        | "a row needs from 1 to 16 bytes"
+  bad_character   | "only printable ASCII can be typed as a character, so use the digits"
+  uneven_columns  | "the digits and the characters have different numbers of bytes"
+  bad_count       | "expected nothing after the last bar, or a count such as * 2"
+}
+
+const blanks = ascii_set(" \t")
+
+pub fn parse(line: [u8]) -> Line {
+  text = line.trim()
+  if text.is_empty() { return :blank }
+  (first_word, after) = text.cut_in(blanks)
+  number = first_word.parse_digits(16) else fail Mistake.bad_offset
+  offset = Size.of(number) else fail Mistake.bad_offset
+  rest = after else fail Mistake.no_bars
+  if rest.trim() == "end" { return :end(offset) }
+  :row(parse_row(offset, rest))
+}
+
+fn parse_row(offset: Size, text: [u8]) -> ListedRow {
+  // The characters may include bars, so they lie between the first bar and the last.
+  (digit_column, some(rest)) = text.cut('|') else fail Mistake.no_bars
+  (character_column, some(suffix)) = rest.cut_last('|') else fail Mistake.no_bars
+  (digits, size) = parse_digit_column(digit_column)
+  characters = parse_character_column(character_column, size)
+  ListedRow { offset, size, digits, characters, count: parse_count(suffix) }
+}
+
+fn parse_digit_column(column: [u8]) -> (Row, RowSize) {
+  var digits = [u8(0); row_size], size: Size = 0
+  for word in column.words() {
+    if size >= row_size { fail Mistake.bad_size }
+    [first, second] = word else fail Mistake.bad_digits
+    high = first.to_digit(16) else fail Mistake.bad_digits
+    low = second.to_digit(16) else fail Mistake.bad_digits
+    digits[size] = u8(16 * high + low)
+    size += 1
+  }
+
+  (digits, RowSize.of(size) else fail Mistake.bad_size)
+}
+
+fn parse_character_column(column: [u8], size: RowSize) -> Row {
+  if column.any(character => character < ' ' or character > '~') { fail Mistake.bad_character }
+  if column.size != size { fail Mistake.uneven_columns }
+  var characters = [u8(0); row_size]
+  characters[..size].copy_from(column)
+  characters
+}
+
+fn parse_count(suffix: [u8]) -> Count {
+  if suffix.is_empty() { return 1 }
+  digits = suffix.trim().strip_prefix("*") else fail Mistake.bad_count
+  number = digits.trim().parse_digits(10) else fail Mistake.bad_count
+  Count.of(number) else fail Mistake.bad_count
+}

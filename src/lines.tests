@@ -1,0 +1,60 @@
+import ./plain { plain_character, plain_columns }
+
+fn padded(bytes: [u8]) -> Row {
+  var row = [u8(0); row_size]
+  row[..bytes.size].copy_from(bytes)
+  row
+}
+
+fn listed(offset: Size, digits: [u8], characters: [u8], count: Count) -> Line {
+  :row(ListedRow {
+    offset,
+    size: digits.size,
+    digits: padded(digits),
+    characters: padded(characters),
+    count,
+  })
+}
+
+test "a row reads back as it was written" (
+  offset: Size,
+  digits: Row,
+  others: Row,
+  size: RowSize,
+  count: Count,
+) {
+  characters = others[..size].map(plain_character)
+  text = plain_columns(offset, digits[..size], characters)
+  expect parse(text) == listed(offset, digits[..size], characters, 1)
+  expect parse("{text} * {count}") == listed(offset, digits[..size], characters, count)
+}
+
+test "blanks and the case of digits are free, except among the characters" {
+  expect parse(" 1F\t4A  6b| k|*2 \r") == listed(31, "Jk", " k", 2)
+  expect parse(" \t") == :blank
+  expect parse("00000047  end ") == :end(0x47)
+}
+
+test "characters can look like the rest of a line" {
+  expect parse("0 7c 2a 32 ||*2|") == listed(0, "|*2", "|*2", 1)
+  expect parse("0 65 6e 64 |end|") == listed(0, "end", "end", 1)
+}
+
+test "each mistake is named" {
+  expect parse(
+    each("x 61 |a|", "-0 61 |a|", "0: 61 |a|", "*", "100000000000001 end")
+  ) fails :bad_offset
+  expect parse(each("0", "0 61", "0 61 |a")) fails :no_bars
+  expect parse("0 6 |a|") fails :bad_digits
+  expect parse("0 6g |a|") fails :bad_digits
+  expect parse("0 6162 |ab|") fails :bad_digits
+  expect parse("0 ||") fails :bad_size
+  expect parse("0 {"61 ".repeat(17)}|{"a".repeat(17)}|") fails :bad_size
+  expect parse("0 c3 a9 |é|") fails :bad_character
+  expect parse("0 09 |\t|") fails :bad_character
+  expect parse("0 61 |ab|") fails :uneven_columns
+  expect parse("0 61 62 |a|") fails :uneven_columns
+  expect parse(
+    "0 61 |a|{each(" 2", " *", " * 0", " * -1", " * 1f", " * 99999999999999999999")}"
+  ) fails :bad_count
+}
