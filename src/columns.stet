@@ -1,0 +1,54 @@
+// Works out what a row's two columns ask for, by comparing each of them with the original.
+must not panic
+
+import ./lines { ListedRow }
+import ./rows { Row, character_of, row_size }
+
+// The first byte of a row whose digits and character disagree.
+pub data Conflict { index: Size, digits: u8, character: u8 }
+
+// Returns none if the digits and the character were edited to disagree. `original` is none for a
+// byte past the end of the original file, where both columns count as edited.
+pub fn merge_byte(original: u8?, digits: u8, character: u8) -> u8? {
+  spec digits_edited = original != digits
+  spec character_edited = not (original is some(byte) and character_of(byte) == character)
+
+  claim (result is none)
+    == (digits_edited and character_edited and character_of(digits) != character)
+  claim if character_edited and not digits_edited { result == character }
+
+  // No edit is lost: a new listing would show what was typed, in whichever column it was typed.
+  claim if result is some(byte) and digits_edited { byte == digits }
+  claim if result is some(byte) and character_edited and ' ' <= character <= '~' {
+    character_of(byte) == character
+  }
+
+  // A byte that wasn't touched stays as it is, even if it's shown as a dot.
+  claim if not digits_edited and not character_edited { result == original }
+
+  if character == character_of(digits) { return digits }
+  byte = try original
+  if digits == byte { character } else if character == character_of(byte) { digits } else { none }
+}
+
+// `original` starts at the row's offset, and is shorter than the row only where the file ends.
+pub fn merge_row(original: [u8], listed: ListedRow) -> Row {
+  claim succeeds == every k in 0..listed.size {
+    merge_byte(original.get(k), listed.digits[k], listed.characters[k]) is not none
+  }
+
+  claim if succeeds {
+    every k in 0..listed.size {
+      merge_byte(original.get(k), listed.digits[k], listed.characters[k]) == result[k]
+    }
+  }
+
+  var merged = [u8(0); row_size]
+  for index in 0..listed.size {
+    (digits, character) = (listed.digits[index], listed.characters[index])
+    merged[index] = merge_byte(original.get(index), digits, character)
+      else fail Conflict { index, digits, character }
+  }
+
+  merged
+}
