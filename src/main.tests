@@ -1,5 +1,8 @@
 // These tests run the real main on a simulated machine.
-import server/scenarios { CommandResult, read_file, run_command, start_command, write_file }
+import server/scenarios {
+  CommandResult, check_all_or_nothing, read_file, read_file_bytes, run_command, start_command,
+  write_file,
+}
 import ./plain { Pieces, file_of, long_file, plain_listing }
 
 fn sample() -> List<u8> { concat(["Hello, world!\n", [0; 50], "|a * 2|"]) }
@@ -58,5 +61,139 @@ test "a reader that goes away ends the tool with 141" with scenarios {
     process = start_command("dump in")
     process.close_output()
     expect process.wait_for_exit(1m) == 141
+  })
+}
+
+// Returns the file that the listing makes from "in".
+fn rebuilt(listing: Str) -> List<u8> {
+  expect run_command("rebuild - in -o out", input: listing) == CommandResult {}
+  read_file_bytes("out") else panic("a rebuild that succeeds saves its output")
+}
+
+// Expects these reports, each starting with its line's number, and that the output is left alone.
+fn expect_refused(listing: Str, reports: [Text]) {
+  write_file("listing", listing)
+  write_file("out", "old")
+  stderr =
+    reports.map(report => "hexed: listing:{report}\n").join("") + "hexed: nothing was written\n"
+  expect run_command("rebuild listing in -o out") == CommandResult { exit_code: 1, stderr }
+  expect read_file("out") == "old"
+}
+
+test "an unedited listing rebuilds the file" (pieces: Pieces) with scenarios {
+  file = file_of(pieces)
+  with_file(file, () => { expect rebuilt(run_command("dump in").stdout) == file })
+}
+
+test "an unedited listing rebuilds an empty file and a long one" with scenarios {
+  file = if each(true, false) { long_file() } else { List<u8>() }
+  with_file(file, () => { expect rebuilt(run_command("dump in").stdout) == file })
+}
+
+test "an edit in either column, or in both, changes just that byte" with scenarios {
+  with_file(sample(), () => {
+    expected = sample().replace("Hello", "Jello")
+    expect rebuilt(sample_listing.replace("48 65", "4A 65")) == expected
+    expect rebuilt(sample_listing.replace("Hello", "Jello")) == expected
+    expect rebuilt(sample_listing.replace("Hello", "Jello").replace("48 65", "4a 65")) == expected
+  })
+}
+
+test "an edit to a folded row changes all of its copies, unless the fold is split" with scenarios {
+  with_file([0; 48], () => {
+    dumped = run_command("dump in").stdout
+    changed = concat(["X", [0; 15]])
+    expect rebuilt(dumped.replace("|.", "|X")) == changed.repeat(3)
+
+    row = dumped["00000000".size..dumped.find('*') else 0]
+    split = "* 2\n00000020{row.replace("|.", "|X")}"
+    expect rebuilt(dumped.replace("* 3", split)) == concat([[0; 32], changed])
+  })
+}
+
+test "a file can be made longer or shorter at its end" with scenarios {
+  with_file(sample(), () => {
+    longer = sample_listing.replace("00000047", "47 21 |!| * 5000\n13cf")
+    expect rebuilt(longer) == concat([sample(), "!".repeat(5000)])
+
+    last_row = sample_listing.lines()[2]
+    shorter = sample_listing.replace(last_row, "").replace("* 3", "* 2").replace("00000047", "30")
+    expect rebuilt(shorter) == sample()[..48]
+  })
+}
+
+test "what an editor does to line endings doesn't matter" with scenarios {
+  with_file(sample(), () => {
+    expect rebuilt("\u{feff}" + sample_listing.replace("\n", "\r\n")) == sample()
+    expect rebuilt(sample_listing.replace("\n", " \n\n")) == sample()
+    expect rebuilt(sample_listing.trim()) == sample()
+  })
+}
+
+test "every row whose columns disagree is reported" with scenarios {
+  with_file(sample(), () => {
+    listing = sample_listing.replace("48 65", "48 61").replace("Hello", "Hullo")
+    expect_refused(listing.replace("32 7c", "33 7c").replace("* 2|", "* 4|"), [
+      "1: in row 00000000, byte 00000001 has the digits 61, but the character 'u', which is 75",
+      "3: in row 00000040, byte 00000045 has the digits 33, but the character '4', which is 34",
+    ])
+  })
+}
+
+test "overlapping offsets are refused, even if the rows have the same bytes" with scenarios {
+  with_file(sample(), () => {
+    first_row = sample_listing.lines()[0]
+    expect_refused("{first_row}\n{sample_listing}", [
+      "2: offset 00000000 overlaps the rows above, so expected 00000010",
+    ])
+    expect_refused(sample_listing.replace("00000010", "0000000f"), [
+      "2: offset 0000000f overlaps the rows above, so expected 00000010",
+    ])
+    expect_refused(sample_listing.replace("00000047", "00000046"), [
+      "4: offset 00000046 overlaps the rows above, so expected 00000047",
+    ])
+
+    // This is refused at once, and not after 16 TB have been written.
+    expect_refused(sample_listing.replace("* 3", "* {1 << 40}"), [
+      "3: offset 00000040 overlaps the rows above, so expected 100000000010",
+    ])
+  })
+}
+
+test "a listing with a part missing or a line that's wrong is refused" with scenarios {
+  with_file(sample(), () => {
+    line = sample_listing.lines()
+    expect_refused(line[1..].join("\n"), ["1: offset 00000010 leaves a gap, so expected 00000000"])
+    expect_refused(sample_listing.replace(" * 3", ""), [
+      "3: offset 00000040 leaves a gap, so expected 00000020",
+    ])
+    expect_refused(line[..3].join("\n"), ["4: the listing stops without its end line"])
+    expect_refused("", ["1: the listing stops without its end line"])
+    expect_refused(sample_listing + "47 21 |!|", ["5: the listing goes on after its end line"])
+    expect_refused(sample_listing.replace("Hello", "Hi"), [
+      "1: the digits and the characters have different numbers of bytes",
+    ])
+    expect_refused(sample_listing.replace("* 3", "* {1 << 55}"), [
+      "2: the count is too large for any file",
+    ])
+    expect_refused("0".repeat(5000), ["1: the line is too long to be part of a listing"])
+  })
+}
+
+test "rebuild may replace the original, but not the listing" with scenarios {
+  with_file(sample(), () => {
+    write_file("listing", sample_listing.replace("Hello", "Jello"))
+    expect run_command("rebuild listing in -o listing")
+      == CommandResult { exit_code: 2, stderr: "hexed: --out would overwrite the input\n" }
+    expect run_command("rebuild listing in -o in") == CommandResult {}
+    expect read_file_bytes("in") == sample().replace("Hello", "Jello")
+  })
+}
+
+test "whatever fails, the output is the old file or the new one" with scenarios {
+  with_file(sample(), () => {
+    write_file("listing", sample_listing.replace("Hello", "Jello"))
+    write_file("out", "old")
+    check_all_or_nothing("rebuild listing in -o out")
   })
 }

@@ -1,0 +1,140 @@
+// Reads an edited listing beside its original, and writes the bytes that the listing asks for.
+import io
+import system
+import ./columns
+import ./lines { ListedRow }
+import ./offsets { Coverage }
+import ./rows { Row, row_size }
+
+// Far longer than any row. Without it, a binary file that's given as the listing could fill memory.
+const max_line_bytes = 4096
+
+// What's wrong with the listing has been reported.
+pub type Refused {}
+
+type Problem = line_too_long | no_end | text_after_end
+
+// Rows that have been worked out, but not written yet.
+type Fold { row: Row, size: lines.RowSize, count: lines.Count }
+
+type Rebuild {
+  listing: io.Reader,
+  original: io.Reader,
+  coverage: Coverage = Coverage(),
+  line_number: Size = 0,
+  has_conflicts: Bool = false,
+
+  // A line waits here until the next line's offset has confirmed its count. Otherwise a mistyped
+  // count could fill the disk before it was refused.
+  pending: Fold? = none,
+}
+
+// Reports every row whose columns disagree. Any other mistake ends the run, since the lines after
+// it can't be matched with the original. After a failure, the caller has to discard what was added.
+pub fn write_file(take listing: io.Reader, take original: io.Reader, add: fn([u8]) fails io.Error) {
+  var rebuild = Rebuild { listing, original }
+  rebuild.run(add) catch e {
+    rebuild.report(match e {
+      lines.Mistake(mistake) => copy mistake.message
+      offsets.Misplaced(misplaced) => describe_misplaced(misplaced)
+      Problem(problem) => describe_problem(problem)
+      io.Error(error) => fail error
+    })
+
+    fail Refused {}
+  }
+
+  if rebuild.has_conflicts { fail Refused {} }
+}
+
+fn Rebuild.run(edit self, add: fn([u8]) fails io.Error) {
+  loop {
+    line = @next_line() else fail Problem.no_end
+    match line {
+      :blank => {}
+      :row(listed) => @add_row(listed, add)
+      :end(offset) => {
+        @coverage.check(offset)
+        break
+      }
+    }
+  }
+
+  while @next_line() is some(line) {
+    if line is not :blank { fail Problem.text_after_end }
+  }
+
+  @write_pending(add)
+}
+
+fn Rebuild.next_line(edit self) -> lines.Line? {
+  @line_number += 1
+  text = @listing.read_line(max_line_bytes) catch io.Error { reason: :too_large, .. } {
+    fail Problem.line_too_long
+  }
+
+  lines.parse(try text)
+}
+
+// A folded row is compared with the original once, at its own offset, and then repeated.
+fn Rebuild.add_row(edit self, listed: ListedRow, add: fn([u8]) fails io.Error) {
+  @coverage.place(listed.offset, listed.size, listed.count)
+  @write_pending(add)
+  _ = @original.fill(listed.size)
+  @pending = (Fold {
+    row: columns.merge_row(@original.buffered(), listed),
+    size: listed.size,
+    count: listed.count,
+  }) catch conflict {
+    @has_conflicts = true
+    @report(describe_conflict(listed.offset, conflict))
+    none
+  }
+
+  @skip_original(listed.size * listed.count)
+}
+
+// Stops early at the original's end, since a listing may make the file longer.
+fn Rebuild.skip_original(edit self, size: Size) {
+  var left = size
+  while left > 0 and @original.fill(1) > 0 {
+    step = min(left, @original.buffered().size)
+    @original.skip(step)
+    left -= step
+  }
+}
+
+fn Rebuild.write_pending(edit self, add: fn([u8]) fails io.Error) {
+  fold = @pending.take() else return
+  bytes = fold.row[..fold.size]
+  if fold.count == 1 { return add(bytes) }
+  block_rows = min(fold.count, 4096)
+  block = bytes.repeat(block_rows)
+  for _ in 0..fold.count / block_rows { add(block) }
+  add(block[..fold.count % block_rows * fold.size])
+}
+
+fn Rebuild.report(self, message: Str) {
+  Log.line("hexed: {system.unquoted_line("{@listing.name}:{@line_number}: {message}")}")
+}
+
+fn describe_conflict(row_offset: Size, conflict: columns.Conflict) -> Text {
+  "in row {row_offset.hex(8)}, byte {(row_offset + conflict.index).hex(8)} has the digits "
+    + "{conflict.digits.hex(2)}, but the character '{Char(conflict.character)}', which is "
+    + conflict.character.hex(2)
+}
+
+fn describe_misplaced(misplaced: offsets.Misplaced) -> Text {
+  match misplaced {
+    :overlap(offset, expected) =>
+      "offset {offset.hex(8)} overlaps the rows above, so expected {expected.hex(8)}"
+    :gap(offset, expected) => "offset {offset.hex(8)} leaves a gap, so expected {expected.hex(8)}"
+    :too_large => "the count is too large for any file"
+  }
+}
+
+table describe_problem(problem: Problem) -> Text {
+  :line_too_long  => "the line is too long to be part of a listing"
+  :no_end         => "the listing stops without its end line"
+  :text_after_end => "the listing goes on after its end line"
+}
