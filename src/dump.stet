@@ -1,4 +1,5 @@
 // Turns a file into a listing, a batch of rows at a time.
+import crc
 import io
 import ./rows { Row, row_size }
 
@@ -15,10 +16,12 @@ fn Run.end(self) -> Size { @offset + row_size * @count }
 
 pub fn write_listing(edit input: io.Reader, add: fn([u8]) fails io.Error) {
   var out = List.filled(batch_rows * max_line_size, u8(0))
-  var run = Run { offset: 0, row: [0; row_size], count: 0 }
+  var run = Run { offset: 0, row: [0; row_size], count: 0 }, checksum: u32 = 0
   while input.fill(row_size) >= row_size {
     size = min(input.buffered().size / row_size, batch_rows) * row_size
-    written = write_rows(input.buffered()[..size], edit run, edit out)
+    batch = input.buffered()[..size]
+    checksum = crc.crc32(checksum, batch)
+    written = write_rows(batch, edit run, edit out)
     add(out[..written])
     input.skip(size)
   }
@@ -34,7 +37,7 @@ pub fn write_listing(edit input: io.Reader, add: fn([u8]) fails io.Error) {
     add(concat([out[..written], "\n"]))
   }
 
-  add("{(run.end() + rest.size).hex(8)}  end\n")
+  add("{(run.end() + rest.size).hex(8)}  end, original crc32 {crc.crc32(checksum, rest).hex(8)}\n")
 }
 
 // Writes a line for each run that ends within `bytes`, and returns the size of those lines. The

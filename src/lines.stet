@@ -10,7 +10,7 @@ pub type Count = Size where it >= 1
 // A row as it's written in the listing. Only the first `size` items of each column are used.
 pub data ListedRow { offset: Size, size: RowSize, digits: Row, characters: Row, count: Count }
 
-pub type Line = blank | row(ListedRow) | end(offset: Size)
+pub type Line = blank | row(ListedRow) | end(offset: Size, checksum: u32)
 
 pub table Mistake | message: Str {
   bad_offset      | "expected an offset in hexadecimal"
@@ -20,6 +20,7 @@ pub table Mistake | message: Str {
   bad_character   | "only printable ASCII can be typed as a character, so use the digits"
   uneven_columns  | "the digits and the characters have different numbers of bytes"
   bad_count       | "expected nothing after the last bar, or a count such as * 2"
+  bad_end         | "expected the end line to go on with the original's crc32, as it was listed"
 }
 
 const blanks = ascii_set(" \t")
@@ -31,8 +32,15 @@ pub fn parse(line: [u8]) -> Line {
   number = first_word.parse_digits(16) else fail Mistake.bad_offset
   offset = Size.of(number) else fail Mistake.bad_offset
   rest = after else fail Mistake.no_bars
-  if rest.trim() == "end" { return :end(offset) }
+  if rest.trim().starts_with("end") { return :end(offset, parse_checksum(rest.trim())) }
   :row(parse_row(offset, rest))
+}
+
+fn parse_checksum(text: [u8]) -> u32 {
+  digits = text.strip_prefix("end, original crc32 ") else fail Mistake.bad_end
+  if digits.size != 8 { fail Mistake.bad_end }
+  number = digits.parse_digits(16) else fail Mistake.bad_end
+  u32.of(number) else fail Mistake.bad_end
 }
 
 fn parse_row(offset: Size, text: [u8]) -> ListedRow {

@@ -11,7 +11,7 @@ const sample_listing = """
   00000000  48 65 6c 6c 6f 2c 20 77  6f 72 6c 64 21 0a 00 00  |Hello, world!...|
   00000010  00 00 00 00 00 00 00 00  00 00 00 00 00 00 00 00  |................| * 3
   00000040  7c 61 20 2a 20 32 7c                              ||a * 2||
-  00000047  end
+  00000047  end, original crc32 24634a1e
 
   """
 
@@ -177,6 +177,25 @@ test "a listing with a part missing or a line that's wrong is refused" with scen
       "2: the count is too large for any file",
     ])
     expect_refused("0".repeat(5000), ["1: the line is too long to be part of a listing"])
+  })
+}
+
+test "a file that isn't the one that was listed is refused" with scenarios {
+  other = each(sample().replace("world", "World"), sample()[..70].list(), sample() + [0], [])
+  with_file(other, () => {
+    expect_refused(sample_listing, [
+      "4: this listing wasn't made from in, or that file has changed",
+    ])
+  })
+}
+
+// Against the new file, the digits would look like an edit that puts the old letter back.
+test "a listing that's applied twice doesn't undo its own edit" with scenarios {
+  with_file(sample(), () => {
+    write_file("listing", sample_listing.replace("Hello", "Jello"))
+    expect run_command("rebuild listing in -o in") == CommandResult {}
+    expect run_command("rebuild listing in -o in").exit_code == 1
+    expect read_file_bytes("in") == sample().replace("Hello", "Jello")
   })
 }
 

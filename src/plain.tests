@@ -1,5 +1,6 @@
 // Slow and obvious versions of the format, for tests to compare with. They call none of the
 // program.
+import crc
 
 pub fn plain_character(byte: u8) -> u8 {
   if 32 <= byte <= 126 { byte } else { '.' }
@@ -31,7 +32,7 @@ pub fn plain_listing(file: [u8]) -> Text {
     at += count
   }
 
-  "{text}{file.size.hex(8)}  end\n"
+  "{text}{file.size.hex(8)}  end, original crc32 {crc.crc32(0, file).hex(8)}\n"
 }
 
 // A generated file is made of these, so that its rows often repeat.

@@ -4,6 +4,7 @@ import system
 import ./columns
 import ./lines { ListedRow }
 import ./offsets { Coverage }
+import ./originals { Original }
 import ./rows { Row, row_size }
 
 // Far longer than any row. Without it, a binary file that's given as the listing could fill memory.
@@ -12,14 +13,14 @@ const max_line_bytes = 4096
 // What's wrong with the listing has been reported.
 pub type Refused {}
 
-type Problem = line_too_long | no_end | text_after_end
+type Problem = line_too_long | no_end | text_after_end | wrong_original(name: Text)
 
 // Rows that have been worked out, but not written yet.
 type Fold { row: Row, size: lines.RowSize, count: lines.Count }
 
 type Rebuild {
   listing: io.Reader,
-  original: io.Reader,
+  original: Original,
   coverage: Coverage = Coverage(),
   line_number: Size = 0,
   has_conflicts: Bool = false,
@@ -32,7 +33,7 @@ type Rebuild {
 // Reports every row whose columns disagree. Any other mistake ends the run, since the lines after
 // it can't be matched with the original. After a failure, the caller has to discard what was added.
 pub fn write_file(take listing: io.Reader, take original: io.Reader, add: fn([u8]) fails io.Error) {
-  var rebuild = Rebuild { listing, original }
+  var rebuild = Rebuild { listing, original: Original(original) }
   rebuild.run(add) catch e {
     rebuild.report(match e {
       lines.Mistake(mistake) => copy mistake.message
@@ -53,8 +54,9 @@ fn Rebuild.run(edit self, add: fn([u8]) fails io.Error) {
     match line {
       :blank => {}
       :row(listed) => @add_row(listed, add)
-      :end(offset) => {
+      :end(offset, checksum) => {
         @coverage.check(offset)
+        if @original.finish() != checksum { fail Problem.wrong_original(@original.name()) }
         break
       }
     }
@@ -80,7 +82,7 @@ fn Rebuild.next_line(edit self) -> lines.Line? {
 fn Rebuild.add_row(edit self, listed: ListedRow, add: fn([u8]) fails io.Error) {
   @coverage.place(listed.offset, listed.size, listed.count)
   @write_pending(add)
-  _ = @original.fill(listed.size)
+  @original.fill(listed.size)
   @pending = (Fold {
     row: columns.merge_row(@original.buffered(), listed),
     size: listed.size,
@@ -91,17 +93,7 @@ fn Rebuild.add_row(edit self, listed: ListedRow, add: fn([u8]) fails io.Error) {
     none
   }
 
-  @skip_original(listed.size * listed.count)
-}
-
-// Stops early at the original's end, since a listing may make the file longer.
-fn Rebuild.skip_original(edit self, size: Size) {
-  var left = size
-  while left > 0 and @original.fill(1) > 0 {
-    step = min(left, @original.buffered().size)
-    @original.skip(step)
-    left -= step
-  }
+  @original.skip(listed.size * listed.count)
 }
 
 fn Rebuild.write_pending(edit self, add: fn([u8]) fails io.Error) {
@@ -133,8 +125,11 @@ fn describe_misplaced(misplaced: offsets.Misplaced) -> Text {
   }
 }
 
-table describe_problem(problem: Problem) -> Text {
-  :line_too_long  => "the line is too long to be part of a listing"
-  :no_end         => "the listing stops without its end line"
-  :text_after_end => "the listing goes on after its end line"
+fn describe_problem(problem: Problem) -> Text {
+  match problem {
+    :line_too_long => "the line is too long to be part of a listing"
+    :no_end => "the listing stops without its end line"
+    :text_after_end => "the listing goes on after its end line"
+    :wrong_original(name) => "this listing wasn't made from {name}, or that file has changed"
+  }
 }
