@@ -3,7 +3,7 @@ import server/scenarios {
   CommandResult, check_all_or_nothing, read_file, read_file_bytes, run_command, start_command,
   write_file,
 }
-import ./plain { Pieces, file_of, long_file, plain_listing }
+import ./plain { Few, Pieces, file_of, long_file, plain_character, plain_columns, plain_listing }
 
 fn sample() -> List<u8> { concat(["Hello, world!\n", [0; 50], "|a * 2|"]) }
 
@@ -99,6 +99,67 @@ test "an edit in either column, or in both, changes just that byte" with scenari
   })
 }
 
+// With so few values, an edit often matches the original or the other column.
+table Value | byte: u8 {
+  zero      | 0
+  high      | 0xff
+  dot       | '.'
+  bar       | '|'
+  letter    | 'a'
+}
+
+// A run of rows that are all the same, and what's typed over it.
+data EditedRun { bytes: [Value; 16], count: Few, edits: List<Edit> }
+data Edit { index: u8, digits: Value?, character: Value? }
+type EditedRuns = List<EditedRun> where it.size <= 6
+
+// The spec's rule for one byte.
+fn model_byte(original: u8, digits: u8, character: u8) -> u8? {
+  if character == plain_character(original) { return digits }
+  if digits == original { return character }
+  if character == plain_character(digits) { digits } else { none }
+}
+
+test "generated edits do what a model of the spec says" (runs: EditedRuns) with scenarios {
+  var file = List<u8>(), listing = "", expected = List<u8>(), conflicts = List<Text>()
+  for number, edited in runs {
+    row = edited.bytes.map(value => value.byte)
+    var digits = copy row, characters = row.map(plain_character)
+    for change in edited.edits {
+      if change.digits is some(value) { digits[change.index % 16] = value.byte }
+      if change.character is some(value) {
+        characters[change.index % 16] = plain_character(value.byte)
+      }
+    }
+
+    merged =
+      List.filled_by(16, k => model_byte(row[k], digits[k], characters[k])).filter_map(byte => byte)
+    if merged.size < 16 {
+      conflicts.push("hexed: listing:{number + 1}: in row {file.size.hex(8)}")
+    }
+
+    listing.add(plain_columns(file.size, digits, characters))
+    listing.add(if edited.count > 1 { " * {edited.count}\n" } else { "\n" })
+    file.append(row.repeat(edited.count))
+    expected.append(merged.repeat(edited.count))
+  }
+
+  listing.add(plain_listing(file).lines().last() else panic("a listing has an end line"))
+  with_file(file, () => {
+    write_file("listing", listing)
+    outcome = run_command("rebuild listing in -o out")
+    if conflicts.is_empty() {
+      expect outcome == CommandResult {}
+      expect read_file_bytes("out") == expected
+    } else {
+      expect outcome.exit_code == 1
+      expect outcome.stderr.lines().map(line => copy line.cut(',').0)
+        == conflicts + ["hexed: nothing was written"]
+      expect read_file_bytes("out") is none
+    }
+  })
+}
+
 test "an edit to a folded row changes all of its copies, unless the fold is split" with scenarios {
   with_file([0; 48], () => {
     dumped = run_command("dump in").stdout
@@ -127,6 +188,17 @@ test "what an editor does to line endings doesn't matter" with scenarios {
     expect rebuilt("\u{feff}" + sample_listing.replace("\n", "\r\n")) == sample()
     expect rebuilt(sample_listing.replace("\n", " \n\n")) == sample()
     expect rebuilt(sample_listing.trim()) == sample()
+  })
+}
+
+test "a report has the right line number, far into a listing" with scenarios {
+  with_file(long_file(), () => {
+    listing = run_command("dump in").stdout
+    number = listing.lines().size - 1
+    row = listing.lines()[number - 1]
+    expect_refused(listing.replace(row, "30d40 00 01 00 |.!.|"), [
+      "{number}: in row 00030d40, byte 00030d41 has the digits 01, but the character '!', which is 21",
+    ])
   })
 }
 

@@ -6,6 +6,7 @@ import ./lines { ListedRow }
 import ./offsets { Coverage }
 import ./originals { Original }
 import ./rows { Row, row_size }
+import ./unedited
 
 // Far longer than any row. Without it, a binary file that's given as the listing could fill memory.
 const max_line_bytes = 4096
@@ -33,6 +34,10 @@ type Rebuild {
 // Reports every row whose columns disagree. Any other mistake ends the run, since the lines after
 // it can't be matched with the original. After a failure, the caller has to discard what was added.
 pub fn write_file(take listing: io.Reader, take original: io.Reader, add: fn([u8]) fails io.Error) {
+  // A listing is never accepted once a row has disagreed, or a line has been out of place.
+  claim if succeeds { columns.merge_row never failed _ }
+  claim if succeeds { not Coverage.place failed _ and not Coverage.check failed _ }
+
   var rebuild = Rebuild { listing, original: Original(original) }
   rebuild.run(add) catch e {
     rebuild.report(match e {
@@ -50,6 +55,7 @@ pub fn write_file(take listing: io.Reader, take original: io.Reader, add: fn([u8
 
 fn Rebuild.run(edit self, add: fn([u8]) fails io.Error) {
   loop {
+    @copy_unedited(add)
     line = @next_line() else fail Problem.no_end
     match line {
       :blank => {}
@@ -67,6 +73,20 @@ fn Rebuild.run(edit self, add: fn([u8]) fails io.Error) {
   }
 
   @write_pending(add)
+}
+
+// Copies the original's rows for as long as the lines that are buffered show them unchanged.
+fn Rebuild.copy_unedited(edit self, add: fn([u8]) fails io.Error) {
+  @original.fill(row_size)
+  matched = unedited.match_rows(@listing.buffered(), @original.buffered(), @coverage.end)
+  if matched.row_count == 0 { return }
+  @coverage.place(@coverage.end, row_size, matched.row_count)
+  @write_pending(add)
+  size = matched.row_count * row_size
+  add(@original.buffered()[..size])
+  @original.skip(size)
+  @listing.skip(matched.text_size)
+  @line_number += matched.row_count
 }
 
 fn Rebuild.next_line(edit self) -> lines.Line? {

@@ -1,4 +1,4 @@
-// Writes one row of a listing, in the layout of `hexdump -C`:
+// Writes or recognizes one row of a listing, in the layout of `hexdump -C`:
 //
 //     00000010  48 65 6c 6c 6f 2c 20 77  6f 72 6c 64 21 0a 00 ff  |Hello, world!...|
 //
@@ -115,6 +115,31 @@ pub inline fn write(offset: Size, row: Row, edit out: [u8]) -> Size {
   store(characters(row), edit out, width + layout.size)
   out[width + layout.size + row_size] = '|'
   width + layout.size + row_size + 1
+}
+
+// Has a bit for each lane that differs from the text.
+inline fn differences<n>(lanes: [u8; n], text: [u8], at: Size) -> u32 {
+  require n <= 32, at + n <= text.size
+
+  var found: u32 = 0
+  for k in 0..n {
+    found |= if lanes[k] != text[at + k] { u32(1) << k } else { 0 }
+  }
+
+  found
+}
+
+// If `text` starts with what `write` would write, returns the size of that.
+pub inline fn match_text(offset: Size, row: Row, text: [u8]) -> Size? {
+  require text.size >= max_text_size
+
+  width = offset_width(offset)
+  found = (differences(offset_digits(offset), text, 0) & ((u32(1) << width) - 1))
+    | differences(spread(row, left), text, width)
+    | differences(spread(row, right), text, width + right_start)
+    | differences(characters(row), text, width + layout.size)
+  last = width + layout.size + row_size
+  if found == 0 and text[last] == '|' { last + 1 } else { none }
 }
 
 // Like `write`, for the last row of a file whose size isn't a multiple of 16.
