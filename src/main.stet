@@ -24,24 +24,25 @@ DumpOptions is cli.Cli { out as "-o --out LISTING" }
 
 type OutputIsInput {}
 
-fn refuse_overwriting(input: Path?, out: Path?) {
-  if input is some(from) and out is some(to) and io.is_same_file(from, to) { fail OutputIsInput {} }
+// Opens a file, or standard input, that `out` mustn't replace.
+fn open_input(path: Path?, out: Path?) -> io.Reader {
+  file = if path is some(named) { io.open(named) } else { io.open_stdin() else return io.stdin() }
+  if out is some(to) and io.stat(to) is some(existing) and existing.is_same_file(file.stat()) {
+    fail OutputIsInput {}
+  }
+
+  file.into_reader()
 }
 
 fn run_dump(file: Path?, out: Path?) {
-  refuse_overwriting(file, out)
-  var input = io.reader_or_stdin(file)
+  var input = open_input(file, out)
   io.save_or_print(out, add => dump.write_listing(edit input, add))
 }
 
 // `save_with` writes a temporary file, which replaces `out` only if the whole listing is accepted.
 // That's also why `out` can't be a pipe, and why it can be the original.
 fn run_rebuild(listing: Path?, original: Path, out: Path) {
-  refuse_overwriting(listing, out)
-  io.save_with(
-    out,
-    add => rebuild.write_file(io.reader_or_stdin(listing), io.reader(original), add),
-  )
+  io.save_with(out, add => rebuild.write_file(open_input(listing, out), io.reader(original), add))
 }
 
 fn run(command: Command) {
