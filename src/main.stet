@@ -1,6 +1,7 @@
 // The command line, the files that it names, and the exit codes.
 import cli
 import io
+import sockets
 import system
 import ./dump
 import ./rebuild
@@ -57,8 +58,7 @@ fn report(exit_code: u8, message: Str) -> u8 {
   io.report(exit_code, "hexed: {system.unquoted_line(message)}")
 }
 
-fn main() -> u8 {
-  command = cli.read<Command>("hexed") catch e { return cli.report(e) }
+fn run_and_report(command: Command) -> u8 {
   run(command) catch e {
     return match e {
       rebuild.Refused(_) => report(1, "nothing was written")
@@ -68,4 +68,16 @@ fn main() -> u8 {
   }
 
   0
+}
+
+fn main() -> u8 {
+  command = cli.read<Command>("hexed") catch e { return cli.report(e) }
+  if command is :dump(_, DumpOptions { out: none }) { return run_and_report(command) }
+
+  // A save that's canceled removes its temporary file, which may be gigabytes. A kill would leave
+  // it.
+  (exit_code, received) =
+    sockets.until_signal([:int, :term, :hup], 5s, () => run_and_report(command))
+  if received is some(signal) { Signals.exit_with_signal(signal) }
+  exit_code
 }

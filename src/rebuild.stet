@@ -1,6 +1,7 @@
 // Reads an edited listing beside its original, and writes the bytes that the listing asks for.
 import io
 import system
+import tasks
 import ./columns
 import ./lines { ListedRow }
 import ./offsets { Coverage }
@@ -122,7 +123,12 @@ fn Rebuild.write_pending(edit self, add: fn([u8]) fails io.Error) {
   if fold.count == 1 { return add(bytes) }
   block_rows = min(fold.count, 4096)
   block = bytes.repeat(block_rows)
-  for _ in 0..fold.count / block_rows { add(block) }
+  for _ in 0..fold.count / block_rows {
+    // Writing never waits, so a long fold wouldn't otherwise notice Ctrl-C.
+    if not tasks.yield_now() { fail io.Error { path: @listing.name, reason: :canceled } }
+    add(block)
+  }
+
   add(block[..fold.count % block_rows * fold.size])
 }
 

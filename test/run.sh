@@ -39,3 +39,37 @@ mkfifo pipe
 cat listing > pipe &
 expect_exit 0 rebuild pipe random -o rebuilt
 cmp rebuilt random
+
+# A run that's stopped halfway leaves nothing behind, not even its temporary file.
+mkdir stopped
+"$PROGRAM" dump /dev/zero -o stopped/listing 2> /dev/null &
+dumping=$!
+"$PROGRAM" rebuild pipe random -o stopped/file 2> /dev/null &
+rebuilding=$!
+trap 'kill $dumping $rebuilding 2> /dev/null' EXIT
+exec 3> pipe
+head -n 50000 listing >&3
+until [ "$(ls -A stopped | wc -l)" -eq 2 ]; do
+  kill -0 $dumping $rebuilding
+  sleep 0.1
+done
+kill $dumping $rebuilding
+trap - EXIT
+for process in $dumping $rebuilding; do
+  code=0
+  wait "$process" || code=$?
+  [ "$code" = 143 ]
+done
+[ -z "$(ls -A stopped)" ]
+
+# So does one that's in the middle of a fold, here of a terabyte.
+: > empty
+printf '0 00 |.| * 1099511627776\n10000000000 end, original crc32 00000000\n' > fold
+"$PROGRAM" rebuild fold empty -o stopped/file 2> /dev/null &
+rebuilding=$!
+until [ -n "$(find stopped -type f -size +1)" ]; do kill -0 $rebuilding; done
+kill $rebuilding
+code=0
+wait $rebuilding || code=$?
+[ "$code" = 143 ]
+[ -z "$(ls -A stopped)" ]
