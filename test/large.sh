@@ -1,0 +1,36 @@
+#!/bin/sh
+# Runs large files through the built program, $PROGRAM. Listings are piped, to spare the disk.
+set -eu
+
+# A round trip of 256 MiB, with long folds between rows that don't repeat.
+for _ in 1 2 3 4; do
+  head -c 50331649 /dev/urandom
+  head -c 16777216 /dev/zero
+done > mixed
+"$PROGRAM" dump mixed | "$PROGRAM" rebuild - mixed -o rebuilt
+cmp mixed rebuilt
+
+# Every row of a text is edited, first in its characters and then in its digits.
+seq 1000000 > text
+tr 7 x < text > expected
+"$PROGRAM" dump text > listing
+awk -F '|' -v OFS='|' 'NF > 1 { gsub(/7/, "x", $2) } 1' listing | "$PROGRAM" rebuild - text -o rebuilt
+cmp expected rebuilt
+sed '$!s/ 37/ 78/g' listing | "$PROGRAM" rebuild - text -o rebuilt
+cmp expected rebuilt
+
+# Past 4 GiB, offsets have a ninth digit. The file is sparse, and the result is thrown away.
+printf 'The last row of 8 digits, and 9.' | dd of=sparse bs=16 seek=268435455 2> /dev/null
+"$PROGRAM" dump sparse > listing
+cat > expected <<'END'
+00000000  00 00 00 00 00 00 00 00  00 00 00 00 00 00 00 00  |................| * 268435455
+fffffff0  54 68 65 20 6c 61 73 74  20 72 6f 77 20 6f 66 20  |The last row of |
+100000000  38 20 64 69 67 69 74 73  2c 20 61 6e 64 20 39 2e  |8 digits, and 9.|
+100000010  end, original crc32 6421a96e
+END
+cmp expected listing
+sed 's/and 9/and X/' listing | "$PROGRAM" rebuild - sparse -o /dev/null
+code=0
+sed 's/and 9/and X/; s/39 2e/30 2e/' listing | "$PROGRAM" rebuild - sparse -o /dev/null 2> err || code=$?
+[ "$code" = 1 ]
+grep -q 'in row 100000000, byte 10000000e has the digits 30' err
