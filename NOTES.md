@@ -15,3 +15,19 @@
 4. Offsets that overlap are always refused, and so is a listing with a part missing.
 5. If my listing is refused, or the run is cut short, nothing is written.
 6. My edits are never worked out against a file other than the one that I listed.
+
+## Other rules
+- Every row whose columns disagree is reported, with its first such byte. Any other mistake ends the
+  run at its line.
+- Lines have to be in order. One that starts before the end of the line above counts as an overlap.
+- Any row may have from 1 to 16 bytes, at any offset, but needs as many characters as pairs of digits.
+- Only printable ASCII can be typed as a character. A dot that's typed over another character is the
+  byte 2e, unless the digits were changed to an unprintable byte.
+- A folded row is compared with the original at its own offset only, and the result is repeated.
+- Blank lines, extra blanks outside the bars, capital digits, CR LF and a byte-order mark are
+  accepted.
+- A line of over 4,096 bytes is refused, so that a binary file that's given as the listing can't fill
+  memory.
+- `rebuild` needs `-o`, which can't be a pipe, since bytes that were sent there couldn't be taken back.
+- `-o` is refused if it names the file that's being dumped, or the listing that's being rebuilt.
+- An output that already exists keeps its permissions. A new one doesn't get the original's.

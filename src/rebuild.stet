@@ -37,7 +37,9 @@ type Rebuild {
 pub fn write_file(take listing: io.Reader, take original: io.Reader, add: fn([u8]) fails io.Error) {
   // A listing is never accepted once a row has disagreed, or a line has been out of place.
   claim if succeeds { columns.merge_row never failed _ }
-  claim if succeeds { not Coverage.place failed _ and not Coverage.check failed _ }
+  claim if succeeds {
+    Coverage.place never failed _ and Coverage.check never failed _
+  }
 
   var rebuild = Rebuild { listing, original: Original(original) }
   rebuild.run(add) catch e {
