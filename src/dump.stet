@@ -1,6 +1,7 @@
 // Turns a file into a listing, a batch of rows at a time.
 import crc
 import io
+import ./drafts { Draft }
 import ./rows { Row, row_size }
 
 // A batch's text should stay in the processor's cache until it has been written.
@@ -13,6 +14,14 @@ const max_line_size = rows.max_text_size + " * ".size + 19 + 1
 type Run { offset: Size, row: Row, count: Size }
 
 fn Run.end(self) -> Size { @offset + row_size * @count }
+
+pub fn save_listing(edit input: io.Reader, draft: Draft) {
+  var at: Size = 0
+  write_listing(edit input, text => {
+    draft.write_at(at, text)
+    at += text.size
+  })
+}
 
 pub fn write_listing(edit input: io.Reader, add: fn([u8]) fails io.Error) {
   var out = List.filled(batch_rows * max_line_size, u8(0))

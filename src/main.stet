@@ -3,6 +3,7 @@ import cli
 import io
 import sockets
 import system
+import ./drafts
 import ./dump
 import ./rebuild
 
@@ -37,6 +38,10 @@ fn open_input(path: Path?, out: Path?) -> io.Reader {
 
 fn run_dump(file: Path?, out: Path?) {
   var input = open_input(file, out)
+  if out is some(path) and drafts.try_save(path, draft => dump.save_listing(edit input, draft)) {
+    return
+  }
+
   io.save_or_print(out, add => dump.write_listing(edit input, add))
 }
 

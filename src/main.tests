@@ -288,3 +288,10 @@ test "whatever fails, the output is the old file or the new one" with scenarios 
     check_all_or_nothing("rebuild listing in -o out")
   })
 }
+
+test "whatever fails, a saved listing is the old one or the new one" with scenarios {
+  with_file(sample(), () => {
+    write_file("listing", "old")
+    check_all_or_nothing("dump in -o listing")
+  })
+}

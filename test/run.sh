@@ -33,6 +33,21 @@ cp listing input
 expect_exit 2 rebuild - random -o input < input
 cmp input listing
 
+# An output keeps its permissions, a link stays a link, and a missing folder is reported.
+chmod 751 input
+ln -s input link
+for out in input link; do
+  echo old > input
+  expect_exit 0 dump random -o $out
+  cmp input listing
+  expect_exit 0 rebuild listing random -o $out
+  cmp input random
+done
+[ -L link ]
+[ -n "$(find input -perm 751)" ]
+expect_exit 2 dump random -o missing/listing
+expect_exit 2 rebuild listing random -o missing/file
+
 # Redirected files and named pipes can be read.
 "$PROGRAM" dump - < random | cmp - listing
 mkfifo pipe

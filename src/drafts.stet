@@ -1,0 +1,113 @@
+// Saves a file all or nothing, by the same steps as `io.save_with`: write a hidden draft, sync it,
+// rename it and sync its folder. `save_with` leaves the disk idle until the last byte is written,
+// and this keeps it busy from the start.
+import io
+import system { FileId, OpenFile }
+import tasks
+
+pub type Step = Size where it > 0
+
+const written = tasks.Notify.new()
+
+// A file that's being saved, which doesn't have its name yet. A sync begins whenever it has grown
+// by `sync_step` bytes, so a small file gets only the last one.
+pub type Draft { file: FileId, name: Text, sync_step: Step }
+
+// Returns false, without calling `fill`, if `path` is a link, a pipe or a device, or if no draft
+// can be made there. Those are left to std's saves, which either handle them or say what's wrong.
+pub fn try_save<E>(
+  path: Path,
+  sync_step: Step = 4 << 20,
+  fill: fn(Draft) fails E | io.Error,
+) -> Bool {
+  (folder, file) = create(path) else return false
+  draft = Draft { file: file.id(), name: path.display(), sync_step }
+  {
+    draft.fill_and_sync(fill)
+    draft.publish()
+  } catch e {
+    _ = Disk.unlink(file)
+    fail e
+  }
+
+  // Some disks can't sync a folder, and there the name lasts as well as they make it.
+  as_cleanup(() => draft.sync(folder)) catch io.Error { reason: :invalid | :unsupported, .. } {}
+  true
+}
+
+// Returns the folder that `path` is in, and a new draft there.
+fn create(path: Path) -> (OpenFile, OpenFile)? {
+  if is_special(path.display()) { return none }
+  existing = io.stat_no_follow(path) catch _ { return none }
+  if existing is some(stat) and stat.kind is not :file { return none }
+  name = try path.name()
+  :ok(folder) = Disk.open_to_change(:path(path)) else return none
+  :ok(file) = Disk.draft(folder, name.bytes, :writable, none) else return none
+  (folder, file)
+}
+
+// Whether a path names a folder or a device, even if there's nothing there.
+fn is_special(path: Str) -> Bool {
+  path.ends_with("/")
+    or path.starts_with("/sys/")
+    or (path.starts_with("/dev/") and not path.starts_with("/dev/shm/"))
+}
+
+pub fn Draft.write_at(self, at: Size, bytes: [u8]) {
+  if Disk.write_at(@file, at, bytes) is :failed(reason) { fail @error(reason) }
+  if at / @sync_step != (at + bytes.size) / @sync_step { written.wake_all() }
+
+  // A write never waits, so this is where the next sync gets to start, and Ctrl-C is noticed.
+  if not tasks.yield_now() { fail @error(:canceled) }
+}
+
+// Calls `fill`, syncing as the file grows, and then makes all of the file durable.
+fn Draft.fill_and_sync<E>(self, fill: fn(Draft) fails E | io.Error) {
+  (_, is_sync_under_way) = tasks.all(
+    () => {
+      fill(self)
+      tasks.cancel_siblings()
+    },
+    () => @sync_as_it_grows(),
+  )
+
+  // The next call only reports on a sync that's under way, which may have missed the last writes.
+  if is_sync_under_way { @sync(@file) }
+  @sync(@file)
+}
+
+// Runs until it's canceled, and returns whether that left a sync running.
+fn Draft.sync_as_it_grows(self) -> Bool {
+  var synced = 0
+  while written.wait_until(forever, () => @size() / @sync_step > synced / @sync_step) {
+    synced = @size()
+    @sync(@file) catch io.Error { reason: :canceled, .. } { return true }
+  }
+
+  false
+}
+
+fn Draft.size(self) -> Int {
+  @file.size() catch reason { fail @error(reason) }
+}
+
+// Syncs the draft or its folder. Unlike `OpenFile.sync`, it lets the writing go on meanwhile.
+fn Draft.sync(self, handle: OpenFile) {
+  match Disk.sync_yielding(handle, true) {
+    :done => {}
+    :failed(reason) => fail @error(reason)
+    :canceled => fail @error(:canceled)
+    :timed_out | :malformed => fail @error(:other)
+  }
+}
+
+fn Draft.publish(self) {
+  match Disk.publish(@file, false, false) {
+    :done => {}
+    :failed(reason) => fail @error(reason)
+    :canceled => fail @error(:canceled)
+    :timed_out | :malformed => fail @error(:other)
+  }
+}
+
+fn Draft.error(self, reason: system.FsError) -> io.Error { io.Error { path: @name, reason } }

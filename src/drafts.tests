@@ -1,0 +1,51 @@
+import file_details
+import sim
+import system { FakeDisk }
+
+with Fs, Disk, FileInfo, FileControl = FakeDisk.new()
+
+// Saves "newnewnewnew" as "out", with time for a sync after each word.
+fn save_slowly() -> Bool {
+  try_save(
+    "out",
+    sync_step: 2,
+    draft => for at in 0..12 by 3 {
+      draft.write_at(at, "new")
+      _ = tasks.sleep(1ms)
+    },
+  )
+}
+
+test "a draft is synced as it grows, and lasts once it's saved" {
+  expect save_slowly()
+  expect Disk.sync_yielding.calls.size > 2
+  Disk.restart(each(0..10))
+  expect io.read_text("out") == "newnewnewnew"
+}
+
+test "a sync that fails along the way fails the save, and the draft is removed" {
+  io.save("out", "old")
+  Disk.failing_syncs = 1
+  expect save_slowly() fails io.Error { path: "out", .. }
+  expect io.list_names(".") == ["out"]
+  expect io.read_text("out") == "old"
+}
+
+test "whatever fails, and in any order, a save that succeeds lasts" {
+  io.save("out", "old")
+  is_saved = simulate(() => save_slowly() catch _ { false })
+  Disk.restart(Sim.below(9))
+  contents = io.read_text("out")
+  expect contents == "newnewnewnew" or (contents == "old" and not is_saved)
+}
+
+test "a link, a device and a missing folder are left to std's saves" {
+  file_details.make_symlink("out", "link")
+  path: Path = each("link", "/dev/null", "/dev/new", "missing/out", "missing/", "missing/.")
+  expect not try_save(path, _ => panic("there's no draft to fill"))
+}
+
+test "a disk that can't sync a folder can still save" {
+  Disk.can_sync_folders = false
+  expect save_slowly()
+}
