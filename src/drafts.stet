@@ -7,6 +7,10 @@ import tasks
 
 pub type Step = Size where it > 0
 
+// The kernel takes a write fastest if it's large, and starts at a multiple of its size. A block
+// should also stay in the processor's cache until it has been written.
+pub const block_size = 256 << 10
+
 const written = tasks.Notify.new()
 
 // A file that's being saved, which doesn't have its name yet. A sync begins whenever it has grown

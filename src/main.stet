@@ -37,12 +37,12 @@ fn open_input(path: Path?, out: Path?) -> io.Reader {
 }
 
 fn run_dump(file: Path?, out: Path?) {
-  var input = open_input(file, out)
-  if out is some(path) and drafts.try_save(path, draft => dump.save_listing(edit input, draft)) {
-    return
+  if out is some(path) {
+    if drafts.try_save(path, draft => dump.save_listing(open_input(file, out), draft)) { return }
   }
 
-  io.save_or_print(out, add => dump.write_listing(edit input, add))
+  var lister = dump.Lister(open_input(file, out))
+  io.save_or_print(out, add => lister.write_listing(add))
 }
 
 // `save_with` writes a temporary file, which replaces `out` only if the whole listing is accepted.

@@ -13,6 +13,10 @@ fi
 # A pipe gives the same listing, though its reads end in the middle of rows.
 dd if=random bs=1001 2> /dev/null | "$PROGRAM" dump - | cmp - listing
 
+# So does a save, which takes two cores.
+"$PROGRAM" dump random -o saved
+cmp saved listing
+
 # Runs the program, saves its messages in the file err, and checks its exit code.
 expect_exit() {
   expected_code=$1

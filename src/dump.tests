@@ -1,0 +1,24 @@
+import system { FakeDisk }
+import ./plain { Pieces, file_of, long_file, plain_listing }
+
+with Fs, Disk, FileInfo, FileControl = FakeDisk.new()
+
+fn saved_listing(file: [u8], block_size: drafts.Step) -> Text {
+  io.save("in", file)
+  expect drafts.try_save("out", draft => save_listing(io.reader("in"), draft, block_size))
+  io.read_text("out")
+}
+
+test "a saved listing matches the plain version, wherever its blocks end" (pieces: Pieces) {
+  file = file_of(pieces)
+  expect saved_listing(file, each(7, 79, 500)) == plain_listing(file)
+}
+
+test "a long saved listing matches the plain version" {
+  expect saved_listing(long_file(), each(4096, drafts.block_size)) == plain_listing(long_file())
+}
+
+test "blocks may be written in any order" {
+  file = List.filled_by(200, at => u8(at))
+  expect simulate(only: [], () => saved_listing(file, 100)) == plain_listing(file)
+}
