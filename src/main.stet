@@ -3,6 +3,7 @@ import cli
 import io
 import sockets
 import system
+import tasks
 import ./drafts
 import ./dump
 import ./rebuild
@@ -45,10 +46,26 @@ fn run_dump(file: Path?, out: Path?) {
   io.save_or_print(out, add => lister.write_listing(add))
 }
 
-// `save_with` writes a temporary file, which replaces `out` only if the whole listing is accepted.
+// Either save writes a temporary file, which replaces `out` only if the whole listing is accepted.
 // That's also why `out` can't be a pipe, and why it can be the original.
 fn run_rebuild(listing: Path?, original: Path, out: Path) {
-  io.save_with(out, add => rebuild.write_file(open_input(listing, out), io.reader(original), add))
+  is_saved = drafts.try_save(out, draft => {
+    rebuild.write_file(
+      open_input(listing, out),
+      io.reader(original),
+      (at, block) => draft.write_at(at, block),
+    )
+  })
+
+  if is_saved { return }
+  io.save_with(
+    out,
+    add => rebuild.write_file(open_input(listing, out), io.reader(original), (_, block) => {
+      // Writing never waits, so a long fold wouldn't otherwise notice Ctrl-C.
+      if not tasks.yield_now() { fail io.error(out, :canceled) }
+      add(block)
+    }),
+  )
 }
 
 fn run(command: Command) {

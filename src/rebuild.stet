@@ -1,11 +1,11 @@
 // Reads an edited listing beside its original, and writes the bytes that the listing asks for.
 import io
 import system
-import tasks
 import ./columns
 import ./lines { ListedRow }
 import ./offsets { Coverage }
 import ./originals { Original }
+import ./outputs { Output }
 import ./rows { Row, row_size }
 import ./unedited
 
@@ -23,6 +23,7 @@ type Fold { row: Row, size: lines.RowSize, count: lines.Count }
 type Rebuild {
   listing: io.Reader,
   original: Original,
+  output: Output,
   coverage: Coverage = Coverage(),
   line_number: Size = 0,
   has_conflicts: Bool = false,
@@ -33,16 +34,21 @@ type Rebuild {
 }
 
 // Reports every row whose columns disagree. Any other mistake ends the run, since the lines after
-// it can't be matched with the original. After a failure, the caller has to discard what was added.
-pub fn write_file(take listing: io.Reader, take original: io.Reader, add: fn([u8]) fails io.Error) {
+// it can't be matched with the original. After a failure, the caller has to discard what was
+// written.
+pub fn write_file(
+  take listing: io.Reader,
+  take original: io.Reader,
+  write: fn(Size, [u8]) fails io.Error,
+) {
   // A listing is never accepted once a row has disagreed, or a line has been out of place.
   claim if succeeds { columns.merge_row never failed _ }
   claim if succeeds {
     Coverage.place never failed _ and Coverage.check never failed _
   }
 
-  var rebuild = Rebuild { listing, original: Original(original) }
-  rebuild.run(add) catch e {
+  var rebuild = Rebuild { listing, original: Original(original), output: Output(0) }
+  rebuild.run(write) catch e {
     rebuild.report(match e {
       lines.Mistake(mistake) => copy mistake.message
       offsets.Misplaced(misplaced) => describe_misplaced(misplaced)
@@ -56,13 +62,13 @@ pub fn write_file(take listing: io.Reader, take original: io.Reader, add: fn([u8
   if rebuild.has_conflicts { fail Refused {} }
 }
 
-fn Rebuild.run(edit self, add: fn([u8]) fails io.Error) {
+fn Rebuild.run(edit self, write: fn(Size, [u8]) fails io.Error) {
   loop {
-    @copy_unedited(add)
+    @copy_unedited(write)
     line = @next_line() else fail Problem.no_end
     match line {
       :blank => {}
-      :row(listed) => @add_row(listed, add)
+      :row(listed) => @add_row(listed, write)
       :end(offset, checksum) => {
         @coverage.check(offset)
         if @original.finish() != checksum { fail Problem.wrong_original(@original.name()) }
@@ -75,18 +81,27 @@ fn Rebuild.run(edit self, add: fn([u8]) fails io.Error) {
     if line is not :blank { fail Problem.text_after_end }
   }
 
-  @write_pending(add)
+  @write_pending(write)
+  @output.finish(write)
 }
 
 // Copies the original's rows for as long as the lines that are buffered show them unchanged.
-fn Rebuild.copy_unedited(edit self, add: fn([u8]) fails io.Error) {
+fn Rebuild.copy_unedited(edit self, write: fn(Size, [u8]) fails io.Error) {
   @original.fill(row_size)
-  matched = unedited.match_rows(@listing.buffered(), @original.buffered(), @coverage.end)
+
+  // The line after a fold is parsed, since it has to confirm the count before the fold is written.
+  if @pending is some(fold) and fold.count > 1 { return }
+  @write_pending(write)
+  matched = unedited.match_rows(
+    @listing.buffered(),
+    @original.buffered().first_items(@output.room().size),
+    @coverage.end,
+  )
   if matched.row_count == 0 { return }
   @coverage.place(@coverage.end, row_size, matched.row_count)
-  @write_pending(add)
   size = matched.row_count * row_size
-  add(@original.buffered()[..size])
+  @output.room()[..size].copy_from(@original.buffered()[..size])
+  @output.advance(size, write)
   @original.skip(size)
   @listing.skip(matched.text_size)
   @line_number += matched.row_count
@@ -102,9 +117,9 @@ fn Rebuild.next_line(edit self) -> lines.Line? {
 }
 
 // A folded row is compared with the original once, at its own offset, and then repeated.
-fn Rebuild.add_row(edit self, listed: ListedRow, add: fn([u8]) fails io.Error) {
+fn Rebuild.add_row(edit self, listed: ListedRow, write: fn(Size, [u8]) fails io.Error) {
   @coverage.place(listed.offset, listed.size, listed.count)
-  @write_pending(add)
+  @write_pending(write)
   @original.fill(listed.size)
   @pending = (Fold {
     row: columns.merge_row(@original.buffered(), listed),
@@ -119,19 +134,9 @@ fn Rebuild.add_row(edit self, listed: ListedRow, add: fn([u8]) fails io.Error) {
   @original.skip(listed.size * listed.count)
 }
 
-fn Rebuild.write_pending(edit self, add: fn([u8]) fails io.Error) {
+fn Rebuild.write_pending(edit self, write: fn(Size, [u8]) fails io.Error) {
   fold = @pending.take() else return
-  bytes = fold.row[..fold.size]
-  if fold.count == 1 { return add(bytes) }
-  block_rows = min(fold.count, 4096)
-  block = bytes.repeat(block_rows)
-  for _ in 0..fold.count / block_rows {
-    // Writing never waits, so a long fold wouldn't otherwise notice Ctrl-C.
-    if not tasks.yield_now() { fail io.Error { path: @listing.name, reason: :canceled } }
-    add(block)
-  }
-
-  add(block[..fold.count % block_rows * fold.size])
+  @output.repeat(fold.row[..fold.size], fold.count, write)
 }
 
 fn Rebuild.report(self, message: Str) {
