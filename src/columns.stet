@@ -31,6 +31,22 @@ pub fn merge_byte(original: u8?, digits: u8, character: u8) -> u8? {
   if digits == byte { character } else if character == character_of(byte) { digits } else { none }
 }
 
+// `merge_byte` for one lane of a vector, which can't branch. The second result says whether the
+// byte is accepted, and includes the parser's rule that a character has to be printable.
+pub inline fn merge_lane(original: u8, digits: u8, character: u8) -> (u8, Bool) {
+  claim result.1
+    == (' ' <= character <= '~' and merge_byte(original, digits, character) is not none)
+  claim if result.1 { merge_byte(original, digits, character) == result.0 }
+
+  has_old_digits = digits == original
+  has_old_character = character == character_of(original)
+  (
+    if has_old_digits & (not has_old_character) { character } else { digits },
+    has_old_character
+      | (character == character_of(if has_old_digits { character } else { digits })),
+  )
+}
+
 // `original` starts at the row's offset, and is shorter than the row only where the file ends.
 pub fn merge_row(original: [u8], listed: ListedRow) -> Row {
   claim succeeds == every k in 0..listed.size {

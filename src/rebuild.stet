@@ -3,11 +3,11 @@ import io
 import system
 import ./columns
 import ./lines { ListedRow }
+import ./merging
 import ./offsets { Coverage }
 import ./originals { Original }
 import ./outputs { Output }
 import ./rows { Row, row_size }
-import ./unedited
 
 // Far longer than any row. Without it, a binary file that's given as the listing could fill memory.
 const max_line_bytes = 4096
@@ -64,7 +64,7 @@ pub fn write_file(
 
 fn Rebuild.run(edit self, write: fn(Size, [u8]) fails io.Error) {
   loop {
-    @copy_unedited(write)
+    @merge_usual_lines(write)
     line = @next_line() else fail Problem.no_end
     match line {
       :blank => {}
@@ -85,26 +85,27 @@ fn Rebuild.run(edit self, write: fn(Size, [u8]) fails io.Error) {
   @output.finish(write)
 }
 
-// Copies the original's rows for as long as the lines that are buffered show them unchanged.
-fn Rebuild.copy_unedited(edit self, write: fn(Size, [u8]) fails io.Error) {
-  @original.fill(row_size)
-
+// Takes the fast path for as long as it accepts the lines.
+fn Rebuild.merge_usual_lines(edit self, write: fn(Size, [u8]) fails io.Error) {
   // The line after a fold is parsed, since it has to confirm the count before the fold is written.
   if @pending is some(fold) and fold.count > 1 { return }
   @write_pending(write)
-  matched = unedited.match_rows(
-    @listing.buffered(),
-    @original.buffered().first_items(@output.room().size),
-    @coverage.end,
-  )
-  if matched.row_count == 0 { return }
-  @coverage.place(@coverage.end, row_size, matched.row_count)
-  size = matched.row_count * row_size
-  @output.room()[..size].copy_from(@original.buffered()[..size])
-  @output.advance(size, write)
-  @original.skip(size)
-  @listing.skip(matched.text_size)
-  @line_number += matched.row_count
+  loop {
+    _ = @listing.fill(merging.max_line_size)
+    @original.fill(row_size)
+    merged = merging.merge_rows(
+      @listing.buffered(),
+      @original.buffered(),
+      @coverage.end,
+      edit @output.room(),
+    )
+    if merged.size == 0 { return }
+    @coverage.place(@coverage.end, 1, merged.size)
+    @output.advance(merged.size, write)
+    @original.skip(merged.size)
+    @listing.skip(merged.text_size)
+    @line_number += merged.line_count
+  }
 }
 
 fn Rebuild.next_line(edit self) -> lines.Line? {

@@ -1,4 +1,4 @@
-// Writes or recognizes one row of a listing, in the layout of `hexdump -C`:
+// Writes or reads one row of a listing, in the layout of `hexdump -C`:
 //
 //     00000010  48 65 6c 6c 6f 2c 20 77  6f 72 6c 64 21 0a 00 ff  |Hello, world!...|
 //
@@ -12,37 +12,48 @@ pub type Row = [u8; row_size]
 // What lies between the offset and the characters. H and L stand for a byte's high and low digits.
 const layout = "  HL HL HL HL HL HL HL HL  HL HL HL HL HL HL HL HL  |"
 
-// The most that `write` touches: an offset of 16 digits, the layout, the characters and a bar.
-pub const max_text_size = 16 + layout.size + row_size + 1
+// These count from the end of the offset, and stop before the last bar.
+pub const characters_start = layout.size
+pub const columns_size = layout.size + row_size
+
+// The most that `write` touches: an offset of 16 digits, the columns and a bar.
+pub const max_text_size = 16 + columns_size + 1
 
 const hex_digits: [u8; 16] = [
   '0', '1', '2', '3', '4', '5', '6', '7', '8', '9', 'a', 'b', 'c', 'd', 'e', 'f',
 ]
 
-// A vector's worth of the layout. For each lane, it has the byte of the row that goes there, a mask
-// for each of that byte's digits, and the spacing if the lane has no digit.
-type Shuffle { source: [u8; 32], high: [u8; 32], low: [u8; 32], spacing: [u8; 32] }
+// A row's 32 digits in order, with no spacing.
+type Digits = [u8; 32]
 
-fn shuffle_at(start: Size) -> Shuffle {
-  require start + 32 <= layout.size
+// Two pieces of the layout, of 16 bytes each, which make one vector. The first shows only digits of
+// the row's first half, and the second of its second half, since a shuffle that stays within each
+// half of a vector is a single instruction.
+//
+// For each lane, it has the digit that goes there, or else the spacing. For each digit, it has the
+// lane where that goes, or `no_lane`.
+type Window { first: Size, second: Size, digit: [u8; 32], spacing: [u8; 32], lane: [u8; 32] }
 
-  var shuffle = Shuffle { source: [0; 32], high: [0; 32], low: [0; 32], spacing: [0; 32] }
+const no_lane = 255
+
+fn window_at(first: Size, second: Size) -> Window {
+  var window = Window { first, second, digit: [0; 32], spacing: [0; 32], lane: [no_lane; 32] }
   for k in 0..32 {
-    shuffle.source[k] = u8(layout[..start + k].count("L") % row_size)
-    match layout[start + k] {
-      'H' => shuffle.high[k] = 15
-      'L' => shuffle.low[k] = 15
-      else => shuffle.spacing[k] = layout[start + k]
+    at = if k < 16 { first + k } else { second + k - 16 }
+    if layout[at] is 'H' | 'L' {
+      digit = layout[..at].count("H") + layout[..at].count("L")
+      (window.digit[k], window.lane[digit]) = (u8(digit), u8(k))
+    } else {
+      window.spacing[k] = layout[at]
     }
   }
 
-  shuffle
+  window
 }
 
-// Two vectors cover the layout, and overlap in the middle.
-const right_start = layout.size - 32
-const left = shuffle_at(0)
-const right = shuffle_at(right_start)
+// Two windows cover the layout, with some overlap.
+const left = window_at(0, 25)
+const right = window_at(11, layout.size - 16)
 
 // The character that stands for a byte: itself if it's printable ASCII, and otherwise a dot.
 pub inline fn character_of(byte: u8) -> u8 {
@@ -61,12 +72,14 @@ pub inline fn load(bytes: [u8], at: Size) -> Row {
 
 pub inline fn is_same(a: Row, b: Row) -> Bool { masks.bitmask_x16(k => a[k] != b[k]) == 0 }
 
-// An offset has 8 digits, or as many more as it needs.
-inline fn offset_width(offset: Size) -> Size { max(8, (offset.bit_width() + 3) / 4) }
+pub type Width = Int where 8 <= it <= 15
 
-// The offset's digits are in the first `offset_width` lanes.
-inline fn offset_digits(offset: Size) -> [u8; 16] {
-  bytes = (u64(offset) <<% (64 - 4 * offset_width(offset))).be_bytes()
+// An offset has 8 digits, or as many more as it needs.
+pub inline fn offset_width(offset: Size) -> Width { max(8, (offset.bit_width() + 3) / 4) }
+
+// The offset's digits are in the first `width` lanes.
+inline fn offset_digits(offset: Int, width: Width) -> [u8; 16] {
+  bytes = (u64.wrap(offset) <<% (64 - 4 * width)).be_bytes()
   var lanes = [u8(0); 16]
   for k in 0..16 {
     lanes[k] = if k % 2 == 0 { bytes[k / 2] >> 4 } else { bytes[k / 2] & 15 }
@@ -76,20 +89,44 @@ inline fn offset_digits(offset: Size) -> [u8; 16] {
   lanes
 }
 
-// Spreads the row's bytes over the lanes of their digits, and puts the spacing between them.
-inline fn spread(row: Row, shuffle: Shuffle) -> [u8; 32] {
+inline fn digits_of(row: Row) -> Digits {
   var lanes = [u8(0); 32]
-  for k in 0..32 { lanes[k] = row[Int(shuffle.source[k] & 15)] }
   for k in 0..32 {
-    lanes[k] = ((lanes[k] >> 4) & shuffle.high[k]) | (lanes[k] & shuffle.low[k])
+    lanes[k] = if k % 2 == 0 { row[k / 2] >> 4 } else { row[k / 2] }
   }
 
   for k in 0..32 { lanes[k] = hex_digits[Int(lanes[k] & 15)] }
+  lanes
+}
+
+// Moves the digits to their lanes, and puts the spacing between them.
+inline fn spread(digits: Digits, window: Window) -> [u8; 32] {
+  var lanes = [u8(0); 32]
   for k in 0..32 {
-    lanes[k] = if shuffle.spacing[k] == 0 { lanes[k] } else { shuffle.spacing[k] }
+    lanes[k] = if window.spacing[k] == 0 {
+      digits[Int(window.digit[k] & 31)]
+    } else {
+      window.spacing[k]
+    }
   }
 
   lanes
+}
+
+inline fn load_window(text: [u8], window: Window) -> [u8; 32] {
+  require window.first + 16 <= text.size, window.second + 16 <= text.size
+
+  var lanes = [u8(0); 32]
+  for k in 0..16 { lanes[k] = text[window.first + k] }
+  for k in 0..16 { lanes[16 + k] = text[window.second + k] }
+  lanes
+}
+
+inline fn store_window(lanes: [u8; 32], edit text: [u8], window: Window) {
+  require window.first + 16 <= text.size, window.second + 16 <= text.size
+
+  for k in 0..16 { text[window.first + k] = lanes[k] }
+  for k in 0..16 { text[window.second + k] = lanes[16 + k] }
 }
 
 inline fn characters(row: Row) -> Row {
@@ -98,10 +135,10 @@ inline fn characters(row: Row) -> Row {
   lanes
 }
 
-inline fn store<n>(lanes: [u8; n], edit out: [u8], at: Size) {
-  require at + n <= out.size
+pub inline fn store(lanes: Row, edit out: [u8], at: Size) {
+  require at + row_size <= out.size
 
-  for k in 0..n { out[at + k] = lanes[k] }
+  for k in 0..row_size { out[at + k] = lanes[k] }
 }
 
 // Writes a row's text, with no line ending, at the start of `out`, and returns its size.
@@ -109,37 +146,68 @@ pub inline fn write(offset: Size, row: Row, edit out: [u8]) -> Size {
   require out.size >= max_text_size
 
   width = offset_width(offset)
-  store(offset_digits(offset), edit out, 0)  // The next store covers the lanes that aren't needed.
-  store(spread(row, left), edit out, width)
-  store(spread(row, right), edit out, width + right_start)
-  store(characters(row), edit out, width + layout.size)
-  out[width + layout.size + row_size] = '|'
-  width + layout.size + row_size + 1
+
+  // The next store covers the lanes that aren't needed.
+  store(offset_digits(offset, width), edit out, 0)
+  edit text = out[width..]
+  digits = digits_of(row)
+  store_window(spread(digits, left), edit text, left)
+  store_window(spread(digits, right), edit text, right)
+  store(characters(row), edit text, characters_start)
+  text[columns_size] = '|'
+  width + columns_size + 1
 }
 
-// Has a bit for each lane that differs from the text.
-inline fn differences<n>(lanes: [u8; n], text: [u8], at: Size) -> u32 {
-  require n <= 32, at + n <= text.size
+// Whether `line` starts with this offset, which has `width` digits.
+pub inline fn has_offset(line: [u8], offset: Int, width: Width) -> Bool {
+  require line.size >= 16
 
-  var found: u32 = 0
-  for k in 0..n {
-    found |= if lanes[k] != text[at + k] { u32(1) << k } else { 0 }
+  digits = offset_digits(offset, width)
+  (u32(masks.bitmask_x16(k => digits[k] != line[k])) & ((u32(1) << width) - 1)) == 0
+}
+
+// Whether `text` is the layout, filled in with these digits.
+inline fn has_digits(text: [u8], digits: Digits) -> Bool {
+  require text.size >= layout.size
+
+  (left_text, right_text) = (load_window(text, left), load_window(text, right))
+  (left_drawn, right_drawn) = (spread(digits, left), spread(digits, right))
+  masks.bitmask_x32(k => ((left_drawn[k] ^ left_text[k]) | (right_drawn[k] ^ right_text[k])) != 0)
+    == 0
+}
+
+// Whether `text`, which follows an offset, has just the columns that `write` gives this row.
+pub inline fn shows(text: [u8], row: Row) -> Bool {
+  require text.size >= columns_size
+
+  has_digits(text, digits_of(row)) & is_same(characters(row), load(text, characters_start))
+}
+
+// Returns the bytes that the digits stand for, if `text` has the layout and they're hexadecimal.
+pub inline fn read_digits(text: [u8]) -> Row? {
+  require text.size >= layout.size
+
+  (left_text, right_text) = (load_window(text, left), load_window(text, right))
+  var digits = [u8(0); 32], values = [u8(0); 32]
+  for k in 0..32 {
+    digits[k] = if left.lane[k] != no_lane {
+      left_text[Int(left.lane[k] & 31)]
+    } else {
+      right_text[Int(right.lane[k] & 31)]
+    }
   }
 
-  found
+  for k in 0..32 { values[k] = digit_value(digits[k]) }
+  if not (has_digits(text, digits) & (masks.bitmask_x32(k => values[k] > 15) == 0)) { return none }
+  var row = [u8(0); row_size]
+  for k in 0..row_size { row[k] = (values[2 * k] <<% 4) | values[2 * k + 1] }
+  row
 }
 
-// If `text` starts with what `write` would write, returns the size of that.
-pub inline fn match_text(offset: Size, row: Row, text: [u8]) -> Size? {
-  require text.size >= max_text_size
-
-  width = offset_width(offset)
-  found = (differences(offset_digits(offset), text, 0) & ((u32(1) << width) - 1))
-    | differences(spread(row, left), text, width)
-    | differences(spread(row, right), text, width + right_start)
-    | differences(characters(row), text, width + layout.size)
-  last = width + layout.size + row_size
-  if found == 0 and text[last] == '|' { last + 1 } else { none }
+// Returns 16 for anything but a hexadecimal digit.
+inline fn digit_value(digit: u8) -> u8 {
+  (number, letter) = (digit -% '0', (digit | 0x20) -% 'a')
+  if number <= 9 { number } else { min(letter, 6) + 10 }
 }
 
 // Like `write`, for the last row of a file whose size isn't a multiple of 16.
