@@ -65,6 +65,10 @@ pub fn Draft.write_at(self, at: Size, bytes: [u8]) {
   if not tasks.yield_now() { fail @error(:canceled) }
 }
 
+pub fn Draft.cut_to(self, size: Size) {
+  @file.resize(size) catch reason { fail @error(reason) }
+}
+
 // Calls `fill`, syncing as the file grows, and then makes all of the file durable.
 fn Draft.fill_and_sync<E>(self, fill: fn(Draft) fails E | io.Error) {
   (_, is_sync_under_way) = tasks.all(

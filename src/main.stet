@@ -6,7 +6,8 @@ import system
 import tasks
 import ./drafts
 import ./dump
-import ./rebuild
+import ./rebuild { Progress }
+import ./stretches
 
 // Turns a file into a hexadecimal listing, and an edited listing back into a file.
 type Command =
@@ -27,13 +28,19 @@ DumpOptions is cli.Cli { out as "-o --out LISTING" }
 
 type OutputIsInput {}
 
-// Opens a file, or standard input, that `out` mustn't replace.
-fn open_input(path: Path?, out: Path?) -> io.Reader {
-  file = if path is some(named) { io.open(named) } else { io.open_stdin() else return io.stdin() }
+// Opens a file, or standard input, that `out` mustn't replace. Returns none for a standard input
+// that can only be read in order.
+fn open_input_file(path: Path?, out: Path?) -> io.File? {
+  file = if path is some(named) { io.open(named) } else { try io.open_stdin() }
   if out is some(to) and io.stat(to) is some(existing) and existing.is_same_file(file.stat()) {
     fail OutputIsInput {}
   }
 
+  file
+}
+
+fn open_input(path: Path?, out: Path?) -> io.Reader {
+  file = open_input_file(path, out) else return io.stdin()
   file.into_reader()
 }
 
@@ -50,21 +57,31 @@ fn run_dump(file: Path?, out: Path?) {
 // That's also why `out` can't be a pipe, and why it can be the original.
 fn run_rebuild(listing: Path?, original: Path, out: Path) {
   is_saved = drafts.try_save(out, draft => {
-    rebuild.write_file(
-      open_input(listing, out),
-      io.reader(original),
-      (at, block) => draft.write_at(at, block),
-    )
+    if open_input_file(listing, out) is some(file) {
+      stretches.write_file(file, io.open(original), draft)
+    } else {
+      rebuild.write_file(
+        io.stdin(),
+        io.reader(original),
+        Progress {},
+        (at, block) => draft.write_at(at, block),
+      )
+    }
   })
 
   if is_saved { return }
   io.save_with(
     out,
-    add => rebuild.write_file(open_input(listing, out), io.reader(original), (_, block) => {
-      // Writing never waits, so a long fold wouldn't otherwise notice Ctrl-C.
-      if not tasks.yield_now() { fail io.error(out, :canceled) }
-      add(block)
-    }),
+    add => rebuild.write_file(
+      open_input(listing, out),
+      io.reader(original),
+      Progress {},
+      (_, block) => {
+        // Writing never waits, so a long fold wouldn't otherwise notice Ctrl-C.
+        if not tasks.yield_now() { fail io.error(out, :canceled) }
+        add(block)
+      },
+    ),
   )
 }
 

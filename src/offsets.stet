@@ -11,16 +11,17 @@ pub type Misplaced =
 spec data Span { start: Int, end: Int }
 
 // `end` is where the next line has to start. Only proofs keep the spans of the earlier lines.
-pub type Coverage { pub readonly end: Size = 0, spans: ProofOnly<List<Span>> = proof_only([]) }
+pub type Coverage { pub readonly end: Size, spans: ProofOnly<List<Span>> }
   // Each byte before `end` is on exactly one line, and no other byte is on any.
   claim every byte: Int {
     @spans.count(span => span.start <= byte < span.end) == if 0 <= byte < @end { 1 } else { 0 }
   }
 
-pub fn Coverage.new() -> Coverage {
-  claim result.end == 0
+// The bytes before `start` count as one line, since they're checked elsewhere.
+pub fn Coverage.new(start: Size = 0) -> Coverage {
+  claim result.end == start
 
-  Coverage {}
+  Coverage { end: start, spans: proof_only([Span { start: 0, end: start }]) }
 }
 
 // Fails unless a line at `offset` starts just where the earlier ones stop.

@@ -3,9 +3,12 @@
 import crc
 import io
 
-pub type Original { reader: io.Reader, checksum: u32 = 0 }
+pub type Original { reader: io.Reader, pub readonly checksum: u32 }
 
-pub fn Original.new(take reader: io.Reader) -> Original { Original { reader } }
+// `checksum` is that of any bytes that count as passed already.
+pub fn Original.new(take reader: io.Reader, checksum: u32) -> Original {
+  Original { reader, checksum }
+}
 
 pub fn Original.name(self) -> Str { @reader.name }
 

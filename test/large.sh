@@ -19,6 +19,20 @@ cmp expected rebuilt
 sed '$!s/ 37/ 78/g' listing | "$PROGRAM" rebuild - text -o rebuilt
 cmp expected rebuilt
 
+# A listing in a file is rebuilt on all cores, and a mistake far into it has the same report.
+seq 3000000 > text
+tr 7 x < text > expected
+"$PROGRAM" dump text -o listing
+sed '$!s/ 37/ 78/g' listing > edited
+"$PROGRAM" rebuild edited text -o rebuilt
+cmp expected rebuilt
+sed 1000000d edited > gap
+code=0
+"$PROGRAM" rebuild gap text -o rebuilt 2> err || code=$?
+[ "$code" = 1 ]
+grep -q 'gap:1000000: offset 00f42400 leaves a gap, so expected 00f423f0' err
+cmp expected rebuilt
+
 # Past 4 GiB, offsets have a ninth digit. The file is sparse, and the result is thrown away.
 printf 'The last row of 8 digits, and 9.' | dd of=sparse bs=16 seek=268435455 2> /dev/null
 "$PROGRAM" dump sparse > listing

@@ -1,0 +1,96 @@
+import sim
+import system { FakeDisk, FakeLog }
+import ./plain { Pieces, file_of, long_file, plain_listing }
+
+with Fs, Disk, FileInfo, FileControl = FakeDisk.new(), Log = FakeLog {}
+
+// The file that "listing" makes from "in", or none if it's refused, and what was reported.
+fn outcome(stretch_size: Step) -> (List<u8>?, List<Text>) {
+  io.remove("out")
+  earlier = Log.lines.size
+  _ = drafts.try_save("out", draft => {
+    write_file(io.open("listing"), io.open("in"), draft, stretch_size)
+  }) catch rebuild.Refused(_) {
+    false
+  }
+
+  (if io.exists("out") { io.read("out") } else { none }, copy Log.lines[earlier..])
+}
+
+const one_stretch = 1 << 40
+
+// What's done to one line of a listing.
+type Change =
+  | delete
+  | double
+  | blank_after
+  | indent
+  | bom
+  | digits
+  | character
+  | both
+  | count
+  | end_here
+  | long
+
+fn changed(line: Str, change: Change, end_line: Str) -> Text {
+  match change {
+    :delete => ""
+    :double => "{line}\n{line}"
+    :blank_after => line + "\n".repeat(200)
+    :indent => "  {line}\r"
+    :bom => "\u{feff}{line}"
+    :digits => line.replace(" 00", " 41")
+    :character => line.replace("|.", "|B")
+    :both => line.replace(" 00", " 41").replace("|.", "|B")
+    :count => "{line} * 1099511627776"
+    :end_here => "{line.cut(' ').0} {end_line.cut(' ').1 else ""}"
+    :long => line + " ".repeat(5000)
+  }
+}
+
+fn save_inputs(file: [u8], changes: [(u8, Change)]) {
+  var all_lines = plain_listing(file).lines().map(line => copy line)
+  end_line = copy all_lines[all_lines.size - 1]
+  for (index, change) in changes {
+    edit line = all_lines[index % all_lines.size]
+    line = changed(line, change, end_line)
+  }
+
+  io.save("in", file)
+  io.save("listing", all_lines.join("\n"))
+}
+
+type Changes = List<(u8, Change)> where it.size <= 3
+
+test "stretches give the same file and reports as one core" (pieces: Pieces, changes: Changes) {
+  save_inputs(file_of(pieces), changes)
+  expect outcome(each(79, 100, 300)) == outcome(one_stretch)
+}
+
+fn sample() -> List<u8> {
+  List.filled_by(200, at => if at % 100 < 50 { u8(0) } else { u8(at % 16 * at / 20) })
+}
+
+test "so does each change, at a stretch's start, middle or end" {
+  save_inputs(sample(), [(u8(each(0..10)), each(Change.all))])
+  expect outcome(each(79, 200)) == outcome(one_stretch)
+}
+
+test "the stretches cover all but the end of a good listing, and have its checksum" {
+  file = long_file()
+  save_inputs(file, [(0, :bom), (5, :indent)])
+  expect drafts.try_save("out", draft => {
+    done = write_most(io.open("listing"), io.open("in"), draft, 10_000)
+    expect done.text_size > io.open("listing").size() - 10_000
+    expect done.checksum == crc.crc32(0, file[..done.size])
+  })
+
+  expect outcome(10_000) == (file, [])
+}
+
+test "stretches may finish in any order" {
+  save_inputs(sample(), [(3, :digits), (6, each(Change.character, :both, :delete))])
+  expected = outcome(one_stretch)
+  expect simulate(only: [], () => outcome(100)) == expected
+}
