@@ -57,13 +57,18 @@ fn is_special(path: Str) -> Bool {
     or (path.starts_with("/dev/") and not path.starts_with("/dev/shm/"))
 }
 
+// Only for a part of the file that hasn't been written yet. There, a block of zeros just has its
+// space reserved, which reads as zeros and spares the disk from writing them.
 pub fn Draft.write_at(self, at: Size, bytes: [u8]) {
-  if Disk.write_at(@file, at, bytes) is :failed(reason) { fail @error(reason) }
+  is_reserved = is_zeros(bytes) and Disk.reserve(@file, at, bytes.size) is :done
+  if not is_reserved and Disk.write_at(@file, at, bytes) is :failed(reason) { fail @error(reason) }
   if at / @sync_step != (at + bytes.size) / @sync_step { written.wake_all() }
 
   // A write never waits, so this is where the next sync gets to start, and Ctrl-C is noticed.
   if not tasks.yield_now() { fail @error(:canceled) }
 }
+
+simd fn is_zeros(bytes: [u8]) -> Bool { not bytes.is_empty() and bytes.all(byte => byte == 0) }
 
 pub fn Draft.cut_to(self, size: Size) {
   @file.resize(size) catch reason { fail @error(reason) }

@@ -49,3 +49,24 @@ test "a disk that can't sync a folder can still save" {
   Disk.can_sync_folders = false
   expect save_slowly()
 }
+
+test "zeros are saved, whether or not the disk can reserve space" {
+  io.save("out", "old contents")
+  if each(true, false) { Disk.reserve.answer_next(:failed(:unsupported)) }
+  expect try_save("out", draft => {
+    draft.write_at(4, [0; 4])
+    draft.write_at(0, [0, 0])
+    draft.write_at(2, [0, 1])
+  })
+
+  Disk.restart(each(0..10))
+  expect io.read("out") == [0, 0, 0, 1, 0, 0, 0, 0]
+}
+
+test "zeros that don't fit on the disk fail the save" {
+  Fs.free_bytes = 10_000
+  expect try_save("out", draft => draft.write_at(0, [0; 20_000])) fails io.Error {
+    reason: :full,
+    ..,
+  }
+}
