@@ -38,13 +38,9 @@ pub inline fn merge_lane(original: u8, digits: u8, character: u8) -> (u8, Bool) 
     == (' ' <= character <= '~' and merge_byte(original, digits, character) is not none)
   claim if result.1 { merge_byte(original, digits, character) == result.0 }
 
-  has_old_digits = digits == original
   has_old_character = character == character_of(original)
-  (
-    if has_old_digits & (not has_old_character) { character } else { digits },
-    has_old_character
-      | (character == character_of(if has_old_digits { character } else { digits })),
-  )
+  merged = if (digits == original) & (not has_old_character) { character } else { digits }
+  (merged, has_old_character | (character == character_of(merged)))
 }
 
 // `original` starts at the row's offset, and is shorter than the row only where the file ends.

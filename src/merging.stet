@@ -3,7 +3,7 @@
 // checks would, and stops at anything else, for them to handle or report.
 import masks
 import ./columns
-import ./rows { Row, row_size }
+import ./rows { Row, Width, row_size }
 
 // How many lines were merged, how many bytes of the listing they take, and how many they stand for.
 pub data Merged { line_count: Size, text_size: Size, size: Size }
@@ -22,46 +22,82 @@ pub simd fn merge_rows(listing: [u8], original: [u8], offset: Size, edit out: [u
   limit = min(min(original.size, out.size), (1 << (4 * width)) - offset)
   var line_count: Size = 0, at: Size = 0, size: Size = 0
   while size <= limit - row_size and at <= listing.size - max_line_size {
-    line = listing[at..at + max_line_size]
-    if not rows.has_offset(line, offset + size, width) { break }
-    text = line[width..]
-    var row = rows.load(original, size)
-    if not rows.shows(text, row) { row = merge_edits(text, row) else break }
-    rows.store(row, edit out, size)
-
-    if text[rows.columns_size..].starts_with("|\n") {
-      at += width + rows.columns_size + 2
-      size += row_size
-    } else {
-      (count, ending_size) = read_ending(text[rows.columns_size..]) else break
-      if count * row_size > limit - size { break }
-      for k in 1..count { rows.store(row, edit out, size + k * row_size) }
-      at += width + rows.columns_size + ending_size
-      size += count * row_size
+    count =
+      merge_group(listing[at..], original[size..limit], offset + size, width, edit out[size..limit])
+    if count > 0 {
+      (line_count, at, size) =
+        (line_count + count, at + count * plain_size(width), size + count * row_size)
+      continue
     }
 
+    line = listing[at..at + max_line_size]
+    row = merge_line(line, offset + size, width, rows.load(original, size)) else break
+    (copies, ending_size) = read_ending(line[width + rows.columns_size..]) else break
+    if copies * row_size > limit - size { break }
+    for k in 0..copies { rows.store(row, edit out, size + k * row_size) }
     line_count += 1
+    at += width + rows.columns_size + ending_size
+    size += copies * row_size
   }
 
   Merged { line_count, text_size: at, size }
 }
 
-// Returns none if the text isn't laid out as a row, or its columns disagree.
-inline fn merge_edits(text: [u8], original: Row) -> Row? {
-  require text.size >= rows.columns_size
+// A plain line ends with just a bar and LF.
+const plain_ending = "|\n"
 
-  digits = try rows.read_digits(text)
-  characters = rows.load(text, rows.characters_start)
-  if masks.bitmask_x16(k => columns.merge_lane(original[k], digits[k], characters[k]).1) != 0xffff {
-    return none
+inline fn plain_size(width: Width) -> Size { width + rows.columns_size + plain_ending.size }
+
+// Merges up to 64 plain lines of one page, and returns how many. It copies all of their rows, and
+// then redoes those that were edited, since a branch on each line would often be mispredicted.
+inline fn merge_group(
+  listing: [u8],
+  original: [u8],
+  offset: Int,
+  width: Width,
+  edit out: [u8],
+) -> Size {
+  require listing.size >= max_line_size, out.size == original.size, offset >= 0
+
+  rows_in_page = (rows.page_size - offset % rows.page_size + row_size - 1) / row_size
+  most = min(min(64, rows_in_page), original.size / row_size)
+  page = rows.PageOffset(offset, width)
+  var count: Size = 0, at: Size = 0, edited: u64 = 0
+  while count < most and at <= listing.size - max_line_size {
+    (line, start) = (listing[at..at + max_line_size], count * row_size)
+    if not line[width + rows.columns_size..].starts_with(plain_ending) { break }
+    if not rows.has_place_in_page(line, offset + start, width) { break }
+    row = rows.load(original, start)
+    rows.store(row, edit out, start)
+    edited |= u64(Int(not rows.shows(line, page, width, row))) << count
+    (count, at) = (count + 1, at + plain_size(width))
   }
 
-  var merged = [u8(0); row_size]
+  while edited != 0 {
+    index = masks.first_set_bit(edited)
+    (line, start) = (listing[index * plain_size(width)..], index * row_size)
+    row = merge_line(line, offset + start, width, rows.load(original, start)) else return index
+    rows.store(row, edit out, start)
+    edited = masks.clear_first_set_bit(edited)
+  }
+
+  count
+}
+
+// Returns none if the line isn't laid out as a row at this offset, or its columns disagree.
+inline fn merge_line(line: [u8], offset: Int, width: Width, original: Row) -> Row? {
+  require line.size >= rows.max_text_size
+
+  (digits, digit_faults) = rows.read_digits(line[width..])
+  characters = rows.load(line, width + rows.characters_start)
+  var merged = [u8(0); row_size], faults = rows.offset_faults(line, offset, width)
   for k in 0..row_size {
-    merged[k] = columns.merge_lane(original[k], digits[k], characters[k]).0
+    (byte, is_accepted) = columns.merge_lane(original[k], digits[k], characters[k])
+    merged[k] = byte
+    faults[k] |= digit_faults[k] | digit_faults[16 + k] | (if is_accepted { u8(0) } else { 255 })
   }
 
-  merged
+  if masks.bitmask_x16(k => faults[k] == 0) == 0xffff { merged } else { none }
 }
 
 // Reads the last bar, any count and the line's ending, and returns the count and their size.

@@ -73,6 +73,24 @@ test "whatever byte is typed anywhere in a line, the result is the parser's" {
   }
 }
 
+// Long enough for several groups, and to cross into another page.
+test "a long listing is merged up to its first mistake" (edited: [u8; 40], wrong: u8, digit: u8) {
+  original = List.filled_by(16 * 256, at => u8(at * at / 7 % 251))
+  offset = each(0x800, 0xff7, 0x1_0000_0f00)
+  var texts = List.filled_by(256, n => {
+    row = original[16 * n..16 * n + 16]
+    plain_columns(
+      offset + 16 * n,
+      if edited.has(u8(n)) { row.reversed() } else { copy row },
+      row.map(plain_character),
+    ).into_bytes() + ['\n']
+  })
+
+  expect checked_lines(texts.flatten(), original, offset) == 256
+  texts[wrong][digit % 8] ^= 1
+  expect checked_lines(texts.flatten(), original, offset) == wrong
+}
+
 test "a row whose columns disagree is left for the parser" {
   original = List.filled(48, u8('a'))
   listing = listing_of(original, 0, "\n").replace("10  61", "10  62").replace("|a", "|c")

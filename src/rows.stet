@@ -59,7 +59,8 @@ const right = window_at(11, layout.size - 16)
 pub inline fn character_of(byte: u8) -> u8 {
   claim result == if ' ' <= byte <= '~' { byte } else { '.' }
 
-  if byte -% ' ' <= '~' - ' ' { byte } else { '.' }
+  // As signed numbers, 0x7f and all above it come out too low, so one comparison is enough.
+  if i8.wrap(byte +% 1) > 32 { byte } else { '.' }
 }
 
 pub inline fn load(bytes: [u8], at: Size) -> Row {
@@ -90,11 +91,10 @@ inline fn offset_digits(offset: Int, width: Width) -> [u8; 16] {
 }
 
 inline fn digits_of(row: Row) -> Digits {
-  var lanes = [u8(0); 32]
-  for k in 0..32 {
-    lanes[k] = if k % 2 == 0 { row[k / 2] >> 4 } else { row[k / 2] }
-  }
-
+  // Written by way of pairs, this compiles to an interleave and needs no blend.
+  var pairs = [u16(0); row_size], lanes = [u8(0); 32]
+  for k in 0..row_size { pairs[k] = u16(row[k] >> 4) | (u16(row[k]) << 8) }
+  for k in 0..32 { lanes[k] = u8.wrap(pairs[k / 2] >> (8 * (k % 2))) }
   for k in 0..32 { lanes[k] = hex_digits[Int(lanes[k] & 15)] }
   lanes
 }
@@ -158,53 +158,102 @@ pub inline fn write(offset: Size, row: Row, edit out: [u8]) -> Size {
   width + columns_size + 1
 }
 
-// Whether `line` starts with this offset, which has `width` digits.
-pub inline fn has_offset(line: [u8], offset: Int, width: Width) -> Bool {
+// The rows of one page of 4,096 bytes have the same offset but for two digits, which are the third
+// and second from last. `mask` has the lanes of all the others.
+pub const page_size = 4096
+pub type PageOffset { digits: [u8; 16], mask: [u8; 16] }
+
+pub inline fn PageOffset.new(offset: Int, width: Width) -> PageOffset {
+  PageOffset { digits: offset_digits(offset, width), mask: page_masks[width] }
+}
+
+const page_masks = List.filled_by(16, width => {
+  var mask = [u8(0); 16]
+  for k in 0..width {
+    if k != width - 3 and k != width - 2 { mask[k] = 255 }
+  }
+
+  mask
+})
+
+const digit_pairs =
+  List.filled_by(256, n => u16(hex_digits[n / 16]) | (u16(hex_digits[n % 16]) << 8))
+
+// Whether `line` has the two digits that place this offset within its page.
+pub inline fn has_place_in_page(line: [u8], offset: Int, width: Width) -> Bool {
   require line.size >= 16
 
-  digits = offset_digits(offset, width)
-  (u32(masks.bitmask_x16(k => digits[k] != line[k])) & ((u32(1) << width) - 1)) == 0
+  line.load_le16(width - 3) == digit_pairs[(offset >> 4) & 255]
 }
 
-// Whether `text` is the layout, filled in with these digits.
-inline fn has_digits(text: [u8], digits: Digits) -> Bool {
-  require text.size >= layout.size
+// Whether `line` is what `write` gives this row, apart from those two digits and the last bar.
+pub inline fn shows(line: [u8], page: PageOffset, width: Width, row: Row) -> Bool {
+  require line.size >= max_text_size
 
+  text = line[width..]
   (left_text, right_text) = (load_window(text, left), load_window(text, right))
+  digits = digits_of(row)
   (left_drawn, right_drawn) = (spread(digits, left), spread(digits, right))
-  masks.bitmask_x32(k => ((left_drawn[k] ^ left_text[k]) | (right_drawn[k] ^ right_text[k])) != 0)
-    == 0
+  var wide = [u8(0); 32], narrow = characters(row)
+  for k in 0..32 {
+    wide[k] = (left_drawn[k] ^ left_text[k]) | (right_drawn[k] ^ right_text[k])
+  }
+
+  for k in 0..16 {
+    narrow[k] = (narrow[k] ^ text[characters_start + k])
+      | ((line[k] ^ page.digits[k]) & page.mask[k])
+      | wide[k]
+      | wide[16 + k]
+  }
+
+  masks.bitmask_x16(k => narrow[k] == 0) == 0xffff
 }
 
-// Whether `text`, which follows an offset, has just the columns that `write` gives this row.
-pub inline fn shows(text: [u8], row: Row) -> Bool {
-  require text.size >= columns_size
+// Has a lane that isn't 0 unless `line` starts with this offset, which has `width` digits.
+pub inline fn offset_faults(line: [u8], offset: Int, width: Width) -> [u8; 16] {
+  require line.size >= 16
 
-  has_digits(text, digits_of(row)) & is_same(characters(row), load(text, characters_start))
+  var lanes = offset_digits(offset, width)
+  for k in 0..16 {
+    lanes[k] = (lanes[k] ^ line[k]) & (if i8(k) < i8(width) { u8(255) } else { 0 })
+  }
+
+  lanes
 }
 
-// Returns the bytes that the digits stand for, if `text` has the layout and they're hexadecimal.
-pub inline fn read_digits(text: [u8]) -> Row? {
+// Returns the bytes that the digits in `text` stand for, and lanes that are all 0 only if it has
+// the layout and they're hexadecimal.
+pub inline fn read_digits(text: [u8]) -> (Row, [u8; 32]) {
   require text.size >= layout.size
 
   (left_text, right_text) = (load_window(text, left), load_window(text, right))
-  var digits = [u8(0); 32], values = [u8(0); 32]
+  var values = [u8(0); 32], faults = [u8(0); 32]
   for k in 0..32 {
-    digits[k] = if left.lane[k] != no_lane {
+    values[k] = if left.lane[k] != no_lane {
       left_text[Int(left.lane[k] & 31)]
     } else {
       right_text[Int(right.lane[k] & 31)]
     }
   }
 
-  for k in 0..32 { values[k] = digit_value(digits[k]) }
-  if not (has_digits(text, digits) & (masks.bitmask_x32(k => values[k] > 15) == 0)) { return none }
-  var row = [u8(0); row_size]
-  for k in 0..row_size { row[k] = (values[2 * k] <<% 4) | values[2 * k + 1] }
-  row
+  for k in 0..32 { values[k] = digit_value(values[k]) }
+  for k in 0..32 {
+    faults[k] = (values[k] & 0xf0)
+      | spacing_fault(left_text[k], left.spacing[k])
+      | spacing_fault(right_text[k], right.spacing[k])
+  }
+
+  var pairs = [u16(0); row_size], row = [u8(0); row_size]
+  for k in 0..row_size { pairs[k] = u16(values[2 * k]) * 16 + u16(values[2 * k + 1]) }
+  for k in 0..row_size { row[k] = u8.wrap(pairs[k]) }  // Only a fault can be over 255.
+  (row, faults)
 }
 
-// Returns 16 for anything but a hexadecimal digit.
+inline fn spacing_fault(found: u8, spacing: u8) -> u8 {
+  (if spacing == 0 { 0 } else { found }) ^ spacing
+}
+
+// Returns more than 15 for anything but a hexadecimal digit.
 inline fn digit_value(digit: u8) -> u8 {
   (number, letter) = (digit -% '0', (digit | 0x20) -% 'a')
   if number <= 9 { number } else { min(letter, 6) + 10 }
