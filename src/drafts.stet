@@ -5,11 +5,8 @@ import io
 import system { FileId, OpenFile }
 import tasks
 
+// How many bytes apart two things happen, such as the ends of blocks.
 pub type Step = Size where it > 0
-
-// The kernel takes a write fastest if it's large, and starts at a multiple of its size. A block
-// should also stay in the processor's cache until it has been written.
-pub const block_size = 256 << 10
 
 const written = tasks.Notify.new()
 

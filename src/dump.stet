@@ -6,6 +6,10 @@ import tasks
 import ./drafts { Draft }
 import ./rows { Row, row_size }
 
+// The kernel takes a write fastest if it's large, and starts at a multiple of its size. A block
+// should also stay in the processor's cache until it has been written.
+const usual_block_size = 256 << 10
+
 // A row's text, a count of up to 19 digits, and the line's ending.
 const max_line_size = rows.max_text_size + " * ".size + 19 + 1
 
@@ -28,7 +32,7 @@ pub fn Lister.new(take input: io.Reader) -> Lister { Lister { input } }
 
 // Passes on the lines as soon as their bytes have been read, for a pipe or a terminal.
 pub fn Lister.write_listing(edit self, add: fn([u8]) fails io.Error) {
-  var out = List.filled(drafts.block_size, u8(0))
+  var out = List.filled(usual_block_size, u8(0))
   while not @has_ended {
     written = @write_batch(edit out)
     add(out[..written])
@@ -46,7 +50,7 @@ type Blocks { lister: Lister, size: drafts.Step, rest: Block = Block { at: 0, te
 pub fn save_listing(
   take input: io.Reader,
   draft: Draft,
-  block_size: drafts.Step = drafts.block_size,
+  block_size: drafts.Step = usual_block_size,
 ) {
   var blocks = Blocks { lister: Lister(input), size: block_size }
 

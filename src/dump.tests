@@ -15,7 +15,7 @@ test "a saved listing matches the plain version, wherever its blocks end" (piece
 }
 
 test "a long saved listing matches the plain version" {
-  expect saved_listing(long_file(), each(4096, drafts.block_size)) == plain_listing(long_file())
+  expect saved_listing(long_file(), each(4096, usual_block_size)) == plain_listing(long_file())
 }
 
 test "blocks may be written in any order" {

@@ -3,11 +3,14 @@ import io
 import ./drafts { Step }
 import ./rows { row_size }
 
+// Each core has a block. Larger ones are no faster, and smaller ones are slower.
+const usual_block_size = 128 << 10
+
 // The first `filled` bytes of `buffer` belong at the offset `start`, and haven't been written yet.
 // The buffer is a row longer than a block, since a row may cross a block's end.
 pub type Output { buffer: List<u8>, block_size: Step, start: Size, filled: Size = 0 }
 
-pub fn Output.new(start: Size, block_size: Step = drafts.block_size) -> Output {
+pub fn Output.new(start: Size, block_size: Step = usual_block_size) -> Output {
   Output { buffer: List.filled(block_size + row_size, u8(0)), block_size, start }
 }
 

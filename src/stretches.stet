@@ -16,7 +16,12 @@ const crc32 = crc.Crc64.of(0xedb8_8320)
 type Stopped { progress: Progress }
 
 // Does what `rebuild.write_file` does.
-pub fn write_file(listing: io.File, original: io.File, draft: Draft, stretch_size: Step = 8 << 20) {
+pub fn write_file(
+  listing: io.File,
+  original: io.File,
+  draft: Draft,
+  stretch_size: Step = 16 << 20,
+) {
   done = write_most(listing, original, draft, stretch_size)
   rebuild.write_file(
     listing.reader(at: done.text_size),
@@ -35,6 +40,8 @@ fn write_most(listing: io.File, original: io.File, draft: Draft, stretch_size: S
     return Progress {}
   }
 
+  // A file takes one write at a time, so more cores than this would only wait and use memory.
+  cores.at_most(8)
   progress = cores.fold(
     List.filled_by(count, index => index * stretch_size),
     :in_order,
