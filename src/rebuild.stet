@@ -155,7 +155,15 @@ fn Rebuild.run_stretch(
 }
 
 fn Rebuild.run(edit self, write: fn(Size, [u8]) fails io.Error) {
+  claim if succeeds and not @has_conflicts { columns.merge_row never failed _ }
+  claim if succeeds {
+    Coverage.place never failed _ and Coverage.check never failed _
+  }
+
   loop {
+    invariant @has_conflicts or columns.merge_row never failed _
+    invariant Coverage.place never failed _ and Coverage.check never failed _
+
     @merge_usual_lines(write)
     line = @next_line() else fail Problem.no_end
     match line {
@@ -186,6 +194,12 @@ fn Rebuild.finish(edit self, write: fn(Size, [u8]) fails io.Error) {
 
 // Takes the fast path for as long as it accepts the lines.
 fn Rebuild.merge_usual_lines(edit self, write: fn(Size, [u8]) fails io.Error) {
+  claim if succeeds {
+    Coverage.place never failed _ and Coverage.check never failed _
+  }
+
+  claim @has_conflicts == old @has_conflicts
+
   // The line after a fold is parsed, since it has to confirm the count before the fold is written.
   if @pending is some(fold) and fold.count > 1 { return }
   @write_pending(write)
@@ -219,6 +233,13 @@ fn Rebuild.next_line(edit self) -> lines.Line? {
 // A folded row is compared with the original once, at its own offset, and then repeated. After
 // a conflict, the rebuild can go on with the next line.
 fn Rebuild.add_row(edit self, listed: ListedRow, write: fn(Size, [u8]) fails io.Error) {
+  claim if succeeds { columns.merge_row never failed _ }
+  claim if succeeds or fails columns.Conflict { .. } {
+    Coverage.place never failed _ and Coverage.check never failed _
+  }
+
+  claim @has_conflicts == old @has_conflicts
+
   @coverage.place(listed.offset, listed.size, listed.count)
   @write_pending(write)
   @original.fill(listed.size)

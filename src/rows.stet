@@ -37,11 +37,13 @@ type Window { first: Size, second: Size, digit: [u8; 32], spacing: [u8; 32], lan
 const no_lane = 255
 
 fn window_at(first: Size, second: Size) -> Window {
+  require first + 16 <= layout.size, second + 16 <= layout.size
+
   var window = Window { first, second, digit: [0; 32], spacing: [0; 32], lane: [no_lane; 32] }
   for k in 0..32 {
     at = if k < 16 { first + k } else { second + k - 16 }
     if layout[at] is 'H' | 'L' {
-      digit = layout[..at].count("H") + layout[..at].count("L")
+      digit = 2 * (layout[..at].count("L") % row_size) + Int(layout[at] == 'L')
       (window.digit[k], window.lane[digit]) = (u8(digit), u8(k))
     } else {
       window.spacing[k] = layout[at]
