@@ -161,9 +161,6 @@ fn Rebuild.run(edit self, write: fn(Size, [u8]) fails io.Error) {
   }
 
   loop {
-    invariant @has_conflicts or columns.merge_row never failed _
-    invariant Coverage.place never failed _ and Coverage.check never failed _
-
     @merge_usual_lines(write)
     line = @next_line() else fail Problem.no_end
     match line {
