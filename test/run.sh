@@ -81,6 +81,16 @@ for process in $dumping $rebuilding; do
 done
 [ -z "$(ls -A stopped)" ]
 
+# So does one that's on two cores, with a sync under way.
+"$PROGRAM" dump /dev/urandom -o stopped/listing 2> /dev/null &
+dumping=$!
+until [ -n "$(find stopped -type f -size +20000)" ]; do kill -0 $dumping; done
+kill $dumping
+code=0
+wait $dumping || code=$?
+[ "$code" = 143 ]
+[ -z "$(ls -A stopped)" ]
+
 # So does one that's in the middle of a fold, here of a terabyte.
 : > empty
 printf '0 00 |.| * 1099511627776\n10000000000 end, original crc32 00000000\n' > fold
