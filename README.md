@@ -43,18 +43,27 @@ and 2 for a wrong command line or a file that can't be read or written.
   you replace the original, dump it again.
 
 ## Speed
-Rows are drawn with vector shuffles, and `rebuild` recognizes unedited rows in the same way. Both
-commands stream, in a few MB of memory. On one core of a Xeon, with the output discarded, 1 GiB of
-random bytes takes 0.7 s to dump and 1.5 s to rebuild. A line that's edited or folded is parsed,
-which takes about ten times as long.
+Rows are drawn and read with vector shuffles, and both commands stream, in about 5 MB of memory or
+less. On four cores of a Xeon, with the inputs in the page cache and a disk that writes about 2 GB/s,
+a 2 GiB disk image takes 3 s to dump to its 6 GB listing. It takes 0.9 s to rebuild, whether a few
+rows were edited or one in five. Nearly all of that is the time that the disk takes.
+
+- A save is synced as it's written, and a rebuilt file's long runs of zeros are reserved on the disk
+  instead of written.
+- `dump -o` takes two cores, and `rebuild` up to eight. Both take one if the output is a link or a
+  device, and so does a rebuild that reads a pipe.
+- A line whose spacing was changed is parsed, which takes about twenty times as long.
 
 ## What's proved, and what's tested
 Proved, for every input:
 - A byte is refused exactly when its digits and its character were both edited, and disagree.
   Otherwise it gets what was typed in either column, or stays as it was if neither was touched.
+  The vector code's rule for one byte is proved to be the same.
 - The offset check accepts a line only if it starts where the earlier ones stop, so the lines that
-  it accepts never overlap or leave a gap.
-- A rebuild never succeeds once either of those checks has failed.
+  it accepts never overlap or leave a gap. The stretch of lines that one core has rebuilt is likewise
+  joined on only if it starts where the earlier ones stop, in the listing and in the file.
+- Once either of those checks has failed on a parsed line, that line's stretch isn't accepted. The
+  listing is then read again from there on one core, which never succeeds if a check fails.
 - No line of a listing can crash the parser.
 
 Only tested:
@@ -63,6 +72,9 @@ Only tested:
 - That the parser reads a line correctly, that each line reaches the two checks with the right bytes
   of the original, and that their results are what's written. Generated edits are compared with a
   model.
+- That the vector code, which reads most lines in place of the parser and checks their offsets
+  itself, accepts only what the parser and the checks would, with the same result.
+- That several cores give the same file and the same reports as one.
 - That a refusal, a signal, a failing disk or a power cut never leaves part of an output file.
 
 Checked at run time: that the original is the file that was listed, by a CRC-32. That catches a
