@@ -62,8 +62,8 @@ Proved, for every input:
 - The offset check accepts a line only if it starts where the earlier ones stop, so the lines that
   it accepts never overlap or leave a gap. The stretch of lines that one core has rebuilt is likewise
   joined on only if it starts where the earlier ones stop, in the listing and in the file.
-- Once either of those checks has failed on a parsed line, that line's stretch isn't accepted. The
-  listing is then read again from there on one core, which never succeeds if a check fails.
+- Once either of those checks has failed on a parsed line, neither a stretch nor the pass on one core
+  that finishes a rebuild can succeed.
 - No line of a listing can crash the parser.
 
 Only tested:
@@ -74,7 +74,8 @@ Only tested:
   model.
 - That the vector code, which reads most lines in place of the parser and checks their offsets
   itself, accepts only what the parser and the checks would, with the same result.
-- That several cores give the same file and the same reports as one.
+- That several cores give the same file and the same reports as one, and that the last pass takes up
+  just where the accepted stretches stop.
 - That a refusal, a signal, a failing disk or a power cut never leaves part of an output file.
 
 Checked at run time: that the original is the file that was listed, by a CRC-32. That catches a
