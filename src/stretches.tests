@@ -94,3 +94,24 @@ test "stretches may finish in any order" {
   expected = outcome(one_stretch)
   expect simulate(only: [], () => outcome(100)) == expected
 }
+
+// Each stretch is accepted here, since columns that agree pass for an edit. Only the checksum
+// that's put together from theirs can tell.
+test "an original that isn't the one that was listed is refused, wherever it differs" {
+  file = sample()
+  save_inputs(file, [])
+  var others: List<List<u8>> = [file[..199], file[..100], file + [0], file[64..] + file[..64]]
+  for at in 0..file.size by 13 {
+    var other = copy file
+    other[at] ^= 1
+    others.push(other)
+  }
+
+  io.save("in", others[each(0..others.size)])
+  end_line = plain_listing(file).lines().size
+  expect outcome(each(79, 200))
+    == (
+      none,
+      ["hexed: listing:{end_line}: this listing wasn't made from in, or that file has changed"],
+    )
+}

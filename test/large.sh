@@ -33,6 +33,17 @@ code=0
 grep -q 'gap:1000000: offset 00f42400 leaves a gap, so expected 00f423f0' err
 cmp expected rebuilt
 
+# An original is refused if one byte differs, in the first stretch, a middle one or the last pass.
+for at in 0 11000000 22888894; do
+  cp text other
+  printf x | dd of=other bs=1 seek=$at conv=notrunc 2> /dev/null
+  code=0
+  "$PROGRAM" rebuild listing other -o rebuilt 2> err || code=$?
+  [ "$code" = 1 ]
+  grep -q "listing:1430557: this listing wasn't made from other" err
+  cmp expected rebuilt
+done
+
 # Past 4 GiB, offsets have a ninth digit. The file is sparse, and the result is thrown away.
 printf 'The last row of 8 digits, and 9.' | dd of=sparse bs=16 seek=268435455 2> /dev/null
 "$PROGRAM" dump sparse > listing
