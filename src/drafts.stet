@@ -4,15 +4,33 @@
 import io
 import system { FileId, OpenFile }
 import tasks
+import ./extents { Extents }
 
 // How many bytes apart two things happen, such as the ends of blocks.
 pub type Step = Size where it > 0
 
-const written = tasks.Notify.new()
+const grown = tasks.Notify.new()
 
 // A file that's being saved, which doesn't have its name yet. A sync begins whenever it has grown
 // by `sync_step` bytes, so a small file gets only the last one.
-pub type Draft { file: FileId, name: Text, sync_step: Step }
+pub type Draft { file: FileId, name: Text, sync_step: Step, number: Size }
+
+// What has been written to each draft, by its number. All cores share it.
+type Records { drafts: List<Extents> = [] }
+
+locked port Written = Records { add_draft, try_add, cut_to }
+default Written = Records {}
+
+fn Records.add_draft(edit self) -> Size {
+  @drafts.push(Extents())
+  @drafts.size - 1
+}
+
+fn Records.try_add(edit self, draft: Size, start: Size, end: Size) -> Bool {
+  @drafts[draft].try_add(start, end)
+}
+
+fn Records.cut_to(edit self, draft: Size, size: Size) { @drafts[draft].cut_to(size) }
 
 // Returns false, without calling `fill`, if `path` is a link, a pipe or a device, or if no draft
 // can be made there. Those are left to std's saves, which either handle them or say what's wrong.
@@ -22,7 +40,7 @@ pub fn try_save<E>(
   fill: fn(Draft) fails E | io.Error,
 ) -> Bool {
   (folder, file) = create(path) else return false
-  draft = Draft { file: file.id(), name: path.display(), sync_step }
+  draft = Draft { file: file.id(), name: path.display(), sync_step, number: Written.add_draft() }
   {
     draft.fill_and_sync(fill)
     draft.publish()
@@ -54,12 +72,27 @@ fn is_special(path: Str) -> Bool {
     or (path.starts_with("/dev/") and not path.starts_with("/dev/shm/"))
 }
 
-// Only for a part of the file that hasn't been written yet. There, a block of zeros just has its
+// Each byte is written once: this fails with `:exists`, and changes nothing, if any of these has
+// been written before. So no core can spoil what another wrote, and a block of zeros just needs its
 // space reserved, which reads as zeros and spares the disk from writing them.
 pub fn Draft.write_at(self, at: Size, bytes: [u8]) {
+  claim before Disk.write_at(_, start, data) {
+    start == at and data == bytes and Written.try_add(@number, at, at + bytes.size) returned true
+  }
+
+  claim before Disk.reserve(_, start, size) {
+    start == at
+      and size == bytes.size
+      and (every byte in bytes { byte == 0 })
+      and Written.try_add(@number, at, at + bytes.size) returned true
+  }
+
+  claim if succeeds { Disk.write_at returned :done or Disk.reserve returned :done }
+
+  if not Written.try_add(@number, at, at + bytes.size) { fail @error(:exists) }
   is_reserved = is_zeros(bytes) and Disk.reserve(@file, at, bytes.size) is :done
   if not is_reserved and Disk.write_at(@file, at, bytes) is :failed(reason) { fail @error(reason) }
-  if at / @sync_step != (at + bytes.size) / @sync_step { written.wake_all() }
+  if at / @sync_step != (at + bytes.size) / @sync_step { grown.wake_all() }
 
   // A write never waits, so this is where the next sync gets to start, and Ctrl-C is noticed.
   if not tasks.yield_now() { fail @error(:canceled) }
@@ -67,8 +100,12 @@ pub fn Draft.write_at(self, at: Size, bytes: [u8]) {
 
 simd fn is_zeros(bytes: [u8]) -> Bool { not bytes.is_empty() and bytes.all(byte => byte == 0) }
 
+// What's cut off can be written again. No other core may be writing meanwhile.
 pub fn Draft.cut_to(self, size: Size) {
+  claim before Written.cut_to(_, end) { end == size and Disk.resize(size: size) returned :done }
+
   @file.resize(size) catch reason { fail @error(reason) }
+  Written.cut_to(@number, size)
 }
 
 // Calls `fill`, syncing as the file grows, and then makes all of the file durable.
@@ -89,7 +126,7 @@ fn Draft.fill_and_sync<E>(self, fill: fn(Draft) fails E | io.Error) {
 // Runs until it's canceled, and returns whether that left a sync running.
 fn Draft.sync_as_it_grows(self) -> Bool {
   var synced = 0
-  while written.wait_until(forever, () => @size() / @sync_step > synced / @sync_step) {
+  while grown.wait_until(forever, () => @size() / @sync_step > synced / @sync_step) {
     synced = @size()
     @sync(@file) catch io.Error { reason: :canceled, .. } { return true }
   }

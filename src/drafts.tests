@@ -1,3 +1,4 @@
+import cores
 import file_details
 import sim
 import system { FakeDisk }
@@ -69,4 +70,30 @@ test "zeros that don't fit on the disk fail the save" {
     reason: :full,
     ..,
   }
+}
+
+test "no byte is written twice, unless it was cut off" {
+  again = each("\0\0", "xy")
+  expect try_save("out", draft => {
+    draft.write_at(0, "abcd")
+    expect draft.write_at(each(0, 1, 3), again) fails io.Error { reason: :exists, .. }
+    draft.cut_to(2)
+    draft.write_at(2, again)
+  })
+
+  expect io.read_text("out") == "ab{again}"
+}
+
+test "of several cores that write the same bytes, just one succeeds" {
+  texts = ["aaaa", "\0\0\0\0", "cccc"]
+  var outcomes = List<Bool>()
+  expect simulate(only: [], () => try_save("out", draft => {
+    outcomes = cores.map(texts, text => {
+      draft.write_at(0, text) catch io.Error { reason: :exists, .. } { return false }
+      true
+    })
+  }))
+
+  expect outcomes.count(is_written => is_written) == 1
+  expect io.read_text("out") == texts[outcomes.find(true) else panic("one was written")]
 }

@@ -68,11 +68,15 @@ fn try_stretch(
 ) -> Stretch? {
   (start, end) = (try line_start(listing, from), try line_start(listing, to))
   if end < start { return none }
+
+  // If two stretches overlap, the draft refuses whichever comes to those bytes second.
   rebuild.try_stretch(
     listing.reader(at: start, max_bytes: end - start),
     original,
     (at, block) => draft.write_at(at, block),
-  )
+  ) catch io.Error { reason: :exists, .. } {
+    none
+  }
 }
 
 // Returns where the first line at or after `at` starts, or none if the one before is too long or

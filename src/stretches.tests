@@ -115,3 +115,12 @@ test "an original that isn't the one that was listed is refused, wherever it dif
       ["hexed: listing:{end_line}: this listing wasn't made from in, or that file has changed"],
     )
 }
+
+test "stretches that overlap get the report of one core, whichever writes first" {
+  save_inputs(sample(), [])
+  all_lines = io.read_text("listing").lines().map(line => copy line)
+  io.save("listing", (all_lines[..each(4, 6)] + all_lines).join("\n"))
+  expected = outcome(one_stretch)
+  expect expected.0 is none
+  expect simulate(only: [], () => outcome(79)) == expected
+}
