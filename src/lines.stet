@@ -2,6 +2,7 @@
 // free.
 must not panic
 
+import ./model/reading { Entry, Reading }
 import ./rows { Row, row_size }
 
 pub type RowSize = Int where 1 <= it <= row_size
@@ -11,6 +12,23 @@ pub type Count = Size where it >= 1
 pub data ListedRow { offset: Size, size: RowSize, digits: Row, characters: Row, count: Count }
 
 pub type Line = blank | row(ListedRow) | end(offset: Size, checksum: u32)
+
+pub spec fn ListedRow.entry(self) -> Entry {
+  Entry {
+    offset: @offset,
+    digits: @digits[..@size],
+    characters: @characters[..@size],
+    count: @count,
+  }
+}
+
+pub spec fn Line.reading(self) -> Reading {
+  match self {
+    :blank => :blank
+    :row(listed) => :row(listed.entry())
+    :end(offset, checksum) => :end(offset, checksum)
+  }
+}
 
 pub table Mistake | message: Str {
   bad_offset      | "expected an offset in hexadecimal"
@@ -26,6 +44,8 @@ pub table Mistake | message: Str {
 const blanks = ascii_set(" \t")
 
 pub fn parse(line: [u8]) -> Line {
+  claim reading.reading_of(line) == if succeeds { some(result.reading()) } else { none }
+
   text = line.trim()
   if text.is_empty() { return :blank }
   (first_word, after) = text.cut_in(blanks)
@@ -37,6 +57,8 @@ pub fn parse(line: [u8]) -> Line {
 }
 
 fn parse_checksum(text: [u8]) -> u32 {
+  claim reading.checksum_in(text) == if succeeds { some(Int(result)) } else { none }
+
   digits = text.strip_prefix("end, original crc32 ") else fail Mistake.bad_end
   if digits.size != 8 { fail Mistake.bad_end }
   number = digits.parse_digits(16) else fail Mistake.bad_end
@@ -44,6 +66,8 @@ fn parse_checksum(text: [u8]) -> u32 {
 }
 
 fn parse_row(offset: Size, text: [u8]) -> ListedRow {
+  claim reading.entry_in(offset, text) == if succeeds { some(result.entry()) } else { none }
+
   // The characters may include bars, so they lie between the first bar and the last.
   (digit_column, some(rest)) = text.cut('|') else fail Mistake.no_bars
   (character_column, some(suffix)) = rest.cut_last('|') else fail Mistake.no_bars
@@ -53,8 +77,17 @@ fn parse_row(offset: Size, text: [u8]) -> ListedRow {
 }
 
 fn parse_digit_column(column: [u8]) -> (Row, RowSize) {
+  claim if succeeds { reading.digits_in(column) == result.0[..result.1] }
+  claim if fails { reading.digits_in(column) is none }
+
   var digits = [u8(0); row_size], size: Size = 0
+  spec words = column.word_list()
   for word in column.words() {
+    invariant size <= row_size and size <= words.size and _rest.remaining() == words[size..]
+    invariant every k in 0..size {
+      reading.is_pair(words[k]) and digits[k] == reading.byte_in(words[k])
+    }
+
     if size >= row_size { fail Mistake.bad_size }
     [first, second] = word else fail Mistake.bad_digits
     high = first.to_digit(16) else fail Mistake.bad_digits
@@ -75,6 +108,8 @@ fn parse_character_column(column: [u8], size: RowSize) -> Row {
 }
 
 fn parse_count(suffix: [u8]) -> Count {
+  claim reading.count_in(suffix) == if succeeds { some(Int(result)) } else { none }
+
   if suffix.is_empty() { return 1 }
   digits = suffix.trim().strip_prefix("*") else fail Mistake.bad_count
   number = digits.trim().parse_digits(10) else fail Mistake.bad_count

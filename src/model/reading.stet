@@ -1,0 +1,86 @@
+// How one line of a listing reads. Like all of this folder, it's only for claims, and calls none of
+// the program.
+
+// A row's line: the bytes that its digits spell, its characters, and how many times it appears.
+pub spec data Entry { offset: Int, digits: List<u8>, characters: List<u8>, count: Int }
+
+pub spec type Reading = blank | row(Entry) | end(size: Int, checksum: Int)
+
+pub const max_file_size = 1 << 56
+
+pub const blanks = ascii_set(" \t")
+
+pub spec fn is_printable(byte: u8) -> Bool { ' ' <= byte <= '~' }
+
+// Returns none for a line that has a mistake.
+pub spec fn reading_of(line: [u8]) -> Reading? {
+  opaque
+
+  claim if result is some(:row(entry)) { entry.is_well_formed() }
+
+  text = line.trim()
+  if text.is_empty() { return :blank }
+  gap = try text.find_in(blanks)
+  offset = try size_in(text[..gap], 16)
+  rest = text[gap + 1..]
+  if rest.trim().starts_with("end") { return :end(offset, try checksum_in(rest.trim())) }
+  :row(try entry_in(offset, rest))
+}
+
+pub spec fn Entry.is_well_formed(self) -> Bool {
+  0 <= @offset and 1 <= @digits.size <= 16 and @characters.size == @digits.size and 1 <= @count
+}
+
+pub spec fn size_in(text: [u8], radix: Int) -> Int? {
+  require 2 <= radix <= 36
+
+  number = try text.parse_digits(radix)
+  if number <= max_file_size { number } else { none }
+}
+
+pub spec fn checksum_in(text: [u8]) -> Int? {
+  digits = try text.strip_prefix("end, original crc32 ")
+  number = try digits.parse_digits(16)
+  if digits.size == 8 and number < 1 << 32 { number } else { none }
+}
+
+// The digits are before the first bar, and the characters are between that and the last.
+pub spec fn entry_in(offset: Int, text: [u8]) -> Entry? {
+  opaque
+
+  claim if result is some(entry) and offset >= 0 { entry.is_well_formed() }
+
+  bar = try text.find('|')
+  rest = text[bar + 1..]
+  last_bar = try rest.find_last('|')
+  digits = try digits_in(text[..bar])
+  characters = rest[..last_bar]
+  if characters.size != digits.size or not every c in characters { is_printable(c) } { return none }
+  Entry { offset, digits, characters, count: try count_in(rest[last_bar + 1..]) }
+}
+
+pub spec fn digits_in(column: [u8]) -> List<u8>? {
+  opaque
+
+  claim if result is some(digits) { 1 <= digits.size <= 16 }
+
+  words = column.word_list()
+  if not 1 <= words.size <= 16 or not every word in words { is_pair(word) } { return none }
+  words.map(word => byte_in(word))
+}
+
+pub spec fn is_pair(word: [u8]) -> Bool {
+  word.size == 2 and digit_of(word[0]) < 16 and digit_of(word[1]) < 16
+}
+
+pub spec fn byte_in(word: [u8]) -> u8 {
+  if is_pair(word) { u8(16 * digit_of(word[0]) + digit_of(word[1])) } else { 0 }
+}
+
+pub spec fn count_in(suffix: [u8]) -> Int? {
+  claim if result is some(count) { count >= 1 }
+
+  if suffix.is_empty() { return 1 }
+  count = try size_in((try suffix.trim().strip_prefix("*")).trim(), 10)
+  if count >= 1 { count } else { none }
+}
