@@ -5,6 +5,7 @@
 // Each small array here is a vector, and each loop over one is a few instructions. The functions
 // are inline so that they become part of the `simd fn` that calls them.
 import masks
+import ./model/layout as model { digit_columns, hex_digit, hex_text, row_text, shown }
 
 pub const row_size = 16
 pub type Row = [u8; row_size]
@@ -34,6 +35,10 @@ type Digits = [u8; 32]
 // lane where that goes, or `no_lane`.
 type Window { first: Size, second: Size, digit: [u8; 32], spacing: [u8; 32], lane: [u8; 32] }
 
+spec fn Window.column(self, lane: Int) -> Int {
+  if lane < 16 { @first + lane } else { @second + lane - 16 }
+}
+
 const no_lane = 255
 
 fn window_at(first: Size, second: Size) -> Window {
@@ -59,7 +64,7 @@ const right = window_at(11, layout.size - 16)
 
 // The character that stands for a byte: itself if it's printable ASCII, and otherwise a dot.
 pub inline fn character_of(byte: u8) -> u8 {
-  claim result == if ' ' <= byte <= '~' { byte } else { '.' }
+  claim result == shown(byte)
 
   // As signed numbers, 0x7f and all above it come out too low, so one comparison is enough.
   if i8.wrap(byte +% 1) > 32 { byte } else { '.' }
@@ -67,21 +72,32 @@ pub inline fn character_of(byte: u8) -> u8 {
 
 pub inline fn load(bytes: [u8], at: Size) -> Row {
   require at + row_size <= bytes.size
+  claim result == bytes[at..at + row_size]
 
   var row = [u8(0); row_size]
   for k in 0..row_size { row[k] = bytes[at + k] }
   row
 }
 
-pub inline fn is_same(a: Row, b: Row) -> Bool { masks.bitmask_x16(k => a[k] != b[k]) == 0 }
+pub inline fn is_same(a: Row, b: Row) -> Bool {
+  claim result == (a == b)
+
+  masks.bitmask_x16(k => a[k] != b[k]) == 0
+}
 
 pub type Width = Int where 8 <= it <= 15
 
 // An offset has 8 digits, or as many more as it needs.
-pub inline fn offset_width(offset: Size) -> Width { max(8, (offset.bit_width() + 3) / 4) }
+pub inline fn offset_width(offset: Size) -> Width {
+  claim result == model.width_of(offset)
+
+  max(8, (offset.bit_width() + 3) / 4)
+}
 
 // The offset's digits are in the first `width` lanes.
 inline fn offset_digits(offset: Int, width: Width) -> [u8; 16] {
+  claim if offset >= 0 { result[..width] == hex_text(offset, width) }
+
   bytes = (u64.wrap(offset) <<% (64 - 4 * width)).be_bytes()
   var lanes = [u8(0); 16]
   for k in 0..16 {
@@ -92,7 +108,15 @@ inline fn offset_digits(offset: Int, width: Width) -> [u8; 16] {
   lanes
 }
 
+spec fn are_digits_of(digits: Digits, row: Row) -> Bool {
+  every k in 0..row_size {
+    digits[2 * k] == hex_digit(row[k] / 16) and digits[2 * k + 1] == hex_digit(row[k])
+  }
+}
+
 inline fn digits_of(row: Row) -> Digits {
+  claim are_digits_of(result, row)
+
   // Written by way of pairs, this compiles to an interleave and needs no blend.
   var pairs = [u16(0); row_size], lanes = [u8(0); 32]
   for k in 0..row_size { pairs[k] = u16(row[k] >> 4) | (u16(row[k]) << 8) }
@@ -101,8 +125,23 @@ inline fn digits_of(row: Row) -> Digits {
   lanes
 }
 
+spec fn spread_lane(digits: Digits, window: Window, lane: Int) -> u8 {
+  require 0 <= lane < 32
+
+  if window.spacing[lane] == 0 { digits[window.digit[lane] % 32] } else { window.spacing[lane] }
+}
+
+// The windows' tables put each digit and each blank in its column.
+proof fn windows_draw(row: Row, digits: Digits, lane: Int) {
+  require are_digits_of(digits, row), 0 <= lane < 32
+  claim spread_lane(digits, left, lane) == digit_columns(row)[left.column(lane)] by { cases lane }
+  claim spread_lane(digits, right, lane) == digit_columns(row)[right.column(lane)] by { cases lane }
+}
+
 // Moves the digits to their lanes, and puts the spacing between them.
 inline fn spread(digits: Digits, window: Window) -> [u8; 32] {
+  claim every k in 0..32 { result[k] == spread_lane(digits, window, k) }
+
   var lanes = [u8(0); 32]
   for k in 0..32 {
     lanes[k] = if window.spacing[k] == 0 {
@@ -117,6 +156,7 @@ inline fn spread(digits: Digits, window: Window) -> [u8; 32] {
 
 inline fn load_window(text: [u8], window: Window) -> [u8; 32] {
   require window.first + 16 <= text.size, window.second + 16 <= text.size
+  claim every k in 0..32 { result[k] == text[window.column(k)] }
 
   var lanes = [u8(0); 32]
   for k in 0..16 { lanes[k] = text[window.first + k] }
@@ -126,12 +166,25 @@ inline fn load_window(text: [u8], window: Window) -> [u8; 32] {
 
 inline fn store_window(lanes: [u8; 32], edit text: [u8], window: Window) {
   require window.first + 16 <= text.size, window.second + 16 <= text.size
+  proved require window.first + 16 <= window.second
+  claim every k in 0..text.size {
+    text[k]
+      == if window.first <= k < window.first + 16 {
+        lanes[k - window.first]
+      } else if window.second <= k < window.second + 16 {
+        lanes[16 + k - window.second]
+      } else {
+        (old text)[k]
+      }
+  }
 
   for k in 0..16 { text[window.first + k] = lanes[k] }
   for k in 0..16 { text[window.second + k] = lanes[16 + k] }
 }
 
 inline fn characters(row: Row) -> Row {
+  claim every k in 0..row_size { result[k] == shown(row[k]) }
+
   var lanes = [u8(0); row_size]
   for k in 0..row_size { lanes[k] = character_of(row[k]) }
   lanes
@@ -139,6 +192,9 @@ inline fn characters(row: Row) -> Row {
 
 pub inline fn store(lanes: Row, edit out: [u8], at: Size) {
   require at + row_size <= out.size
+  claim every k in 0..out.size {
+    out[k] == if at <= k < at + row_size { lanes[k - at] } else { (old out)[k] }
+  }
 
   for k in 0..row_size { out[at + k] = lanes[k] }
 }
@@ -146,6 +202,7 @@ pub inline fn store(lanes: Row, edit out: [u8], at: Size) {
 // Writes a row's text, with no line ending, at the start of `out`, and returns its size.
 pub inline fn write(offset: Size, row: Row, edit out: [u8]) -> Size {
   require out.size >= max_text_size
+  claim result <= max_text_size and out[..result] == row_text(offset, row)
 
   width = offset_width(offset)
 
@@ -155,6 +212,14 @@ pub inline fn write(offset: Size, row: Row, edit out: [u8]) -> Size {
   digits = digits_of(row)
   store_window(spread(digits, left), edit text, left)
   store_window(spread(digits, right), edit text, right)
+  prove every k in 0..32 {
+    spread_lane(digits, left, k) == digit_columns(row)[left.column(k)]
+      and spread_lane(digits, right, k) == digit_columns(row)[right.column(k)]
+  } by {
+    windows_draw(row, digits, k)
+  }
+
+  prove text[..layout.size] == digit_columns(row)
   store(characters(row), edit text, characters_start)
   text[columns_size] = '|'
   width + columns_size + 1
@@ -264,6 +329,7 @@ inline fn digit_value(digit: u8) -> u8 {
 // Like `write`, for the last row of a file whose size isn't a multiple of 16.
 pub fn write_short(offset: Size, bytes: [u8], edit out: [u8]) -> Size {
   require bytes.size < row_size, out.size >= max_text_size
+  claim result <= max_text_size and out[..result] == row_text(offset, bytes)
 
   var row = [u8(0); row_size]
   row[..bytes.size].copy_from(bytes)

@@ -36,6 +36,29 @@ pub spec fn digit_column_at(bytes: [u8], column: Int) -> u8 {
   if column == pair_column(index) + 1 { hex_digit(bytes[index]) } else { ' ' }
 }
 
+// An offset has 8 digits, or as many more as it needs.
+pub spec fn width_of(offset: Int) -> Int {
+  claim result >= 8 and offset < 1 << (4 * result)
+  claim result == 8 or offset >= 1 << (4 * (result - 1))
+
+  if offset < 1 << 32 { 8 } else { width_of(offset / 16) + 1 }
+}
+
+// The digits of up to 16 bytes, with their spacing and the first bar.
+pub spec fn digit_columns(bytes: [u8]) -> List<u8> {
+  opaque
+
+  claim result.size == bar_column + 1 and result[bar_column] == '|'
+  claim every column in 0..bar_column { result[column] == digit_column_at(bytes, column) }
+
+  range_list(0, bar_column).map(column => digit_column_at(bytes, column)) + ['|']
+}
+
+// A row's line up to its last bar, as `hexdump -C` prints it.
+pub spec fn row_text(offset: Int, bytes: [u8]) -> List<u8> {
+  hex_text(offset, width_of(offset)) + digit_columns(bytes) + bytes.map(byte => shown(byte)) + ['|']
+}
+
 // A digit may be typed as a capital.
 pub spec fn is_typed_as(typed: u8, drawn: u8) -> Bool {
   typed == drawn or ('A' <= typed <= 'F' and typed + 32 == drawn)
