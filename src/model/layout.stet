@@ -104,7 +104,6 @@ pub spec fn is_laid_out(line: [u8], width: Int, entry: Entry) -> Bool {
     and has_offset(line, width, entry.offset)
     and has_digits(line[width..], entry.digits)
     and line[start..end] == entry.characters
-    and (every character in entry.characters { is_printable(character) })
     and is_ending(line[end..], entry.count)
 }
 

@@ -28,8 +28,15 @@ pub spec fn reading_of(line: [u8]) -> Reading? {
 }
 
 pub spec fn Entry.is_well_formed(self) -> Bool {
-  0 <= @offset and 1 <= @digits.size <= 16 and @characters.size == @digits.size and 1 <= @count
+  0 <= @offset
+    and 1 <= @digits.size <= 16
+    and @characters.size == @digits.size
+    and 1 <= @count
+    and every character in @characters { is_printable(character) }
 }
+
+// Where the bytes that a row stands for end.
+pub spec fn Entry.end(self) -> Int { @offset + @digits.size * @count }
 
 pub spec fn size_in(text: [u8], radix: Int) -> Int? {
   require 2 <= radix <= 36
