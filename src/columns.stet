@@ -2,6 +2,7 @@
 must not panic
 
 import ./lines { ListedRow }
+import ./model/meaning { byte_asked, row_asked }
 import ./rows { Row, character_of, row_size }
 
 // The first byte of a row whose digits and character disagree.
@@ -13,6 +14,7 @@ pub fn merge_byte(original: u8?, digits: u8, character: u8) -> u8? {
   spec digits_edited = original != digits
   spec character_edited = not (original is some(byte) and character_of(byte) == character)
 
+  claim result == byte_asked(original, digits, character)
   claim (result is none)
     == (digits_edited and character_edited and character_of(digits) != character)
   claim if character_edited and not digits_edited { result == character }
@@ -52,6 +54,14 @@ pub fn merge_row(original: [u8], listed: ListedRow) -> Row {
   claim if succeeds {
     every k in 0..listed.size {
       merge_byte(original.get(k), listed.digits[k], listed.characters[k]) == result[k]
+    }
+  }
+
+  claim if listed.entry().is_well_formed() {
+    if succeeds {
+      row_asked(listed.entry(), original) == result[..listed.size]
+    } else {
+      row_asked(listed.entry(), original) is none
     }
   }
 

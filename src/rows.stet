@@ -230,7 +230,36 @@ pub inline fn write(offset: Size, row: Row, edit out: [u8]) -> Size {
 pub const page_size = 4096
 pub type PageOffset { digits: [u8; 16], mask: [u8; 16] }
 
+pub spec fn PageOffset.fits(self, offset: Int, width: Width) -> Bool {
+  opaque
+
+  every k in 0..width {
+    k == width - 3
+      or k == width - 2
+      or (@mask[k] == 255 and @digits[k] == hex_text(offset, width)[k])
+  }
+}
+
+// Whether `offset` is a whole number of rows from `first`, and in its page.
+pub spec fn shares_page(first: Int, offset: Int) -> Bool {
+  first >= 0
+    and offset >= 0
+    and offset / page_size == first / page_size
+    and offset % row_size == first % row_size
+}
+
+pub proof fn page_fits_its_rows(page: PageOffset, first: Int, offset: Int, width: Width) {
+  require page.fits(first, width), shares_page(first, offset)
+  claim page.fits(offset, width)
+
+  unfold page.fits(first, width)
+  unfold page.fits(offset, width)
+  prove every digit in 3..15 { offset >> (4 * digit) == first >> (4 * digit) } by { cases digit }
+}
+
 pub inline fn PageOffset.new(offset: Int, width: Width) -> PageOffset {
+  claim if offset >= 0 { result.fits(offset, width) }
+
   PageOffset { digits: offset_digits(offset, width), mask: page_masks[width] }
 }
 
@@ -246,9 +275,16 @@ const page_masks = List.filled_by(16, width => {
 const digit_pairs =
   List.filled_by(256, n => u16(hex_digits[n / 16]) | (u16(hex_digits[n % 16]) << 8))
 
+pub spec fn has_page_digits(line: [u8], offset: Int, width: Width) -> Bool {
+  line.size >= width
+    and line[width - 3] == hex_digit(offset >> 8)
+    and line[width - 2] == hex_digit(offset >> 4)
+}
+
 // Whether `line` has the two digits that place this offset within its page.
 pub inline fn has_place_in_page(line: [u8], offset: Int, width: Width) -> Bool {
   require line.size >= 16
+  claim if result and offset >= 0 { has_page_digits(line, offset, width) }
 
   line.load_le16(width - 3) == digit_pairs[(offset >> 4) & 255]
 }
@@ -256,6 +292,16 @@ pub inline fn has_place_in_page(line: [u8], offset: Int, width: Width) -> Bool {
 // Whether `line` is what `write` gives this row, apart from those two digits and the last bar.
 pub inline fn shows(line: [u8], page: PageOffset, width: Width, row: Row) -> Bool {
   require line.size >= max_text_size
+  claim if result { model.has_digits(line[width..], row) }
+  claim if result {
+    every k in 0..row_size { line[width + characters_start + k] == shown(row[k]) }
+  }
+
+  claim every offset: Int {
+    if result and page.fits(offset, width) and has_page_digits(line, offset, width) {
+      line[..width] == hex_text(offset, width)
+    }
+  }
 
   text = line[width..]
   (left_text, right_text) = (load_window(text, left), load_window(text, right))
@@ -263,22 +309,68 @@ pub inline fn shows(line: [u8], page: PageOffset, width: Width, row: Row) -> Boo
   (left_drawn, right_drawn) = (spread(digits, left), spread(digits, right))
   var wide = [u8(0); 32], narrow = characters(row)
   for k in 0..32 {
+    invariant every j in 0..k {
+      if wide[j] == 0 {
+        left_drawn[j] == left_text[j] and right_drawn[j] == right_text[j]
+      }
+    }
+
     wide[k] = (left_drawn[k] ^ left_text[k]) | (right_drawn[k] ^ right_text[k])
   }
 
   for k in 0..16 {
+    invariant every j in k..16 { narrow[j] == shown(row[j]) }
+    invariant every j in 0..k {
+      if narrow[j] == 0 {
+        text[characters_start + j] == shown(row[j])
+          and (page.mask[j] != 255 or line[j] == page.digits[j])
+          and wide[j] == 0
+          and wide[16 + j] == 0
+      }
+    }
+
     narrow[k] = (narrow[k] ^ text[characters_start + k])
       | ((line[k] ^ page.digits[k]) & page.mask[k])
       | wide[k]
       | wide[16 + k]
   }
 
-  masks.bitmask_x16(k => narrow[k] == 0) == 0xffff
+  is_shown = masks.bitmask_x16(k => narrow[k] == 0) == 0xffff
+  prove if is_shown {
+    every k in 0..16 { narrow[k] == 0 }
+  }
+
+  prove if is_shown {
+    every k in 0..32 { narrow[k % 16] == 0 and wide[k] == 0 }
+  }
+
+  prove every k in 0..32 {
+    left_drawn[k] == digit_columns(row)[left.column(k)]
+      and right_drawn[k] == digit_columns(row)[right.column(k)]
+  } by {
+    windows_draw(row, digits, k)
+  }
+
+  prove if is_shown {
+    every k in 0..32 {
+      left_text[k] == digit_columns(row)[left.column(k)]
+        and right_text[k] == digit_columns(row)[right.column(k)]
+    }
+  }
+
+  prove if is_shown {
+    every k in 0..layout.size { text[k] == digit_columns(row)[k] }
+  }
+
+  is_shown
 }
 
 // Has a lane that isn't 0 unless `line` starts with this offset, which has `width` digits.
 pub inline fn offset_faults(line: [u8], offset: Int, width: Width) -> [u8; 16] {
   require line.size >= 16
+  claim if offset >= 0 and (every k in 0..16 { result[k] == 0 }) {
+    line[..width] == hex_text(offset, width)
+  }
 
   var lanes = offset_digits(offset, width)
   for k in 0..16 {
@@ -292,6 +384,7 @@ pub inline fn offset_faults(line: [u8], offset: Int, width: Width) -> [u8; 16] {
 // the layout and they're hexadecimal.
 pub inline fn read_digits(text: [u8]) -> (Row, [u8; 32]) {
   require text.size >= layout.size
+  claim if (every k in 0..32 { result.1[k] == 0 }) { model.has_digits(text, result.0) }
 
   (left_text, right_text) = (load_window(text, left), load_window(text, right))
   var values = [u8(0); 32], faults = [u8(0); 32]
@@ -313,7 +406,58 @@ pub inline fn read_digits(text: [u8]) -> (Row, [u8; 32]) {
   var pairs = [u16(0); row_size], row = [u8(0); row_size]
   for k in 0..row_size { pairs[k] = u16(values[2 * k]) * 16 + u16(values[2 * k + 1]) }
   for k in 0..row_size { row[k] = u8.wrap(pairs[k]) }  // Only a fault can be over 255.
+  spec is_clean = every k in 0..32 { faults[k] == 0 }
+  prove every k in 0..row_size {
+    values[2 * k] == digit_value(text[model.pair_column(k)])
+      and values[2 * k + 1] == digit_value(text[model.pair_column(k) + 1])
+  } by {
+    cases k
+  }
+
+  prove if is_clean {
+    every k in 0..32 { values[k] < 16 }
+  }
+
+  prove if is_clean {
+    every k in 0..row_size { row[k] == 16 * Int(values[2 * k]) + values[2 * k + 1] }
+  }
+
+  prove if is_clean {
+    every k in 0..32 { has_spacing(text, left, k) and has_spacing(text, right, k) }
+  }
+
+  proof if is_clean { windows_read(text, row) }
   (row, faults)
+}
+
+spec fn has_spacing(text: [u8], window: Window, lane: Int) -> Bool {
+  require 0 <= lane < 32
+
+  window.spacing[lane] == 0 or text.get(window.column(lane)) == window.spacing[lane]
+}
+
+// Between them, the windows check every column.
+proof fn windows_read(text: [u8], row: Row) {
+  require text.size >= layout.size
+  require every k in 0..32 { has_spacing(text, left, k) and has_spacing(text, right, k) }
+  require every k in 0..row_size {
+    model.is_typed_as(text[model.pair_column(k)], hex_digit(row[k] / 16))
+      and model.is_typed_as(text[model.pair_column(k) + 1], hex_digit(row[k]))
+  }
+
+  claim model.has_digits(text, row)
+
+  prove every column in 0..layout.size {
+    model.is_typed_as(text[column], digit_columns(row)[column])
+  } by {
+    prove if column < 16 { has_spacing(text, left, column) }
+    prove if 16 <= column < 25 { has_spacing(text, right, column - 11) }
+    prove if 25 <= column < 41 { has_spacing(text, left, column - 9) }
+    prove if 41 <= column { has_spacing(text, right, column - 21) }
+    cases column
+  }
+
+  unfold model.has_digits(text, row)
 }
 
 inline fn spacing_fault(found: u8, spacing: u8) -> u8 {
@@ -322,6 +466,8 @@ inline fn spacing_fault(found: u8, spacing: u8) -> u8 {
 
 // Returns more than 15 for anything but a hexadecimal digit.
 inline fn digit_value(digit: u8) -> u8 {
+  claim if result < 16 { model.is_typed_as(digit, hex_digit(result)) }
+
   (number, letter) = (digit -% '0', (digit | 0x20) -% 'a')
   if number <= 9 { number } else { min(letter, 6) + 10 }
 }
