@@ -2,7 +2,7 @@ data Fold { row: List<u8> where 1 <= it.size <= 16, count: u8 }
 type Small = Int where 1 <= it <= 100
 
 test "rows come out in order, in whole blocks" (folds: List<Fold>, start: u8, block_size: Small) {
-  var output = Output(start, block_size), written = List<u8>()
+  var output = Output(Sent.nothing_at(start), block_size), written = List<u8>()
   for fold in folds {
     output.repeat(fold.row, fold.count, (at, block) => {
       expect at == start + written.size and (at + block.size) % block_size == 0

@@ -52,7 +52,7 @@ fn Rebuild.new(take listing: io.Reader, take original: io.Reader, done: Progress
   Rebuild {
     listing,
     original: Original(original, done.checksum),
-    output: Output(done.size),
+    output: Output(outputs.Sent.nothing_at(done.size)),
     coverage: Coverage(done.size),
     line_number: done.line_count,
   }
