@@ -295,3 +295,14 @@ test "whatever fails, a saved listing is the old one or the new one" with scenar
     check_all_or_nothing("dump in -o listing")
   })
 }
+
+test "a line may have 4,096 bytes with its ending, and only the first a byte-order mark"
+    with scenarios {
+  with_file(sample(), () => {
+    too_long = "the line is too long to be part of a listing"
+    expect rebuilt(" ".repeat(4095) + "\n" + sample_listing + " ".repeat(4096)) == sample()
+    expect_refused(" ".repeat(4096) + "\n" + sample_listing, ["1: {too_long}"])
+    expect_refused(sample_listing + " ".repeat(4097), ["5: {too_long}"])
+    expect_refused("\n\u{feff}{sample_listing}", ["2: expected an offset in hexadecimal"])
+  })
+}

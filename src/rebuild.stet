@@ -3,19 +3,17 @@ import io
 import system
 import ./columns
 import ./lines { ListedRow }
+import ./listings
 import ./merging
 import ./offsets { Coverage }
 import ./originals { Original }
 import ./outputs { Output }
 import ./rows { Row, row_size }
 
-// Far longer than any row. Without it, a binary file that's given as the listing could fill memory.
-pub const max_line_bytes = 4096
-
 // What's wrong with the listing has been reported.
 pub type Refused {}
 
-type Problem = line_too_long | no_end | text_after_end | wrong_original(name: Text)
+type Problem = no_end | text_after_end | wrong_original(name: Text)
 
 // Rows that have been worked out, but not written yet.
 type Fold { row: Row, size: lines.RowSize, count: lines.Count }
@@ -79,6 +77,7 @@ pub fn write_file(
   rebuild.run(write) catch e {
     rebuild.report(match e {
       lines.Mistake(mistake) => copy mistake.message
+      listings.LineTooLong(_) => "the line is too long to be part of a listing"
       offsets.Misplaced(misplaced) => describe_misplaced(misplaced)
       Problem(problem) => describe_problem(problem)
       io.Error(error) => fail error
@@ -127,7 +126,7 @@ pub fn try_stretch(
 
 // Looks at the offset of the first line that isn't blank, without taking it from the reader.
 fn first_offset(edit listing: io.Reader) -> Size? {
-  _ = listing.fill(max_line_bytes)
+  _ = listing.fill(listings.max_line_bytes)
   text = listing.buffered()
   word = try (text.strip_prefix("\u{feff}") else text).words().first()
   Size.of(try word.parse_digits(16))
@@ -220,11 +219,7 @@ fn Rebuild.merge_usual_lines(edit self, write: fn(Size, [u8]) fails io.Error) {
 
 fn Rebuild.next_line(edit self) -> lines.Line? {
   @line_number += 1
-  text = @listing.read_line(max_line_bytes) catch io.Error { reason: :too_large, .. } {
-    fail Problem.line_too_long
-  }
-
-  lines.parse(try text)
+  listings.next_line(edit @listing)
 }
 
 // A folded row is compared with the original once, at its own offset, and then repeated. After
@@ -275,7 +270,6 @@ fn describe_misplaced(misplaced: offsets.Misplaced) -> Text {
 
 fn describe_problem(problem: Problem) -> Text {
   match problem {
-    :line_too_long => "the line is too long to be part of a listing"
     :no_end => "the listing stops without its end line"
     :text_after_end => "the listing goes on after its end line"
     :wrong_original(name) => "this listing wasn't made from {name}, or that file has changed"

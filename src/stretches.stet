@@ -7,6 +7,7 @@ import cores
 import crc
 import io
 import ./drafts { Draft, Step }
+import ./listings
 import ./rebuild { Progress, Stretch }
 
 // CRC-32's polynomial. Only `Crc64` can combine the checksums of two pieces, at any width.
@@ -83,7 +84,7 @@ fn try_stretch(
 // has no ending.
 fn line_start(listing: io.File, at: Size) -> Size? {
   if at == 0 { return 0 }
-  var text = [u8(0); rebuild.max_line_bytes]
+  var text = [u8(0); listings.max_line_bytes]
   size = listing.read_at(at - 1, edit text)
   at + try text[..size].find('\n')
 }
