@@ -49,7 +49,7 @@ type Rebuild {
 fn Rebuild.new(take listing: io.Reader, take original: io.Reader, done: Progress) -> Rebuild {
   Rebuild {
     listing,
-    original: Original(original, done.checksum),
+    original: Original(original, 0, done.checksum),
     output: Output(outputs.Sent.nothing_at(done.size)),
     coverage: Coverage(done.size),
     line_number: done.line_count,
