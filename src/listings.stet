@@ -1,13 +1,15 @@
 // Takes one line of a listing from its reader. This uses `fill`, since that's the read of which a
 // proof knows what it returns.
 import io
+import system
 import ./lines
-import ./model/meaning { line_at, line_end }
+import ./model/meaning { is_blank_from, line_at, line_end }
 
 // Far longer than any row. Without it, a binary file that's given as the listing could fill memory.
 pub const max_line_bytes = 4096
 
 pub type LineTooLong {}
+pub type NotBlank {}
 
 // Whether a reader that stops at `end` has only whole lines.
 pub spec fn is_line_boundary(listing: [u8], end: Int) -> Bool {
@@ -18,6 +20,7 @@ pub spec fn is_line_boundary(listing: [u8], end: Int) -> Bool {
 pub fn next_line(edit reader: io.Reader) -> lines.Line? {
   spec at = (old reader).position()
   claim reader.name == old reader.name and reader.end == old reader.end
+  claim if succeeds and result is some(:row(listed)) { listed.entry().is_well_formed() }
   claim every listing: List<u8> {
     if io.holds(reader.name, listing)
         and is_line_boundary(listing, reader.end)
@@ -55,4 +58,29 @@ pub fn next_line(edit reader: io.Reader) -> lines.Line? {
     lines.parse(if reader.position() == 0 { text.strip_prefix("\u{feff}") else text } else { text })
   reader.skip(size)
   line
+}
+
+// Reads all the lines that are left, and counts them.
+pub fn expect_only_blanks(edit reader: io.Reader, edit line_number: Size) {
+  proved require reader.end == system.no_limit
+  spec at = (old reader).position()
+  claim reader.name == old reader.name and reader.end == old reader.end
+  claim every listing: List<u8> {
+    if not fails io.Error(_) and io.holds(reader.name, listing) {
+      succeeds == is_blank_from(listing, at)
+    }
+  }
+
+  loop {
+    invariant reader.name == old reader.name and reader.end == old reader.end
+    invariant every listing: List<u8> {
+      if io.holds(reader.name, listing) {
+        is_blank_from(listing, reader.position()) == is_blank_from(listing, at)
+      }
+    }
+
+    line_number += 1
+    line = next_line(edit reader) else return
+    if line is not :blank { fail NotBlank {} }
+  }
 }

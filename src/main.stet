@@ -60,7 +60,7 @@ fn run_rebuild(listing: Path?, original: Path, out: Path) {
     if open_input_file(listing, out) is some(file) {
       stretches.write_file(file, io.open(original), draft)
     } else {
-      rebuild.write_file(
+      _ = rebuild.write_file(
         io.stdin(),
         io.reader(original),
         Progress {},
@@ -72,7 +72,7 @@ fn run_rebuild(listing: Path?, original: Path, out: Path) {
   if is_saved { return }
   io.save_with(
     out,
-    add => rebuild.write_file(
+    add => _ = rebuild.write_file(
       open_input(listing, out),
       io.reader(original),
       Progress {},

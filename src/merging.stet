@@ -23,6 +23,7 @@ pub const max_line_size = rows.max_text_size + " * ".size + max_count_digits + 2
 // Merges the lines at the start of `listing` with `original`, which starts at `offset`, and puts
 // their bytes in `out`. It also stops near the end of any of the three.
 pub simd fn merge_rows(listing: [u8], original: [u8], offset: Size, edit out: [u8]) -> Merged {
+  claim (result.size > 0) == (result.text_size > 0)
   claim result.text_size <= listing.size and result.size <= min(original.size, out.size)
 
   // The lines that it takes are at the right offsets, their columns agree, and these are their
@@ -35,7 +36,7 @@ pub simd fn merge_rows(listing: [u8], original: [u8], offset: Size, edit out: [u
   var line_count: Size = 0, at: Size = 0, size: Size = 0
   proof steps.no_lines_make_nothing(offset)
   while size <= limit - row_size and at <= listing.size - max_line_size {
-    invariant at <= listing.size and size <= limit
+    invariant at <= listing.size and size <= limit and (size > 0) == (at > 0)
     invariant makes(listing[..at], original[..size], offset, out[..size])
 
     spec done = out[..size]

@@ -17,7 +17,8 @@ pub type Coverage { pub readonly end: Size, spans: ProofOnly<List<Span>> }
     @spans.count(span => span.start <= byte < span.end) == if 0 <= byte < @end { 1 } else { 0 }
   }
 
-// The bytes before `start` count as one line, since they're checked elsewhere.
+// The bytes before `start` count as one line. `rebuild.write_file` claims nothing unless they were
+// rebuilt from the earlier lines, which its callers have to show.
 pub fn Coverage.new(start: Size = 0) -> Coverage {
   claim result.end == start
 

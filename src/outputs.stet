@@ -28,6 +28,13 @@ fn Sent.add(edit self, block: [u8], write: fn(Size, [u8]) fails io.Error) {
   (@end, @bytes) = (@end + block.size, proof_only(@bytes + block))
 }
 
+pub fn Sent.followed_by(self, next: Sent) -> Sent {
+  require next.start == @end
+  claim result.start == @start and result.bytes == @bytes + next.bytes
+
+  Sent { start: @start, end: next.end, bytes: proof_only(@bytes + next.bytes) }
+}
+
 // The first `filled` bytes of `buffer` come after those that are written. The buffer is a row
 // longer than a block, since a row may cross a block's end.
 pub type Output { pub readonly sent: Sent, buffer: List<u8>, block_size: Step, filled: Size = 0 }

@@ -1,36 +1,61 @@
 // Reads an edited listing beside its original, and writes the bytes that the listing asks for.
+part proofs/rebuild
+
+import crc
 import io
 import system
 import ./columns
 import ./lines { ListedRow }
 import ./listings
 import ./merging
+import ./model/meaning { prepend, rebuilt, rebuilt_from, row_asked, tail }
+import ./model/reading
+import ./model/steps { makes }
 import ./offsets { Coverage }
 import ./originals { Original }
-import ./outputs { Output }
+import ./outputs { Output, Sent }
 import ./rows { Row, row_size }
 
 // What's wrong with the listing has been reported.
 pub type Refused {}
 
-type Problem = no_end | text_after_end | wrong_original(name: Text)
+type Problem = no_end | wrong_original(name: Text)
 
 // Rows that have been worked out, but not written yet.
 type Fold { row: Row, size: lines.RowSize, count: lines.Count }
 
-// How many of the listing's bytes and lines have been accepted, and the size and checksum of the
-// part of the original that they stand for.
-pub data Progress { text_size: Size = 0, line_count: Size = 0, size: Size = 0, checksum: u32 = 0 }
+// How many of the listing's bytes and lines have been accepted, what was written for them, and the
+// checksum of the same part of the original.
+pub data Progress {
+  text_size: Size = 0,
+  line_count: Size = 0,
+  sent: Sent = Sent.nothing_at(0),
+  checksum: u32 = 0,
+} where sent.start == 0
 
-// Some lines that were accepted by themselves: where they are in the listing, and the part of the
-// original that they stand for, with its checksum.
-pub data Stretch {
-  text_start: Size,
-  text_end: Size,
-  line_count: Size,
-  start: Size,
-  end: Size,
+pub spec fn Progress.is_right(self, listing: [u8], original: [u8]) -> Bool {
+  opaque
+
+  is_rebuilt(listing, 0, @text_size, original, @sent, @checksum)
+}
+
+// Some lines that were accepted by themselves: where they are in the listing, what was written for
+// them, and the checksum of the same part of the original.
+pub data Stretch { text_start: Size, text_end: Size, line_count: Size, sent: Sent, checksum: u32 }
+
+// Whether the lines from `at` up to `next` ask for what was sent, and the same part of the original
+// has this checksum.
+pub spec fn is_rebuilt(
+  listing: [u8],
+  at: Int,
+  next: Int,
+  original: [u8],
+  sent: Sent,
   checksum: u32,
+) -> Bool {
+  steps.leads(listing, at, next, original, sent.start, sent.bytes)
+    and sent.end <= original.size
+    and checksum == crc.crc32_of(0, original[sent.start..sent.end])
 }
 
 type Rebuild {
@@ -45,14 +70,21 @@ type Rebuild {
   // count could fill the disk before it was refused.
   pending: Fold? = none,
 }
+  claim every method { @setup() == (old self).setup() }
 
-fn Rebuild.new(take listing: io.Reader, take original: io.Reader, done: Progress) -> Rebuild {
+fn Rebuild.new(
+  take listing: io.Reader,
+  take original: io.Reader,
+  sent: Sent,
+  checksum: u32 = 0,
+  line_number: Size = 0,
+) -> Rebuild {
   Rebuild {
     listing,
-    original: Original(original, 0, done.checksum),
-    output: Output(outputs.Sent.nothing_at(done.size)),
-    coverage: Coverage(done.size),
-    line_number: done.line_count,
+    original: Original(original, sent.start, checksum),
+    output: Output(sent),
+    coverage: Coverage(sent.end),
+    line_number,
   }
 }
 
@@ -66,18 +98,44 @@ pub fn write_file(
   take original: io.Reader,
   done: Progress,
   write: fn(Size, [u8]) fails io.Error,
-) {
+) -> Sent {
+  proved require listing.position() == done.text_size and listing.end == system.no_limit
+  proved require original.position() == done.sent.end and original.end == system.no_limit
+
+  // It writes just the file that the listing asks for, and refuses only if there's none.
+  claim every text: List<u8> {
+    every file: List<u8> {
+      if io.holds(listing.name, text)
+          and io.holds(original.name, file)
+          and done.is_right(text, file) {
+        (if succeeds { result.start == 0 and rebuilt(text, file) == result.bytes })
+          and (if fails Refused(_) { rebuilt(text, file) is none })
+      }
+    }
+  }
+
   // A listing is never accepted once a row has disagreed, or a line has been out of place.
   claim if succeeds { columns.merge_row never failed _ }
   claim if succeeds {
     Coverage.place never failed _ and Coverage.check never failed _
   }
 
-  var rebuild = Rebuild(listing, original, done)
+  var rebuild = Rebuild(listing, original, done.sent, done.checksum, done.line_count)
+  prove every text: List<u8> {
+    every file: List<u8> {
+      if done.is_right(text, file) {
+        rebuild.is_in_step(text, file) and rebuild.outcome(text, file) == rebuilt(text, file)
+      }
+    }
+  } by {
+    unfold done.is_right(text, file)
+  }
+
   rebuild.run(write) catch e {
     rebuild.report(match e {
       lines.Mistake(mistake) => copy mistake.message
       listings.LineTooLong(_) => "the line is too long to be part of a listing"
+      listings.NotBlank(_) => "the listing goes on after its end line"
       offsets.Misplaced(misplaced) => describe_misplaced(misplaced)
       Problem(problem) => describe_problem(problem)
       io.Error(error) => fail error
@@ -87,6 +145,7 @@ pub fn write_file(
   }
 
   if rebuild.has_conflicts { fail Refused {} }
+  rebuild.output.sent
 }
 
 // Rebuilds some whole lines from the middle of a listing. Returns none, and reports nothing, if any
@@ -105,7 +164,7 @@ pub fn try_stretch(
   start = try first_offset(edit listing)
   original_size = original.size()
   if start > original_size { return none }
-  var rebuild = Rebuild(listing, original.reader(at: start), Progress { size: start })
+  var rebuild = Rebuild(listing, original.reader(at: start), Sent.nothing_at(start))
   is_accepted = rebuild.run_stretch(original_size, write) catch e {
     match e {
       io.Error(error) => fail error
@@ -118,8 +177,7 @@ pub fn try_stretch(
     text_start,
     text_end: rebuild.listing.position(),
     line_count: rebuild.line_number,
-    start,
-    end: rebuild.coverage.end,
+    sent: rebuild.output.sent,
     checksum: rebuild.original.checksum,
   }
 }
@@ -154,12 +212,38 @@ fn Rebuild.run_stretch(
 }
 
 fn Rebuild.run(edit self, write: fn(Size, [u8]) fails io.Error) {
+  proved require not @has_conflicts and @original.start == 0 and @listing.end == system.no_limit
   claim if succeeds and not @has_conflicts { columns.merge_row never failed _ }
   claim if succeeds {
     Coverage.place never failed _ and Coverage.check never failed _
   }
 
+  claim every text: List<u8> {
+    every file: List<u8> {
+      if not fails io.Error(_) and (old self).reads(text, file) {
+        if succeeds and not @has_conflicts {
+          (old self).outcome(text, file) == @output.sent.bytes
+        } else {
+          (old self).outcome(text, file) is none
+        }
+      }
+    }
+  }
+
   loop {
+    invariant @setup() == (old self).setup()
+    invariant every text: List<u8> {
+      every file: List<u8> {
+        if (old self).reads(text, file) {
+          if @has_conflicts {
+            (old self).outcome(text, file) is none
+          } else {
+            @follows(old self, text, file)
+          }
+        }
+      }
+    }
+
     @merge_usual_lines(write)
     line = @next_line() else fail Problem.no_end
     match line {
@@ -168,22 +252,48 @@ fn Rebuild.run(edit self, write: fn(Size, [u8]) fails io.Error) {
         @has_conflicts = true
         @report(describe_conflict(listed.offset, conflict))
       }
-      :end(offset, checksum) => {
-        @coverage.check(offset)
-        if @original.finish() != checksum { fail Problem.wrong_original(@original.name()) }
-        break
+      :end(offset, checksum) => return @accept_end(offset, checksum, write)
+    }
+  }
+}
+
+// Checks the end line and all that follows it, and only then writes the last bytes.
+fn Rebuild.accept_end(
+  edit self,
+  offset: Size,
+  checksum: u32,
+  write: fn(Size, [u8]) fails io.Error,
+) {
+  proved require @original.start == 0 and @listing.end == system.no_limit
+  claim if succeeds { Coverage.check never failed _ }
+  claim @has_conflicts == old @has_conflicts
+  claim every text: List<u8> {
+    every file: List<u8> {
+      if not fails io.Error(_) and (old self).reads(text, file) {
+        outcome = (old self).outcome_after(:end(offset, checksum), text, file)
+        if succeeds { outcome == @output.sent.bytes } else { outcome is none }
       }
     }
   }
 
-  while @next_line() is some(line) {
-    if line is not :blank { fail Problem.text_after_end }
+  @coverage.check(offset)
+  if @original.finish() != checksum { fail Problem.wrong_original(@original.name()) }
+  prove every text: List<u8> {
+    every file: List<u8> {
+      if (old self).reads(text, file) { checksum == crc.crc32_of(0, file) }
+    }
+  } by {
+    prove file[0..] == file
   }
 
+  listings.expect_only_blanks(edit @listing, edit @line_number)
   @finish(write)
 }
 
 fn Rebuild.finish(edit self, write: fn(Size, [u8]) fails io.Error) {
+  claim if succeeds { @output.sent.bytes == (old self).bytes() }
+  claim @has_conflicts == old @has_conflicts
+
   @write_pending(write)
   @output.finish(write)
 }
@@ -196,29 +306,124 @@ fn Rebuild.merge_usual_lines(edit self, write: fn(Size, [u8]) fails io.Error) {
 
   claim @has_conflicts == old @has_conflicts
 
+  claim every text: List<u8> {
+    every file: List<u8> {
+      if not fails io.Error(_) and (old self).reads(text, file) {
+        succeeds
+          and @follows(old self, text, file)
+          and @coverage.end <= max(old @coverage.end, file.size)
+      }
+    }
+  }
+
   // The line after a fold is parsed, since it has to confirm the count before the fold is written.
   if @pending is some(fold) and fold.count > 1 { return }
   @write_pending(write)
-  loop {
-    _ = @listing.fill(merging.max_line_size)
-    @original.fill(row_size)
-    merged = merging.merge_rows(
-      @listing.buffered(),
-      @original.buffered(),
-      @coverage.end,
-      edit @output.room(),
-    )
-    if merged.size == 0 { return }
-    @coverage.place(@coverage.end, 1, merged.size)
-    @output.advance(merged.size, write)
-    @original.skip(merged.size)
-    @listing.skip(merged.text_size)
-    @line_number += merged.line_count
+  while @merge_buffered_lines(write) {
+    invariant @setup() == (old self).setup() and @pending is none
+    invariant every text: List<u8> {
+      every file: List<u8> {
+        if (old self).reads(text, file) {
+          @follows(old self, text, file) and @coverage.end <= max(old @coverage.end, file.size)
+        }
+      }
+    }
   }
 }
 
+// Returns false if the fast path doesn't take the next line.
+inline fn Rebuild.merge_buffered_lines(edit self, write: fn(Size, [u8]) fails io.Error) -> Bool {
+  proved require @pending is none
+  claim if succeeds { @pending is none and Coverage.place never failed _ }
+  claim @has_conflicts == old @has_conflicts
+  claim every text: List<u8> {
+    every file: List<u8> {
+      if not fails io.Error(_) and (old self).reads(text, file) {
+        succeeds
+          and @follows(old self, text, file)
+          and @coverage.end <= max(old @coverage.end, file.size)
+      }
+    }
+  }
+
+  _ = @listing.fill(merging.max_line_size)
+  @original.fill(row_size)
+  spec (at, offset, before) = (@listing.position(), @coverage.end, @output.bytes())
+  merged = merging.merge_rows(
+    @listing.buffered(),
+    @original.buffered(),
+    @coverage.end,
+    edit @output.room(),
+  )
+  prove @output.bytes() == before
+  if merged.size == 0 { return false }
+  spec bytes = @output.spare()[..merged.size]
+  prove makes(
+    @listing.buffered()[..merged.text_size],
+    @original.buffered()[..merged.size],
+    offset,
+    bytes,
+  )
+  prove every text: List<u8> {
+    every file: List<u8> {
+      if (old self).reads(text, file) {
+        offset + merged.size <= file.size
+          and goes_on(before, text, at, at + merged.text_size, file, offset, bytes)
+      }
+    }
+  } by {
+    merged_lines_go_on(
+      before,
+      text,
+      at,
+      @listing.buffered(),
+      merged.text_size,
+      file,
+      offset,
+      @original.buffered(),
+      bytes,
+    )
+  }
+
+  @coverage.place(@coverage.end, 1, merged.size)
+  @output.advance(merged.size, write)
+  @original.skip(merged.size)
+  @listing.skip(merged.text_size)
+  @line_number += merged.line_count
+  prove @output.bytes() == before + bytes and @listing.position() == at + merged.text_size
+  true
+}
+
 fn Rebuild.next_line(edit self) -> lines.Line? {
+  claim @has_conflicts == old @has_conflicts and @coverage.end == old @coverage.end
+  claim if succeeds and result is some(:row(listed)) { listed.entry().is_well_formed() }
+  claim every text: List<u8> {
+    every file: List<u8> {
+      if not fails io.Error(_) and (old self).reads(text, file) {
+        if fails {
+          (old self).outcome(text, file) is none
+        } else if result is some(line) {
+          @is_in_step(text, file)
+            and (old self).outcome(text, file) == @outcome_after(line.reading(), text, file)
+        } else {
+          @listing.end < text.size or (old self).outcome(text, file) is none
+        }
+      }
+    }
+  }
+
+  spec at = @listing.position()
   @line_number += 1
+  prove every text: List<u8> {
+    every file: List<u8> {
+      if (old self).reads(text, file) {
+        @outcome(text, file) == outcome_of_line(@bytes(), text, at, file, @coverage.end)
+      }
+    }
+  } by {
+    line_decides(@bytes(), text, at, file, @coverage.end)
+  }
+
   listings.next_line(edit @listing)
 }
 
@@ -232,9 +437,35 @@ fn Rebuild.add_row(edit self, listed: ListedRow, write: fn(Size, [u8]) fails io.
 
   claim @has_conflicts == old @has_conflicts
 
+  spec entry = listed.entry()
+  proved require entry.is_well_formed()
+  claim if succeeds { @coverage.end == entry.end() }
+  claim every text: List<u8> {
+    every file: List<u8> {
+      if not fails io.Error(_) and (old self).reads(text, file) {
+        outcome = (old self).outcome_after(:row(entry), text, file)
+        if succeeds {
+          @is_in_step(text, file) and @outcome(text, file) == outcome
+        } else {
+          outcome is none
+        }
+      }
+    }
+  }
+
   @coverage.place(listed.offset, listed.size, listed.count)
   @write_pending(write)
   @original.fill(listed.size)
+  prove every text: List<u8> {
+    every file: List<u8> {
+      if (old self).reads(text, file) {
+        row_asked(entry, @original.buffered()) == row_asked(entry, tail(file, listed.offset))
+      }
+    }
+  } by {
+    only_its_own_bytes_matter(entry, @original.buffered(), tail(file, listed.offset))
+  }
+
   row = columns.merge_row(@original.buffered(), listed) catch conflict {
     @original.skip(listed.size * listed.count)
     fail conflict
@@ -242,9 +473,12 @@ fn Rebuild.add_row(edit self, listed: ListedRow, write: fn(Size, [u8]) fails io.
 
   @original.skip(listed.size * listed.count)
   @pending = Fold { row, size: listed.size, count: listed.count }
+  prove @bytes() == (old self).bytes() + row[..listed.size].repeat(listed.count)
 }
 
 fn Rebuild.write_pending(edit self, write: fn(Size, [u8]) fails io.Error) {
+  claim if succeeds { @pending is none and @bytes() == (old self).bytes() }
+
   fold = @pending.take() else return
   @output.repeat(fold.row[..fold.size], fold.count, write)
 }
@@ -271,7 +505,6 @@ fn describe_misplaced(misplaced: offsets.Misplaced) -> Text {
 fn describe_problem(problem: Problem) -> Text {
   match problem {
     :no_end => "the listing stops without its end line"
-    :text_after_end => "the listing goes on after its end line"
     :wrong_original(name) => "this listing wasn't made from {name}, or that file has changed"
   }
 }

@@ -24,9 +24,9 @@ pub fn write_file(
   stretch_size: Step = 16 << 20,
 ) {
   done = write_most(listing, original, draft, stretch_size)
-  rebuild.write_file(
+  _ = rebuild.write_file(
     listing.reader(at: done.text_size),
-    original.reader(at: done.size),
+    original.reader(at: done.sent.end),
     done,
     (at, block) => draft.write_at(at, block),
   )
@@ -55,7 +55,7 @@ fn write_most(listing: io.File, original: io.File, draft: Draft, stretch_size: S
     stopped.progress
   }
 
-  draft.cut_to(progress.size)
+  draft.cut_to(progress.sent.end)
   progress
 }
 
@@ -94,18 +94,23 @@ fn join(earlier: Progress, next: Stretch?) -> Progress? {
   // No byte and no line is in two stretches, or left out between them.
   claim (result is not none)
     == (next is some(stretch)
-      and stretch.start == earlier.size
+      and stretch.sent.start == earlier.sent.end
       and stretch.text_start == earlier.text_size)
   claim if result is some(joined) and next is some(stretch) {
-    joined.size == stretch.end and joined.text_size == stretch.text_end
+    joined.sent.end == stretch.sent.end and joined.text_size == stretch.text_end
   }
 
   stretch = try next
-  if stretch.start != earlier.size or stretch.text_start != earlier.text_size { return none }
+  if stretch.sent.start != earlier.sent.end or stretch.text_start != earlier.text_size {
+    return none
+  }
+
   Progress {
     text_size: stretch.text_end,
     line_count: earlier.line_count + stretch.line_count,
-    size: stretch.end,
-    checksum: u32(crc32.combine(earlier.checksum, stretch.checksum, stretch.end - stretch.start)),
+    sent: earlier.sent.followed_by(stretch.sent),
+    checksum: u32(
+      crc32.combine(earlier.checksum, stretch.checksum, stretch.sent.end - stretch.sent.start)
+    ),
   }
 }

@@ -83,7 +83,7 @@ test "the stretches cover all but the end of a good listing, and have its checks
   expect drafts.try_save("out", draft => {
     done = write_most(io.open("listing"), io.open("in"), draft, 10_000)
     expect done.text_size > io.open("listing").size() - 10_000
-    expect done.checksum == crc.crc32(0, file[..done.size])
+    expect done.checksum == crc.crc32(0, file[..done.sent.end])
   })
 
   expect outcome(10_000) == (file, [])
