@@ -4,14 +4,11 @@
 // Nothing is reported here. At the first stretch that has a mistake, or doesn't fit, this stops and
 // leaves the rest to `rebuild.write_file`, so the reports are those of a run on one core.
 import cores
-import crc
 import io
+import ./checksums
 import ./drafts { Draft, Step }
 import ./listings
 import ./rebuild { Progress, Stretch }
-
-// CRC-32's polynomial. Only `Crc64` can combine the checksums of two pieces, at any width.
-const crc32 = crc.Crc64.of(0xedb8_8320)
 
 // Ends the fold early.
 type Stopped { progress: Progress }
@@ -109,8 +106,10 @@ fn join(earlier: Progress, next: Stretch?) -> Progress? {
     text_size: stretch.text_end,
     line_count: earlier.line_count + stretch.line_count,
     sent: earlier.sent.followed_by(stretch.sent),
-    checksum: u32(
-      crc32.combine(earlier.checksum, stretch.checksum, stretch.sent.end - stretch.sent.start)
+    checksum: checksums.combine(
+      earlier.checksum,
+      stretch.checksum,
+      stretch.sent.end - stretch.sent.start,
     ),
   }
 }

@@ -1,3 +1,4 @@
+import crc
 import sim
 import system { FakeDisk, FakeLog }
 import ./plain { Pieces, file_of, long_file, plain_listing }
