@@ -58,7 +58,7 @@ fn run_dump(file: Path?, out: Path?) {
 fn run_rebuild(listing: Path?, original: Path, out: Path) {
   is_saved = drafts.try_save(out, draft => {
     if open_input_file(listing, out) is some(file) {
-      stretches.write_file(file, io.open(original), draft)
+      _ = stretches.write_file(file, io.open(original), draft)
     } else {
       _ = rebuild.write_file(
         io.stdin(),

@@ -43,6 +43,12 @@ pub spec fn Progress.is_right(self, listing: [u8], original: [u8]) -> Bool {
 // them, and the checksum of the same part of the original.
 pub data Stretch { text_start: Size, text_end: Size, line_count: Size, sent: Sent, checksum: u32 }
 
+pub spec fn Stretch.is_right(self, listing: [u8], original: [u8]) -> Bool {
+  opaque
+
+  is_rebuilt(listing, @text_start, @text_end, original, @sent, @checksum)
+}
+
 // Whether the lines from `at` up to `next` ask for what was sent, and the same part of the original
 // has this checksum.
 pub spec fn is_rebuilt(
@@ -160,11 +166,36 @@ pub fn try_stretch(
     columns.merge_row never failed _ and Coverage.place never failed _
   }
 
+  claim every text: List<u8> {
+    every file: List<u8> {
+      if succeeds
+          and result is some(stretch)
+          and io.holds(listing.name, text)
+          and io.holds(original.name, file)
+          and listings.is_line_boundary(text, listing.end) {
+        stretch.is_right(text, file)
+      }
+    }
+  }
+
   text_start = listing.position()
   start = try first_offset(edit listing)
   original_size = original.size()
   if start > original_size { return none }
   var rebuild = Rebuild(listing, original.reader(at: start), Sent.nothing_at(start))
+  proof crc.crc32_of_concatenation(0, [], [])
+  spec at_first = rebuild
+  prove at_first.listing.position() == text_start and at_first.bytes() == []
+  prove every text: List<u8> {
+    every file: List<u8> {
+      if io.holds(original.name, file) and listings.is_line_boundary(text, rebuild.listing.end) {
+        original_size == file.size and at_first.is_in_step(text, file)
+      }
+    }
+  } by {
+    prove file[start..start] == []
+  }
+
   is_accepted = rebuild.run_stretch(original_size, write) catch e {
     match e {
       io.Error(error) => fail error
@@ -184,6 +215,10 @@ pub fn try_stretch(
 
 // Looks at the offset of the first line that isn't blank, without taking it from the reader.
 fn first_offset(edit listing: io.Reader) -> Size? {
+  claim listing.position() == (old listing).position()
+    and listing.name == old listing.name
+    and listing.end == old listing.end
+
   _ = listing.fill(listings.max_line_bytes)
   text = listing.buffered()
   word = try (text.strip_prefix("\u{feff}") else text).words().first()
@@ -195,7 +230,39 @@ fn Rebuild.run_stretch(
   original_size: Size,
   write: fn(Size, [u8]) fails io.Error,
 ) -> Bool {
+  claim if succeeds and result {
+    columns.merge_row never failed _ and Coverage.place never failed _
+  }
+
+  claim every text: List<u8> {
+    every file: List<u8> {
+      if succeeds
+          and result
+          and old @coverage.end <= original_size
+          and original_size == file.size
+          and (old self).reads(text, file) {
+        @original.is_at(file, @output.sent.end)
+          and @output.sent.end <= file.size
+          and (old self).outcome(text, file) == prepend(
+            @output.sent.bytes,
+            rebuilt_from(text, @listing.position(), file, @output.sent.end),
+          )
+      }
+    }
+  }
+
   loop {
+    invariant @setup() == (old self).setup()
+    invariant every text: List<u8> {
+      every file: List<u8> {
+        if old @coverage.end <= original_size
+            and original_size == file.size
+            and (old self).reads(text, file) {
+          @follows(old self, text, file) and @coverage.end <= file.size
+        }
+      }
+    }
+
     @merge_usual_lines(write)
     if @listing.fill(1) == 0 { break }
     line = @next_line() else return false

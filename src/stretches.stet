@@ -4,14 +4,28 @@
 // Nothing is reported here. At the first stretch that has a mistake, or doesn't fit, this stops and
 // leaves the rest to `rebuild.write_file`, so the reports are those of a run on one core.
 import cores
+import crc
 import io
 import ./checksums
 import ./drafts { Draft, Step }
 import ./listings
+import ./model/meaning { rebuilt }
+import ./model/steps
+import ./outputs { Sent }
 import ./rebuild { Progress, Stretch }
 
-// Ends the fold early.
-type Stopped { progress: Progress }
+// Set at the first stretch that doesn't fit, so that the later ones are skipped. A fold that failed
+// would stop too, but a proof can't follow one.
+type Flag { is_raised: Bool = false }
+
+fn Flag.set(edit self) { @is_raised = true }
+fn Flag.is_set(self) -> Bool { @is_raised }
+
+locked port Stop = Flag { set, is_set }
+
+spec fn reads(listing: io.File, text: [u8], original: io.File, file: [u8]) -> Bool {
+  io.holds(listing.name, text) and io.holds(original.name, file)
+}
 
 // Does what `rebuild.write_file` does.
 pub fn write_file(
@@ -19,9 +33,19 @@ pub fn write_file(
   original: io.File,
   draft: Draft,
   stretch_size: Step = 16 << 20,
-) {
+) -> Sent {
+  // It writes just the file that the listing asks for, and refuses only if there's none.
+  claim every text: List<u8> {
+    every file: List<u8> {
+      if reads(listing, text, original, file) {
+        (if succeeds { result.start == 0 and rebuilt(text, file) == result.bytes })
+          and (if fails rebuild.Refused(_) { rebuilt(text, file) is none })
+      }
+    }
+  }
+
   done = write_most(listing, original, draft, stretch_size)
-  _ = rebuild.write_file(
+  rebuild.write_file(
     listing.reader(at: done.text_size),
     original.reader(at: done.sent.end),
     done,
@@ -32,28 +56,60 @@ pub fn write_file(
 // Returns how far it got, and leaves just those bytes in the draft. That never includes the last
 // stretch, which has the end line.
 fn write_most(listing: io.File, original: io.File, draft: Draft, stretch_size: Step) -> Progress {
+  claim every text: List<u8> {
+    every file: List<u8> {
+      if succeeds and reads(listing, text, original, file) { result.is_right(text, file) }
+    }
+  }
+
+  // What later stretches wrote doesn't stay in the draft.
+  claim if succeeds {
+    try_stretch never called or Draft.cut_to(size: result.sent.end) returned _
+  }
+
+  nothing = no_progress()
   (listing_stat, original_stat) = (listing.stat(), original.stat())
   count = listing_stat.size / stretch_size
   if listing_stat.kind is not :file or original_stat.kind is not :file or count < 2 {
-    return Progress {}
+    return nothing
   }
 
   // A file takes one write at a time, so more cores than this would only wait and use memory.
   cores.at_most(8)
-  progress = cores.fold(
-    List.filled_by(count, index => index * stretch_size),
-    :in_order,
-    Progress {},
-    at => try_stretch(listing, at, at + stretch_size, original, draft),
-    (edit progress, take stretch) => {
-      progress = join(progress, stretch) else fail Stopped { progress }
-    },
-  ) catch Stopped(stopped) {
-    stopped.progress
+  progress = with Stop = Flag {} {
+    cores.fold(
+      List.filled_by(count, index => index * stretch_size),
+      :in_order,
+      nothing,
+      at => try_stretch(listing, at, at + stretch_size, original, draft),
+      (edit progress, take stretch) => add(edit progress, stretch),
+    )
   }
 
   draft.cut_to(progress.sent.end)
   progress
+}
+
+fn no_progress() -> Progress {
+  claim every text: List<u8> {
+    every file: List<u8> { result.is_right(text, file) }
+  }
+
+  proof crc.crc32_of_concatenation(0, [], [])
+  Progress {}
+}
+
+fn add(edit progress: Progress, next: Stretch?) {
+  claim every text: List<u8> {
+    every file: List<u8> {
+      if (old progress).is_right(text, file)
+          and (if next is some(stretch) { stretch.is_right(text, file) }) {
+        progress.is_right(text, file)
+      }
+    }
+  }
+
+  if join(progress, next) is some(joined) { progress = joined } else { Stop.set() }
 }
 
 // Rebuilds the lines that start from `from` up to `to` in the listing.
@@ -64,6 +120,15 @@ fn try_stretch(
   original: io.File,
   draft: Draft,
 ) -> Stretch? {
+  claim every text: List<u8> {
+    every file: List<u8> {
+      if succeeds and result is some(stretch) and reads(listing, text, original, file) {
+        stretch.is_right(text, file)
+      }
+    }
+  }
+
+  if Stop.is_set() { return none }
   (start, end) = (try line_start(listing, from), try line_start(listing, to))
   if end < start { return none }
 
@@ -80,10 +145,16 @@ fn try_stretch(
 // Returns where the first line at or after `at` starts, or none if the one before is too long or
 // has no ending.
 fn line_start(listing: io.File, at: Size) -> Size? {
+  claim every text: List<u8> {
+    if succeeds and result is some(start) and io.holds(listing.name, text) {
+      listings.is_line_boundary(text, start)
+    }
+  }
+
   if at == 0 { return 0 }
-  var text = [u8(0); listings.max_line_bytes]
-  size = listing.read_at(at - 1, edit text)
-  at + try text[..size].find('\n')
+  var bytes = [u8(0); listings.max_line_bytes]
+  size = listing.read_at(at - 1, edit bytes)
+  at + try bytes[..size].find('\n')
 }
 
 // Returns none unless the stretch goes on just where the earlier ones stop, in both files.
@@ -97,12 +168,23 @@ fn join(earlier: Progress, next: Stretch?) -> Progress? {
     joined.sent.end == stretch.sent.end and joined.text_size == stretch.text_end
   }
 
+  claim every text: List<u8> {
+    every file: List<u8> {
+      if result is some(joined)
+          and next is some(stretch)
+          and earlier.is_right(text, file)
+          and stretch.is_right(text, file) {
+        joined.is_right(text, file)
+      }
+    }
+  }
+
   stretch = try next
   if stretch.sent.start != earlier.sent.end or stretch.text_start != earlier.text_size {
     return none
   }
 
-  Progress {
+  joined = Progress {
     text_size: stretch.text_end,
     line_count: earlier.line_count + stretch.line_count,
     sent: earlier.sent.followed_by(stretch.sent),
@@ -112,4 +194,26 @@ fn join(earlier: Progress, next: Stretch?) -> Progress? {
       stretch.sent.end - stretch.sent.start,
     ),
   }
+
+  prove every text: List<u8> {
+    every file: List<u8> {
+      if earlier.is_right(text, file) and stretch.is_right(text, file) {
+        joined.is_right(text, file)
+      }
+    }
+  } by {
+    unfold earlier.is_right(text, file)
+    unfold stretch.is_right(text, file)
+    unfold joined.is_right(text, file)
+    (middle, end) = (stretch.sent.start, stretch.sent.end)
+    steps.prepends_add_up(
+      earlier.sent.bytes,
+      stretch.sent.bytes,
+      meaning.rebuilt_from(text, stretch.text_end, file, end),
+    )
+    checksums.combines(file[0..middle], file[middle..end])
+    prove file[0..middle] + file[middle..end] == file[0..end]
+  }
+
+  joined
 }

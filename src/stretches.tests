@@ -10,7 +10,7 @@ fn outcome(stretch_size: Step) -> (List<u8>?, List<Text>) {
   io.remove("out")
   earlier = Log.lines.size
   _ = drafts.try_save("out", draft => {
-    write_file(io.open("listing"), io.open("in"), draft, stretch_size)
+    _ = write_file(io.open("listing"), io.open("in"), draft, stretch_size)
   }) catch rebuild.Refused(_) {
     false
   }
