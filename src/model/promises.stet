@@ -3,6 +3,7 @@ import crc
 import ./layout { shown }
 import ./meaning { byte_asked, is_blank_from, line_at, line_end, rebuilt, rebuilt_from }
 import ./reading { Entry }
+import ./steps
 
 pub spec fn is_line_start(listing: [u8], at: Int) -> Bool {
   0 <= at < listing.size and (at == 0 or listing[at - 1] == '\n')
@@ -61,7 +62,7 @@ pub proof fn edits_end_up_in_the_file(
   row_is_reached(listing, 0, original, 0, file, at, entry)
   unfold rebuilt_from(listing, at, original, entry.offset)
   if meaning.row_asked(entry, meaning.tail(original, entry.offset)) is some(row) {
-    copy_in_repeat(row, entry.count, fold, index)
+    steps.copy_in_repeat(row, entry.count, fold, index)
     prove now == row[index]
     prove byte_asked(was, entry.digits[index], entry.characters[index]) == row[index]
   }
@@ -192,12 +193,4 @@ proof fn one_checksum(listing: [u8], from: Int, original: [u8], other: [u8], off
     end = if line_at(listing, from) is some(:row(entry)) { entry.end() } else { offset }
     one_checksum(listing, line_end(listing, from), original, other, end)
   }
-}
-
-pub proof fn copy_in_repeat(row: [u8], count: Int, fold: Int, index: Int) {
-  require 0 <= fold < count, 0 <= index < row.size
-  decreases count
-  claim row.repeat(count).get(row.size * fold + index) == row[index]
-
-  if fold < count - 1 { copy_in_repeat(row, count - 1, fold, index) }
 }

@@ -153,3 +153,11 @@ pub proof fn lines_lead(
 
   unfold makes(lines, part, offset, bytes)
 }
+
+pub proof fn copy_in_repeat(row: [u8], count: Int, fold: Int, index: Int) {
+  require 0 <= fold < count, 0 <= index < row.size
+  decreases count
+  claim row.repeat(count).get(row.size * fold + index) == row[index]
+
+  if fold < count - 1 { copy_in_repeat(row, count - 1, fold, index) }
+}

@@ -1,0 +1,218 @@
+// The listing that a dump gives a file, and the proof that it rebuilds that file.
+import crc
+import ./layout { hex_text, row_text, shown, width_of }
+import ./meaning { rebuilt, rebuilt_from }
+import ./reading { Entry, max_file_size }
+import ./steps
+
+pub spec fn listing_of(file: [u8]) -> List<u8> { lines_from(file, 0, repeated_byte(0, 16), 0) }
+
+// The lines from `offset` on, when `count` copies of `row` have been seen there so far.
+pub spec fn lines_from(file: [u8], offset: Int, row: [u8], count: Int) -> List<u8> {
+  opaque
+
+  require offset >= 0, count >= 0
+  decreases file.size - (offset + 16 * count)
+
+  next = offset + 16 * count
+  if next + 16 > file.size {
+    return run_line(offset, row, count)
+      + last_lines(next, meaning.tail(file, next), crc.crc32_of(0, file))
+  }
+
+  if file[next..next + 16] == row { return lines_from(file, offset, row, count + 1) }
+  run_line(offset, row, count) + lines_from(file, next, file[next..next + 16], 1)
+}
+
+pub spec fn run_line(offset: Int, row: [u8], count: Int) -> List<u8> {
+  opaque
+
+  claim if count <= 0 { result == [] }
+
+  if count <= 0 { [] } else { row_text(offset, row) + count_text(count) + ['\n'] }
+}
+
+pub spec fn count_text(count: Int) -> List<u8> {
+  if count > 1 { " * ".bytes + decimal(count) } else { [] }
+}
+
+// The short row, if any bytes are left, and the end line.
+pub spec fn last_lines(offset: Int, rest: [u8], checksum: Int) -> List<u8> {
+  run_line(offset, rest, min(rest.size, 1)) + end_line(offset + rest.size, checksum)
+}
+
+pub spec fn end_line(size: Int, checksum: Int) -> List<u8> {
+  opaque
+
+  hex_text(size, width_of(size)) + "  end, original crc32 ".bytes + hex_text(checksum, 8) + ['\n']
+}
+
+// A listing that hasn't been edited is accepted, and gives the file back exactly.
+pub proof fn an_unedited_listing_rebuilds_the_file(file: [u8]) {
+  require file.size <= max_file_size
+  claim rebuilt(listing_of(file), file) == file
+
+  lines_read_back(listing_of(file), 0, file, 0, repeated_byte(0, 16), 0)
+}
+
+proof fn lines_read_back(listing: [u8], at: Int, file: [u8], offset: Int, row: [u8], count: Int) {
+  spec next = offset + 16 * count
+
+  require 0 <= offset, 0 <= count, next <= file.size <= max_file_size, row.size == 16
+  require file[offset..next] == row.repeat(count)
+  require 0 <= at <= listing.size, listing[at..] == lines_from(file, offset, row, count)
+  decreases file.size - next
+
+  claim rebuilt_from(listing, at, file, offset) == file[offset..]
+
+  unfold lines_from(file, offset, row, count)
+  if next + 16 <= file.size and file[next..next + 16] == row {
+    prove file[offset..next + 16] == file[offset..next] + row
+    lines_read_back(listing, at, file, offset, row, count + 1)
+  } else {
+    line = run_line(offset, row, count)
+    prove listing[at..][..line.size] == line
+    run_reads_back(listing, at, file, offset, row, count)
+    if next + 16 <= file.size {
+      prove listing[at..][line.size..] == lines_from(file, next, file[next..next + 16], 1)
+      lines_read_back(listing, at + line.size, file, next, file[next..next + 16], 1)
+    } else {
+      prove listing[at..][line.size..] == last_lines(next, file[next..], crc.crc32_of(0, file))
+      last_lines_read_back(listing, at + line.size, file, next)
+    }
+
+    prove file[offset..next] + file[next..] == file[offset..]
+  }
+}
+
+proof fn last_lines_read_back(listing: [u8], at: Int, file: [u8], offset: Int) {
+  require 0 <= offset <= file.size <= max_file_size, file.size < offset + 16
+  require 0 <= at <= listing.size,
+    listing[at..] == last_lines(offset, file[offset..], crc.crc32_of(0, file))
+  claim rebuilt_from(listing, at, file, offset) == file[offset..]
+
+  rest = file[offset..]
+  line = run_line(offset, rest, min(rest.size, 1))
+  prove listing[at..][..line.size] == line
+  if rest.size > 0 { run_reads_back(listing, at, file, offset, rest, 1) }
+  last = end_line(file.size, crc.crc32_of(0, file))
+  prove listing[at..][line.size..] == last
+  end_line_reads_back(file.size, crc.crc32_of(0, file))
+  steps.line_is_found(listing, at + line.size, last)
+  prove meaning.is_blank_from(listing, listing.size)
+  prove rebuilt_from(listing, at + line.size, file, file.size) == [] by {
+    unfold rebuilt_from(listing, at + line.size, file, file.size)
+  }
+}
+
+proof fn run_reads_back(listing: [u8], at: Int, file: [u8], offset: Int, row: [u8], count: Int) {
+  spec next = offset + row.size * count
+  spec line = run_line(offset, row, count)
+
+  require 0 <= offset, 0 <= count, 1 <= row.size <= 16, next <= file.size <= max_file_size
+  require file[offset..next] == row.repeat(count)
+  require 0 <= at, at + line.size <= listing.size, listing[at..at + line.size] == line
+
+  claim steps.leads(listing, at, at + line.size, file, offset, file[offset..next])
+
+  if count > 0 {
+    entry = Entry { offset, digits: row, characters: row.map(byte => shown(byte)), count }
+    run_is_laid_out(entry)
+    prove every k in 0..row.size { file.get(offset + k) == row[k] } by {
+      steps.copy_in_repeat(row, count, 0, k)
+    }
+
+    steps.line_leads(listing, at, line, width_of(offset), entry, file, row)
+  }
+}
+
+proof fn run_is_laid_out(entry: Entry) {
+  spec line = run_line(entry.offset, entry.digits, entry.count)
+
+  require 0 <= entry.offset <= max_file_size,
+    1 <= entry.count <= max_file_size,
+    1 <= entry.digits.size <= 16
+  require entry.characters == entry.digits.map(byte => shown(byte))
+
+  claim layout.is_laid_out(line, width_of(entry.offset), entry)
+    and line.size <= meaning.max_line_size
+
+  unfold run_line(entry.offset, entry.digits, entry.count)
+  width = width_of(entry.offset)
+  prove width <= 15
+  ending = ['|'] + count_text(entry.count) + ['\n']
+  count_reads_back(entry.count)
+  prove line
+    == hex_text(entry.offset, width)
+      + layout.digit_columns(entry.digits)
+      + entry.characters
+      + ending
+  prove line[..width] == hex_text(entry.offset, width)
+  prove every k in 0..53 { line[width..][k] == layout.digit_columns(entry.digits)[k] }
+  prove layout.has_digits(line[width..], entry.digits) by {
+    unfold layout.has_digits(line[width..], entry.digits)
+  }
+
+  prove line[width + 53..width + 53 + entry.digits.size] == entry.characters
+  prove line[width + 53 + entry.digits.size..] == ending
+}
+
+proof fn count_reads_back(count: Int) {
+  spec ending = ['|'] + count_text(count) + ['\n']
+
+  require 1 <= count <= max_file_size
+
+  claim layout.is_ending(ending, count) and ending.size <= 24
+
+  number_reads_back(count, 0)
+  prove ending[ending.size - 2] != '\r'
+  prove ending[1..ending.size - 1] == count_text(count)
+  if count > 1 { prove count_text(count)[3..] == decimal(count) }
+  unfold layout.is_ending(ending, count)
+}
+
+proof fn end_line_reads_back(size: Int, checksum: u32) {
+  spec line = end_line(size, checksum)
+
+  require 0 <= size <= max_file_size
+
+  claim 1 <= line.size <= meaning.max_line_size
+    and line.find('\n') == line.size - 1
+    and line[0] < 128
+  claim reading.reading_of(line) == :end(size, checksum)
+
+  unfold end_line(size, checksum)
+  width = width_of(size)
+  prove width <= 15 and line.size == width + 31
+  layout.hex_text_reads_back(size, width)
+  layout.hex_text_reads_back(checksum, 8)
+  prove line[..width] == hex_text(size, width)
+  prove line[width..width + 22] == "  end, original crc32 "
+  prove line[width + 22..width + 30] == hex_text(checksum, 8)
+  prove every k in 0..width {
+    line[k] == hex_text(size, width)[k] and digit_of(line[k]) < 16
+  }
+
+  prove every k in width + 22..width + 30 {
+    line[k] == hex_text(checksum, 8)[k - width - 22] and digit_of(line[k]) < 16
+  }
+
+  prove every k in 0..22 {
+    line[width + k] == "  end, original crc32 "[k] and line[width + k] != '\n'
+  }
+
+  prove every k in 0..width + 30 { line[k] != '\n' } by {
+    prove line[width + (k - width)] == line[k]
+  }
+
+  layout.trims_to(line, 0, line.size - 1)
+  text = line[..line.size - 1]
+  prove text.find_in(reading.blanks) == width
+  prove reading.size_in(text[..width], 16) == size
+  rest = text[width + 1..]
+  layout.trims_to(rest, 1, rest.size)
+  prove rest.trim() == "end, original crc32 ".bytes + hex_text(checksum, 8)
+  prove rest.trim().strip_prefix("end, original crc32 ") == hex_text(checksum, 8)
+  prove rest.trim().starts_with("end")
+  unfold reading.reading_of(line)
+}
