@@ -50,7 +50,7 @@ fn run_dump(file: Path?, out: Path?) {
   }
 
   var lister = dump.Lister(open_input(file, out))
-  io.save_or_print(out, add => lister.write_listing(add))
+  io.save_or_print(out, add => _ = lister.write_listing(add))
 }
 
 // Either save writes a temporary file, which replaces `out` only if the whole listing is accepted.

@@ -21,7 +21,7 @@ pub fn Sent.nothing_at(start: Size) -> Sent {
   Sent { start, end: start, bytes: proof_only([]) }
 }
 
-fn Sent.add(edit self, block: [u8], write: fn(Size, [u8]) fails io.Error) {
+pub fn Sent.add(edit self, block: [u8], write: fn(Size, [u8]) fails io.Error) {
   claim @start == old @start and if succeeds { @bytes == old @bytes + block }
 
   write(@end, block)

@@ -199,6 +199,16 @@ pub inline fn store(lanes: Row, edit out: [u8], at: Size) {
   for k in 0..row_size { out[at + k] = lanes[k] }
 }
 
+// Writes a number as an offset is written, and returns its size. It may change 16 bytes of `out`.
+pub fn write_number(number: Size, edit out: [u8]) -> Width {
+  require out.size >= 16
+  claim out[..result] == hex_text(number, model.width_of(number))
+
+  width = offset_width(number)
+  store(offset_digits(number, width), edit out, 0)
+  width
+}
+
 // Writes a row's text, with no line ending, at the start of `out`, and returns its size.
 pub inline fn write(offset: Size, row: Row, edit out: [u8]) -> Size {
   require out.size >= max_text_size
