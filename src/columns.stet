@@ -57,6 +57,16 @@ pub fn merge_row(original: [u8], listed: ListedRow) -> Row {
     }
   }
 
+  // The byte that's reported is the first that disagrees.
+  claim if fails Conflict { index, digits, character } {
+    index < listed.size
+      and (digits, character) == (listed.digits[index], listed.characters[index])
+      and byte_asked(original.get(index), digits, character) is none
+      and every k in 0..index {
+        byte_asked(original.get(k), listed.digits[k], listed.characters[k]) is not none
+      }
+  }
+
   claim if listed.entry().is_well_formed() {
     if succeeds {
       row_asked(listed.entry(), original) == result[..listed.size]

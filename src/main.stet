@@ -56,6 +56,16 @@ fn run_dump(file: Path?, out: Path?) {
 // Either save writes a temporary file, which replaces `out` only if the whole listing is accepted.
 // That's also why `out` can't be a pipe, and why it can be the original.
 fn run_rebuild(listing: Path?, original: Path, out: Path) {
+  // The output only gets its name once the whole listing has been accepted.
+  claim before drafts.Draft.publish(_) { rebuild.write_file returned _ }
+  claim never uses files except [
+    files.read,
+    drafts.try_save,
+    drafts.Draft.write_at,
+    drafts.Draft.cut_to,
+    io.save_with,
+  ]
+
   is_saved = drafts.try_save(out, draft => {
     if open_input_file(listing, out) is some(file) {
       _ = stretches.write_file(file, io.open(original), draft)

@@ -281,6 +281,9 @@ fn Rebuild.run_stretch(
 fn Rebuild.run(edit self, write: fn(Size, [u8]) fails io.Error) {
   proved require not @has_conflicts and @original.start == 0 and @listing.end == system.no_limit
   claim if succeeds and not @has_conflicts { columns.merge_row never failed _ }
+
+  // Each row whose columns disagree gets a report.
+  claim after Rebuild.add_row failed columns.Conflict { .. } { Rebuild.report called }
   claim if succeeds {
     Coverage.place never failed _ and Coverage.check never failed _
   }
