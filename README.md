@@ -55,28 +55,47 @@ rows were edited or one in five. Nearly all of that is the time that the disk ta
 - A line whose spacing was changed is parsed, which takes about twenty times as long.
 
 ## What's proved, and what's tested
-Proved, for every input:
-- A byte is refused exactly when its digits and its character were both edited, and disagree.
-  Otherwise it gets what was typed in either column, or stays as it was if neither was touched.
-  The vector code's rule for one byte is proved to be the same.
-- The offset check accepts a line only if it starts where the earlier ones stop, so the lines that
-  it accepts never overlap or leave a gap. The stretch of lines that one core has rebuilt is likewise
-  joined on only if it starts where the earlier ones stop, in the listing and in the file.
-- Once either of those checks has failed on a parsed line, neither a stretch nor the pass on one core
-  that finishes a rebuild can succeed.
-- No line of a listing can crash the parser.
+src/model/ says plainly how a line reads, which file a listing asks for, and which listing a file
+gets. The code is proved to follow it, and the rules are proved of it. The proofs are about runs that
+finish, on inputs that don't change meanwhile. They don't show that a run ends or never panics,
+though no line of a listing can crash the parser.
+
+Proved of the code, for every input:
+- A rebuild writes exactly the file that the listing asks for, and refuses a listing only if it asks
+  for none. That covers the parser, the vector code, folds and the checksum, on one core or several,
+  and the hand-over from the cores' stretches to the last pass.
+- A dump, with its vector code and its folding, draws exactly the model's listing.
+- Each row that's found to disagree is followed by a report, and the byte that's picked for it is the
+  first that disagrees.
+- A rebuild's temporary file only replaces an ordinary output once the whole listing is accepted.
+
+Proved of the model, and so of the code:
+- An unedited listing is accepted, and gives the file back exactly, folded rows included.
+- If a listing is accepted, what was typed in either column is in the file, in every copy of a folded
+  row, and a byte that wasn't touched is the original's at that row's offset. So a byte whose columns
+  were edited to disagree is never accepted.
+- If a listing is accepted, no two of its rows overlap, every byte of the file is on some row, and its
+  end line has the file's size and the original's CRC-32.
+
+Where the proofs stop:
+- They start at what std's readers return, and end at the blocks and offsets that are passed to the
+  save, by `Sent.add` or `Blocks.next`.
+- They assume that std keeps its claims, and that its fold on several cores has a plain loop's result.
+
+Checked at run time:
+- That the original is the file that was listed, by a CRC-32. That catches a mistake, but not a
+  forgery.
+- That no byte of a temporary file is written twice, so no core can spoil another's bytes, and zeros
+  are only skipped where nothing was written. It's proved that each `Draft.write_at` makes this check
+  first, and that the record behind it is exact.
 
 Only tested:
-- That an unedited listing rebuilds the file, and that the vector code and the folding give the same
-  listing as a plain version and the same rows as `hexdump -C`.
-- That the parser reads a line correctly, that each line reaches the two checks with the right bytes
-  of the original, and that their results are what's written. Generated edits are compared with a
-  model.
-- That the vector code, which reads most lines in place of the parser and checks their offsets
-  itself, accepts only what the parser and the checks would, with the same result.
-- That several cores give the same file and the same reports as one, and that the last pass takes up
-  just where the accepted stretches stop.
+- That main passes the right files to the proved code, and that its blocks reach the disk. That
+  includes the two cores of `dump -o`, and the saves that are left to std.
 - That a refusal, a signal, a failing disk or a power cut never leaves part of an output file.
-
-Checked at run time: that the original is the file that was listed, by a CRC-32. That catches a
-mistake, but not a forgery.
+- The words and line numbers of reports, that they're the same on several cores, and that the rows
+  after a first conflict are still compared with the right bytes.
+- That the model's rows are those of `hexdump -C`. Dumps and generated edits are also compared with
+  plain versions that are separate from the model.
+- That the vector code takes ordinary lines itself, and the stretches most of a good listing. If they
+  didn't, a rebuild would still be right, but slow.
