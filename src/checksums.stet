@@ -19,6 +19,7 @@ pub fn combine(first: u32, second: u32, second_size: Size) -> u32 {
   var shift = shift_by_a_byte(), register = first, left = second_size
   spec var bits = 8
   while left > 0 {
+    // `shift` doubles at each step, and `left` more of them remain to be applied.
     invariant bits >= 0 and is_shift_by(shift, bits)
     invariant shifted(register, bits * left) == shifted(first, 8 * second_size)
 
@@ -40,7 +41,6 @@ pub proof fn combines(first: [u8], second: [u8]) {
   claim shifted(crc.crc32_of(0, first), 8 * second.size) ^ crc.crc32_of(0, second)
     == crc.crc32_of(0, first + second)
 
-  crc.crc32_of_concatenation(0, first, second)
   start_is_shifted(crc.crc32_of(0, first), second, second.size)
 }
 
@@ -67,8 +67,6 @@ fn shift_by_a_byte() -> Shift {
 
   var shift = [u32(0); 32]
   for k in 0..32 {
-    invariant every j in 0..k { shift[j] == shifted(u32(1) << j, 8) }
-
     var register = u32(1) << k
     for bit in 0..8 {
       invariant register == shifted(u32(1) << k, bit)
@@ -88,8 +86,6 @@ fn doubled(shift: Shift, bits: ProofOnly<Bits>) -> Shift {
 
   var twice = [u32(0); 32]
   for k in 0..32 {
-    invariant every j in 0..k { twice[j] == shifted(u32(1) << j, 2 * bits.count) }
-
     proof crc.shift_bits_add(u32(1) << k, polynomial, bits.count, bits.count)
     twice[k] = apply(shift, shift[k], bits)
   }

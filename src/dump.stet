@@ -6,8 +6,6 @@ import system
 import tasks
 import ./drafts { Draft }
 import ./model/dumping { count_text, end_line, last_lines, lines_from, listing_of, run_line }
-import ./model/layout
-import ./originals
 import ./outputs { Sent }
 import ./rows { Row, row_size }
 
@@ -44,8 +42,6 @@ pub fn Lister.new(take input: io.Reader) -> Lister {
     result.is_in_step(file) and result.text_left(file) == listing_of(file)
   }
 
-  proof crc.crc32_of_concatenation(0, [], [])
-  prove repeated_byte(0, 16) == [u8(0); row_size]
   Lister { input }
 }
 
@@ -76,7 +72,6 @@ pub fn Lister.write_listing(edit self, add: fn([u8]) fails io.Error) -> Sent {
 
   var out = List.filled(usual_block_size, u8(0)), sent = Sent.nothing_at(0)
   while not @has_ended {
-    invariant @input.name == old @input.name
     invariant every file: List<u8> {
       if (old self).reads(file) {
         @is_in_step(file) and sent.bytes + @text_left(file) == (old self).text_left(file)
@@ -147,7 +142,6 @@ fn Blocks.next(edit self) -> Block? {
   var text = List.filled(@size + max_ending_size, u8(0)), size = @rest.text.size
   text[..size].copy_from(@rest.text)
   while size < @size and not @lister.has_ended {
-    invariant @lister.input.name == old @lister.input.name and size <= text.size
     invariant every file: List<u8> {
       if (old @lister).reads(file) {
         @lister.is_in_step(file)
@@ -160,14 +154,10 @@ fn Blocks.next(edit self) -> Block? {
       fail io.Error { path: @lister.input.name, reason: :canceled }
     }
 
-    spec before = text[..size]
-    written = @lister.write_batch(edit text[size..])
-    prove text[..size + written] == before + text[size..][..written]
-    size += written
+    size += @lister.write_batch(edit text[size..])
   }
 
   (at, end) = (@rest.at, min(size, @size))
-  prove text[..size] == text[..end] + text[end..size]
   @rest = Block { at: at + end, text: copy text[end..size] }
   text.truncate(end)
   Block { at, text }
@@ -184,36 +174,12 @@ fn Lister.write_batch(edit self, edit out: [u8]) -> Size {
     }
   }
 
-  spec at = @input.position()
   if @input.fill(row_size) < row_size {
     @has_ended = true
-    prove every file: List<u8> {
-      if (old self).reads(file) {
-        @input.buffered() == file[at..]
-          and @run.lines_left(file)
-            == @run.line()
-              + last_lines(at, @input.buffered(), crc.crc32_of(@checksum, @input.buffered()))
-      }
-    } by {
-      prove @input.buffered() == file[at..file.size] and file[0..file.size] == file
-      originals.checksum_goes_on(file, 0, at, file.size)
-      unfold lines_from(file, @run.offset, @run.row, @run.count)
-    }
-
     return write_ending(@run, @input.buffered(), crc.crc32(@checksum, @input.buffered()), edit out)
   }
 
   (used, written) = write_rows(@input.buffered(), edit @run, edit out)
-  prove every file: List<u8> {
-    if (old self).reads(file) {
-      appears_at(file, @input.buffered(), at)
-        and crc.crc32_of(@checksum, @input.buffered()[..used])
-          == crc.crc32_of(0, file[0..at + used])
-    }
-  } by {
-    prove @input.buffered()[..used] == file[at..at + used]
-    originals.checksum_goes_on(file, 0, at, at + used)
-  }
 
   @checksum = crc.crc32(@checksum, @input.buffered()[..used])
   @input.skip(used)
@@ -226,9 +192,7 @@ fn write_ending(run: Run, rest: [u8], checksum: u32, edit out: [u8]) -> Size {
   claim result <= out.size and out[..result] == run.line() + last_lines(run.end(), rest, checksum)
 
   run_size = if run.count > 0 { write_run(run, edit out) } else { 0 }
-  prove out[..run_size] == run.line()
   written = run_size + write_rest(run.end(), rest, edit out[run_size..])
-  prove out[..written] == run.line() + run_line(run.end(), rest, min(rest.size, 1))
   written + write_end_line(run.end() + rest.size, checksum, edit out[written..])
 }
 
@@ -249,10 +213,8 @@ fn write_end_line(file_size: Size, checksum: u32, edit out: [u8]) -> Size {
   words = "  end, original crc32 "
   width = rows.write_number(file_size, edit out)
   out[width..width + words.size].copy_from(words)
-  spec before = out[..width + words.size]
   size = width + words.size + rows.write_number(checksum, edit out[width + words.size..])
   out[size] = '\n'
-  prove out[..size + 1] == before + out[width + words.size..size] + ['\n']
   size + 1
 }
 
@@ -271,8 +233,7 @@ simd fn write_rows(bytes: [u8], edit open_run: Run, edit out: [u8]) -> (Size, Si
 
   var run = open_run, used: Size = 0, written: Size = 0
   while used <= bytes.size - row_size and written <= out.size - max_line_size {
-    invariant used <= bytes.size and written <= out.size
-    invariant run.offset + row_size * run.count == start + used
+    // What's been written, and then what's left, is all that was left at the start.
     invariant every file: List<u8> {
       if appears_at(file, bytes, start) {
         open_run.lines_left(file) == out[..written] + run.lines_left(file)
@@ -280,21 +241,6 @@ simd fn write_rows(bytes: [u8], edit open_run: Run, edit out: [u8]) -> (Size, Si
     }
 
     row = rows.load(bytes, used)
-    prove every file: List<u8> {
-      if appears_at(file, bytes, start) {
-        run.lines_left(file)
-          == if row == run.row {
-            lines_from(file, run.offset, run.row, run.count + 1)
-          } else {
-            run.line() + lines_from(file, start + used, row, 1)
-          }
-      }
-    } by {
-      prove file[start + used..start + used + row_size] == row
-      unfold lines_from(file, run.offset, run.row, run.count)
-    }
-
-    spec before = out[..written]
     used += row_size
     if rows.is_same(row, run.row) {
       run.count += 1
@@ -303,7 +249,6 @@ simd fn write_rows(bytes: [u8], edit open_run: Run, edit out: [u8]) -> (Size, Si
         written += write_run(run, edit out[written..written + max_line_size])
       }
 
-      prove out[..written] == before + run.line()
       run = Run { offset: run.end(), row, count: 1 }
     }
   }
@@ -318,7 +263,6 @@ inline fn write_run(run: Run, edit out: [u8]) -> Size {
 
   var size = rows.write(run.offset, run.row, edit out)
   if run.count > 1 { size += write_count(run.count, edit out[size..]) }
-  prove out[..size] == layout.row_text(run.offset, run.row) + count_text(run.count)
   out[size] = '\n'
   size + 1
 }

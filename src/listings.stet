@@ -72,7 +72,6 @@ pub fn expect_only_blanks(edit reader: io.Reader, edit line_number: Size) {
   }
 
   loop {
-    invariant reader.name == old reader.name and reader.end == old reader.end
     invariant every listing: List<u8> {
       if io.holds(reader.name, listing) {
         is_blank_from(listing, reader.position()) == is_blank_from(listing, at)

@@ -121,13 +121,14 @@ inline fn merge_group(
   var count: Size = 0, at: Size = 0, edited: u64 = 0
   while count < most and at <= listing.size - max_line_size {
     invariant count <= most and at == count * plain_size(width) and at <= listing.size
-    invariant every k in count..64 { not has_bit(edited, k) }
     invariant every k in 0..count { is_plain(listing, width, k) }
+
+    // Each line so far is done, or else is marked to be redone.
     invariant every k in 0..count {
       has_bit(edited, k) or is_done(listing, original, offset, width, out, k)
     }
 
-    spec (was_out, was_edited) = (out, edited)
+    spec was_out = out
     (line, start) = (listing[at..at + max_line_size], count * row_size)
     if not line[width + rows.columns_size..].starts_with(plain_ending) { break }
     if not rows.has_place_in_page(line, offset + start, width) { break }
@@ -136,10 +137,6 @@ inline fn merge_group(
     is_unedited = rows.shows(line, page, width, row)
     edited |= u64(Int(not is_unedited)) << count
     proof {
-      prove every k in 0..64 {
-        has_bit(edited, k) == (has_bit(was_edited, k) or (k == count and not is_unedited))
-      } by bits
-
       others_stay_done(listing, original, offset, width, was_out, out, count)
       rows.page_fits_its_rows(page, offset, offset + start, width)
       if is_unedited {
@@ -188,7 +185,6 @@ inline fn merge_line(line: [u8], offset: Int, width: Width, original: Row) -> Ro
   var merged = [u8(0); row_size], faults = rows.offset_faults(line, offset, width)
   spec offset_faults = faults
   for k in 0..row_size {
-    invariant every j in k..row_size { faults[j] == offset_faults[j] }
     invariant every j in 0..k {
       if faults[j] == 0 {
         offset_faults[j] == 0
@@ -226,7 +222,6 @@ inline fn read_ending(text: [u8]) -> (Size, Size)? {
       invariant 4 <= at <= 9
         and count == value_of_digits(text[4..at], 10)
         and 0 <= count < Int(10).power(at - 4)
-      invariant every k in 4..at { digit_of(text[k]) < 10 }
 
       count = 10 * count + Int(text[at] - '0')
       at += 1

@@ -85,9 +85,6 @@ pub proof fn checksum_goes_on(file: [u8], start: Int, at: Int, end: Int) {
   require 0 <= start <= at <= end <= file.size
   claim crc.crc32_of(crc.crc32_of(0, file[start..at]), file[at..end])
     == crc.crc32_of(0, file[start..end])
-
-  crc.crc32_of_concatenation(0, file[start..at], file[at..end])
-  prove file[start..at] + file[at..end] == file[start..end]
 }
 
 // Reads the rest of the file, and returns the CRC-32 of all of it.

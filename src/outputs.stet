@@ -64,10 +64,7 @@ pub fn Output.advance(edit self, size: Size, write: fn(Size, [u8]) fails io.Erro
   claim if succeeds { @bytes() == (old self).bytes() + (old self).spare()[..size] }
 
   @filled += size
-  spec all = @bytes()
   while @filled >= @block_end() {
-    invariant @sent.start == old @sent.start and @bytes() == all
-
     end = @block_end()
     @sent.add(@buffer[..end], write)
     @buffer.copy_items(end, 0, @filled - end)
@@ -81,7 +78,6 @@ pub fn Output.repeat(edit self, row: [u8], count: Size, write: fn(Size, [u8]) fa
 
   var left = count
   while left > 0 {
-    invariant left <= count and @sent.start == old @sent.start
     invariant @bytes() == (old self).bytes() + row.repeat(count - left)
 
     copies = min(left, @room().size / row.size)
@@ -105,7 +101,6 @@ fn fill_with(row: [u8], count: Size, edit out: [u8]) {
     more = min(filled, count - filled)
     proof repeats_add_up(row, more, filled - more)
     proof repeats_add_up(row, filled, more)
-    prove out[..more * row.size] == row.repeat(more)
     out.copy_items(0, filled * row.size, more * row.size)
     filled += more
   }

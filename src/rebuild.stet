@@ -127,14 +127,14 @@ pub fn write_file(
   }
 
   var rebuild = Rebuild(listing, original, done.sent, done.checksum, done.line_count)
+
+  // If the earlier lines were rebuilt, it starts with the outcome of the whole listing.
   prove every text: List<u8> {
     every file: List<u8> {
       if done.is_right(text, file) {
         rebuild.is_in_step(text, file) and rebuild.outcome(text, file) == rebuilt(text, file)
       }
     }
-  } by {
-    unfold done.is_right(text, file)
   }
 
   rebuild.run(write) catch e {
@@ -348,13 +348,6 @@ fn Rebuild.accept_end(
 
   @coverage.check(offset)
   if @original.finish() != checksum { fail Problem.wrong_original(@original.name()) }
-  prove every text: List<u8> {
-    every file: List<u8> {
-      if (old self).reads(text, file) { checksum == crc.crc32_of(0, file) }
-    }
-  } by {
-    prove file[0..] == file
-  }
 
   listings.expect_only_blanks(edit @listing, edit @line_number)
   @finish(write)
@@ -490,8 +483,6 @@ fn Rebuild.next_line(edit self) -> lines.Line? {
         @outcome(text, file) == outcome_of_line(@bytes(), text, at, file, @coverage.end)
       }
     }
-  } by {
-    line_decides(@bytes(), text, at, file, @coverage.end)
   }
 
   listings.next_line(edit @listing)

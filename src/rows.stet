@@ -222,12 +222,6 @@ pub inline fn write(offset: Size, row: Row, edit out: [u8]) -> Size {
   digits = digits_of(row)
   store_window(spread(digits, left), edit text, left)
   store_window(spread(digits, right), edit text, right)
-  prove every k in 0..32 {
-    spread_lane(digits, left, k) == digit_columns(row)[left.column(k)]
-      and spread_lane(digits, right, k) == digit_columns(row)[right.column(k)]
-  } by {
-    windows_draw(row, digits, k)
-  }
 
   prove text[..layout.size] == digit_columns(row)
   store(characters(row), edit text, characters_start)
@@ -264,7 +258,7 @@ pub proof fn page_fits_its_rows(page: PageOffset, first: Int, offset: Int, width
 
   unfold page.fits(first, width)
   unfold page.fits(offset, width)
-  prove every digit in 3..15 { offset >> (4 * digit) == first >> (4 * digit) } by { cases digit }
+  prove every digit in 3..15 { offset >> (4 * digit) == first >> (4 * digit) }
 }
 
 pub inline fn PageOffset.new(offset: Int, width: Width) -> PageOffset {
@@ -420,8 +414,6 @@ pub inline fn read_digits(text: [u8]) -> (Row, [u8; 32]) {
   prove every k in 0..row_size {
     values[2 * k] == digit_value(text[model.pair_column(k)])
       and values[2 * k + 1] == digit_value(text[model.pair_column(k) + 1])
-  } by {
-    cases k
   }
 
   prove if is_clean {
@@ -456,18 +448,6 @@ proof fn windows_read(text: [u8], row: Row) {
   }
 
   claim model.has_digits(text, row)
-
-  prove every column in 0..layout.size {
-    model.is_typed_as(text[column], digit_columns(row)[column])
-  } by {
-    prove if column < 16 { has_spacing(text, left, column) }
-    prove if 16 <= column < 25 { has_spacing(text, right, column - 11) }
-    prove if 25 <= column < 41 { has_spacing(text, left, column - 9) }
-    prove if 41 <= column { has_spacing(text, right, column - 21) }
-    cases column
-  }
-
-  unfold model.has_digits(text, row)
 }
 
 inline fn spacing_fault(found: u8, spacing: u8) -> u8 {

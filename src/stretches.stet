@@ -95,7 +95,6 @@ fn no_progress() -> Progress {
     every file: List<u8> { result.is_right(text, file) }
   }
 
-  proof crc.crc32_of_concatenation(0, [], [])
   Progress {}
 }
 
@@ -202,17 +201,8 @@ fn join(earlier: Progress, next: Stretch?) -> Progress? {
       }
     }
   } by {
-    unfold earlier.is_right(text, file)
-    unfold stretch.is_right(text, file)
-    unfold joined.is_right(text, file)
     (middle, end) = (stretch.sent.start, stretch.sent.end)
-    steps.prepends_add_up(
-      earlier.sent.bytes,
-      stretch.sent.bytes,
-      meaning.rebuilt_from(text, stretch.text_end, file, end),
-    )
     checksums.combines(file[0..middle], file[middle..end])
-    prove file[0..middle] + file[middle..end] == file[0..end]
   }
 
   joined

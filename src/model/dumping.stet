@@ -65,23 +65,16 @@ proof fn lines_read_back(listing: [u8], at: Int, file: [u8], offset: Int, row: [
 
   claim rebuilt_from(listing, at, file, offset) == file[offset..]
 
-  unfold lines_from(file, offset, row, count)
   if next + 16 <= file.size and file[next..next + 16] == row {
-    prove file[offset..next + 16] == file[offset..next] + row
     lines_read_back(listing, at, file, offset, row, count + 1)
   } else {
     line = run_line(offset, row, count)
-    prove listing[at..][..line.size] == line
     run_reads_back(listing, at, file, offset, row, count)
     if next + 16 <= file.size {
-      prove listing[at..][line.size..] == lines_from(file, next, file[next..next + 16], 1)
       lines_read_back(listing, at + line.size, file, next, file[next..next + 16], 1)
     } else {
-      prove listing[at..][line.size..] == last_lines(next, file[next..], crc.crc32_of(0, file))
       last_lines_read_back(listing, at + line.size, file, next)
     }
-
-    prove file[offset..next] + file[next..] == file[offset..]
   }
 }
 
@@ -93,16 +86,12 @@ proof fn last_lines_read_back(listing: [u8], at: Int, file: [u8], offset: Int) {
 
   rest = file[offset..]
   line = run_line(offset, rest, min(rest.size, 1))
-  prove listing[at..][..line.size] == line
   if rest.size > 0 { run_reads_back(listing, at, file, offset, rest, 1) }
   last = end_line(file.size, crc.crc32_of(0, file))
   prove listing[at..][line.size..] == last
   end_line_reads_back(file.size, crc.crc32_of(0, file))
   steps.line_is_found(listing, at + line.size, last)
-  prove meaning.is_blank_from(listing, listing.size)
-  prove rebuilt_from(listing, at + line.size, file, file.size) == [] by {
-    unfold rebuilt_from(listing, at + line.size, file, file.size)
-  }
+  prove rebuilt_from(listing, at + line.size, file, file.size) == []
 }
 
 proof fn run_reads_back(listing: [u8], at: Int, file: [u8], offset: Int, row: [u8], count: Int) {
@@ -118,9 +107,6 @@ proof fn run_reads_back(listing: [u8], at: Int, file: [u8], offset: Int, row: [u
   if count > 0 {
     entry = Entry { offset, digits: row, characters: row.map(byte => shown(byte)), count }
     run_is_laid_out(entry)
-    prove every k in 0..row.size { file.get(offset + k) == row[k] } by {
-      steps.copy_in_repeat(row, count, 0, k)
-    }
 
     steps.line_leads(listing, at, line, width_of(offset), entry, file, row)
   }
@@ -137,24 +123,10 @@ proof fn run_is_laid_out(entry: Entry) {
   claim layout.is_laid_out(line, width_of(entry.offset), entry)
     and line.size <= meaning.max_line_size
 
-  unfold run_line(entry.offset, entry.digits, entry.count)
   width = width_of(entry.offset)
   prove width <= 15
-  ending = ['|'] + count_text(entry.count) + ['\n']
   count_reads_back(entry.count)
-  prove line
-    == hex_text(entry.offset, width)
-      + layout.digit_columns(entry.digits)
-      + entry.characters
-      + ending
-  prove line[..width] == hex_text(entry.offset, width)
-  prove every k in 0..53 { line[width..][k] == layout.digit_columns(entry.digits)[k] }
-  prove layout.has_digits(line[width..], entry.digits) by {
-    unfold layout.has_digits(line[width..], entry.digits)
-  }
-
-  prove line[width + 53..width + 53 + entry.digits.size] == entry.characters
-  prove line[width + 53 + entry.digits.size..] == ending
+  prove layout.has_digits(line[width..], entry.digits)
 }
 
 proof fn count_reads_back(count: Int) {
@@ -165,10 +137,6 @@ proof fn count_reads_back(count: Int) {
   claim layout.is_ending(ending, count) and ending.size <= 24
 
   number_reads_back(count, 0)
-  prove ending[ending.size - 2] != '\r'
-  prove ending[1..ending.size - 1] == count_text(count)
-  if count > 1 { prove count_text(count)[3..] == decimal(count) }
-  unfold layout.is_ending(ending, count)
 }
 
 proof fn end_line_reads_back(size: Int, checksum: u32) {
@@ -181,7 +149,6 @@ proof fn end_line_reads_back(size: Int, checksum: u32) {
     and line[0] < 128
   claim reading.reading_of(line) == :end(size, checksum)
 
-  unfold end_line(size, checksum)
   width = width_of(size)
   prove width <= 15 and line.size == width + 31
   layout.hex_text_reads_back(size, width)
@@ -197,22 +164,12 @@ proof fn end_line_reads_back(size: Int, checksum: u32) {
     line[k] == hex_text(checksum, 8)[k - width - 22] and digit_of(line[k]) < 16
   }
 
-  prove every k in 0..22 {
-    line[width + k] == "  end, original crc32 "[k] and line[width + k] != '\n'
-  }
-
-  prove every k in 0..width + 30 { line[k] != '\n' } by {
-    prove line[width + (k - width)] == line[k]
-  }
-
   layout.trims_to(line, 0, line.size - 1)
   text = line[..line.size - 1]
   prove text.find_in(reading.blanks) == width
-  prove reading.size_in(text[..width], 16) == size
   rest = text[width + 1..]
   layout.trims_to(rest, 1, rest.size)
   prove rest.trim() == "end, original crc32 ".bytes + hex_text(checksum, 8)
   prove rest.trim().strip_prefix("end, original crc32 ") == hex_text(checksum, 8)
   prove rest.trim().starts_with("end")
-  unfold reading.reading_of(line)
 }

@@ -121,32 +121,15 @@ pub proof fn laid_out_line_reads_back(line: [u8], width: Int, entry: Entry) {
   ending_reads_back(line[last_bar..], entry.count)
   prove line[last_bar..].ends_with("\r\n") == line.ends_with("\r\n")
   prove every k in 0..width { digit_of(line[k]) < 16 }
-  prove every k in width..bar {
-    line[k] == line[width..][k - width] and line[k] != '|' and line[k] != '\n'
-  }
-
-  prove every k in bar + 1..last_bar { line[k] == entry.characters[k - bar - 1] }
-  prove every k in last_bar + 1..end {
-    line[k] == line[last_bar..][k - last_bar] and line[k] != '|'
-  }
 
   text = line[..end]
   prove line.trim() == text
   prove text.find_in(reading.blanks) == width
-  prove reading.size_in(text[..width], 16) == entry.offset
   rest = text[width + 1..]
-  trims_to(rest, 1, rest.size)
-  prove not rest.trim().starts_with("end")
   prove rest.find('|') == bar_column - 1
   prove rest[..bar_column - 1] == line[width..][1..bar_column]
-  prove rest[bar_column..].find_last('|') == entry.characters.size
-  prove rest[bar_column..][..entry.characters.size] == entry.characters
   prove rest[bar_column..][entry.characters.size + 1..] == line[last_bar..][1..end - last_bar]
-  prove reading.entry_in(entry.offset, rest) == entry by {
-    unfold reading.entry_in(entry.offset, rest)
-  }
-
-  unfold reading_of(line)
+  prove reading.entry_in(entry.offset, rest) == entry
 }
 
 pub spec fn is_visible(byte: u8) -> Bool { byte > ' ' }
@@ -157,9 +140,6 @@ pub proof fn trims_to(text: [u8], start: Int, end: Int) {
   require every k in 0..start { text[k] == ' ' }
   require every k in end..text.size { text[k] is '\r' | '\n' }
   claim text.trim() == text[start..end]
-
-  prove every k in 0..start + 1 { spaces_from(text, k) == spaces_from(text, 0) }
-  prove every k in end..text.size + 1 { spaces_back(text, start, k) == end }
 }
 
 pub proof fn hex_text_reads_back(number: Int, width: Int) {
@@ -180,16 +160,6 @@ proof fn ending_reads_back(text: [u8], count: Int) {
   claim 1 <= end and text[0] == '|' and is_visible(text[end - 1]) and text[text.size - 1] == '\n'
   claim every k in 1..end { text[k] != '|' and text[k] != '\n' }
   claim reading.count_in(text[1..end]) == count
-
-  unfold is_ending(text, count)
-  suffix = text[1..end]
-  if end > 1 {
-    prove every k in 4..end { text[k] == suffix[3..][k - 4] and digit_of(text[k]) < 10 }
-    trims_to(suffix, 1, suffix.size)
-    trims_to(suffix[2..], 1, suffix.size - 2)
-    prove suffix.trim().strip_prefix("*") == suffix[2..]
-    prove suffix[2..].trim() == suffix[3..]
-  }
 }
 
 proof fn digits_read_back(text: [u8], bytes: [u8]) {
@@ -203,10 +173,7 @@ proof fn digits_read_back(text: [u8], bytes: [u8]) {
   claim every k in 0..bar_column { text[k] == ' ' or digit_of(text[k]) < 16 }
   claim reading.digits_in(text[1..bar_column]) == bytes
 
-  unfold has_digits(text, bytes)
-  pair_reads_back(text, bytes, 0)
   words_read_back(text, bytes, 0)
-  unfold reading.digits_in(text[1..bar_column])
 }
 
 // Where the blanks before a byte's digits start.
@@ -221,8 +188,6 @@ proof fn pair_reads_back(text: [u8], bytes: [u8], index: Int) {
   claim at + 2 < bar_column < text.size and text[at + 2] == ' '
   claim every k in gap_column(index)..at { text[k] == ' ' }
   claim digit_of(text[at]) == bytes[index] / 16 and digit_of(text[at + 1]) == bytes[index] % 16
-
-  unfold has_digits(text, bytes)
 }
 
 proof fn words_read_back(text: [u8], bytes: [u8], from: Int) {
@@ -235,18 +200,8 @@ proof fn words_read_back(text: [u8], bytes: [u8], from: Int) {
     reading.is_pair(words[k]) and reading.byte_in(words[k]) == bytes[from + k]
   }
 
-  rest = text[gap_column(from)..bar_column]
-  if from == bytes.size {
-    unfold has_digits(text, bytes)
-    prove every byte in rest { byte == ' ' }
-    prove rest.word_start(0) == rest.size
-  } else {
+  if from == bytes.size {} else {
     pair_reads_back(text, bytes, from)
     words_read_back(text, bytes, from + 1)
-    start = pair_column(from) - gap_column(from)
-    prove rest.word_start(0) == start
-    prove rest.word_end(start + 1) == start + 2
-    prove rest[start + 2..] == text[gap_column(from + 1)..bar_column]
-    prove words == [rest[start..start + 2]] + text[gap_column(from + 1)..bar_column].word_list()
   }
 }

@@ -29,7 +29,6 @@ pub proof fn rows_never_overlap(
 
   if rebuilt(listing, original) is some(file) {
     row_is_reached(listing, 0, original, 0, file, first_at, first)
-    unfold rebuilt_from(listing, first_at, original, first.offset)
     next = line_end(listing, first_at)
     if rebuilt_from(listing, next, original, first.end()) is some(rest) {
       row_is_reached(listing, next, original, first.end(), rest, second_at, second)
@@ -60,11 +59,8 @@ pub proof fn edits_end_up_in_the_file(
   claim if not digits_edited and not character_edited { now == was }
 
   row_is_reached(listing, 0, original, 0, file, at, entry)
-  unfold rebuilt_from(listing, at, original, entry.offset)
   if meaning.row_asked(entry, meaning.tail(original, entry.offset)) is some(row) {
     steps.copy_in_repeat(row, entry.count, fold, index)
-    prove now == row[index]
-    prove byte_asked(was, entry.digits[index], entry.characters[index]) == row[index]
   }
 }
 
@@ -117,7 +113,6 @@ proof fn row_is_reached(
   claim offset <= entry.offset <= offset + rest.size
   claim rebuilt_from(listing, at, original, entry.offset) == rest[entry.offset - offset..]
 
-  unfold rebuilt_from(listing, from, original, offset)
   if from < at {
     next = line_end(listing, from)
     if line_at(listing, from) is some(:end(_, _)) {
@@ -134,7 +129,6 @@ proof fn line_is_blank(listing: [u8], from: Int, at: Int) {
   decreases listing.size - from
   claim line_at(listing, at) == :blank
 
-  unfold is_blank_from(listing, from)
   if from < at { line_is_blank(listing, line_end(listing, from), at) }
 }
 
@@ -151,13 +145,9 @@ proof fn byte_is_reached(
   decreases listing.size - from
   claim any at in 0..listing.size { is_line_start(listing, at) and covers(listing, at, byte) }
 
-  unfold rebuilt_from(listing, from, original, offset)
   next = line_end(listing, from)
   end = if line_at(listing, from) is some(:row(entry)) { entry.end() } else { offset }
-  if byte < end {
-    prove is_line_start(listing, from) and covers(listing, from, byte)
-  } else {
-    unfold rebuilt_from(listing, next, original, end)
+  if byte < end {} else {
     byte_is_reached(listing, next, original, end, rest[end - offset..], byte)
   }
 }
@@ -171,11 +161,9 @@ proof fn end_is_reached(listing: [u8], from: Int, original: [u8], offset: Int, r
       and line_at(listing, at) == :end(offset + rest.size, crc.crc32_of(0, original))
   }
 
-  unfold rebuilt_from(listing, from, original, offset)
   if line_at(listing, from) is not some(:end(_, _)) {
     next = line_end(listing, from)
     end = if line_at(listing, from) is some(:row(entry)) { entry.end() } else { offset }
-    unfold rebuilt_from(listing, next, original, end)
     end_is_reached(listing, next, original, end, rest[end - offset..])
   }
 }
@@ -187,8 +175,6 @@ proof fn one_checksum(listing: [u8], from: Int, original: [u8], other: [u8], off
     crc.crc32_of(0, original) == crc.crc32_of(0, other)
   }
 
-  unfold rebuilt_from(listing, from, original, offset)
-  unfold rebuilt_from(listing, from, other, offset)
   if 0 <= from < listing.size {
     end = if line_at(listing, from) is some(:row(entry)) { entry.end() } else { offset }
     one_checksum(listing, line_end(listing, from), original, other, end)

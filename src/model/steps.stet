@@ -41,11 +41,7 @@ pub spec fn makes(lines: [u8], part: [u8], offset: Int, bytes: [u8]) -> Bool {
   }
 }
 
-pub proof fn no_lines_make_nothing(offset: Int) {
-  claim makes([], [], offset, [])
-
-  unfold makes([], [], offset, [])
-}
+pub proof fn no_lines_make_nothing(offset: Int) { claim makes([], [], offset, []) }
 
 // A line in the dump's layout makes the copies of the row that its columns ask for.
 pub proof fn line_makes(line: [u8], width: Int, entry: Entry, part: [u8], row: [u8]) {
@@ -62,11 +58,8 @@ pub proof fn line_makes(line: [u8], width: Int, entry: Entry, part: [u8], row: [
       }
     }
   } by {
-    prove every k in 0..row.size { tail(original, entry.offset).get(k) == part.get(k) }
     line_leads(listing, at, line, width, entry, original, row)
   }
-
-  unfold makes(line, part, entry.offset, row.repeat(entry.count))
 }
 
 pub proof fn line_leads(
@@ -85,18 +78,12 @@ pub proof fn line_leads(
   laid_out_line_reads_back(line, width, entry)
   line_is_found(listing, at, line)
   prove row_asked(entry, tail(original, entry.offset)) == row
-  unfold rebuilt_from(listing, at, original, entry.offset)
 }
 
 pub proof fn line_is_found(listing: [u8], at: Int, line: [u8]) {
   require appears_at(listing, line, at), 1 <= line.size <= max_line_size
   require line.find('\n') == line.size - 1, line[0] < 128
   claim line_end(listing, at) == at + line.size and line_at(listing, at) == reading.reading_of(line)
-
-  prove listing[at..at + line.size] == line
-  prove line_end(listing, at) == at + line.size
-
-  unfold line_at(listing, at)
 }
 
 // The first `at` bytes of `lines` make the first `size` bytes, and the rest make the rest.
@@ -114,26 +101,7 @@ pub proof fn parts_add_up(lines: [u8], at: Int, part: [u8], offset: Int, bytes: 
         }
       }
     }
-  } by {
-    lines_lead(listing, start, lines[..at], original, offset, part[..size], bytes[..size])
-    lines_lead(
-      listing,
-      start + at,
-      lines[at..],
-      original,
-      offset + size,
-      part[size..],
-      bytes[size..],
-    )
-    prove bytes[..size] + bytes[size..] == bytes
-    prepends_add_up(
-      bytes[..size],
-      bytes[size..],
-      rebuilt_from(listing, start + lines.size, original, offset + bytes.size),
-    )
   }
-
-  unfold makes(lines, part, offset, bytes)
 }
 
 pub proof fn lines_lead(
@@ -150,8 +118,6 @@ pub proof fn lines_lead(
     appears_at(listing, lines, at),
     appears_at(original, part, offset)
   claim leads(listing, at, at + lines.size, original, offset, bytes)
-
-  unfold makes(lines, part, offset, bytes)
 }
 
 pub proof fn copy_in_repeat(row: [u8], count: Int, fold: Int, index: Int) {

@@ -37,11 +37,6 @@ proof fn line_is_merged(
   require layout.has_digits(line[width..], digits)
   require asks_for(entry_of(line, offset, width, digits, 1), original, row)
   claim is_merged(line[..width + rows.columns_size], offset, width, original, row)
-
-  text = line[..width + rows.columns_size]
-  same_digits(line[width..], text[width..], digits)
-  prove entry_of(text, offset, width, digits, 1) == entry_of(line, offset, width, digits, 1)
-  unfold is_merged(text, offset, width, original, row)
 }
 
 proof fn unedited_line_is_merged(line: [u8], offset: Int, width: Width, row: Row) {
@@ -52,21 +47,6 @@ proof fn unedited_line_is_merged(line: [u8], offset: Int, width: Width, row: Row
   }
 
   claim is_merged(line[..width + rows.columns_size], offset, width, row, row)
-
-  line_is_merged(line, offset, width, row, row, row)
-}
-
-proof fn same_digits(text: [u8], other: [u8], digits: [u8]) {
-  require layout.has_digits(text, digits),
-    text.size >= rows.characters_start,
-    other.size >= rows.characters_start
-  require text[..rows.characters_start] == other[..rows.characters_start]
-  claim layout.has_digits(other, digits)
-
-  prove every k in 0..rows.characters_start { other[k] == text[..rows.characters_start][k] }
-
-  unfold layout.has_digits(text, digits)
-  unfold layout.has_digits(other, digits)
 }
 
 // The first `size` bytes of `line` are a merged row and its ending.
@@ -94,13 +74,8 @@ proof fn merged_line_makes(
       makes(line[..size], part, offset, row.repeat(count))
     }
   } by {
-    unfold is_merged(text, offset, width, part[..row_size], row)
-    same_digits(text[width..], line[..size][width..], digits)
-    prove line[..size][end..] == line[end..size]
     steps.line_makes(line[..size], width, entry_of(text, offset, width, digits, count), part, row)
   }
-
-  unfold is_merged(text, offset, width, part[..row_size], row)
 }
 
 // The next `more` bytes of the listing make the next `added` bytes of `out`.
@@ -193,8 +168,6 @@ proof fn line_is_done(
 
   line = listing[at..at + plain_size(width)]
   row = out[start..start + row_size]
-  prove line[width + rows.columns_size..] == "|\n"
-  prove layout.is_ending("|\n", 1) by { unfold layout.is_ending("|\n", 1) }
   merged_line_makes(
     line,
     line.size,
@@ -204,8 +177,6 @@ proof fn line_is_done(
     row,
     1,
   )
-  prove row.repeat(1) == row
-  unfold is_done(listing, original, offset, width, out, index)
 }
 
 proof fn others_stay_done(
@@ -222,10 +193,6 @@ proof fn others_stay_done(
     if k != index and is_done(listing, original, offset, width, was, k) {
       is_done(listing, original, offset, width, out, k)
     }
-  } by {
-    prove out[k * row_size..k * row_size + row_size] == was[k * row_size..k * row_size + row_size]
-    unfold is_done(listing, original, offset, width, was, k)
-    unfold is_done(listing, original, offset, width, out, k)
   }
 }
 
@@ -248,12 +215,9 @@ proof fn group_makes(
     out[..count * row_size],
   )
 
-  if count == 0 {
-    steps.no_lines_make_nothing(offset)
-  } else {
+  if count == 0 {} else {
     last = count - 1
     group_makes(listing, original, offset, width, out, last)
-    unfold is_done(listing, original, offset, width, out, last)
     lines_are_added(
       listing,
       last * plain_size(width),

@@ -93,16 +93,6 @@ spec fn outcome_of_line(bytes: [u8], text: [u8], at: Int, file: [u8], offset: In
   outcome_of(bytes, try meaning.line_at(text, at), text, meaning.line_end(text, at), file, offset)
 }
 
-proof fn line_decides(bytes: [u8], text: [u8], at: Int, file: [u8], offset: Int) {
-  claim prepend(bytes, rebuilt_from(text, at, file, offset))
-    == outcome_of_line(bytes, text, at, file, offset)
-
-  unfold rebuilt_from(text, at, file, offset)
-  if 0 <= at < text.size and meaning.line_at(text, at) is some(line) {
-    unfold outcome_of(bytes, line, text, meaning.line_end(text, at), file, offset)
-  }
-}
-
 spec fn goes_on(
   before: [u8],
   text: [u8],
@@ -133,21 +123,6 @@ proof fn merged_lines_go_on(
   require appears_at(text, buffered_text, at), appears_at(file, buffered_file, offset)
   require makes(buffered_text[..text_size], buffered_file[..bytes.size], offset, bytes)
   claim goes_on(before, text, at, at + text_size, file, offset, bytes)
-
-  steps.lines_lead(
-    text,
-    at,
-    buffered_text[..text_size],
-    file,
-    offset,
-    buffered_file[..bytes.size],
-    bytes,
-  )
-  steps.prepends_add_up(
-    before,
-    bytes,
-    rebuilt_from(text, at + text_size, file, offset + bytes.size),
-  )
 }
 
 proof fn only_its_own_bytes_matter(entry: reading.Entry, original: [u8], other: [u8]) {
