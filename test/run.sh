@@ -32,6 +32,7 @@ expect_exit() {
 # An input isn't overwritten, even if the shell opened it.
 cp random input
 expect_exit 2 dump - -o input < input
+{ read -r _header; expect_exit 2 dump - -o input; } < input
 cmp input random
 cp listing input
 expect_exit 2 rebuild - random -o input < input
