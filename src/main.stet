@@ -2,7 +2,7 @@
 import cli
 import io
 import sockets
-import system
+import system { Stat }
 import tasks
 import ./drafts
 import ./dump
@@ -30,26 +30,33 @@ type OutputIsInput {}
 
 // Opens a file, or standard input, that `out` mustn't replace. Returns none for a standard input
 // that can only be read in order.
-fn open_input_file(path: Path?, out: Path?) -> io.File? {
-  file = if path is some(named) { io.open(named) } else { try io.open_stdin() }
-  if out is some(to) and io.stat(to) is some(existing) and existing.is_same_file(file.stat()) {
+fn open_input(path: Path?, out: Path?) -> io.File? {
+  file = if path is some(named) { some(io.open(named)) } else { io.open_stdin() }
+  if out is some(to) and io.stat(to) is some(existing) and is_input(existing, file) {
     fail OutputIsInput {}
   }
 
   file
 }
 
-fn open_input(path: Path?, out: Path?) -> io.Reader {
-  file = open_input_file(path, out) else return io.stdin()
-  file.into_reader()
+fn is_input(existing: Stat, input: io.File?) -> Bool {
+  if input is some(file) { return existing.is_same_file(file.stat()) }
+
+  // A file that's partly read, or open for writing too, also has to be read in order.
+  existing.kind is :file and io.stat("/dev/stdin") is some(stdin) and existing.is_same_file(stdin)
+}
+
+fn reader_of(input: io.File?) -> io.Reader {
+  if input is some(file) { file.reader() } else { io.stdin() }
 }
 
 fn run_dump(file: Path?, out: Path?) {
+  input = open_input(file, out)
   if out is some(path) {
-    if drafts.try_save(path, draft => dump.save_listing(open_input(file, out), draft)) { return }
+    if drafts.try_save(path, draft => dump.save_listing(reader_of(input), draft)) { return }
   }
 
-  var lister = dump.Lister(open_input(file, out))
+  var lister = dump.Lister(reader_of(input))
   io.save_or_print(out, add => _ = lister.write_listing(add))
 }
 
@@ -66,8 +73,9 @@ fn run_rebuild(listing: Path?, original: Path, out: Path) {
     io.save_with,
   ]
 
+  input = open_input(listing, out)
   is_saved = drafts.try_save(out, draft => {
-    if open_input_file(listing, out) is some(file) {
+    if input is some(file) {
       _ = stretches.write_file(file, io.open(original), draft)
     } else {
       _ = rebuild.write_file(
@@ -83,7 +91,7 @@ fn run_rebuild(listing: Path?, original: Path, out: Path) {
   io.save_with(
     out,
     add => _ = rebuild.write_file(
-      open_input(listing, out),
+      reader_of(input),
       io.reader(original),
       Progress {},
       (_, block) => {
