@@ -281,6 +281,18 @@ test "rebuild may replace the original, but not the listing" with scenarios {
   })
 }
 
+test "a rebuild doesn't replace an original that has changed since it began" with scenarios {
+  with_file(sample(), () => {
+    slow = start_command("rebuild - in -o in")
+    slow.type_text(sample_listing.replace("Hello", "Jello"))
+    expect slow.wait_for_exit(1s) is none
+    write_file("in", concat([sample(), "more"]))
+    slow.close_input()
+    expect slow.wait_for_exit(1m) == 2
+    expect read_file_bytes("in") == concat([sample(), "more"])
+  })
+}
+
 test "whatever fails, the output is the old file or the new one" with scenarios {
   with_file(sample(), () => {
     write_file("listing", sample_listing.replace("Hello", "Jello"))
