@@ -1,7 +1,8 @@
 // These tests run the real main on a simulated machine.
+import sim
 import server/scenarios {
-  CommandResult, check_all_or_nothing, read_file, read_file_bytes, run_command, start_command,
-  write_file,
+  CommandResult, check_all_or_nothing, check_concurrent, read_file, read_file_bytes, run_command,
+  start_command, write_file,
 }
 import ./plain { Few, Pieces, file_of, long_file, plain_character, plain_columns, plain_listing }
 
@@ -293,11 +294,44 @@ test "a rebuild doesn't replace an original that has changed since it began" wit
   })
 }
 
+test "whenever another program changes the original, a rebuild in place keeps that" with scenarios {
+  changed = each(sample().replace("world", "there"), sample() + [0], sample()[..70].list())
+  with_file(sample(), () => {
+    write_file("listing", sample_listing.replace("Hello", "Jello"))
+    var operation = 0, lost_at = List<Int>()
+    loop {
+      operation += 1
+      write_file("in", sample())
+      (outcome, some(_)) = sim.pause_at_file_operation(
+        operation,
+        1m,
+        () => run_command("rebuild listing in -o in"),
+        _ => write_file("in", changed),
+      ) else break
+      if read_file_bytes("in") != changed {
+        expect outcome.exit_code == 0
+        lost_at.push(operation)
+      }
+    }
+
+    // No rename can be made to depend on the old file, so a change just before that one is lost.
+    expect operation > 5 and lost_at.size <= 1
+  })
+}
+
+test "of two rebuilds in place, neither loses the other's edit" with scenarios {
+  with_file(sample(), () => {
+    write_file("first", sample_listing.replace("Hello", "Jello"))
+    write_file("second", sample_listing.replace("world", "there"))
+    check_concurrent("rebuild first in -o in", "rebuild second in -o in", busy: ["busy"])
+  })
+}
+
 test "whatever fails, the output is the old file or the new one" with scenarios {
   with_file(sample(), () => {
     write_file("listing", sample_listing.replace("Hello", "Jello"))
     write_file("out", "old")
-    check_all_or_nothing("rebuild listing in -o out")
+    check_all_or_nothing("rebuild listing in -o {each("out", "in")}")
   })
 }
 
