@@ -2,7 +2,7 @@
 // rename it and sync its folder. `save_with` leaves the disk idle until the last byte is written,
 // and this keeps it busy from the start.
 import io
-import system { FileId, OpenFile }
+import system { FileId, OpenFile, Stat }
 import tasks
 import ./extents { Extents }
 
@@ -34,15 +34,21 @@ fn Records.cut_to(edit self, draft: Size, size: Size) { @drafts[draft].cut_to(si
 
 // Returns false, without calling `fill`, if `path` is a link, a pipe or a device, or if no draft
 // can be made there. Those are left to std's saves, which either handle them or say what's wrong.
+//
+// If the new file is worked out from the old one, `based_on` is how that was before it was read.
+// The save then fails if the old one has changed, or if another save of it is under way. It
+// follows a link too, since std's saves don't take turns.
 pub fn try_save<E>(
   path: Path,
+  based_on: Stat? = none,
   sync_step: Step = 4 << 20,
   fill: fn(Draft) fails E | io.Error,
 ) -> Bool {
-  (folder, file) = create(path) else return false
+  (folder, file) = create(path, is_in_turn: based_on is not none) else return false
   draft = Draft { file: file.id(), name: path.display(), sync_step, number: Written.add_draft() }
   {
     draft.fill_and_sync(fill)
+    expect_unchanged(path, based_on)
     draft.publish()
   } catch e {
     _ = Disk.unlink(file)
@@ -54,15 +60,34 @@ pub fn try_save<E>(
   true
 }
 
+// Fails if replacing the file would lose what someone else has done to it since it was read.
+pub fn expect_unchanged(path: Path, based_on: Stat?) {
+  if based_on is not none and io.stat(path) != based_on { fail io.error(path, :changed) }
+}
+
+// The file that std would save to, if `path` is a link. The program's limits still apply to it.
+fn target_of(path: Path) -> Path {
+  if Disk.save_target(path) is :other(target) { system.any_path(target) } else { path }
+}
+
 // Returns the folder that `path` is in, and a new draft there.
-fn create(path: Path) -> (OpenFile, OpenFile)? {
+fn create(path: Path, is_in_turn: Bool) -> (OpenFile, OpenFile)? {
   if is_special(path.display()) { return none }
-  existing = io.stat_no_follow(path) catch _ { return none }
+  target = if is_in_turn { target_of(path) } else { path }
+  existing = io.stat_no_follow(target) catch _ { return none }
   if existing is some(stat) and stat.kind is not :file { return none }
-  name = try path.name()
-  :ok(folder) = Disk.open_to_change(:path(path)) else return none
-  :ok(file) = Disk.draft(folder, name.bytes, :writable, none) else return none
-  (folder, file)
+  name = try target.name()
+  :ok(folder) = Disk.open_to_change(:path(target)) else return none
+  if not is_in_turn {
+    :ok(file) = Disk.draft(folder, name.bytes, :writable, none) else return none
+    return (folder, file)
+  }
+
+  match Disk.draft_in_turn(folder, name.bytes, :writable, none) {
+    :ok(file) => (folder, file)
+    :failed(:busy) => fail io.error(path, :busy)
+    :failed(_) => none
+  }
 }
 
 // Whether a path names a folder or a device, even if there's nothing there.

@@ -74,7 +74,8 @@ fn run_rebuild(listing: Path?, original: Path, out: Path) {
   ]
 
   input = open_input(listing, out)
-  is_saved = drafts.try_save(out, draft => {
+  based_on = if io.is_same_file(original, out) { io.stat(out) } else { none }
+  is_saved = drafts.try_save(out, based_on, draft => {
     if input is some(file) {
       _ = stretches.write_file(file, io.open(original), draft)
     } else {
@@ -88,19 +89,15 @@ fn run_rebuild(listing: Path?, original: Path, out: Path) {
   })
 
   if is_saved { return }
-  io.save_with(
-    out,
-    add => _ = rebuild.write_file(
-      reader_of(input),
-      io.reader(original),
-      Progress {},
-      (_, block) => {
-        // Writing never waits, so a long fold wouldn't otherwise notice Ctrl-C.
-        if not tasks.yield_now() { fail io.error(out, :canceled) }
-        add(block)
-      },
-    ),
-  )
+  io.save_with(out, add => {
+    _ = rebuild.write_file(reader_of(input), io.reader(original), Progress {}, (_, block) => {
+      // Writing never waits, so a long fold wouldn't otherwise notice Ctrl-C.
+      if not tasks.yield_now() { fail io.error(out, :canceled) }
+      add(block)
+    })
+
+    drafts.expect_unchanged(out, based_on)
+  })
 }
 
 fn run(command: Command) {

@@ -1,4 +1,5 @@
 // These tests run the real main on a simulated machine.
+import file_details
 import sim
 import server/scenarios {
   CommandResult, check_all_or_nothing, check_concurrent, read_file, read_file_bytes, run_command,
@@ -282,14 +283,24 @@ test "rebuild may replace the original, but not the listing" with scenarios {
   })
 }
 
+// Makes "link" a symbolic link to "in".
+fn make_link() {
+  scenarios.main_host().edit_disk(disk => {
+    with Fs, Disk, FileInfo, FileControl = edit disk { file_details.make_symlink("in", "link") }
+  })
+}
+
 test "a rebuild doesn't replace an original that has changed since it began" with scenarios {
   with_file(sample(), () => {
-    slow = start_command("rebuild - in -o in")
+    make_link()
+    out = each("in", "link")
+    slow = start_command("rebuild - in -o {out}")
     slow.type_text(sample_listing.replace("Hello", "Jello"))
     expect slow.wait_for_exit(1s) is none
     write_file("in", concat([sample(), "more"]))
     slow.close_input()
     expect slow.wait_for_exit(1m) == 2
+    expect slow.stderr() == "hexed: {out}: it has changed since it was read\n"
     expect read_file_bytes("in") == concat([sample(), "more"])
   })
 }
@@ -298,6 +309,8 @@ test "whenever another program changes the original, a rebuild in place keeps th
   changed = each(sample().replace("world", "there"), sample() + [0], sample()[..70].list())
   with_file(sample(), () => {
     write_file("listing", sample_listing.replace("Hello", "Jello"))
+    make_link()
+    out = each("in", "link")
     var operation = 0, lost_at = List<Int>()
     loop {
       operation += 1
@@ -305,7 +318,7 @@ test "whenever another program changes the original, a rebuild in place keeps th
       (outcome, some(_)) = sim.pause_at_file_operation(
         operation,
         1m,
-        () => run_command("rebuild listing in -o in"),
+        () => run_command("rebuild listing in -o {out}"),
         _ => write_file("in", changed),
       ) else break
       if read_file_bytes("in") != changed {
@@ -323,7 +336,12 @@ test "of two rebuilds in place, neither loses the other's edit" with scenarios {
   with_file(sample(), () => {
     write_file("first", sample_listing.replace("Hello", "Jello"))
     write_file("second", sample_listing.replace("world", "there"))
-    check_concurrent("rebuild first in -o in", "rebuild second in -o in", busy: ["busy"])
+    make_link()
+    check_concurrent(
+      "rebuild first in -o {each("in", "link")}",
+      "rebuild second in -o {each("in", "link")}",
+      busy: ["busy"],
+    )
   })
 }
 
