@@ -1,4 +1,5 @@
 // These tests run the real main on a simulated machine.
+import crc
 import file_details
 import sim
 import server/scenarios {
@@ -260,6 +261,15 @@ test "a file that isn't the one that was listed is refused" with scenarios {
     expect_refused(sample_listing, [
       "4: this listing wasn't made from in, or that file has changed",
     ])
+  })
+}
+
+// Against version 2, the digits would look like an edit that asks for a 1.
+test "another version of a firmware image that ends with its own CRC-32 is refused" with scenarios {
+  with_file(concat(["version 1", crc.crc32(0, "version 1").le_bytes()]), () => {
+    listing = run_command("dump in").stdout.replace("version 1", "version 2")
+    write_file("in", concat(["version 2", crc.crc32(0, "version 2").le_bytes()]))
+    expect_refused(listing, ["2: this listing wasn't made from in, or that file has changed"])
   })
 }
 
