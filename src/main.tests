@@ -273,6 +273,40 @@ test "another version of a firmware image that ends with its own CRC-32 is refus
   })
 }
 
+// The CRCs that formats put after their data, with the bits of each polynomial reversed.
+table Seal   | polynomial: u64       | size: Size {
+  zip        | 0xedb8_8320           | 4
+  castagnoli | 0x82f6_3b78           | 4
+  koopman    | 0xeb31_d82e           | 4
+  autosar    | 0xc8df_352f           | 4
+  cd_rom     | 0xd801_8001           | 4
+  modbus     | 0xa001                | 2
+  kermit     | 0x8408                | 2
+  xz         | 0xc96c_5795_d787_0f42 | 8
+  nvme       | 0x9a6c_9329_ac4b_c9b5 | 8
+}
+
+fn sealed(data: [u8], seal: Seal) -> List<u8> {
+  concat([data, crc.Crc64.of(seal.polynomial).update_raw(0, data).le_bytes()[..seal.size]])
+}
+
+test "no CRC inside a file hides that it isn't the one that was listed" (
+  header: List<u8>,
+  record: [u8; 12],
+  other_record: [u8; 12],
+  trailer: List<u8>,
+) with scenarios {
+  if record == other_record { return }
+  seal = each(Seal.all)
+  with_file(concat([header, sealed(record, seal), trailer]), () => {
+    listing = run_command("dump in").stdout
+    write_file("in", concat([header, sealed(other_record, seal), trailer]))
+    expect_refused(listing, [
+      "{listing.lines().size}: this listing wasn't made from in, or that file has changed",
+    ])
+  })
+}
+
 // Against the new file, the digits would look like an edit that puts the old letter back.
 test "a listing that's applied twice doesn't undo its own edit" with scenarios {
   with_file(sample(), () => {
