@@ -11,7 +11,7 @@ Build it with `stet build -o tmp/hexed`, and put that on your PATH.
     00000000  48 65 6c 6c 6f 2c 20 77  6f 72 6c 64 21 0a 00 00  |Hello, world!...|
     00000010  00 00 00 00 00 00 00 00  00 00 00 00 00 00 00 00  |................| * 3
     00000040  62 79 65                                          |bye|
-    00000043  end, original crc32 3abcc592
+    00000043  end, original checksum c3a2e510
 
 Type over a byte's digits or its character, whichever is easier:
 

@@ -1,10 +1,11 @@
 // Turns a file into a listing, a batch of rows at a time.
 import cores
-import crc
 import io
 import system
 import tasks
+import ./checksums
 import ./drafts { Draft }
+import ./model/checking { checksum_of }
 import ./model/dumping { count_text, end_line, last_lines, lines_from, listing_of, run_line }
 import ./outputs { Sent }
 import ./rows { Row, row_size }
@@ -57,7 +58,7 @@ pub spec fn Lister.is_in_step(self, file: [u8]) -> Bool {
     or (@input.end == system.no_limit
       and at == @run.offset + row_size * @run.count
       and at <= file.size
-      and @checksum == crc.crc32_of(0, file[0..at]))
+      and @checksum == checksum_of(file[0..at]))
 }
 
 pub spec fn Lister.reads(self, file: [u8]) -> Bool {
@@ -176,12 +177,17 @@ fn Lister.write_batch(edit self, edit out: [u8]) -> Size {
 
   if @input.fill(row_size) < row_size {
     @has_ended = true
-    return write_ending(@run, @input.buffered(), crc.crc32(@checksum, @input.buffered()), edit out)
+    return write_ending(
+      @run,
+      @input.buffered(),
+      checksums.update(@checksum, @input.buffered()),
+      edit out,
+    )
   }
 
   (used, written) = write_rows(@input.buffered(), edit @run, edit out)
 
-  @checksum = crc.crc32(@checksum, @input.buffered()[..used])
+  @checksum = checksums.update(@checksum, @input.buffered()[..used])
   @input.skip(used)
   written
 }
@@ -210,7 +216,7 @@ fn write_end_line(file_size: Size, checksum: u32, edit out: [u8]) -> Size {
   require out.size >= max_line_size
   claim result <= max_line_size and out[..result] == end_line(file_size, checksum)
 
-  words = "  end, original crc32 "
+  words = "  end, original checksum "
   width = rows.write_number(file_size, edit out)
   out[width..width + words.size].copy_from(words)
   size = width + words.size + rows.write_number(checksum, edit out[width + words.size..])

@@ -2,6 +2,7 @@
 // free.
 must not panic
 
+import ./checksums
 import ./model/reading { Entry, Reading }
 import ./rows { Row, row_size }
 
@@ -11,7 +12,7 @@ pub type Count = Size where it >= 1
 // A row as it's written in the listing. Only the first `size` items of each column are used.
 pub data ListedRow { offset: Size, size: RowSize, digits: Row, characters: Row, count: Count }
 
-pub type Line = blank | row(ListedRow) | end(offset: Size, checksum: u32)
+pub type Line = blank | row(ListedRow) | end(offset: Size, checksum: checksums.Listed)
 
 pub spec fn ListedRow.entry(self) -> Entry {
   Entry {
@@ -26,7 +27,7 @@ pub spec fn Line.reading(self) -> Reading {
   match self {
     :blank => :blank
     :row(listed) => :row(listed.entry())
-    :end(offset, checksum) => :end(offset, checksum)
+    :end(offset, checksum) => :end(offset, checksum.reading())
   }
 }
 
@@ -38,7 +39,7 @@ pub table Mistake | message: Str {
   bad_character   | "only printable ASCII can be typed as a character, so use the digits"
   uneven_columns  | "the digits and the characters have different numbers of bytes"
   bad_count       | "expected nothing after the last bar, or a count such as * 2"
-  bad_end         | "expected the end line to go on with the original's crc32, as it was listed"
+  bad_end         | "expected the end line to go on with the original's checksum, as it was listed"
 }
 
 const blanks = ascii_set(" \t")
@@ -56,10 +57,16 @@ pub fn parse(line: [u8]) -> Line {
   :row(parse_row(offset, rest))
 }
 
-fn parse_checksum(text: [u8]) -> u32 {
-  claim reading.checksum_in(text) == if succeeds { some(Int(result)) } else { none }
+fn parse_checksum(text: [u8]) -> checksums.Listed {
+  claim reading.checksum_in(text) == if succeeds { some(result.reading()) } else { none }
 
-  digits = text.strip_prefix("end, original crc32 ") else fail Mistake.bad_end
+  if text.strip_prefix("end, original checksum ") is some(digits) { return :own(parse_crc(digits)) }
+  :crc32(parse_crc(text.strip_prefix("end, original crc32 ") else fail Mistake.bad_end))
+}
+
+fn parse_crc(digits: [u8]) -> u32 {
+  claim reading.crc_in(digits) == if succeeds { some(Int(result)) } else { none }
+
   if digits.size != 8 { fail Mistake.bad_end }
   number = digits.parse_digits(16) else fail Mistake.bad_end
   u32.of(number) else fail Mistake.bad_end

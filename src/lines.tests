@@ -32,7 +32,8 @@ test "a row reads back as it was written" (
 test "blanks and the case of digits are free, except among the characters" {
   expect parse(" 1F\t4A  6b| k|*2 \r") == listed(31, "Jk", " k", 2)
   expect parse(" \t") == :blank
-  expect parse("00000047  end, original crc32 0000BEef ") == :end(0x47, 0xbeef)
+  expect parse("00000047  end, original checksum 0000BEef ") == :end(0x47, :own(0xbeef))
+  expect parse("00000047  end, original crc32 0000BEef ") == :end(0x47, :crc32(0xbeef))
 }
 
 test "characters can look like the rest of a line" {
@@ -45,7 +46,9 @@ test "each mistake is named" {
     each("x 61 |a|", "-0 61 |a|", "0: 61 |a|", "*", "100000000000001 end")
   ) fails :bad_offset
   expect parse(each("0", "0 61", "0 61 |a")) fails :no_bars
-  expect parse(each("0 end", "0 end, original crc32 1234567")) fails :bad_end
+  expect parse(
+    each("0 end", "0 end, original checksum 1234567", "0 end, original crc32 1234567")
+  ) fails :bad_end
   expect parse("0 6 |a|") fails :bad_digits
   expect parse("0 6g |a|") fails :bad_digits
   expect parse("0 6162 |ab|") fails :bad_digits

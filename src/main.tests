@@ -14,7 +14,7 @@ const sample_listing = """
   00000000  48 65 6c 6c 6f 2c 20 77  6f 72 6c 64 21 0a 00 00  |Hello, world!...|
   00000010  00 00 00 00 00 00 00 00  00 00 00 00 00 00 00 00  |................| * 3
   00000040  7c 61 20 2a 20 32 7c                              ||a * 2||
-  00000047  end, original crc32 24634a1e
+  00000047  end, original checksum 0a055fa9
 
   """
 
@@ -261,6 +261,18 @@ test "a file that isn't the one that was listed is refused" with scenarios {
     expect_refused(sample_listing, [
       "4: this listing wasn't made from in, or that file has changed",
     ])
+  })
+}
+
+test "a listing from an earlier version still rebuilds its own original" with scenarios {
+  with_file(sample(), () => {
+    listing = sample_listing.replace("checksum 0a055fa9", "crc32 24634a1e")
+    expect rebuilt(listing.replace("Hello", "Jello")) == sample().replace("Hello", "Jello")
+
+    wrong_original = "4: this listing wasn't made from in, or that file has changed"
+    expect_refused(listing.replace("crc32", "checksum"), [wrong_original])
+    write_file("in", sample().replace("world", "World"))
+    expect_refused(listing, [wrong_original])
   })
 }
 

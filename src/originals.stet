@@ -1,16 +1,16 @@
-// Reads the original file once, in order, and keeps a checksum of every byte that it passes. That
+// Reads the original file once, in order, and keeps checksums of every byte that it passes. That
 // shows whether the edits were compared with the file that was listed.
-import crc
 import io
 import system
+import ./checksums { Checksums }
 
-// `checksum` covers the bytes from `start` up to the reader's position.
-pub type Original { reader: io.Reader, pub readonly start: Size, pub readonly checksum: u32 }
+// `checksums` cover the bytes from `start` up to the reader's position.
+pub type Original { reader: io.Reader, pub readonly start: Size, pub readonly checksums: Checksums }
   claim every method { @reader.name == old @reader.name and @start == old @start }
 
-// `checksum` is that of any bytes from `start` on that count as passed already.
-pub fn Original.new(take reader: io.Reader, start: Size, checksum: u32) -> Original {
-  Original { reader, start, checksum }
+// `checksums` are those of any bytes from `start` on that count as passed already.
+pub fn Original.new(take reader: io.Reader, start: Size, checksums: Checksums) -> Original {
+  Original { reader, start, checksums }
 }
 
 pub fn Original.name(self) -> Str { @reader.name }
@@ -21,7 +21,7 @@ pub spec fn Original.is_at(self, file: [u8], offset: Int) -> Bool {
   @reader.end == system.no_limit
     and position == min(offset, file.size)
     and @start <= position
-    and @checksum == crc.crc32_of(0, file[@start..position])
+    and @checksums.are_of(file[@start..position])
 }
 
 // Buffers at least `size` bytes, or all that are left.
@@ -66,37 +66,26 @@ pub fn Original.skip(edit self, size: Size) {
     spec at = @reader.position()
     prove every file: List<u8> {
       if io.holds(@name(), file) and (old self).is_at(file, from) {
-        at + step <= file.size
-          and crc.crc32_of(@checksum, @buffered()[..step])
-            == crc.crc32_of(0, file[@start..at + step])
+        at + step <= file.size and file[@start..at] + @buffered()[..step] == file[@start..at + step]
       }
-    } by {
-      prove @buffered()[..step] == file[at..at + step]
-      checksum_goes_on(file, @start, at, at + step)
     }
 
-    @checksum = crc.crc32(@checksum, @buffered()[..step])
+    @checksums = @checksums.after(@buffered()[..step])
     @reader.skip(step)
     left -= step
   }
 }
 
-pub proof fn checksum_goes_on(file: [u8], start: Int, at: Int, end: Int) {
-  require 0 <= start <= at <= end <= file.size
-  claim crc.crc32_of(crc.crc32_of(0, file[start..at]), file[at..end])
-    == crc.crc32_of(0, file[start..end])
-}
-
-// Reads the rest of the file, and returns the CRC-32 of all of it.
-pub fn Original.finish(edit self) -> u32 {
+// Reads the rest of the file, and returns the checksums of all of it.
+pub fn Original.finish(edit self) -> Checksums {
   claim every file: List<u8> {
     every offset: Size {
       if succeeds and io.holds(@name(), file) and (old self).is_at(file, offset) {
-        result == crc.crc32_of(0, file[@start..])
+        result.are_of(file[@start..])
       }
     }
   }
 
   @skip(Size.largest())
-  @checksum
+  @checksums
 }

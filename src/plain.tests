@@ -1,6 +1,5 @@
 // Slow and obvious versions of the format, for tests to compare with. They call none of the
 // program.
-import crc
 
 pub fn plain_character(byte: u8) -> u8 {
   if 32 <= byte <= 126 { byte } else { '.' }
@@ -21,6 +20,18 @@ pub fn plain_row(offset: Int, bytes: [u8]) -> Text {
   plain_columns(offset, bytes, bytes.map(plain_character))
 }
 
+pub fn plain_checksum(file: [u8]) -> u32 {
+  var register = ~u32(0)
+  for byte in file {
+    register ^= u32(byte)
+    for _ in 0..8 {
+      register = (register >> 1) ^ (if register % 2 == 1 { 0xedad_90fe } else { 0 })
+    }
+  }
+
+  ~register
+}
+
 pub fn plain_listing(file: [u8]) -> Text {
   all_rows = file.chunks(16).list()
   var text = "", at = 0
@@ -32,7 +43,7 @@ pub fn plain_listing(file: [u8]) -> Text {
     at += count
   }
 
-  "{text}{file.size.hex(8)}  end, original crc32 {crc.crc32(0, file).hex(8)}\n"
+  "{text}{file.size.hex(8)}  end, original checksum {plain_checksum(file).hex(8)}\n"
 }
 
 // A generated file is made of these, so that its rows often repeat.

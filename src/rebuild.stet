@@ -1,9 +1,9 @@
 // Reads an edited listing beside its original, and writes the bytes that the listing asks for.
 part proofs/rebuild
 
-import crc
 import io
 import system
+import ./checksums { Checksums, Listed }
 import ./columns
 import ./lines { ListedRow }
 import ./listings
@@ -25,43 +25,49 @@ type Problem = no_end | wrong_original(name: Text)
 type Fold { row: Row, size: lines.RowSize, count: lines.Count }
 
 // How many of the listing's bytes and lines have been accepted, what was written for them, and the
-// checksum of the same part of the original.
+// checksums of the same part of the original.
 pub data Progress {
   text_size: Size = 0,
   line_count: Size = 0,
   sent: Sent = Sent.nothing_at(0),
-  checksum: u32 = 0,
+  checksums: Checksums = Checksums {},
 } where sent.start == 0
 
 pub spec fn Progress.is_right(self, listing: [u8], original: [u8]) -> Bool {
   opaque
 
-  is_rebuilt(listing, 0, @text_size, original, @sent, @checksum)
+  is_rebuilt(listing, 0, @text_size, original, @sent, @checksums)
 }
 
 // Some lines that were accepted by themselves: where they are in the listing, what was written for
-// them, and the checksum of the same part of the original.
-pub data Stretch { text_start: Size, text_end: Size, line_count: Size, sent: Sent, checksum: u32 }
+// them, and the checksums of the same part of the original.
+pub data Stretch {
+  text_start: Size,
+  text_end: Size,
+  line_count: Size,
+  sent: Sent,
+  checksums: Checksums,
+}
 
 pub spec fn Stretch.is_right(self, listing: [u8], original: [u8]) -> Bool {
   opaque
 
-  is_rebuilt(listing, @text_start, @text_end, original, @sent, @checksum)
+  is_rebuilt(listing, @text_start, @text_end, original, @sent, @checksums)
 }
 
 // Whether the lines from `at` up to `next` ask for what was sent, and the same part of the original
-// has this checksum.
+// has these checksums.
 pub spec fn is_rebuilt(
   listing: [u8],
   at: Int,
   next: Int,
   original: [u8],
   sent: Sent,
-  checksum: u32,
+  checksums: Checksums,
 ) -> Bool {
   steps.leads(listing, at, next, original, sent.start, sent.bytes)
     and sent.end <= original.size
-    and checksum == crc.crc32_of(0, original[sent.start..sent.end])
+    and checksums.are_of(original[sent.start..sent.end])
 }
 
 type Rebuild {
@@ -82,12 +88,12 @@ fn Rebuild.new(
   take listing: io.Reader,
   take original: io.Reader,
   sent: Sent,
-  checksum: u32 = 0,
+  checksums: Checksums = Checksums {},
   line_number: Size = 0,
 ) -> Rebuild {
   Rebuild {
     listing,
-    original: Original(original, sent.start, checksum),
+    original: Original(original, sent.start, checksums),
     output: Output(sent),
     coverage: Coverage(sent.end),
     line_number,
@@ -126,7 +132,7 @@ pub fn write_file(
     Coverage.place never failed _ and Coverage.check never failed _
   }
 
-  var rebuild = Rebuild(listing, original, done.sent, done.checksum, done.line_count)
+  var rebuild = Rebuild(listing, original, done.sent, done.checksums, done.line_count)
 
   // If the earlier lines were rebuilt, it starts with the outcome of the whole listing.
   prove every text: List<u8> {
@@ -183,7 +189,6 @@ pub fn try_stretch(
   original_size = original.size()
   if start > original_size { return none }
   var rebuild = Rebuild(listing, original.reader(at: start), Sent.nothing_at(start))
-  proof crc.crc32_of_concatenation(0, [], [])
   spec at_first = rebuild
   prove at_first.listing.position() == text_start and at_first.bytes() == []
   prove every text: List<u8> {
@@ -209,7 +214,7 @@ pub fn try_stretch(
     text_end: rebuild.listing.position(),
     line_count: rebuild.line_number,
     sent: rebuild.output.sent,
-    checksum: rebuild.original.checksum,
+    checksums: rebuild.original.checksums,
   }
 }
 
@@ -331,7 +336,7 @@ fn Rebuild.run(edit self, write: fn(Size, [u8]) fails io.Error) {
 fn Rebuild.accept_end(
   edit self,
   offset: Size,
-  checksum: u32,
+  checksum: Listed,
   write: fn(Size, [u8]) fails io.Error,
 ) {
   proved require @original.start == 0 and @listing.end == system.no_limit
@@ -340,14 +345,14 @@ fn Rebuild.accept_end(
   claim every text: List<u8> {
     every file: List<u8> {
       if not fails io.Error(_) and (old self).reads(text, file) {
-        outcome = (old self).outcome_after(:end(offset, checksum), text, file)
+        outcome = (old self).outcome_after(:end(offset, checksum.reading()), text, file)
         if succeeds { outcome == @output.sent.bytes } else { outcome is none }
       }
     }
   }
 
   @coverage.check(offset)
-  if @original.finish() != checksum { fail Problem.wrong_original(@original.name()) }
+  if not @original.finish().has(checksum) { fail Problem.wrong_original(@original.name()) }
 
   listings.expect_only_blanks(edit @listing, edit @line_number)
   @finish(write)

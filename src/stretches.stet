@@ -4,9 +4,7 @@
 // Nothing is reported here. At the first stretch that has a mistake, or doesn't fit, this stops and
 // leaves the rest to `rebuild.write_file`, so the reports are those of a run on one core.
 import cores
-import crc
 import io
-import ./checksums
 import ./drafts { Draft, Step }
 import ./listings
 import ./model/meaning { rebuilt }
@@ -187,9 +185,8 @@ fn join(earlier: Progress, next: Stretch?) -> Progress? {
     text_size: stretch.text_end,
     line_count: earlier.line_count + stretch.line_count,
     sent: earlier.sent.followed_by(stretch.sent),
-    checksum: checksums.combine(
-      earlier.checksum,
-      stretch.checksum,
+    checksums: earlier.checksums.followed_by(
+      stretch.checksums,
       stretch.sent.end - stretch.sent.start,
     ),
   }
@@ -202,7 +199,7 @@ fn join(earlier: Progress, next: Stretch?) -> Progress? {
     }
   } by {
     (middle, end) = (stretch.sent.start, stretch.sent.end)
-    checksums.combines(file[0..middle], file[middle..end])
+    prove file[0..middle] + file[middle..end] == file[0..end]
   }
 
   joined

@@ -1,7 +1,7 @@
 import crc
 import sim
 import system { FakeDisk, FakeLog }
-import ./plain { Pieces, file_of, long_file, plain_listing }
+import ./plain { Pieces, file_of, long_file, plain_checksum, plain_listing }
 
 with Fs, Disk, FileInfo, FileControl = FakeDisk.new(), Log = FakeLog {}
 
@@ -84,7 +84,8 @@ test "the stretches cover all but the end of a good listing, and have its checks
   expect drafts.try_save("out", draft => {
     done = write_most(io.open("listing"), io.open("in"), draft, 10_000)
     expect done.text_size > io.open("listing").size() - 10_000
-    expect done.checksum == crc.crc32(0, file[..done.sent.end])
+    expect done.checksums.own == plain_checksum(file[..done.sent.end])
+    expect done.checksums.crc32 == crc.crc32(0, file[..done.sent.end])
   })
 
   expect outcome(10_000) == (file, [])

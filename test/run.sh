@@ -94,7 +94,7 @@ wait $dumping || code=$?
 
 # So does one that's in the middle of a fold, here of a terabyte.
 : > empty
-printf '0 00 |.| * 1099511627776\n10000000000 end, original crc32 00000000\n' > fold
+printf '0 00 |.| * 1099511627776\n10000000000 end, original checksum 00000000\n' > fold
 "$PROGRAM" rebuild fold empty -o stopped/file 2> /dev/null &
 rebuilding=$!
 until [ -n "$(find stopped -type f -size +1)" ]; do kill -0 $rebuilding; done

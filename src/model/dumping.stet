@@ -1,5 +1,5 @@
 // The listing that a dump gives a file, and the proof that it rebuilds that file.
-import crc
+import ./checking { Checksum, checksum_of, own_polynomial }
 import ./layout { hex_text, row_text, shown, width_of }
 import ./meaning { rebuilt, rebuilt_from }
 import ./reading { Entry, max_file_size }
@@ -17,7 +17,7 @@ pub spec fn lines_from(file: [u8], offset: Int, row: [u8], count: Int) -> List<u
   next = offset + 16 * count
   if next + 16 > file.size {
     return run_line(offset, row, count)
-      + last_lines(next, meaning.tail(file, next), crc.crc32_of(0, file))
+      + last_lines(next, meaning.tail(file, next), checksum_of(file))
   }
 
   if file[next..next + 16] == row { return lines_from(file, offset, row, count + 1) }
@@ -44,7 +44,10 @@ pub spec fn last_lines(offset: Int, rest: [u8], checksum: Int) -> List<u8> {
 pub spec fn end_line(size: Int, checksum: Int) -> List<u8> {
   opaque
 
-  hex_text(size, width_of(size)) + "  end, original crc32 ".bytes + hex_text(checksum, 8) + ['\n']
+  hex_text(size, width_of(size))
+    + "  end, original checksum ".bytes
+    + hex_text(checksum, 8)
+    + ['\n']
 }
 
 // A listing that hasn't been edited is accepted, and gives the file back exactly.
@@ -81,15 +84,15 @@ proof fn lines_read_back(listing: [u8], at: Int, file: [u8], offset: Int, row: [
 proof fn last_lines_read_back(listing: [u8], at: Int, file: [u8], offset: Int) {
   require 0 <= offset <= file.size <= max_file_size, file.size < offset + 16
   require 0 <= at <= listing.size,
-    listing[at..] == last_lines(offset, file[offset..], crc.crc32_of(0, file))
+    listing[at..] == last_lines(offset, file[offset..], checksum_of(file))
   claim rebuilt_from(listing, at, file, offset) == file[offset..]
 
   rest = file[offset..]
   line = run_line(offset, rest, min(rest.size, 1))
   if rest.size > 0 { run_reads_back(listing, at, file, offset, rest, 1) }
-  last = end_line(file.size, crc.crc32_of(0, file))
+  last = end_line(file.size, checksum_of(file))
   prove listing[at..][line.size..] == last
-  end_line_reads_back(file.size, crc.crc32_of(0, file))
+  end_line_reads_back(file.size, checksum_of(file))
   steps.line_is_found(listing, at + line.size, last)
   prove rebuilt_from(listing, at + line.size, file, file.size) == []
 }
@@ -147,21 +150,22 @@ proof fn end_line_reads_back(size: Int, checksum: u32) {
   claim 1 <= line.size <= meaning.max_line_size
     and line.find('\n') == line.size - 1
     and line[0] < 128
-  claim reading.reading_of(line) == :end(size, checksum)
+  claim reading.reading_of(line)
+    == :end(size, Checksum { polynomial: own_polynomial, value: checksum })
 
   width = width_of(size)
-  prove width <= 15 and line.size == width + 31
+  prove width <= 15 and line.size == width + 34
   layout.hex_text_reads_back(size, width)
   layout.hex_text_reads_back(checksum, 8)
   prove line[..width] == hex_text(size, width)
-  prove line[width..width + 22] == "  end, original crc32 "
-  prove line[width + 22..width + 30] == hex_text(checksum, 8)
+  prove line[width..width + 25] == "  end, original checksum "
+  prove line[width + 25..width + 33] == hex_text(checksum, 8)
   prove every k in 0..width {
     line[k] == hex_text(size, width)[k] and digit_of(line[k]) < 16
   }
 
-  prove every k in width + 22..width + 30 {
-    line[k] == hex_text(checksum, 8)[k - width - 22] and digit_of(line[k]) < 16
+  prove every k in width + 25..width + 33 {
+    line[k] == hex_text(checksum, 8)[k - width - 25] and digit_of(line[k]) < 16
   }
 
   layout.trims_to(line, 0, line.size - 1)
@@ -169,7 +173,7 @@ proof fn end_line_reads_back(size: Int, checksum: u32) {
   prove text.find_in(reading.blanks) == width
   rest = text[width + 1..]
   layout.trims_to(rest, 1, rest.size)
-  prove rest.trim() == "end, original crc32 ".bytes + hex_text(checksum, 8)
-  prove rest.trim().strip_prefix("end, original crc32 ") == hex_text(checksum, 8)
+  prove rest.trim() == "end, original checksum ".bytes + hex_text(checksum, 8)
+  prove rest.trim().strip_prefix("end, original checksum ") == hex_text(checksum, 8)
   prove rest.trim().starts_with("end")
 }

@@ -1,6 +1,5 @@
 // The file that a listing asks for, given the original. This is the spec, written as plainly as it
 // can be, and a rebuild is proved to follow it.
-import crc
 import ./layout { shown }
 import ./reading { Entry, Reading, max_file_size, reading_of }
 
@@ -96,7 +95,7 @@ pub spec fn rebuilt_from(listing: [u8], at: Int, original: [u8], offset: Int) ->
       prepend(row.repeat(entry.count), rebuilt_from(listing, next, original, entry.end()))
     }
     :end(size, checksum) => {
-      is_right = size == offset and checksum == crc.crc32_of(0, original)
+      is_right = size == offset and checksum.fits(original)
       if is_right and is_blank_from(listing, next) { [] } else { none }
     }
   }

@@ -1,5 +1,4 @@
 // What a user relies on, proved of the model. Each is about any line of a listing that's accepted.
-import crc
 import ./layout { shown }
 import ./meaning { byte_asked, is_blank_from, line_at, line_end, rebuilt, rebuilt_from }
 import ./reading { Entry }
@@ -11,6 +10,13 @@ pub spec fn is_line_start(listing: [u8], at: Int) -> Bool {
 
 spec fn has_row(listing: [u8], at: Int, entry: Entry) -> Bool {
   is_line_start(listing, at) and line_at(listing, at) == :row(entry)
+}
+
+spec fn has_end(listing: [u8], at: Int, file_size: Int, original: [u8]) -> Bool {
+  is_line_start(listing, at)
+    and line_at(listing, at) is some(:end(size, checksum))
+    and size == file_size
+    and checksum.fits(original)
 }
 
 // Of any two rows, the later one starts where the earlier one ends, or after that.
@@ -81,20 +87,26 @@ spec fn covers(listing: [u8], at: Int, byte: Int) -> Bool {
 // A listing has an end line, with the size of the new file and the checksum of the original.
 pub proof fn the_end_line_matches(listing: [u8], original: [u8], file: [u8]) {
   require rebuilt(listing, original) == file
-  claim any at in 0..listing.size {
-    is_line_start(listing, at)
-      and line_at(listing, at) == :end(file.size, crc.crc32_of(0, original))
-  }
+  claim any at in 0..listing.size { has_end(listing, at, file.size, original) }
 
   end_is_reached(listing, 0, original, 0, file)
 }
 
-// No listing is accepted with two originals whose checksums differ, as they do if one byte does.
+// No listing is accepted with two originals, unless a checksum that it gives fits them both.
 pub proof fn another_original_is_refused(listing: [u8], original: [u8], other: [u8]) {
   require rebuilt(listing, original) is not none
-  claim if crc.crc32_of(0, other) != crc.crc32_of(0, original) { rebuilt(listing, other) is none }
+  claim if not fits_both(listing, original, other) { rebuilt(listing, other) is none }
 
   one_checksum(listing, 0, original, other, 0)
+}
+
+spec fn fits_both(listing: [u8], original: [u8], other: [u8]) -> Bool {
+  any at in 0..listing.size {
+    is_line_start(listing, at)
+      and line_at(listing, at) is some(:end(_, checksum))
+      and checksum.fits(original)
+      and checksum.fits(other)
+  }
 }
 
 proof fn row_is_reached(
@@ -156,10 +168,7 @@ proof fn end_is_reached(listing: [u8], from: Int, original: [u8], offset: Int, r
   require rebuilt_from(listing, from, original, offset) == rest
   require from <= 0 or listing.get(from - 1) == '\n'
   decreases listing.size - from
-  claim any at in 0..listing.size {
-    is_line_start(listing, at)
-      and line_at(listing, at) == :end(offset + rest.size, crc.crc32_of(0, original))
-  }
+  claim any at in 0..listing.size { has_end(listing, at, offset + rest.size, original) }
 
   if line_at(listing, from) is not some(:end(_, _)) {
     next = line_end(listing, from)
@@ -169,10 +178,11 @@ proof fn end_is_reached(listing: [u8], from: Int, original: [u8], offset: Int, r
 }
 
 proof fn one_checksum(listing: [u8], from: Int, original: [u8], other: [u8], offset: Int) {
+  require not 0 <= from < listing.size or is_line_start(listing, from)
   decreases listing.size - from
   claim if rebuilt_from(listing, from, original, offset) is not none
       and rebuilt_from(listing, from, other, offset) is not none {
-    crc.crc32_of(0, original) == crc.crc32_of(0, other)
+    fits_both(listing, original, other)
   }
 
   if 0 <= from < listing.size {

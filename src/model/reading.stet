@@ -1,10 +1,11 @@
 // How one line of a listing reads. Like all of this folder, it's only for claims, and calls none of
 // the program.
+import ./checking { Checksum, crc32_polynomial, own_polynomial }
 
 // A row's line: the bytes that its digits spell, its characters, and how many times it appears.
 pub spec data Entry { offset: Int, digits: List<u8>, characters: List<u8>, count: Int }
 
-pub spec type Reading = blank | row(Entry) | end(size: Int, checksum: Int)
+pub spec type Reading = blank | row(Entry) | end(size: Int, checksum: Checksum)
 
 pub const max_file_size = 1 << 56
 
@@ -45,8 +46,18 @@ pub spec fn size_in(text: [u8], radix: Int) -> Int? {
   if number <= max_file_size { number } else { none }
 }
 
-pub spec fn checksum_in(text: [u8]) -> Int? {
-  digits = try text.strip_prefix("end, original crc32 ")
+pub spec fn checksum_in(text: [u8]) -> Checksum? {
+  if text.strip_prefix("end, original checksum ") is some(digits) {
+    return Checksum { polynomial: own_polynomial, value: try crc_in(digits) }
+  }
+
+  Checksum {
+    polynomial: crc32_polynomial,
+    value: try crc_in(try text.strip_prefix("end, original crc32 ")),
+  }
+}
+
+pub spec fn crc_in(digits: [u8]) -> Int? {
   number = try digits.parse_digits(16)
   if digits.size == 8 and number < 1 << 32 { number } else { none }
 }

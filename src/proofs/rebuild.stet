@@ -82,7 +82,7 @@ spec fn outcome_of(
       prepend(bytes + row.repeat(entry.count), rebuilt_from(text, next, file, entry.end()))
     }
     :end(size, checksum) => {
-      is_right = size == offset and checksum == crc.crc32_of(0, file)
+      is_right = size == offset and checksum.fits(file)
       if is_right and meaning.is_blank_from(text, next) { bytes } else { none }
     }
   }

@@ -1,0 +1,35 @@
+// The checksum by which a listing knows its original.
+import crc { Crc }
+
+// A CRC can't see a change to data that's followed by its own CRC, if both have the same
+// polynomial. So a dump doesn't use a standard one, but a primitive polynomial that was picked at
+// random.
+pub const own_polynomial: u32 = 0xedad_90fe
+
+// Listings from earlier versions have the usual CRC-32.
+pub const crc32_polynomial: u32 = 0xedb8_8320
+
+// The CRC of some earlier bytes and then `data`. That of no bytes is 0.
+pub spec fn crc_of(polynomial: u32, earlier: u32, data: [u8]) -> u32 {
+  ~Crc.register_after(~earlier, polynomial, data, data.size)
+}
+
+// What a dump puts on a file's end line.
+pub spec fn checksum_of(file: [u8]) -> u32 { crc_of(own_polynomial, 0, file) }
+
+// What an end line says of the original.
+pub spec data Checksum { polynomial: u32, value: Int }
+
+pub spec fn Checksum.fits(self, original: [u8]) -> Bool {
+  @value == crc_of(@polynomial, 0, original)
+}
+
+pub proof fn crcs_add_up(polynomial: u32, first: [u8], second: [u8]) {
+  claim crc_of(polynomial, crc_of(polynomial, 0, first), second)
+    == crc_of(polynomial, 0, first + second)
+
+  both = first + second
+  crc.register_after_split(~u32(0), polynomial, both, first.size, second.size)
+  crc.register_after_prefix(~u32(0), polynomial, both, first.size, first.size)
+  prove both[..first.size] == first and both[first.size..] == second
+}
