@@ -33,3 +33,50 @@ pub proof fn crcs_add_up(polynomial: u32, first: [u8], second: [u8]) {
   crc.register_after_prefix(~u32(0), polynomial, both, first.size, first.size)
   prove both[..first.size] == first and both[first.size..] == second
 }
+
+// std only proves this of the standard polynomials.
+pub proof fn a_changed_byte_changes_the_checksum(file: [u8], at: Int, byte: u8) {
+  require 0 <= at < file.size, byte != file[at]
+  claim checksum_of(file.with_item_at(at, byte)) != checksum_of(file)
+
+  change_stays(file, at, byte, file.size)
+}
+
+spec fn register_at(file: [u8], size: Int) -> u32 {
+  require size <= file.size
+
+  Crc.register_after(~u32(0), own_polynomial, file, size)
+}
+
+proof fn change_stays(file: [u8], at: Int, byte: u8, size: Int) {
+  require 0 <= at < file.size, byte != file[at], 0 <= size <= file.size
+  decreases size
+
+  spec other = file.with_item_at(at, byte)
+  claim (register_at(other, size) == register_at(file, size)) == (size <= at)
+
+  if size > 0 {
+    last = size - 1
+    change_stays(file, at, byte, last)
+    shifts_lose_nothing(
+      register_at(other, last) ^ u32(other[last]),
+      register_at(file, last) ^ u32(file[last]),
+      8,
+    )
+  }
+}
+
+proof fn shifts_lose_nothing(first: u32, second: u32, bits: Int) {
+  decreases bits
+  claim (Crc.shift_bits(first, own_polynomial, bits)
+      == Crc.shift_bits(second, own_polynomial, bits))
+    == (first == second)
+
+  if bits > 0 {
+    shifts_lose_nothing(first, second, bits - 1)
+    one = Crc.shift_bits(first, own_polynomial, bits - 1)
+    other = Crc.shift_bits(second, own_polynomial, bits - 1)
+    prove (Crc.shift_one_bit(one, own_polynomial) == Crc.shift_one_bit(other, own_polynomial))
+      == (one == other) by bits
+  }
+}
