@@ -27,10 +27,25 @@ fn Records.add_draft(edit self) -> Size {
 }
 
 fn Records.try_add(edit self, draft: Size, start: Size, end: Size) -> Bool {
+  require draft < @drafts.size
+  claim @drafts.size == old @drafts.size
+  claim result == every byte in start..end { not (old @drafts)[draft].has(byte) }
+  claim every byte: Int {
+    @drafts[draft].has(byte) == ((old @drafts)[draft].has(byte) or (result and start <= byte < end))
+  }
+
   @drafts[draft].try_add(start, end)
 }
 
-fn Records.cut_to(edit self, draft: Size, size: Size) { @drafts[draft].cut_to(size) }
+fn Records.cut_to(edit self, draft: Size, size: Size) {
+  require draft < @drafts.size
+  claim @drafts.size == old @drafts.size
+  claim every byte: Int {
+    @drafts[draft].has(byte) == ((old @drafts)[draft].has(byte) and byte < size)
+  }
+
+  @drafts[draft].cut_to(size)
+}
 
 // Returns false, without calling `fill`, if `path` is a link, a pipe or a device, or if no draft
 // can be made there. Those are left to std's saves, which either handle them or say what's wrong.
