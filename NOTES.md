@@ -7,6 +7,16 @@
   row's own line, so that whoever edits the row sees it.
 - **May the file's size change?** Yes, at its end. New bytes have no original to be compared with,
   so their digits and characters have to agree.
+- **May bytes be inserted in the middle, by renumbering the rows below?** That can't be told from
+  typing over those rows, so it's accepted. But an edit to just one column of a moved row is compared
+  with the byte at its new offset, and may be refused or silently dropped. The alternative is a way
+  for a line to say where it came from.
+- **May a fold be stretched over other bytes?** Yes, it fills them. Only its first copy is compared
+  with the original, so `61 |X| * 4` over `ab` gives `XXXX`. The alternative is to refuse such a line
+  unless its columns agree.
+- **Should listings from earlier versions still be accepted?** They are, so that no edits are stranded.
+  Their end line says `crc32`, and that can't tell apart two versions of a file that holds its own
+  CRC-32, so rule 6 is weaker for them. The alternative is to refuse them.
 
 ## Rules that must always hold
 1. A listing that I haven't edited gives me my file back exactly, folded rows included.
@@ -30,4 +40,9 @@
   memory.
 - `rebuild` needs `-o`, which can't be a pipe, since bytes that were sent there couldn't be taken back.
 - `-o` is refused if it names the file that's being dumped, or the listing that's being rebuilt.
-- An output that already exists keeps its permissions. A new one doesn't get the original's.
+  A shell's `>>` isn't checked.
+- A rebuild in place writes nothing if the original's size, time or identity changed during the run,
+  or if another `hexed` is saving it. Another program's change just before the rename is still lost.
+- An output that already exists keeps its permissions, apart from set-user-ID, and its other hard
+  links keep the old bytes. A new one doesn't get the original's permissions.
+- A signal or a failing disk just after the rename is reported, though the whole output is in place.

@@ -30,7 +30,8 @@ If you change both, they have to agree:
 
 `dump` prints the listing if there's no `-o`. Its file, or `rebuild`'s listing, can be `-` for
 standard input. `rebuild -o` may name the original. The exit code is 1 for a listing that's refused,
-and 2 for a wrong command line or a file that can't be read or written.
+and 2 for a wrong command line or a file that can't be read or written. It's 2 as well if the
+original that would be replaced has changed during the run.
 
 ## The listing
 - Offsets are hexadecimal, and each line has to start just where the one above stops.
@@ -39,6 +40,8 @@ and 2 for a wrong command line or a file that can't be read or written.
 - A byte that isn't printable ASCII is shown as a dot, and stays as it is if you leave it alone.
 - The end line has the file's size. To make the file longer or shorter, add or remove bytes at the
   end, in both columns, and correct that size.
+- A row is compared with the original at the offset that it has now. So if you move rows to other
+  offsets, make any edits to them in both columns.
 - Leave the checksum alone. It's how `rebuild` knows that it has the file that was listed, so after
   you replace the original, dump it again.
 
@@ -50,8 +53,8 @@ rows were edited or one in five. Nearly all of that is the time that the disk ta
 
 - A save is synced as it's written, and a rebuilt file's long runs of zeros are reserved on the disk
   instead of written.
-- `dump -o` takes two cores, and `rebuild` up to eight. Both take one if the output is a link or a
-  device, and so does a rebuild that reads a pipe.
+- `dump -o` takes two cores, and `rebuild` up to eight. Both take one if the output is a device, or
+  a link to anything but the original, and so does a rebuild that reads a pipe.
 - A line whose spacing was changed is parsed, which takes about twenty times as long.
 
 ## What's proved, and what's tested
@@ -65,8 +68,8 @@ Proved of the code, for every input:
   for none. That covers the parser, the vector code, folds and the checksum, on one core or several,
   and the hand-over from the cores' stretches to the last pass.
 - A dump, with its vector code and its folding, draws exactly the model's listing.
-- Each row that's found to disagree is followed by a report, and the byte that's picked for it is the
-  first that disagrees.
+- Once a row is found to disagree, some report follows, and the byte that's picked for that row is
+  the first that disagrees.
 - A rebuild's temporary file only replaces an ordinary output once the whole listing is accepted.
 
 Proved of the model, and so of the code:
@@ -75,16 +78,17 @@ Proved of the model, and so of the code:
   row, and a byte that wasn't touched is the original's at that row's offset. So a byte whose columns
   were edited to disagree is never accepted.
 - If a listing is accepted, no two of its rows overlap, every byte of the file is on some row, and its
-  end line has the file's size and the original's CRC-32.
+  end line has the file's size and the original's checksum.
+- Changing any one byte of a file changes the checksum that a dump gives it.
 
 Where the proofs stop:
-- They start at what std's readers return, and end at the blocks and offsets that are passed to the
-  save, by `Sent.add` or `Blocks.next`.
+- They start at what std's readers return, and end at the blocks that `Sent.add` is given or
+  `Blocks.next` returns. Passing those on to the save, at their offsets, is only tested.
 - They assume that std keeps its claims, and that its fold on several cores has a plain loop's result.
 
 Checked at run time:
-- That the original is the file that was listed, by a CRC-32. That catches a mistake, but not a
-  forgery.
+- That the original is the file that was listed, by a 32-bit CRC. That misses about one wrong file in
+  four billion, and any forgery. Its polynomial is our own, so a CRC inside the file doesn't blind it.
 - That no byte of a temporary file is written twice, so no core can spoil another's bytes, and zeros
   are only skipped where nothing was written. It's proved that each `Draft.write_at` makes this check
   first, and that the record behind it is exact.
@@ -93,8 +97,11 @@ Only tested:
 - That main passes the right files to the proved code, and that its blocks reach the disk. That
   includes the two cores of `dump -o`, and the saves that are left to std.
 - That a refusal, a signal, a failing disk or a power cut never leaves part of an output file.
-- The words and line numbers of reports, that they're the same on several cores, and that the rows
-  after a first conflict are still compared with the right bytes.
+- That an input isn't overwritten, and that a rebuild in place keeps what others save meanwhile.
+- That a listing with valid edits is accepted as a whole. It's proved of each row.
+- That each row that disagrees gets its own report, the words and line numbers of reports, that
+  they're the same on several cores, and that the rows after a first conflict are still compared with
+  the right bytes.
 - That the model's rows are those of `hexdump -C`. Dumps and generated edits are also compared with
   plain versions that are separate from the model.
 - That the vector code takes ordinary lines itself, and the stretches most of a good listing. If they

@@ -7,7 +7,7 @@ import ./rows { row_size }
 const usual_block_size = 128 << 10
 
 // A part of the file that has been sent to be written. Only proofs keep its bytes, and only `add`
-// can put any there, so a claim about them is about what was really passed to `write`.
+// can put any there. That it passes the same bytes to `write` is only tested.
 pub type Sent {
   pub readonly start: Size,
   pub readonly end: Size,
