@@ -51,8 +51,8 @@ pub fn Checksums.after(self, bytes: [u8]) -> Checksums {
   claim every earlier: List<u8> {
     if @are_of(earlier) { result.are_of(earlier + bytes) }
   } by {
-    checking.crcs_add_up(own_polynomial, earlier, bytes)
-    checking.crcs_add_up(crc32_polynomial, earlier, bytes)
+    checking.crcs_add_up(own_polynomial, earlier, bytes)    // for `own`
+    checking.crcs_add_up(crc32_polynomial, earlier, bytes)  // for `crc32`
   }
 
   Checksums { own: update(@own, bytes), crc32: crc.crc32(@crc32, bytes) }
@@ -66,8 +66,8 @@ pub fn Checksums.followed_by(self, next: Checksums, next_size: Size) -> Checksum
       }
     }
   } by {
-    combines(own_polynomial, first, second)
-    combines(crc32_polynomial, first, second)
+    combines(own_polynomial, first, second)    // for `own`
+    combines(crc32_polynomial, first, second)  // for `crc32`
   }
 
   Checksums {

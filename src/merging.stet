@@ -128,7 +128,6 @@ inline fn merge_group(
       has_bit(edited, k) or is_done(listing, original, offset, width, out, k)
     }
 
-    spec was_out = out
     (line, start) = (listing[at..at + max_line_size], count * row_size)
     if not line[width + rows.columns_size..].starts_with(plain_ending) { break }
     if not rows.has_place_in_page(line, offset + start, width) { break }
@@ -137,7 +136,6 @@ inline fn merge_group(
     is_unedited = rows.shows(line, page, width, row)
     edited |= u64(Int(not is_unedited)) << count
     proof {
-      others_stay_done(listing, original, offset, width, was_out, out, count)
       rows.page_fits_its_rows(page, offset, offset + start, width)
       if is_unedited {
         unedited_line_is_merged(line, offset + start, width, row)

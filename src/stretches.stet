@@ -191,16 +191,5 @@ fn join(earlier: Progress, next: Stretch?) -> Progress? {
     ),
   }
 
-  prove every text: List<u8> {
-    every file: List<u8> {
-      if earlier.is_right(text, file) and stretch.is_right(text, file) {
-        joined.is_right(text, file)
-      }
-    }
-  } by {
-    (middle, end) = (stretch.sent.start, stretch.sent.end)
-    prove file[0..middle] + file[middle..end] == file[0..end]
-  }
-
   joined
 }

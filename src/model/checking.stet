@@ -31,7 +31,6 @@ pub proof fn crcs_add_up(polynomial: u32, first: [u8], second: [u8]) {
   both = first + second
   crc.register_after_split(~u32(0), polynomial, both, first.size, second.size)
   crc.register_after_prefix(~u32(0), polynomial, both, first.size, first.size)
-  prove both[..first.size] == first and both[first.size..] == second
 }
 
 // std only proves this of the standard polynomials.

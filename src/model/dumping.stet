@@ -91,7 +91,6 @@ proof fn last_lines_read_back(listing: [u8], at: Int, file: [u8], offset: Int) {
   line = run_line(offset, rest, min(rest.size, 1))
   if rest.size > 0 { run_reads_back(listing, at, file, offset, rest, 1) }
   last = end_line(file.size, checksum_of(file))
-  prove listing[at..][line.size..] == last
   end_line_reads_back(file.size, checksum_of(file))
   steps.line_is_found(listing, at + line.size, last)
   prove rebuilt_from(listing, at + line.size, file, file.size) == []
@@ -126,10 +125,7 @@ proof fn run_is_laid_out(entry: Entry) {
   claim layout.is_laid_out(line, width_of(entry.offset), entry)
     and line.size <= meaning.max_line_size
 
-  width = width_of(entry.offset)
-  prove width <= 15
   count_reads_back(entry.count)
-  prove layout.has_digits(line[width..], entry.digits)
 }
 
 proof fn count_reads_back(count: Int) {
@@ -175,5 +171,4 @@ proof fn end_line_reads_back(size: Int, checksum: u32) {
   layout.trims_to(rest, 1, rest.size)
   prove rest.trim() == "end, original checksum ".bytes + hex_text(checksum, 8)
   prove rest.trim().strip_prefix("end, original checksum ") == hex_text(checksum, 8)
-  prove rest.trim().starts_with("end")
 }

@@ -127,7 +127,6 @@ pub proof fn laid_out_line_reads_back(line: [u8], width: Int, entry: Entry) {
   prove text.find_in(reading.blanks) == width
   rest = text[width + 1..]
   prove rest.find('|') == bar_column - 1
-  prove rest[..bar_column - 1] == line[width..][1..bar_column]
   prove rest[bar_column..][entry.characters.size + 1..] == line[last_bar..][1..end - last_bar]
   prove reading.entry_in(entry.offset, rest) == entry
 }
