@@ -1,41 +1,50 @@
 # Notes
 
 ## Open questions about the spec
-- **What does a deleted row mean?** It could mean "remove these bytes" or "leave them alone". A wrong
-  guess would spoil the file, so a gap between offsets is refused, as an overlap is.
-- **Does an edit to a folded row change one row or all of them?** All of them. The count is on the
-  row's own line, so that whoever edits the row sees it.
-- **May the file's size change?** Yes, at its end. New bytes have no original to be compared with,
-  so their digits and characters have to agree.
-- **May bytes be inserted in the middle, by renumbering the rows below?** That can't be told from
-  typing over those rows, so it's accepted. But an edit to just one column of a moved row is compared
-  with the byte at its new offset, and may be refused or silently dropped. The alternative is a way
-  for a line to say where it came from.
-- **May a fold be stretched over other bytes?** Yes, it fills them. Only its first copy is compared
-  with the original, so `61 |X| * 4` over `ab` gives `XXXX`. The alternative is to refuse such a line
-  unless its columns agree.
-- **Should listings from earlier versions still be accepted?** They are, so that no edits are stranded.
-  Their end line says `crc32`, and that can't tell apart two versions of a file that holds its own
-  CRC-32, so rule 6 is weaker for them. The alternative is to refuse them.
+None.
 
 ## Rules that must always hold
-1. A listing that I haven't edited gives me my file back exactly, folded rows included.
+1. A listing that I haven't edited gives me my file back exactly, whether it's whole or partial, and
+   folded rows included.
 2. What I change in the digits or in the characters ends up in the file, and no other byte changes.
 3. If I edit a byte's digits and its character to disagree, I'm told which row it is.
-4. Offsets that overlap are always refused, and so is a listing with a part missing.
+4. Offsets that overlap are always refused, and so is a listing with a part missing. That goes for
+   keep lines as it does for rows.
 5. If my listing is refused, or the run is cut short, nothing is written.
-6. My edits are never worked out against a file other than the one that I listed.
+6. My edits are never worked out against a file other than the one that I listed, even if it differs
+   only in kept bytes.
+7. Kept bytes come out exactly as they are in the original, at the same offsets.
+8. Every byte that I select is on a listed row, and every listed row holds one.
 
 ## Other rules
+- A deleted row leaves a gap, which is refused, as an overlap is. To leave bytes alone, put a keep
+  line in their place.
+- An edit to a folded row changes all of its copies.
+- The file's size may change at its end. New bytes have no original to be compared with, so their
+  digits and characters have to agree.
+- Rows may be renumbered, to insert or remove bytes in the middle. A moved row is compared with the
+  original at its new offset, so an edit to just one of its columns may be refused or silently dropped.
+- A fold may be stretched over other bytes, and fills them. Only its first copy is compared with the
+  original, and the result is repeated, so `61 |X| * 4` over `ab` gives `XXXX`.
+- Listings from earlier versions, whose end line says `crc32`, are accepted. That can't tell apart two
+  versions of a file that holds its own CRC-32, so rule 6 is weaker for them.
 - Every row whose columns disagree is reported, with its first such byte. Any other mistake ends the
   run at its line.
 - Lines have to be in order. One that starts before the end of the line above counts as an overlap.
 - Any row may have from 1 to 16 bytes, at any offset, but needs as many characters as pairs of digits.
 - Only printable ASCII can be typed as a character. A dot that's typed over another character is the
   byte 2e, unless the digits were changed to an unprintable byte.
-- A folded row is compared with the original at its own offset only, and the result is repeated.
 - Blank lines, extra blanks outside the bars, capital digits, CR LF and a byte-order mark are
   accepted.
+- A keep line's words are in lower case, with any blanks between them. It takes no count.
+- A keep line that's both out of place and past the end is reported as out of place.
+- A number in a range is too large for any file if it's above 2^56. A start and a length may add up
+  to more. `0X` isn't accepted for `0x`.
+- `--find` takes the next argument as its text, even if that starts with a dash or isn't UTF-8.
+- `--find-hex` allows any number of spaces before, between and after its pairs, but no tabs.
+- "selects nothing" is reported once the listing is complete, in the order of the command line. An
+  empty file's listing is just its end line, whatever is selected.
+- With a pattern, a dump of a pipe waits for the 256 bytes after a row before it decides on that row.
 - A line of over 4,096 bytes is refused, so that a binary file that's given as the listing can't fill
   memory.
 - `rebuild` needs `-o`, which can't be a pipe, since bytes that were sent there couldn't be taken back.
