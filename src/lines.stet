@@ -12,7 +12,11 @@ pub type Count = Size where it >= 1
 // A row as it's written in the listing. Only the first `size` items of each column are used.
 pub data ListedRow { offset: Size, size: RowSize, digits: Row, characters: Row, count: Count }
 
-pub type Line = blank | row(ListedRow) | end(offset: Size, checksum: checksums.Listed)
+pub type Line =
+  | blank
+  | row(ListedRow)
+  | keep(start: Size, end: Size)
+  | end(offset: Size, checksum: checksums.Listed)
 
 pub spec fn ListedRow.entry(self) -> Entry {
   Entry {
@@ -27,6 +31,7 @@ pub spec fn Line.reading(self) -> Reading {
   match self {
     :blank => :blank
     :row(listed) => :row(listed.entry())
+    :keep(start, end) => :keep(start, end)
     :end(offset, checksum) => :end(offset, checksum.reading())
   }
 }
@@ -39,6 +44,9 @@ pub table Mistake | message: Str {
   bad_character   | "only printable ASCII can be typed as a character, so use the digits"
   uneven_columns  | "the digits and the characters have different numbers of bytes"
   bad_count       | "expected nothing after the last bar, or a count such as * 2"
+  bad_keep        | "expected the keep line to go on with until and an offset, and nothing else"
+  empty_keep      | "a keep line's second offset has to be above its first"
+  endless_keep    | "the keep line goes past the end of any file"
   bad_end         | "expected the end line to go on with the original's checksum, as it was listed"
 }
 
@@ -54,7 +62,21 @@ pub fn parse(line: [u8]) -> Line {
   offset = Size.of(number) else fail Mistake.bad_offset
   rest = after else fail Mistake.no_bars
   if rest.trim().starts_with("end") { return :end(offset, parse_checksum(rest.trim())) }
+  if rest.trim().starts_with("keep") { return :keep(offset, parse_keep(offset, rest)) }
   :row(parse_row(offset, rest))
+}
+
+// Returns the second offset.
+fn parse_keep(start: Size, text: [u8]) -> Size {
+  claim reading.keep_end_in(start, text) == if succeeds { some(Int(result)) } else { none }
+
+  [first, second, digits] = text.words().list() else fail Mistake.bad_keep
+  if first != "keep" or second != "until" { fail Mistake.bad_keep }
+  if digits.any(digit => digit.to_digit(16) is none) { fail Mistake.bad_keep }
+  number = digits.parse_digits(16) else fail Mistake.endless_keep
+  end = Size.of(number) else fail Mistake.endless_keep
+  if end <= start { fail Mistake.empty_keep }
+  end
 }
 
 fn parse_checksum(text: [u8]) -> checksums.Listed {

@@ -41,6 +41,23 @@ test "characters can look like the rest of a line" {
   expect parse("0 65 6e 64 |end|") == listed(0, "end", "end", 1)
 }
 
+test "a keep line's blanks and the case of its digits are as free as a row's" {
+  expect parse("00000040  keep until 00000060") == :keep(0x40, 0x60)
+  expect parse(" 1F\tkeep \t until  aB \r") == :keep(0x1f, 0xab)
+  expect parse("0 keep until 100000000000000") == :keep(0, 1 << 56)
+}
+
+test "each mistake in a keep line is named" {
+  expect parse(
+    "0 keep{each("", " until", " 10", " to 10", "until 10", "s until 10", " UNTIL 10")}"
+  ) fails :bad_keep
+  expect parse(
+    "0 keep until {each("0x10", "+10", "1g", "1 0", "10 * 2", "10 |a|")}"
+  ) fails :bad_keep
+  expect parse("10 keep until {each("10", "f", "0")}") fails :empty_keep
+  expect parse("0 keep until {each("100000000000001", "f".repeat(20))}") fails :endless_keep
+}
+
 test "each mistake is named" {
   expect parse(
     each("x 61 |a|", "-0 61 |a|", "0: 61 |a|", "*", "100000000000001 end")

@@ -21,6 +21,7 @@ pub fn next_line(edit reader: io.Reader) -> lines.Line? {
   spec at = (old reader).position()
   claim reader.name == old reader.name and reader.end == old reader.end
   claim if succeeds and result is some(:row(listed)) { listed.entry().is_well_formed() }
+  claim if succeeds and result is some(:keep(start, end)) { start < end }
   claim every listing: List<u8> {
     if io.holds(reader.name, listing)
         and is_line_boundary(listing, reader.end)

@@ -72,6 +72,20 @@ pub fn Output.advance(edit self, size: Size, write: fn(Size, [u8]) fails io.Erro
   }
 }
 
+pub fn Output.add(edit self, bytes: [u8], write: fn(Size, [u8]) fails io.Error) {
+  claim if succeeds { @bytes() == (old self).bytes() + bytes }
+
+  var done: Size = 0
+  while done < bytes.size {
+    invariant done <= bytes.size and @bytes() == (old self).bytes() + bytes[..done]
+
+    size = min(bytes.size - done, @room().size)
+    @room()[..size].copy_from(bytes[done..done + size])
+    @advance(size, write)
+    done += size
+  }
+}
+
 pub fn Output.repeat(edit self, row: [u8], count: Size, write: fn(Size, [u8]) fails io.Error) {
   require 1 <= row.size <= row_size
   claim if succeeds { @bytes() == (old self).bytes() + row.repeat(count) }

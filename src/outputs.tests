@@ -17,3 +17,16 @@ test "rows come out in order, in whole blocks" (folds: List<Fold>, start: u8, bl
 
   expect written == folds.flat_map(fold => fold.row.repeat(fold.count))
 }
+
+test "so do pieces of any size" (pieces: List<List<u8>>, start: u8, block_size: Small) {
+  var output = Output(Sent.nothing_at(start), block_size), written = List<u8>()
+  for piece in pieces {
+    output.add(piece, (at, block) => {
+      expect at == start + written.size and (at + block.size) % block_size == 0
+      written.extend(block)
+    })
+  }
+
+  output.finish((_, block) => written.extend(block))
+  expect written == pieces.flatten()
+}

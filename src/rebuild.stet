@@ -19,7 +19,7 @@ import ./rows { Row, row_size }
 // What's wrong with the listing has been reported.
 pub type Refused {}
 
-type Problem = no_end | wrong_original(name: Text)
+type Problem = no_end | past_the_end(end: Size, name: Text) | wrong_original(name: Text)
 
 // Rows that have been worked out, but not written yet.
 type Fold { row: Row, size: lines.RowSize, count: lines.Count }
@@ -275,6 +275,7 @@ fn Rebuild.run_stretch(
       :blank => {}
       :row(listed) if listed.size * listed.count <= original_size - listed.offset =>
         @add_row(listed, write)
+      :keep(start, end) => @keep(start, end, write)
       else => return false
     }
   }
@@ -327,6 +328,7 @@ fn Rebuild.run(edit self, write: fn(Size, [u8]) fails io.Error) {
         @has_conflicts = true
         @report(describe_conflict(listed.offset, conflict))
       }
+      :keep(start, end) => @keep(start, end, write)
       :end(offset, checksum) => return @accept_end(offset, checksum, write)
     }
   }
@@ -465,6 +467,7 @@ inline fn Rebuild.merge_buffered_lines(edit self, write: fn(Size, [u8]) fails io
 fn Rebuild.next_line(edit self) -> lines.Line? {
   claim @has_conflicts == old @has_conflicts and @coverage.end == old @coverage.end
   claim if succeeds and result is some(:row(listed)) { listed.entry().is_well_formed() }
+  claim if succeeds and result is some(:keep(start, end)) { start < end }
   claim every text: List<u8> {
     every file: List<u8> {
       if not fails io.Error(_) and (old self).reads(text, file) {
@@ -542,6 +545,42 @@ fn Rebuild.add_row(edit self, listed: ListedRow, write: fn(Size, [u8]) fails io.
   prove @bytes() == (old self).bytes() + row[..listed.size].repeat(listed.count)
 }
 
+// Copies the original's bytes from `start` up to `end`.
+fn Rebuild.keep(edit self, start: Size, end: Size, write: fn(Size, [u8]) fails io.Error) {
+  proved require start < end
+  claim if succeeds {
+    Coverage.place never failed _ and Coverage.check never failed _
+  }
+
+  claim @has_conflicts == old @has_conflicts
+  claim every text: List<u8> {
+    every file: List<u8> {
+      if not fails io.Error(_) and (old self).reads(text, file) {
+        outcome = (old self).outcome_after(:keep(start, end), text, file)
+        if succeeds {
+          @is_in_step(text, file) and @outcome(text, file) == outcome and @coverage.end <= file.size
+        } else {
+          outcome is none
+        }
+      }
+    }
+  }
+
+  @coverage.place(start, 1, end - start)
+  var at = start
+  while at < end {
+    @original.fill(1)
+    if @original.buffered().is_empty() { fail Problem.past_the_end(end, @original.name()) }
+
+    // A line that starts past the end doesn't confirm the count of a fold above it.
+    @write_pending(write)
+    size = min(end - at, @original.buffered().size)
+    @output.add(@original.buffered()[..size], write)
+    @original.skip(size)
+    at += size
+  }
+}
+
 fn Rebuild.write_pending(edit self, write: fn(Size, [u8]) fails io.Error) {
   claim if succeeds { @pending is none and @bytes() == (old self).bytes() }
 
@@ -571,6 +610,7 @@ fn describe_misplaced(misplaced: offsets.Misplaced) -> Text {
 fn describe_problem(problem: Problem) -> Text {
   match problem {
     :no_end => "the listing stops without its end line"
+    :past_the_end(end, name) => "keeping until {end.hex(8)} goes past the end of {name}"
     :wrong_original(name) => "this listing wasn't made from {name}, or that file has changed"
   }
 }

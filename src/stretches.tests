@@ -1,6 +1,7 @@
 import crc
 import sim
 import system { FakeDisk, FakeLog }
+import ./lines
 import ./plain { Pieces, file_of, long_file, plain_checksum, plain_listing }
 
 with Fs, Disk, FileInfo, FileControl = FakeDisk.new(), Log = FakeLog {}
@@ -33,6 +34,8 @@ type Change =
   | count
   | end_here
   | long
+  | keep
+  | keep_too_much
 
 fn changed(line: Str, change: Change, end_line: Str) -> Text {
   match change {
@@ -47,7 +50,15 @@ fn changed(line: Str, change: Change, end_line: Str) -> Text {
     :count => "{line} * 1099511627776"
     :end_here => "{line.cut(' ').0} {end_line.cut(' ').1 else ""}"
     :long => line + " ".repeat(5000)
+    :keep => kept(line, 0)
+    :keep_too_much => kept(line, 16)
   }
+}
+
+// A keep line in place of a row, which goes on for `extra` bytes more.
+fn kept(line: Str, extra: Size) -> Text {
+  :row(row) = (lines.parse(line) catch _ { return line }) else return line
+  "{row.offset.hex(8)}  keep until {(row.offset + row.size * row.count + extra).hex(8)}"
 }
 
 fn save_inputs(file: [u8], changes: [(u8, Change)]) {
@@ -80,7 +91,7 @@ test "so does each change, at a stretch's start, middle or end" {
 
 test "the stretches cover all but the end of a good listing, and have its checksum" {
   file = long_file()
-  save_inputs(file, [(0, :bom), (5, :indent)])
+  save_inputs(file, [(0, :bom), (5, :indent), (7, :keep)])
   expect drafts.try_save("out", draft => {
     done = write_most(io.open("listing"), io.open("in"), draft, 10_000)
     expect done.text_size > io.open("listing").size() - 10_000

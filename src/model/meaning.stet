@@ -59,6 +59,7 @@ pub spec fn line_at(listing: [u8], at: Int) -> Reading? {
 
   require 0 <= at < listing.size
   claim if result is some(:row(entry)) { entry.is_well_formed() }
+  claim if result is some(:keep(start, end)) { 0 <= start < end }
 
   line = listing[at..line_end(listing, at)]
   if line.size > max_line_size { return none }
@@ -93,6 +94,10 @@ pub spec fn rebuilt_from(listing: [u8], at: Int, original: [u8], offset: Int) ->
       if entry.offset != offset or entry.end() > max_file_size { return none }
       row = try row_asked(entry, tail(original, offset))
       prepend(row.repeat(entry.count), rebuilt_from(listing, next, original, entry.end()))
+    }
+    :keep(start, end) => {
+      if start != offset or end > original.size { return none }
+      prepend(original[start..end], rebuilt_from(listing, next, original, end))
     }
     :end(size, checksum) => {
       is_right = size == offset and checksum.fits(original)

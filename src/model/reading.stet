@@ -5,7 +5,11 @@ import ./checking { Checksum, crc32_polynomial, own_polynomial }
 // A row's line: the bytes that its digits spell, its characters, and how many times it appears.
 pub spec data Entry { offset: Int, digits: List<u8>, characters: List<u8>, count: Int }
 
-pub spec type Reading = blank | row(Entry) | end(size: Int, checksum: Checksum)
+pub spec type Reading =
+  | blank
+  | row(Entry)
+  | keep(start: Int, end: Int)
+  | end(size: Int, checksum: Checksum)
 
 pub const max_file_size = 1 << 56
 
@@ -18,6 +22,7 @@ pub spec fn reading_of(line: [u8]) -> Reading? {
   opaque
 
   claim if result is some(:row(entry)) { entry.is_well_formed() }
+  claim if result is some(:keep(start, end)) { 0 <= start < end }
 
   text = line.trim()
   if text.is_empty() { return :blank }
@@ -25,6 +30,7 @@ pub spec fn reading_of(line: [u8]) -> Reading? {
   offset = try size_in(text[..gap], 16)
   rest = text[gap + 1..]
   if rest.trim().starts_with("end") { return :end(offset, try checksum_in(rest.trim())) }
+  if rest.trim().starts_with("keep") { return :keep(offset, try keep_end_in(offset, rest)) }
   :row(try entry_in(offset, rest))
 }
 
@@ -44,6 +50,18 @@ pub spec fn size_in(text: [u8], radix: Int) -> Int? {
 
   number = try text.parse_digits(radix)
   if number <= max_file_size { number } else { none }
+}
+
+// A keep line's second offset, which has to be above its first.
+pub spec fn keep_end_in(start: Int, text: [u8]) -> Int? {
+  opaque
+
+  claim if result is some(end) { start < end }
+
+  words = text.word_list()
+  if words.size != 3 or words[0] != "keep" or words[1] != "until" { return none }
+  end = try size_in(words[2], 16)
+  if end > start { end } else { none }
 }
 
 pub spec fn checksum_in(text: [u8]) -> Checksum? {

@@ -81,6 +81,10 @@ spec fn outcome_of(
       row = try row_asked(entry, tail(file, offset))
       prepend(bytes + row.repeat(entry.count), rebuilt_from(text, next, file, entry.end()))
     }
+    :keep(start, end) => {
+      if start != offset or not 0 <= start < end <= file.size { return none }
+      prepend(bytes + file[start..end], rebuilt_from(text, next, file, end))
+    }
     :end(size, checksum) => {
       is_right = size == offset and checksum.fits(file)
       if is_right and meaning.is_blank_from(text, next) { bytes } else { none }
