@@ -4,11 +4,16 @@ import io
 import system
 import tasks
 import ./checksums
+import ./choices { Choice }
 import ./drafts { Draft }
 import ./model/checking { checksum_of }
-import ./model/dumping { count_text, end_line, last_lines, lines_from, listing_of, run_line }
+import ./model/choosing { is_listed }
+import ./model/dumping {
+  count_text, end_line, keep_line, last_lines, line_of, lines_from, listing_of, run_line,
+}
 import ./outputs { Sent }
 import ./rows { Row, row_size }
+import ./selections { Selection }
 
 // The kernel takes a write fastest if it's large, and starts at a multiple of its size. A block
 // should also stay in the processor's cache until it has been written.
@@ -20,35 +25,43 @@ const max_line_size = rows.max_text_size + " * ".size + 19 + 1
 // The last run, a short row and the end line.
 const max_ending_size = 3 * max_line_size
 
-// Identical rows that follow one another, and become one line. `count` is 0 before the first row.
-type Run { offset: Size, row: Row, count: Size }
+// Rows that follow one another and become one line, because they're identical, or because none of
+// them is listed. `count` is 0 before the first row.
+type Run { offset: Size, is_listed: Bool, row: Row, count: Size }
 
 fn Run.end(self) -> Size { @offset + row_size * @count }
 
-spec fn Run.line(self) -> List<u8> { run_line(@offset, @row, @count) }
+spec fn Run.listed_row(self) -> [u8] {
+  if @is_listed { @row[..] } else { [] }
+}
+
+spec fn Run.line(self) -> List<u8> { line_of(@offset, @listed_row(), @count) }
 
 // The lines that are still to come, starting with this run's.
-spec fn Run.lines_left(self, file: [u8]) -> List<u8> { lines_from(file, @offset, @row, @count) }
+spec fn Run.lines_left(self, file: [u8], choices: [Choice]) -> List<u8> {
+  lines_from(file, choices, @offset, @listed_row(), @count)
+}
 
 pub type Lister {
   input: io.Reader,
-  run: Run = Run { offset: 0, row: [0; row_size], count: 0 },
+  pub readonly selection: Selection,
+  run: Run = Run { offset: 0, is_listed: false, row: [0; row_size], count: 0 },
   checksum: u32 = 0,
   has_ended: Bool = false,
 }
 
-pub fn Lister.new(take input: io.Reader) -> Lister {
+pub fn Lister.new(take input: io.Reader, take selection: Selection) -> Lister {
   proved require input.position() == 0 and input.end == system.no_limit
   claim every file: List<u8> {
-    result.is_in_step(file) and result.text_left(file) == listing_of(file)
+    result.is_in_step(file) and result.text_left(file) == listing_of(file, selection.choices)
   }
 
-  Lister { input }
+  Lister { input, selection }
 }
 
 // The part of the file's listing that hasn't been written yet.
 pub spec fn Lister.text_left(self, file: [u8]) -> List<u8> {
-  if @has_ended { [] } else { @run.lines_left(file) }
+  if @has_ended { [] } else { @run.lines_left(file, @selection.choices) }
 }
 
 // Whether it has read just the rows up to the end of its run, and has their checksum.
@@ -96,12 +109,13 @@ type Blocks { lister: Lister, size: drafts.Step, rest: Block = Block { at: 0, te
 // and that's the slower half, so more cores wouldn't help.
 pub fn save_listing(
   take input: io.Reader,
+  take selection: Selection,
   draft: Draft,
   block_size: drafts.Step = usual_block_size,
 ) {
   proved require input.position() == 0 and input.end == system.no_limit
 
-  var blocks = Blocks { lister: Lister(input), size: block_size }
+  var blocks = Blocks { lister: Lister(input, selection), size: block_size }
 
   // A short listing isn't worth a thread.
   for _ in 0..4 {
@@ -175,31 +189,59 @@ fn Lister.write_batch(edit self, edit out: [u8]) -> Size {
     }
   }
 
-  if @input.fill(row_size) < row_size {
+  _ = @input.fill(row_size)
+  window = @input.buffered()
+  marks = @selection.mark(window, @input.position())
+  if window.size < row_size {
     @has_ended = true
-    return write_ending(
-      @run,
-      @input.buffered(),
-      checksums.update(@checksum, @input.buffered()),
-      edit out,
-    )
+    return write_ending(@run, window, marks[0], checksums.update(@checksum, window), edit out)
   }
 
-  (used, written) = write_rows(@input.buffered(), edit @run, edit out)
+  (used, written) = write_marked_rows(window, marks[..window.size / row_size], edit @run, edit out)
 
-  @checksum = checksums.update(@checksum, @input.buffered()[..used])
+  @checksum = checksums.update(@checksum, window[..used])
   @input.skip(used)
   written
 }
 
 // `rest` is what's left after the last whole row.
-fn write_ending(run: Run, rest: [u8], checksum: u32, edit out: [u8]) -> Size {
+fn write_ending(run: Run, rest: [u8], is_rest_listed: Bool, checksum: u32, edit out: [u8]) -> Size {
   require rest.size < row_size, out.size >= max_ending_size
-  claim result <= out.size and out[..result] == run.line() + last_lines(run.end(), rest, checksum)
+  claim result <= out.size
+    and out[..result]
+      == last_lines(run.offset, run.listed_row(), run.count, rest, is_rest_listed)
+        + end_line(run.end() + rest.size, checksum)
 
-  run_size = if run.count > 0 { write_run(run, edit out) } else { 0 }
-  written = run_size + write_rest(run.end(), rest, edit out[run_size..])
+  written = write_last_lines(run, rest, is_rest_listed, edit out)
   written + write_end_line(run.end() + rest.size, checksum, edit out[written..])
+}
+
+fn write_last_lines(run: Run, rest: [u8], is_rest_listed: Bool, edit out: [u8]) -> Size {
+  require rest.size < row_size, out.size >= 2 * max_line_size
+  claim result <= 2 * max_line_size
+    and out[..result] == last_lines(run.offset, run.listed_row(), run.count, rest, is_rest_listed)
+
+  file_size = run.end() + rest.size
+  if not run.is_listed and not is_rest_listed { return write_keep(run.offset, file_size, edit out) }
+  written = write_line(run, edit out)
+  if is_rest_listed {
+    return written + write_rest(run.end(), rest, edit out[written..])
+  }
+
+  written + write_keep(run.end(), file_size, edit out[written..])
+}
+
+fn write_keep(start: Size, end: Size, edit out: [u8]) -> Size {
+  require out.size >= max_line_size
+  claim result <= max_line_size and out[..result] == keep_line(start, end)
+
+  if end <= start { return 0 }
+  words = "  keep until "
+  width = rows.write_number(start, edit out)
+  out[width..width + words.size].copy_from(words)
+  size = width + words.size + rows.write_number(end, edit out[width + words.size..])
+  out[size] = '\n'
+  size + 1
 }
 
 fn write_rest(offset: Size, rest: [u8], edit out: [u8]) -> Size {
@@ -225,15 +267,66 @@ fn write_end_line(file_size: Size, checksum: u32, edit out: [u8]) -> Size {
 }
 
 // Writes a line for each run that ends within `bytes`, until `out` is full. Returns how many bytes
-// it used, and the size of their lines. The last run is left in `open_run`, since the next batch
-// may continue it.
-simd fn write_rows(bytes: [u8], edit open_run: Run, edit out: [u8]) -> (Size, Size) {
-  spec start = old open_run.offset + row_size * old open_run.count
+// it used, and the size of their lines. The last run is left open, since the next batch may
+// continue it. `marks` says which of the rows are listed.
+fn write_marked_rows(bytes: [u8], marks: [Bool], edit run: Run, edit out: [u8]) -> (Size, Size) {
+  require marks.size == bytes.size / row_size
+  spec start = old run.offset + row_size * old run.count
   claim result.0 <= bytes.size and result.1 <= out.size
+  claim run.offset + row_size * run.count == start + result.0
+  claim every file: List<u8> {
+    every chosen: List<Choice> {
+      if appears_at(file, bytes, start) and are_marked(chosen, file, start, marks) {
+        (old run).lines_left(file, chosen) == out[..result.1] + run.lines_left(file, chosen)
+      }
+    }
+  }
+
+  var used: Size = 0, written: Size = 0
+  while used <= bytes.size - row_size and written <= out.size - max_line_size {
+    next_marks = marks[used / row_size..]
+    count = count_leading(next_marks, run.is_listed)
+    if count == 0 {
+      written += write_line(run, edit out[written..])
+      run = Run { ..run, offset: run.end(), is_listed: not run.is_listed, count: 0 }
+    } else if run.is_listed {
+      (size, text_size) =
+        write_rows(bytes[used..used + row_size * count], edit run, edit out[written..])
+      (used, written) = (used + size, written + text_size)
+    } else {
+      run.count += count
+      used += row_size * count
+    }
+  }
+
+  (used, written)
+}
+
+fn count_leading(marks: [Bool], mark: Bool) -> Size { marks.find(not mark) else marks.size }
+
+// Whether `marks` is right about each of the rows from `start` on.
+spec fn are_marked(chosen: [Choice], file: [u8], start: Int, marks: [Bool]) -> Bool {
+  every k in 0..marks.size { marks[k] == is_listed(chosen, file, start + row_size * k) }
+}
+
+// Whether `count` rows from `start` on are all listed, or else all left out.
+spec fn are_listed(chosen: [Choice], file: [u8], start: Int, count: Int, mark: Bool) -> Bool {
+  every k in 0..count { is_listed(chosen, file, start + row_size * k) == mark }
+}
+
+// Does what `write_marked_rows` does, for rows that are all listed.
+simd fn write_rows(bytes: [u8], edit open_run: Run, edit out: [u8]) -> (Size, Size) {
+  proved require open_run.is_listed
+  spec start = old open_run.offset + row_size * old open_run.count
+  claim result.0 <= bytes.size and result.1 <= out.size and result.0 % row_size == 0
   claim open_run.offset + row_size * open_run.count == start + result.0
   claim every file: List<u8> {
-    if appears_at(file, bytes, start) {
-      (old open_run).lines_left(file) == out[..result.1] + open_run.lines_left(file)
+    every chosen: List<Choice> {
+      if appears_at(file, bytes, start)
+          and are_listed(chosen, file, start, bytes.size / row_size, true) {
+        (old open_run).lines_left(file, chosen)
+          == out[..result.1] + open_run.lines_left(file, chosen)
+      }
     }
   }
 
@@ -241,8 +334,11 @@ simd fn write_rows(bytes: [u8], edit open_run: Run, edit out: [u8]) -> (Size, Si
   while used <= bytes.size - row_size and written <= out.size - max_line_size {
     // What's been written, and then what's left, is all that was left at the start.
     invariant every file: List<u8> {
-      if appears_at(file, bytes, start) {
-        open_run.lines_left(file) == out[..written] + run.lines_left(file)
+      every chosen: List<Choice> {
+        if appears_at(file, bytes, start)
+            and are_listed(chosen, file, start, bytes.size / row_size, true) {
+          open_run.lines_left(file, chosen) == out[..written] + run.lines_left(file, chosen)
+        }
       }
     }
 
@@ -255,7 +351,7 @@ simd fn write_rows(bytes: [u8], edit open_run: Run, edit out: [u8]) -> (Size, Si
         written += write_run(run, edit out[written..written + max_line_size])
       }
 
-      run = Run { offset: run.end(), row, count: 1 }
+      run = Run { offset: run.end(), is_listed: true, row, count: 1 }
     }
   }
 
@@ -263,9 +359,17 @@ simd fn write_rows(bytes: [u8], edit open_run: Run, edit out: [u8]) -> (Size, Si
   (used, written)
 }
 
+fn write_line(run: Run, edit out: [u8]) -> Size {
+  require out.size >= max_line_size
+  claim result <= max_line_size and out[..result] == run.line()
+
+  if run.count == 0 { return 0 }
+  if run.is_listed { write_run(run, edit out) } else { write_keep(run.offset, run.end(), edit out) }
+}
+
 inline fn write_run(run: Run, edit out: [u8]) -> Size {
   require run.count > 0, out.size >= max_line_size
-  claim result <= max_line_size and out[..result] == run.line()
+  claim result <= max_line_size and out[..result] == run_line(run.offset, run.row, run.count)
 
   var size = rows.write(run.offset, run.row, edit out)
   if run.count > 1 { size += write_count(run.count, edit out[size..]) }

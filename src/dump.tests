@@ -1,11 +1,14 @@
 import system { FakeDisk }
-import ./plain { Pieces, file_of, long_file, plain_listing }
+import ./plain { Pieces, file_of, long_file, plain_listing, plain_partial_listing }
 
 with Fs, Disk, FileInfo, FileControl = FakeDisk.new()
 
-fn saved_listing(file: [u8], block_size: drafts.Step) -> Text {
+fn saved_listing(file: [u8], block_size: drafts.Step, chosen: List<Choice> = []) -> Text {
   io.save("in", file)
-  expect drafts.try_save("out", draft => save_listing(io.reader("in"), draft, block_size))
+  expect drafts.try_save(
+    "out",
+    draft => save_listing(io.reader("in"), Selection(chosen), draft, block_size),
+  )
   io.read_text("out")
 }
 
@@ -21,4 +24,12 @@ test "a long saved listing matches the plain version" {
 test "blocks may be written in any order" {
   file = List.filled_by(200, at => u8(at))
   expect simulate(only: [], () => saved_listing(file, 100)) == plain_listing(file)
+}
+
+test "a long partial listing matches the plain version" {
+  file = long_file()
+  starts = List.filled_by(40, n => 5003 * n)
+  selected = List.filled_by(file.size, at => at % 5003 < 2000)
+  expect saved_listing(file, each(4096, usual_block_size), starts.map(at => Choice.range(at, 2000)))
+    == plain_partial_listing(file, selected)
 }

@@ -4,9 +4,11 @@ import io
 import sockets
 import system { Stat }
 import tasks
+import ./choices { Choice }
 import ./drafts
 import ./dump
 import ./rebuild { Progress }
+import ./selections { Selection }
 import ./stretches
 
 // Turns a file into a hexadecimal listing, and an edited listing back into a file.
@@ -16,17 +18,39 @@ type Command =
 
 data DumpOptions {
   out: cli.File?,  // save the listing here, instead of printing it
+  parts: List<Part>,
 }
+
+// An option that selects some bytes. If there are any, only the rows with such bytes are listed.
+type Part =
+  | range(cli.AnyText)  // list only the rows of START..END, START+LENGTH or START..
 
 data RebuildOptions {
   out: cli.File,  // where to save the result, which may be the original
 }
 
 Command is cli.Cli
+Part is cli.Cli { range as "--range RANGE" }
 RebuildOptions is cli.Cli { out as "-o --out FILE" }
 DumpOptions is cli.Cli { out as "-o --out LISTING" }
 
 type OutputIsInput {}
+type WrongPart { name: Text, mistake: choices.Mistake }
+
+// The option as it was given, for messages.
+fn Part.describe(self) -> Text {
+  match self {
+    :range(text) => "--range '{text.text()}'"
+  }
+}
+
+fn Part.choice(self) -> Choice {
+  match self {
+    :range(text) => choices.parse_range(text.text())
+  } catch mistake {
+    fail WrongPart { name: @describe(), mistake }
+  }
+}
 
 // Opens a file, or standard input, that `out` mustn't replace. Returns none for a standard input
 // that can only be read in order.
@@ -50,13 +74,16 @@ fn reader_of(input: io.File?) -> io.Reader {
   if input is some(file) { file.reader() } else { io.stdin() }
 }
 
-fn run_dump(file: Path?, out: Path?) {
+fn run_dump(file: Path?, parts: [Part], out: Path?) {
+  selection = Selection(parts.map(given => given.choice()))
   input = open_input(file, out)
   if out is some(path) {
-    if drafts.try_save(path, draft => dump.save_listing(reader_of(input), draft)) { return }
+    if drafts.try_save(path, draft => dump.save_listing(reader_of(input), selection, draft)) {
+      return
+    }
   }
 
-  var lister = dump.Lister(reader_of(input))
+  var lister = dump.Lister(reader_of(input), selection)
   io.save_or_print(out, add => _ = lister.write_listing(add))
 }
 
@@ -102,7 +129,7 @@ fn run_rebuild(listing: Path?, original: Path, out: Path) {
 
 fn run(command: Command) {
   match command {
-    :dump(file, options) => run_dump(file.path(), options.out?.path())
+    :dump(file, options) => run_dump(file.path(), options.parts, options.out?.path())
     :rebuild(listing, original, options) =>
       run_rebuild(listing.path(), original.path(), options.out.path())
   }
@@ -116,6 +143,7 @@ fn run_and_report(command: Command) -> u8 {
   run(command) catch e {
     return match e {
       rebuild.Refused(_) => report(1, "nothing was written")
+      WrongPart(wrong) => report(2, "{wrong.name}: {wrong.mistake.message}")
       OutputIsInput(_) => report(2, "--out would overwrite the input")
       io.Error(error) => report(2, error.unquoted())
     }
@@ -126,7 +154,7 @@ fn run_and_report(command: Command) -> u8 {
 
 fn main() -> u8 {
   command = cli.read<Command>("hexed") catch e { return cli.report(e) }
-  if command is :dump(_, DumpOptions { out: none }) { return run_and_report(command) }
+  if command is :dump(_, DumpOptions { out: none, .. }) { return run_and_report(command) }
 
   // A save that's canceled removes its temporary file, which may be gigabytes. A kill would leave
   // it.

@@ -6,7 +6,10 @@ import server/scenarios {
   CommandResult, check_all_or_nothing, check_concurrent, read_file, read_file_bytes, run_command,
   start_command, write_file,
 }
-import ./plain { Few, Pieces, file_of, long_file, plain_character, plain_columns, plain_listing }
+import ./plain {
+  Few, Pieces, file_of, long_file, plain_character, plain_columns, plain_listing,
+  plain_partial_listing,
+}
 
 fn sample() -> List<u8> { concat(["Hello, world!\n", [0; 50], "|a * 2|"]) }
 
@@ -546,5 +549,70 @@ test "a row after a keep line is compared with the bytes at its own offset" with
         "4: in row 00000081, byte 00000081 has the digits 41, but the character 'C', which is 43",
       ],
     )
+  })
+}
+
+test "ranges list their rows, whole and once, and the rest is kept" with scenarios {
+  with_file(image, () => {
+    expect run_command("dump in --range 101+1 --range 0x24..0x31 --range 40..44") == CommandResult {
+      stdout: """
+        00000000  keep until 00000020
+        00000020  2d 2d 2d 2d 2d 2d 2d 2d  2d 2d 2d 2d 2d 2d 2d 2d  |----------------| * 2
+        00000040  keep until 00000060
+        00000060  6d 70 6c 65 2e 6f 72 67  20 70 6f 72 74 3d 38 30  |mple.org port=80|
+        00000070  keep until 00000083
+        00000083  end, original checksum 7c285621
+
+        """,
+    }
+  })
+}
+
+test "a range stops at the file's end" with scenarios {
+  with_file(image, () => {
+    range = each("0..", "0..131", "15..1000", "1+0x100000000000000")
+    expect run_command("dump in --range {range}") == run_command("dump in")
+  })
+}
+
+test "a wrong range is reported, and nothing is written" with scenarios {
+  with_file(image, () => {
+    expect run_command("dump in --range 0+1 --range 00000040+16{each("", " -o out")}")
+      == CommandResult {
+        exit_code: 2,
+        stderr: "hexed: --range '00000040+16': a decimal can't start with 0, so put 0x before an offset from a listing\n",
+      }
+
+    expect read_file("out") is none
+  })
+}
+
+// An option for a generated file.
+type Pick = range(start: u8, size: Few, is_in_rows: Bool)
+type Picks = List<Pick> where 1 <= it.size <= 4
+
+// Returns the option, and which of the file's bytes it selects.
+fn option_for(pick: Pick, file: [u8]) -> (Text, List<Bool>) {
+  match pick {
+    :range(start, few, is_in_rows) => {
+      size = if is_in_rows { 16 * few } else { few }
+      ("--range {start}+{size}", List.filled_by(file.size, at => start <= at < start + size))
+    }
+  }
+}
+
+test "a partial listing matches the plain version, and rebuilds the file" (
+  pieces: Pieces,
+  picks: Picks,
+) with scenarios {
+  file = file_of(pieces)
+  options = picks.map(pick => option_for(pick, file))
+  selected = List.filled_by(file.size, at => options.any(option => option.1[at]))
+  listing = plain_partial_listing(file, selected)
+  with_file(file, () => {
+    words = options.map(option => option.0).join(" ")
+    expect run_command("dump {each("in", "-")} {words}", input: file)
+      == CommandResult { stdout: listing }
+    expect rebuilt(listing) == file
   })
 }

@@ -32,14 +32,24 @@ pub fn plain_checksum(file: [u8]) -> u32 {
   ~register
 }
 
-pub fn plain_listing(file: [u8]) -> Text {
+pub fn plain_listing(file: [u8]) -> Text { plain_partial_listing(file, file.map(_ => true)) }
+
+// `selected` has an item for each byte of the file.
+pub fn plain_partial_listing(file: [u8], selected: [Bool]) -> Text {
   all_rows = file.chunks(16).list()
+  listed = selected.chunks(16).map(row => row.has(true))
   var text = "", at = 0
   while at < all_rows.size {
     var count = 1
-    while at + count < all_rows.size and all_rows[at + count] == all_rows[at] { count += 1 }
-    text.add(plain_row(16 * at, all_rows[at]))
-    text.add(if count > 1 { " * {count}\n" } else { "\n" })
+    if listed[at] {
+      while listed.get(at + count) == true and all_rows[at + count] == all_rows[at] { count += 1 }
+      text.add(plain_row(16 * at, all_rows[at]))
+      text.add(if count > 1 { " * {count}\n" } else { "\n" })
+    } else {
+      while listed.get(at + count) == false { count += 1 }
+      text.add("{(16 * at).hex(8)}  keep until {min(16 * (at + count), file.size).hex(8)}\n")
+    }
+
     at += count
   }
 

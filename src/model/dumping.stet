@@ -1,14 +1,25 @@
 // The listing that a dump gives a file, and the proof that it rebuilds that file.
+import ../choices { Choice }
 import ./checking { Checksum, checksum_of, own_polynomial }
+import ./choosing { is_listed }
 import ./layout { hex_text, row_text, shown, width_of }
 import ./meaning { rebuilt, rebuilt_from }
 import ./reading { Entry, max_file_size }
 import ./steps
 
-pub spec fn listing_of(file: [u8]) -> List<u8> { lines_from(file, 0, repeated_byte(0, 16), 0) }
+pub spec fn listing_of(file: [u8], choices: [Choice]) -> List<u8> {
+  lines_from(file, choices, 0, [], 0)
+}
 
-// The lines from `offset` on, when `count` copies of `row` have been seen there so far.
-pub spec fn lines_from(file: [u8], offset: Int, row: [u8], count: Int) -> List<u8> {
+// The lines from `offset` on, when `count` copies of `row` have been seen there so far. A row that
+// isn't listed counts as empty, so all such rows are alike.
+pub spec fn lines_from(
+  file: [u8],
+  choices: [Choice],
+  offset: Int,
+  row: [u8],
+  count: Int,
+) -> List<u8> {
   opaque
 
   require offset >= 0, count >= 0
@@ -16,12 +27,26 @@ pub spec fn lines_from(file: [u8], offset: Int, row: [u8], count: Int) -> List<u
 
   next = offset + 16 * count
   if next + 16 > file.size {
-    return run_line(offset, row, count)
-      + last_lines(next, meaning.tail(file, next), checksum_of(file))
+    return last_lines(offset, row, count, meaning.tail(file, next), is_listed(choices, file, next))
+      + end_line(file.size, checksum_of(file))
   }
 
-  if file[next..next + 16] == row { return lines_from(file, offset, row, count + 1) }
-  run_line(offset, row, count) + lines_from(file, next, file[next..next + 16], 1)
+  next_row = if is_listed(choices, file, next) { file[next..next + 16] } else { [] }
+  if next_row == row { return lines_from(file, choices, offset, row, count + 1) }
+  line_of(offset, row, count) + lines_from(file, choices, next, next_row, 1)
+}
+
+pub spec fn line_of(offset: Int, row: [u8], count: Int) -> List<u8> {
+  if row.is_empty() { keep_line(offset, offset + 16 * count) } else { run_line(offset, row, count) }
+}
+
+pub spec fn keep_line(start: Int, end: Int) -> List<u8> {
+  opaque
+
+  claim if end <= start { result == [] }
+
+  if end <= start { return [] }
+  hex_text(start, width_of(start)) + "  keep until ".bytes + hex_text(end, width_of(end)) + ['\n']
 }
 
 pub spec fn run_line(offset: Int, row: [u8], count: Int) -> List<u8> {
@@ -36,9 +61,22 @@ pub spec fn count_text(count: Int) -> List<u8> {
   if count > 1 { " * ".bytes + decimal(count) } else { [] }
 }
 
-// The short row, if any bytes are left, and the end line.
-pub spec fn last_lines(offset: Int, rest: [u8], checksum: Int) -> List<u8> {
-  run_line(offset, rest, min(rest.size, 1)) + end_line(offset + rest.size, checksum)
+// The lines for the last whole rows and for `rest`, the bytes after them, which may share one.
+pub spec fn last_lines(
+  offset: Int,
+  row: [u8],
+  count: Int,
+  rest: [u8],
+  is_rest_listed: Bool,
+) -> List<u8> {
+  next = offset + 16 * count
+  if is_rest_listed {
+    line_of(offset, row, count) + run_line(next, rest, min(rest.size, 1))
+  } else if row.is_empty() {
+    keep_line(offset, next + rest.size)
+  } else {
+    run_line(offset, row, count) + keep_line(next, next + rest.size)
+  }
 }
 
 pub spec fn end_line(size: Int, checksum: Int) -> List<u8> {
@@ -51,49 +89,114 @@ pub spec fn end_line(size: Int, checksum: Int) -> List<u8> {
 }
 
 // A listing that hasn't been edited is accepted, and gives the file back exactly.
-pub proof fn an_unedited_listing_rebuilds_the_file(file: [u8]) {
+pub proof fn an_unedited_listing_rebuilds_the_file(file: [u8], choices: [Choice]) {
   require file.size <= max_file_size
-  claim rebuilt(listing_of(file), file) == file
+  claim rebuilt(listing_of(file, choices), file) == file
 
-  lines_read_back(listing_of(file), 0, file, 0, repeated_byte(0, 16), 0)
+  lines_read_back(listing_of(file, choices), 0, file, choices, 0, [], 0)
 }
 
-proof fn lines_read_back(listing: [u8], at: Int, file: [u8], offset: Int, row: [u8], count: Int) {
+proof fn lines_read_back(
+  listing: [u8],
+  at: Int,
+  file: [u8],
+  choices: [Choice],
+  offset: Int,
+  row: [u8],
+  count: Int,
+) {
   spec next = offset + 16 * count
 
-  require 0 <= offset, 0 <= count, next <= file.size <= max_file_size, row.size == 16
-  require file[offset..next] == row.repeat(count)
-  require 0 <= at <= listing.size, listing[at..] == lines_from(file, offset, row, count)
+  require 0 <= offset, 0 <= count, next <= file.size <= max_file_size
+  require row.is_empty() or (row.size == 16 and file[offset..next] == row.repeat(count))
+  require 0 <= at <= listing.size, listing[at..] == lines_from(file, choices, offset, row, count)
   decreases file.size - next
 
   claim rebuilt_from(listing, at, file, offset) == file[offset..]
 
-  if next + 16 <= file.size and file[next..next + 16] == row {
-    lines_read_back(listing, at, file, offset, row, count + 1)
+  if next + 16 > file.size {
+    last_lines_read_back(listing, at, file, offset, row, count, is_listed(choices, file, next))
   } else {
-    line = run_line(offset, row, count)
-    run_reads_back(listing, at, file, offset, row, count)
-    if next + 16 <= file.size {
-      lines_read_back(listing, at + line.size, file, next, file[next..next + 16], 1)
+    next_row = if is_listed(choices, file, next) { file[next..next + 16] } else { [] }
+    if next_row == row {
+      lines_read_back(listing, at, file, choices, offset, row, count + 1)
     } else {
-      last_lines_read_back(listing, at + line.size, file, next)
+      line_reads_back(listing, at, file, offset, row, count)
+      lines_read_back(
+        listing,
+        at + line_of(offset, row, count).size,
+        file,
+        choices,
+        next,
+        next_row,
+        1,
+      )
     }
   }
 }
 
-proof fn last_lines_read_back(listing: [u8], at: Int, file: [u8], offset: Int) {
-  require 0 <= offset <= file.size <= max_file_size, file.size < offset + 16
+proof fn last_lines_read_back(
+  listing: [u8],
+  at: Int,
+  file: [u8],
+  offset: Int,
+  row: [u8],
+  count: Int,
+  is_rest_listed: Bool,
+) {
+  spec next = offset + 16 * count
+
+  require 0 <= offset, 0 <= count, next <= file.size <= max_file_size, file.size < next + 16
+  require row.is_empty() or (row.size == 16 and file[offset..next] == row.repeat(count))
   require 0 <= at <= listing.size,
-    listing[at..] == last_lines(offset, file[offset..], checksum_of(file))
+    listing[at..]
+      == last_lines(offset, row, count, file[next..], is_rest_listed)
+        + end_line(file.size, checksum_of(file))
+
   claim rebuilt_from(listing, at, file, offset) == file[offset..]
 
-  rest = file[offset..]
-  line = run_line(offset, rest, min(rest.size, 1))
-  if rest.size > 0 { run_reads_back(listing, at, file, offset, rest, 1) }
+  rest = file[next..]
+  if row.is_empty() and not is_rest_listed {
+    keep_reads_back(listing, at, file, offset, file.size)
+  } else {
+    line_reads_back(listing, at, file, offset, row, count)
+    rest_at = at + line_of(offset, row, count).size
+    if not is_rest_listed {
+      keep_reads_back(listing, rest_at, file, next, file.size)
+    } else if rest.size > 0 {
+      run_reads_back(listing, rest_at, file, next, rest, 1)
+    }
+  }
+
   last = end_line(file.size, checksum_of(file))
   end_line_reads_back(file.size, checksum_of(file))
-  steps.line_is_found(listing, at + line.size, last)
-  prove rebuilt_from(listing, at + line.size, file, file.size) == []
+  steps.line_is_found(listing, listing.size - last.size, last)
+  prove rebuilt_from(listing, listing.size - last.size, file, file.size) == []
+}
+
+proof fn line_reads_back(listing: [u8], at: Int, file: [u8], offset: Int, row: [u8], count: Int) {
+  spec next = offset + 16 * count
+  spec line = line_of(offset, row, count)
+
+  require 0 <= offset, 0 <= count, next <= file.size <= max_file_size
+  require row.is_empty() or (row.size == 16 and file[offset..next] == row.repeat(count))
+  require appears_at(listing, line, at)
+
+  claim steps.leads(listing, at, at + line.size, file, offset, file[offset..next])
+
+  if row.is_empty() {
+    keep_reads_back(listing, at, file, offset, next)
+  } else {
+    run_reads_back(listing, at, file, offset, row, count)
+  }
+}
+
+proof fn keep_reads_back(listing: [u8], at: Int, file: [u8], start: Int, end: Int) {
+  spec line = keep_line(start, end)
+
+  require 0 <= start <= end <= file.size <= max_file_size, appears_at(listing, line, at)
+
+  claim steps.leads(listing, at, at + line.size, file, start, file[start..end])
 }
 
 proof fn run_reads_back(listing: [u8], at: Int, file: [u8], offset: Int, row: [u8], count: Int) {

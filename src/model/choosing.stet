@@ -1,0 +1,17 @@
+// Which bytes a dump's options select, and so which rows it lists.
+import ../choices { Choice }
+
+pub spec fn selects(choice: Choice, file: [u8], byte: Int) -> Bool {
+  0 <= byte < file.size and match choice {
+    :range(start, size) => start <= byte < start + size
+  }
+}
+
+// Whether the row at this offset holds a selected byte.
+pub spec fn is_listed(choices: [Choice], file: [u8], offset: Int) -> Bool {
+  opaque
+
+  any choice in choices {
+    any byte in offset..offset + 16 { selects(choice, file, byte) }
+  }
+}
