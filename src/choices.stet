@@ -1,8 +1,13 @@
 // Reads the options that say which bytes a dump is to list.
 must not panic
 
+import codec
+
+pub const max_pattern_size = 256
+pub type Pattern = List<u8> where 1 <= it.size <= max_pattern_size
+
 // A range may run past the file's end.
-pub type Choice = range(start: Size, size: Size)
+pub type Choice = range(start: Size, size: Size) | pattern(Pattern)
 
 pub table Mistake | message: Str {
   bad_range       | "expected START..END, START+LENGTH or START.."
@@ -11,6 +16,8 @@ pub table Mistake | message: Str {
   too_large       | "the number is too large for any file"
   empty_range     | "the range is empty"
   backward_range  | "the range ends before it starts"
+  bad_digits      | "expected pairs of hexadecimal digits, with any spaces between the pairs"
+  bad_size        | "a pattern needs from 1 to 256 bytes"
 }
 
 pub fn from_offset(start: Size) -> Choice { :range(start, Size.largest()) }
@@ -39,4 +46,17 @@ fn parse_number(text: [u8]) -> Size {
 
   if radix == 10 and digits is ['0', _, ..] { fail Mistake.leading_zero }
   Size.of(digits.parse_digits(radix) else fail Mistake.too_large) else fail Mistake.too_large
+}
+
+pub fn pattern_of(take bytes: List<u8>) -> Choice {
+  :pattern(Pattern.of(bytes) else fail Mistake.bad_size)
+}
+
+pub fn parse_hex(text: [u8]) -> Choice {
+  var bytes = List<u8>()
+  for pairs in text.split(' ') {
+    bytes.append(codec.from_hex(pairs) else fail Mistake.bad_digits)
+  }
+
+  pattern_of(bytes)
 }

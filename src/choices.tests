@@ -26,3 +26,21 @@ test "a number that's too large for any file is refused, wherever it is" {
   large = each("72057594037927937", "0x100000000000001", "9".repeat(30), "0x{"f".repeat(16)}")
   expect parse_range(each("{large}..", "0..{large}", "0+{large}")) fails :too_large
 }
+
+test "a pattern's digits come in pairs, in either case" {
+  expect parse_hex(each("790a4B", "79 0A 4b", "790A  4b", " 79 0a4b ")) == :pattern("y\nK".bytes)
+  for text in ["7", "7 9", "790", "79 0 a", "7g", "0x79", "79,0a", "79\t0a", "+7"] {
+    expect parse_hex(text) fails :bad_digits
+  }
+}
+
+test "a pattern has from 1 to 256 bytes" {
+  for size in [1, 256] {
+    expect parse_hex("61 ".repeat(size)) == pattern_of("a".repeat(size).into_bytes())
+  }
+
+  for size in [0, 257] {
+    expect parse_hex("61 ".repeat(size)) fails :bad_size
+    expect pattern_of("a".repeat(size).into_bytes()) fails :bad_size
+  }
+}

@@ -42,6 +42,8 @@ spec fn Run.lines_left(self, file: [u8], choices: [Choice]) -> List<u8> {
   lines_from(file, choices, @offset, @listed_row(), @count)
 }
 
+// The reader stays the selection's margin behind the run's end, and `checksum` covers the bytes
+// before the reader.
 pub type Lister {
   input: io.Reader,
   pub readonly selection: Selection,
@@ -64,13 +66,14 @@ pub spec fn Lister.text_left(self, file: [u8]) -> List<u8> {
   if @has_ended { [] } else { @run.lines_left(file, @selection.choices) }
 }
 
-// Whether it has read just the rows up to the end of its run, and has their checksum.
+// Whether the reader and the checksum are where they should be, for the rows of this file so far.
 pub spec fn Lister.is_in_step(self, file: [u8]) -> Bool {
-  at = @input.position()
+  (at, next) = (@input.position(), @run.offset + row_size * @run.count)
   @has_ended
     or (@input.end == system.no_limit
-      and at == @run.offset + row_size * @run.count
-      and at <= file.size
+      and at == max(next - @selection.margin(), 0)
+      and next % row_size == 0
+      and next <= file.size
       and @checksum == checksum_of(file[0..at]))
 }
 
@@ -189,18 +192,26 @@ fn Lister.write_batch(edit self, edit out: [u8]) -> Size {
     }
   }
 
-  _ = @input.fill(row_size)
+  (margin, behind) = (@selection.margin(), @run.end() - @input.position())
+  wanted = behind + row_size + margin
+  is_last = @input.fill(wanted) < wanted
   window = @input.buffered()
   marks = @selection.mark(window, @input.position())
-  if window.size < row_size {
+
+  // A match that has only partly been read may still reach the rows in the margin.
+  ready = window[behind..if is_last { window.size } else { window.size - margin }]
+  first = behind / row_size
+  if ready.size < row_size {
     @has_ended = true
-    return write_ending(@run, window, marks[0], checksums.update(@checksum, window), edit out)
+    return write_ending(@run, ready, marks[first], checksums.update(@checksum, window), edit out)
   }
 
-  (used, written) = write_marked_rows(window, marks[..window.size / row_size], edit @run, edit out)
+  (used, written) =
+    write_marked_rows(ready, marks[first..first + ready.size / row_size], edit @run, edit out)
 
-  @checksum = checksums.update(@checksum, window[..used])
-  @input.skip(used)
+  passed = max(behind + used - margin, 0)
+  @checksum = checksums.update(@checksum, window[..passed])
+  @input.skip(passed)
   written
 }
 

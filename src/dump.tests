@@ -1,5 +1,5 @@
 import system { FakeDisk }
-import ./plain { Pieces, file_of, long_file, plain_listing, plain_partial_listing }
+import ./plain { Pieces, file_of, long_file, plain_listing, plain_matches, plain_partial_listing }
 
 with Fs, Disk, FileInfo, FileControl = FakeDisk.new()
 
@@ -32,4 +32,11 @@ test "a long partial listing matches the plain version" {
   selected = List.filled_by(file.size, at => at % 5003 < 2000)
   expect saved_listing(file, each(4096, usual_block_size), starts.map(at => Choice.range(at, 2000)))
     == plain_partial_listing(file, selected)
+}
+
+test "so does one of a pattern, with matches that overlap and cross reads and blocks" {
+  file = long_file()
+  pattern = each(List.filled(256, u8(0)), copy file[30_000..30_256], copy file[30_000..30_001])
+  expect saved_listing(file, 4096, [choices.pattern_of(pattern)])
+    == plain_partial_listing(file, plain_matches(file, pattern))
 }

@@ -23,14 +23,20 @@ data DumpOptions {
 
 // An option that selects some bytes. If there are any, only the rows with such bytes are listed.
 type Part =
-  | range(cli.AnyText)  // list only the rows of START..END, START+LENGTH or START..
+  | range(cli.AnyText)     // list only the rows of START..END, START+LENGTH or START..
+  | find(cli.AnyText)      // list only the rows that have this text
+  | find_hex(cli.AnyText)  // the same, for bytes such as "de ad"
 
 data RebuildOptions {
   out: cli.File,  // where to save the result, which may be the original
 }
 
 Command is cli.Cli
-Part is cli.Cli { range as "--range RANGE" }
+
+Part is cli.Cli {
+  range as "--range RANGE", find as "--find TEXT", find_hex as "--find-hex DIGITS"
+}
+
 RebuildOptions is cli.Cli { out as "-o --out FILE" }
 DumpOptions is cli.Cli { out as "-o --out LISTING" }
 
@@ -41,12 +47,16 @@ type WrongPart { name: Text, mistake: choices.Mistake }
 fn Part.describe(self) -> Text {
   match self {
     :range(text) => "--range '{text.text()}'"
+    :find(text) => "--find '{text.text()}'"
+    :find_hex(text) => "--find-hex '{text.text()}'"
   }
 }
 
 fn Part.choice(self) -> Choice {
   match self {
     :range(text) => choices.parse_range(text.text())
+    :find(text) => choices.pattern_of(system.raw_name_bytes(text.text()))
+    :find_hex(text) => choices.parse_hex(text.text())
   } catch mistake {
     fail WrongPart { name: @describe(), mistake }
   }

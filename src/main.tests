@@ -1,4 +1,5 @@
 // These tests run the real main on a simulated machine.
+import codec
 import crc
 import file_details
 import sim
@@ -7,7 +8,7 @@ import server/scenarios {
   start_command, write_file,
 }
 import ./plain {
-  Few, Pieces, file_of, long_file, plain_character, plain_columns, plain_listing,
+  Few, Pieces, file_of, long_file, plain_character, plain_columns, plain_listing, plain_matches,
   plain_partial_listing,
 }
 
@@ -587,8 +588,46 @@ test "a wrong range is reported, and nothing is written" with scenarios {
   })
 }
 
-// An option for a generated file.
-type Pick = range(start: u8, size: Few, is_in_rows: Bool)
+test "patterns list every row that they touch, and mix with ranges" with scenarios {
+  with_file("", () => {
+    expect run_command("dump - --find old.example --range 130.. --find-hex '79 0A'", input: image)
+      == CommandResult {
+        stdout: """
+          00000000  42 4f 4f 54 20 76 31 2e  30 20 72 65 61 64 79 0a  |BOOT v1.0 ready.|
+          00000010  keep until 00000050
+          00000050  73 65 74 20 68 6f 73 74  3d 6f 6c 64 2e 65 78 61  |set host=old.exa|
+          00000060  6d 70 6c 65 2e 6f 72 67  20 70 6f 72 74 3d 38 30  |mple.org port=80|
+          00000070  keep until 00000080
+          00000080  65 6e 64                                          |end|
+          00000083  end, original checksum 7c285621
+
+          """,
+      }
+  })
+}
+
+test "only an occurrence that overlaps another may reach the next row" with scenarios {
+  with_file("..............---...............end", () => {
+    expect run_command("dump in --find --") == run_command("dump in --range 0..32")
+  })
+}
+
+test "a wrong pattern is reported" with scenarios {
+  with_file(image, () => {
+    expect run_command("dump in --find ''") == CommandResult {
+      exit_code: 2,
+      stderr: "hexed: --find '': a pattern needs from 1 to 256 bytes\n",
+    }
+
+    expect run_command("dump in --find-hex '7 9'") == CommandResult {
+      exit_code: 2,
+      stderr: "hexed: --find-hex '7 9': expected pairs of hexadecimal digits, with any spaces between the pairs\n",
+    }
+  })
+}
+
+// An option for a generated file. A pattern is taken from the file, so that it's usually found.
+type Pick = range(start: u8, size: Few, is_in_rows: Bool) | pattern(start: u8, more: u8)
 type Picks = List<Pick> where 1 <= it.size <= 4
 
 // Returns the option, and which of the file's bytes it selects.
@@ -597,6 +636,15 @@ fn option_for(pick: Pick, file: [u8]) -> (Text, List<Bool>) {
     :range(start, few, is_in_rows) => {
       size = if is_in_rows { 16 * few } else { few }
       ("--range {start}+{size}", List.filled_by(file.size, at => start <= at < start + size))
+    }
+    :pattern(start, more) => {
+      pattern = if file.is_empty() {
+        [more]
+      } else {
+        file[start % file.size..].first_items(Int(more) + 1).list()
+      }
+
+      ("--find-hex {codec.hex(pattern)}", plain_matches(file, pattern))
     }
   }
 }
@@ -614,5 +662,21 @@ test "a partial listing matches the plain version, and rebuilds the file" (
     expect run_command("dump {each("in", "-")} {words}", input: file)
       == CommandResult { stdout: listing }
     expect rebuilt(listing) == file
+  })
+}
+
+test "a pattern is found wherever a pipe's reads end" with scenarios {
+  pattern = List.filled_by(each(2, 17, 256), at => u8('a' + at % 23))
+  file = concat([[0; 303], pattern, [0; 290], pattern, [0; 290], pattern])
+  with_file("", () => {
+    process = start_command("dump - --find-hex {codec.hex(pattern)}")
+    for piece in file.chunks(each(1, 16, 100, 271)) {
+      process.type_text(piece.utf8_lossy())
+      expect process.wait_for_exit(1ms) is none
+    }
+
+    process.close_input()
+    expect process.wait_for_exit(1m) == 0
+    expect process.stdout() == plain_partial_listing(file, plain_matches(file, pattern))
   })
 }

@@ -73,3 +73,13 @@ pub fn file_of(pieces: Pieces) -> List<u8> {
 pub fn long_file() -> List<u8> {
   List.filled_by(200_003, at => if at % 50_000 < 30_000 { u8(0) } else { u8(at * at / 7 % 251) })
 }
+
+// Which of the file's bytes are part of an occurrence of the pattern.
+pub fn plain_matches(file: [u8], pattern: [u8]) -> List<Bool> {
+  var selected = file.map(_ => false)
+  for at in 0..file.size {
+    if file[at..].starts_with(pattern) { selected[at..at + pattern.size].fill(true) }
+  }
+
+  selected
+}

@@ -4,6 +4,7 @@ import ../choices { Choice }
 pub spec fn selects(choice: Choice, file: [u8], byte: Int) -> Bool {
   0 <= byte < file.size and match choice {
     :range(start, size) => start <= byte < start + size
+    :pattern(bytes) => any at in byte - bytes.size + 1..byte + 1 { appears_at(file, bytes, at) }
   }
 }
 
