@@ -109,25 +109,26 @@ type Block { at: Size, text: List<u8> }
 type Blocks { lister: Lister, size: drafts.Step, rest: Block = Block { at: 0, text: [] } }
 
 // One core draws the next block while another writes the last. A file takes one write at a time,
-// and that's the slower half, so more cores wouldn't help.
+// and that's the slower half, so more cores wouldn't help. Returns whether each choice
+// selected any byte.
 pub fn save_listing(
   take input: io.Reader,
   take selection: Selection,
   draft: Draft,
   block_size: drafts.Step = usual_block_size,
-) {
+) -> List<Bool> {
   proved require input.position() == 0 and input.end == system.no_limit
 
   var blocks = Blocks { lister: Lister(input, selection), size: block_size }
 
   // A short listing isn't worth a thread.
   for _ in 0..4 {
-    block = blocks.next() else return
+    block = blocks.next() else return blocks.lister.selection.has_matched
     draft.write_at(block.at, block.text)
   }
 
   cores.at_most(2)
-  _ = cores.fold_stream(
+  (_, finished) = cores.fold_stream(
     blocks,
     Blocks.next,
     :any_order,
@@ -135,6 +136,8 @@ pub fn save_listing(
     block => draft.write_at(block.at, block.text),
     (edit _total, take _result) => {},
   )
+
+  finished.lister.selection.has_matched
 }
 
 spec fn Blocks.text_left(self, file: [u8]) -> List<u8> { @rest.text + @lister.text_left(file) }

@@ -7,7 +7,7 @@ fn saved_listing(file: [u8], block_size: drafts.Step, chosen: List<Choice> = [])
   io.save("in", file)
   expect drafts.try_save(
     "out",
-    draft => save_listing(io.reader("in"), Selection(chosen), draft, block_size),
+    draft => _ = save_listing(io.reader("in"), Selection(chosen), draft, block_size),
   )
   io.read_text("out")
 }
@@ -39,4 +39,18 @@ test "so does one of a pattern, with matches that overlap and cross reads and bl
   pattern = each(List.filled(256, u8(0)), copy file[30_000..30_256], copy file[30_000..30_001])
   expect saved_listing(file, 4096, [choices.pattern_of(pattern)])
     == plain_partial_listing(file, plain_matches(file, pattern))
+}
+
+test "a save knows what matched, whether or not it took a second core" {
+  io.save("in", long_file())
+  chosen: List<Choice> = [
+    :range(200_003, 1),
+    :range(200_002, 1),
+    choices.pattern_of([255]),
+    choices.pattern_of([0]),
+  ]
+  expect drafts.try_save("out", draft => {
+    has_matched = save_listing(io.reader("in"), Selection(chosen), draft, each(4096, 1 << 20))
+    expect has_matched == [false, true, false, true]
+  })
 }

@@ -85,16 +85,29 @@ fn reader_of(input: io.File?) -> io.Reader {
 }
 
 fn run_dump(file: Path?, parts: [Part], out: Path?) {
-  selection = Selection(parts.map(given => given.choice()))
+  has_matched = write_dump(file, Selection(parts.map(given => given.choice())), out)
+  for index, given in parts {
+    if not has_matched[index] {
+      Log.line("hexed: {system.unquoted_line(given.describe())} selects nothing")
+    }
+  }
+}
+
+// Returns whether each choice selected any byte.
+fn write_dump(file: Path?, selection: Selection, out: Path?) -> List<Bool> {
   input = open_input(file, out)
   if out is some(path) {
-    if drafts.try_save(path, draft => dump.save_listing(reader_of(input), selection, draft)) {
-      return
-    }
+    var has_matched = List<Bool>()
+    is_saved = drafts.try_save(path, draft => {
+      has_matched = dump.save_listing(reader_of(input), selection, draft)
+    })
+
+    if is_saved { return has_matched }
   }
 
   var lister = dump.Lister(reader_of(input), selection)
   io.save_or_print(out, add => _ = lister.write_listing(add))
+  lister.selection.has_matched
 }
 
 // Either save writes a temporary file, which replaces `out` only if the whole listing is accepted.

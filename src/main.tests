@@ -635,7 +635,7 @@ fn option_for(pick: Pick, file: [u8]) -> (Text, List<Bool>) {
   match pick {
     :range(start, few, is_in_rows) => {
       size = if is_in_rows { 16 * few } else { few }
-      ("--range {start}+{size}", List.filled_by(file.size, at => start <= at < start + size))
+      ("--range '{start}+{size}'", List.filled_by(file.size, at => start <= at < start + size))
     }
     :pattern(start, more) => {
       pattern = if file.is_empty() {
@@ -644,7 +644,7 @@ fn option_for(pick: Pick, file: [u8]) -> (Text, List<Bool>) {
         file[start % file.size..].first_items(Int(more) + 1).list()
       }
 
-      ("--find-hex {codec.hex(pattern)}", plain_matches(file, pattern))
+      ("--find-hex '{codec.hex(pattern)}'", plain_matches(file, pattern))
     }
   }
 }
@@ -657,10 +657,14 @@ test "a partial listing matches the plain version, and rebuilds the file" (
   options = picks.map(pick => option_for(pick, file))
   selected = List.filled_by(file.size, at => options.any(option => option.1[at]))
   listing = plain_partial_listing(file, selected)
+  stderr = options
+    .filter(option => not option.1.has(true))
+    .map(option => "hexed: {option.0} selects nothing\n")
+    .join("")
   with_file(file, () => {
     words = options.map(option => option.0).join(" ")
     expect run_command("dump {each("in", "-")} {words}", input: file)
-      == CommandResult { stdout: listing }
+      == CommandResult { stdout: listing, stderr }
     expect rebuilt(listing) == file
   })
 }
@@ -678,5 +682,29 @@ test "a pattern is found wherever a pipe's reads end" with scenarios {
     process.close_input()
     expect process.wait_for_exit(1m) == 0
     expect process.stdout() == plain_partial_listing(file, plain_matches(file, pattern))
+  })
+}
+
+test "each option that selects nothing is named, and the listing is still complete" with scenarios {
+  with_file(image, () => {
+    listing = "00000000  keep until 00000083\n{image_end}"
+    stderr = "hexed: --find 'boot' selects nothing\nhexed: --range '131+10' selects nothing\n"
+    expect run_command("dump in --find boot --range 131+10")
+      == CommandResult { stdout: listing, stderr }
+    expect run_command("dump in --find boot -o out --range 131+10") == CommandResult { stderr }
+    expect read_file("out") == listing
+
+    // These only select rows that are listed already.
+    expect run_command("dump in --range 0.. --find end --find end --range 130+1")
+      == run_command("dump in")
+  })
+}
+
+test "nothing is selected in an empty file" with scenarios {
+  with_file("", () => {
+    expect run_command("dump in --range 0..") == CommandResult {
+      stdout: "00000000  end, original checksum 00000000\n",
+      stderr: "hexed: --range '0..' selects nothing\n",
+    }
   })
 }
