@@ -103,3 +103,8 @@ code=0
 wait $rebuilding || code=$?
 [ "$code" = 143 ]
 [ -z "$(ls -A stopped)" ]
+
+# A text is matched by its bytes, even if they aren't UTF-8.
+printf 'The first row...a\377\376b' > latin
+"$PROGRAM" dump latin --find "$(printf '\377\376')" > found
+"$PROGRAM" dump latin --range 17+2 | cmp - found
