@@ -569,6 +569,20 @@ fn Rebuild.keep(edit self, start: Size, end: Size, write: fn(Size, [u8]) fails i
   @coverage.place(start, 1, end - start)
   var at = start
   while at < end {
+    invariant @setup() == (old self).setup() and start <= at <= end
+    invariant every text: List<u8> {
+      every file: List<u8> {
+        if (old self).reads(text, file) {
+          @original.is_at(file, at)
+            and if at == start {
+              @bytes() == (old self).bytes()
+            } else {
+              at <= file.size and @bytes() == (old self).bytes() + file[start..at]
+            }
+        }
+      }
+    }
+
     @original.fill(1)
     if @original.buffered().is_empty() { fail Problem.past_the_end(end, @original.name()) }
 

@@ -19,25 +19,42 @@ spec fn has_end(listing: [u8], at: Int, file_size: Int, original: [u8]) -> Bool 
     and checksum.fits(original)
 }
 
-// Of any two rows, the later one starts where the earlier one ends, or after that.
-pub proof fn rows_never_overlap(
+// The bytes that a row or a keep line stands for.
+pub spec data Span { start: Int, end: Int }
+
+pub spec fn span_at(listing: [u8], at: Int) -> Span? {
+  if not is_line_start(listing, at) { return none }
+  match try line_at(listing, at) {
+    :row(entry) => Span { start: entry.offset, end: entry.end() }
+    :keep(start, end) => Span { start, end }
+    :blank | :end(_, _) => none
+  }
+}
+
+// Where the next line has to start, if the one at `at` starts at `offset`.
+spec fn offset_after(listing: [u8], at: Int, offset: Int) -> Int {
+  span_at(listing, at)?.end else offset
+}
+
+// Of any two rows or keep lines, the later one starts where the earlier one ends, or after that.
+pub proof fn lines_never_overlap(
   listing: [u8],
   original: [u8],
   first_at: Int,
-  first: Entry,
+  first: Span,
   second_at: Int,
-  second: Entry,
+  second: Span,
 ) {
-  require has_row(listing, first_at, first),
-    has_row(listing, second_at, second),
+  require span_at(listing, first_at) == first,
+    span_at(listing, second_at) == second,
     first_at < second_at
-  claim if rebuilt(listing, original) is not none { first.end() <= second.offset }
+  claim if rebuilt(listing, original) is not none { first.end <= second.start }
 
   if rebuilt(listing, original) is some(file) {
-    row_is_reached(listing, 0, original, 0, file, first_at, first)
+    line_is_reached(listing, 0, original, 0, file, first_at, first)
     next = line_end(listing, first_at)
-    if rebuilt_from(listing, next, original, first.end()) is some(rest) {
-      row_is_reached(listing, next, original, first.end(), rest, second_at, second)
+    if rebuilt_from(listing, next, original, first.end) is some(rest) {
+      line_is_reached(listing, next, original, first.end, rest, second_at, second)
     }
   }
 }
@@ -64,24 +81,39 @@ pub proof fn edits_end_up_in_the_file(
   claim if character_edited { now is some(byte) and shown(byte) == entry.characters[index] }
   claim if not digits_edited and not character_edited { now == was }
 
-  row_is_reached(listing, 0, original, 0, file, at, entry)
+  line_is_reached(listing, 0, original, 0, file, at, Span { start: entry.offset, end: entry.end() })
   if meaning.row_asked(entry, meaning.tail(original, entry.offset)) is some(row) {
     steps.copy_in_repeat(row, entry.count, fold, index)
   }
 }
 
-// Every byte of the file is on some row, so no part of the listing was missing.
+// Kept bytes are the original's, at the same offsets.
+pub proof fn kept_bytes_stay_as_they_are(
+  listing: [u8],
+  original: [u8],
+  file: [u8],
+  at: Int,
+  start: Int,
+  end: Int,
+) {
+  require rebuilt(listing, original) == file
+  require is_line_start(listing, at), line_at(listing, at) == :keep(start, end)
+  claim 0 <= start < end <= min(file.size, original.size)
+    and file[start..end] == original[start..end]
+
+  line_is_reached(listing, 0, original, 0, file, at, Span { start, end })
+}
+
+// Every byte of the file is on some row or keep line, so no part of the listing was missing.
 pub proof fn no_byte_is_left_out(listing: [u8], original: [u8], file: [u8], byte: Int) {
   require rebuilt(listing, original) == file, 0 <= byte < file.size
-  claim any at in 0..listing.size { is_line_start(listing, at) and covers(listing, at, byte) }
+  claim any at in 0..listing.size { covers(listing, at, byte) }
 
   byte_is_reached(listing, 0, original, 0, file, byte)
 }
 
-spec fn covers(listing: [u8], at: Int, byte: Int) -> Bool {
-  0 <= at < listing.size
-    and line_at(listing, at) is some(:row(entry))
-    and entry.offset <= byte < entry.end()
+pub spec fn covers(listing: [u8], at: Int, byte: Int) -> Bool {
+  span_at(listing, at) is some(span) and span.start <= byte < span.end
 }
 
 // A listing has an end line, with the size of the new file and the checksum of the original.
@@ -109,29 +141,30 @@ spec fn fits_both(listing: [u8], original: [u8], other: [u8]) -> Bool {
   }
 }
 
-proof fn row_is_reached(
+proof fn line_is_reached(
   listing: [u8],
   from: Int,
   original: [u8],
   offset: Int,
   rest: [u8],
   at: Int,
-  entry: Entry,
+  span: Span,
 ) {
   require rebuilt_from(listing, from, original, offset) == rest,
-    has_row(listing, at, entry),
+    span_at(listing, at) == span,
     from <= at
+  require from <= 0 or listing.get(from - 1) == '\n'
   decreases listing.size - from
-  claim offset <= entry.offset <= offset + rest.size
-  claim rebuilt_from(listing, at, original, entry.offset) == rest[entry.offset - offset..]
+  claim offset <= span.start <= offset + rest.size
+  claim rebuilt_from(listing, at, original, span.start) == rest[span.start - offset..]
 
   if from < at {
     next = line_end(listing, from)
     if line_at(listing, from) is some(:end(_, _)) {
       line_is_blank(listing, next, at)
     } else {
-      end = if line_at(listing, from) is some(:row(earlier)) { earlier.end() } else { offset }
-      row_is_reached(listing, next, original, end, rest[end - offset..], at, entry)
+      end = offset_after(listing, from, offset)
+      line_is_reached(listing, next, original, end, rest[end - offset..], at, span)
     }
   }
 }
@@ -155,10 +188,10 @@ proof fn byte_is_reached(
   require rebuilt_from(listing, from, original, offset) == rest, offset <= byte < offset + rest.size
   require from <= 0 or listing.get(from - 1) == '\n'
   decreases listing.size - from
-  claim any at in 0..listing.size { is_line_start(listing, at) and covers(listing, at, byte) }
+  claim any at in 0..listing.size { covers(listing, at, byte) }
 
   next = line_end(listing, from)
-  end = if line_at(listing, from) is some(:row(entry)) { entry.end() } else { offset }
+  end = offset_after(listing, from, offset)
   if byte < end {} else {
     byte_is_reached(listing, next, original, end, rest[end - offset..], byte)
   }
@@ -172,7 +205,7 @@ proof fn end_is_reached(listing: [u8], from: Int, original: [u8], offset: Int, r
 
   if line_at(listing, from) is not some(:end(_, _)) {
     next = line_end(listing, from)
-    end = if line_at(listing, from) is some(:row(entry)) { entry.end() } else { offset }
+    end = offset_after(listing, from, offset)
     end_is_reached(listing, next, original, end, rest[end - offset..])
   }
 }
@@ -186,7 +219,7 @@ proof fn one_checksum(listing: [u8], from: Int, original: [u8], other: [u8], off
   }
 
   if 0 <= from < listing.size {
-    end = if line_at(listing, from) is some(:row(entry)) { entry.end() } else { offset }
+    end = offset_after(listing, from, offset)
     one_checksum(listing, line_end(listing, from), original, other, end)
   }
 }
