@@ -298,25 +298,74 @@ fn write_marked_rows(bytes: [u8], marks: [Bool], edit run: Run, edit out: [u8]) 
 
   var used: Size = 0, written: Size = 0
   while used <= bytes.size - row_size and written <= out.size - max_line_size {
-    next_marks = marks[used / row_size..]
-    count = count_leading(next_marks, run.is_listed)
-    if count == 0 {
-      written += write_line(run, edit out[written..])
-      run = Run { ..run, offset: run.end(), is_listed: not run.is_listed, count: 0 }
-    } else if run.is_listed {
-      (size, text_size) =
-        write_rows(bytes[used..used + row_size * count], edit run, edit out[written..])
-      (used, written) = (used + size, written + text_size)
-    } else {
-      run.count += count
-      used += row_size * count
+    invariant used <= bytes.size and used % row_size == 0 and written <= out.size
+    invariant run.offset + row_size * run.count == start + used
+    invariant every file: List<u8> {
+      every chosen: List<Choice> {
+        if appears_at(file, bytes, start) and are_marked(chosen, file, start, marks) {
+          (old run).lines_left(file, chosen) == out[..written] + run.lines_left(file, chosen)
+        }
+      }
     }
+
+    (size, text_size) =
+      write_span(bytes[used..], marks[used / row_size..], edit run, edit out[written..])
+    (used, written) = (used + size, written + text_size)
   }
 
   (used, written)
 }
 
-fn count_leading(marks: [Bool], mark: Bool) -> Size { marks.find(not mark) else marks.size }
+// Does that for as long as the rows' marks are like the run's. If the first isn't, this ends the
+// run, and starts one of the other kind.
+fn write_span(bytes: [u8], marks: [Bool], edit run: Run, edit out: [u8]) -> (Size, Size) {
+  require marks.size == bytes.size / row_size, marks.size > 0, out.size >= max_line_size
+  spec start = old run.offset + row_size * old run.count
+  claim result.0 <= bytes.size and result.1 <= out.size and result.0 % row_size == 0
+  claim run.offset + row_size * run.count == start + result.0
+  claim every file: List<u8> {
+    every chosen: List<Choice> {
+      if appears_at(file, bytes, start) and are_marked(chosen, file, start, marks) {
+        (old run).lines_left(file, chosen) == out[..result.1] + run.lines_left(file, chosen)
+      }
+    }
+  }
+
+  count = marks.find(not run.is_listed) else marks.size
+  if count == 0 {
+    written = write_line(run, edit out)
+    run = Run { ..run, offset: run.end(), is_listed: not run.is_listed, count: 0 }
+    return (0, written)
+  }
+
+  if run.is_listed {
+    return write_rows(bytes[..row_size * count], edit run, edit out)
+  }
+
+  prove every file: List<u8> {
+    every chosen: List<Choice> {
+      if appears_at(file, bytes, start) and are_marked(chosen, file, start, marks) {
+        lines_from(file, chosen, run.offset, [], run.count)
+          == lines_from(file, chosen, run.offset, [], run.count + count)
+      }
+    }
+  } by {
+    kept_rows_add_up(file, chosen, run.offset, run.count, count)
+  }
+
+  run.count += count
+  (row_size * count, 0)
+}
+
+proof fn kept_rows_add_up(file: [u8], chosen: [Choice], offset: Int, count: Int, more: Int) {
+  require 0 <= offset, 0 <= count, 0 <= more, offset + row_size * (count + more) <= file.size
+  require are_listed(chosen, file, offset + row_size * count, more, false)
+  decreases more
+  claim lines_from(file, chosen, offset, [], count)
+    == lines_from(file, chosen, offset, [], count + more)
+
+  if more > 0 { kept_rows_add_up(file, chosen, offset, count, more - 1) }
+}
 
 // Whether `marks` is right about each of the rows from `start` on.
 spec fn are_marked(chosen: [Choice], file: [u8], start: Int, marks: [Bool]) -> Bool {

@@ -8,11 +8,15 @@ pub spec fn selects(choice: Choice, file: [u8], byte: Int) -> Bool {
   }
 }
 
-// Whether the row at this offset holds a selected byte.
+// Whether the row at this offset holds a byte that this choice selects.
+pub spec fn selects_row(choice: Choice, file: [u8], offset: Int) -> Bool {
+  opaque
+
+  any byte in offset..offset + 16 { selects(choice, file, byte) }
+}
+
 pub spec fn is_listed(choices: [Choice], file: [u8], offset: Int) -> Bool {
   opaque
 
-  any choice in choices {
-    any byte in offset..offset + 16 { selects(choice, file, byte) }
-  }
+  any choice in choices { selects_row(choice, file, offset) }
 }

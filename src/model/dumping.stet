@@ -197,6 +197,62 @@ proof fn keep_reads_back(listing: [u8], at: Int, file: [u8], start: Int, end: In
   require 0 <= start <= end <= file.size <= max_file_size, appears_at(listing, line, at)
 
   claim steps.leads(listing, at, at + line.size, file, start, file[start..end])
+
+  if start < end {
+    keep_line_reads_back(start, end)
+    steps.line_is_found(listing, at, line)
+  }
+}
+
+proof fn keep_line_reads_back(start: Int, end: Int) {
+  spec line = keep_line(start, end)
+
+  require 0 <= start < end <= max_file_size
+
+  claim 1 <= line.size <= meaning.max_line_size
+    and line.find('\n') == line.size - 1
+    and line[0] < 128
+  claim reading.reading_of(line) == :keep(start, end)
+
+  (width, digits) = (width_of(start), hex_text(end, width_of(end)))
+  prove width <= 15 and digits.size <= 15 and line.size == width + digits.size + 14
+  layout.hex_text_reads_back(start, width)
+  layout.hex_text_reads_back(end, digits.size)
+  prove line[..width] == hex_text(start, width)
+  prove line[width..width + 13] == "  keep until "
+  prove line[width + 13..line.size - 1] == digits
+  prove every k in 0..width {
+    line[k] == hex_text(start, width)[k] and digit_of(line[k]) < 16
+  }
+
+  prove every k in width + 13..line.size - 1 {
+    line[k] == digits[k - width - 13] and digit_of(line[k]) < 16
+  }
+
+  layout.trims_to(line, 0, line.size - 1)
+  text = line[..line.size - 1]
+  prove text.find_in(reading.blanks) == width
+  rest = text[width + 1..]
+  layout.trims_to(rest, 1, rest.size)
+  prove rest == " keep until ".bytes + digits
+  keep_words_read_back(rest, digits)
+  prove reading.keep_end_in(start, rest) == end
+  prove rest.trim().starts_with("keep") and not rest.trim().starts_with("end")
+}
+
+proof fn keep_words_read_back(text: [u8], digits: [u8]) {
+  require text == " keep until ".bytes + digits
+  require digits.size > 0, every digit in digits { digit_of(digit) < 16 }
+
+  spec words = text.word_list()
+  claim words.size == 3 and words[0] == "keep" and words[1] == "until" and words[2] == digits
+
+  prove text[11..].word_start(0) == 1 and text[11..].word_end(2) == digits.size + 1
+  prove text[11..].word_list() == [digits]
+  prove text[5..].word_start(0) == 1 and text[5..].word_end(2) == 6
+  prove text[5..].word_list() == [text[6..11]] + text[11..].word_list()
+  prove text.word_start(0) == 1 and text.word_end(2) == 5
+  prove text.word_list() == [text[1..5]] + text[5..].word_list()
 }
 
 proof fn run_reads_back(listing: [u8], at: Int, file: [u8], offset: Int, row: [u8], count: Int) {
