@@ -204,7 +204,7 @@ proof fn keep_reads_back(listing: [u8], at: Int, file: [u8], start: Int, end: In
   }
 }
 
-proof fn keep_line_reads_back(start: Int, end: Int) {
+pub proof fn keep_line_reads_back(start: Int, end: Int) {
   spec line = keep_line(start, end)
 
   require 0 <= start < end <= max_file_size
@@ -273,7 +273,7 @@ proof fn run_reads_back(listing: [u8], at: Int, file: [u8], offset: Int, row: [u
   }
 }
 
-proof fn run_is_laid_out(entry: Entry) {
+pub proof fn run_is_laid_out(entry: Entry) {
   spec line = run_line(entry.offset, entry.digits, entry.count)
 
   require 0 <= entry.offset <= max_file_size,
@@ -297,7 +297,7 @@ proof fn count_reads_back(count: Int) {
   number_reads_back(count, 0)
 }
 
-proof fn end_line_reads_back(size: Int, checksum: u32) {
+pub proof fn end_line_reads_back(size: Int, checksum: u32) {
   spec line = end_line(size, checksum)
 
   require 0 <= size <= max_file_size
