@@ -77,6 +77,7 @@ pub fn Output.add(edit self, bytes: [u8], write: fn(Size, [u8]) fails io.Error) 
 
   var done: Size = 0
   while done < bytes.size {
+    // The output has grown by just the part that's done.
     invariant done <= bytes.size and @bytes() == (old self).bytes() + bytes[..done]
 
     size = min(bytes.size - done, @room().size)

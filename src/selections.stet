@@ -16,8 +16,6 @@ pub fn Selection.new(take given: List<Choice>) -> Selection {
     every offset in 0..file.size {
       if given.is_empty() { is_listed(result.choices, file, offset) }
     }
-  } by {
-    prove selects(choices.from_offset(0), file, offset)
   }
 
   chosen: List<Choice> = if given.is_empty() { [choices.from_offset(0)] } else { given }
@@ -92,6 +90,8 @@ fn mark_choice(choice: Choice, window: [u8], offset: Size, edit marks: [Bool]) -
   }
 }
 
+// Returns whether there's any match.
+//
 // Matches may overlap, and a run of zeros can have one at every byte. So each search skips those
 // that end in a row that's marked already, which leaves at most one search for each row.
 fn mark_matches(window: [u8], pattern: Pattern, edit marks: [Bool]) -> Bool {
@@ -103,20 +103,13 @@ fn mark_matches(window: [u8], pattern: Pattern, edit marks: [Bool]) -> Bool {
 
   var from: Size = 0
   while window[from..].find_bytes(pattern) is some(distance) {
-    invariant from <= window.size and if from > 0 { window.contains(pattern) }
     invariant every k in 0..marks.size {
       marks[k] == ((old marks)[k] or has_match(window, pattern, k, from))
     }
 
     end = from + distance + pattern.size
     mark_bytes(from + distance, end, edit marks)
-    next = min(end.round_up(row_size), window.size) - pattern.size + 1
-    proof skipped_matches_add_no_rows(window, pattern, from, from + distance, next, marks.size)
-    from = next
-  }
-
-  prove every at in from..window.size {
-    appears_at(window, pattern, at) == appears_at(window[from..], pattern, at - from)
+    from = min(end.round_up(row_size), window.size) - pattern.size + 1
   }
 
   from > 0

@@ -247,10 +247,8 @@ proof fn keep_words_read_back(text: [u8], digits: [u8]) {
   spec words = text.word_list()
   claim words.size == 3 and words[0] == "keep" and words[1] == "until" and words[2] == digits
 
-  prove text[11..].word_start(0) == 1 and text[11..].word_end(2) == digits.size + 1
   prove text[11..].word_list() == [digits]
   prove text[5..].word_start(0) == 1 and text[5..].word_end(2) == 6
-  prove text[5..].word_list() == [text[6..11]] + text[11..].word_list()
   prove text.word_start(0) == 1 and text.word_end(2) == 5
   prove text.word_list() == [text[1..5]] + text[5..].word_list()
 }

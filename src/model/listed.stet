@@ -46,14 +46,7 @@ pub proof fn every_row_holds_a_selected_byte(
 
   lines_are_as_chosen(listing, 0, file, choices, 0, [], 0)
   prove is_as_chosen(listing, at, file, choices)
-  prove are_rows(file, choices, entry.offset, entry.digits.size, entry.count)
   prove is_listed(choices, file, start)
-  listed_means_selected(file, choices, start)
-}
-
-proof fn listed_means_selected(file: [u8], choices: [Choice], offset: Int) {
-  claim is_listed(choices, file, offset)
-    == any byte in offset..offset + 16 { is_selected(choices, file, byte) }
 }
 
 // Whether these are whole rows of the file, which are all listed.
@@ -113,7 +106,6 @@ proof fn lines_are_as_chosen(
 
   claim are_as_chosen(listing, at, listing.size - at, file, choices)
 
-  listed_means_selected(file, choices, next)
   if next + 16 > file.size {
     last_lines_are_as_chosen(listing, at, file, choices, offset, row, count)
   } else {
@@ -154,7 +146,6 @@ proof fn last_lines_are_as_chosen(
 
   claim are_as_chosen(listing, at, listing.size - at, file, choices)
 
-  listed_means_selected(file, choices, next)
   if row.is_empty() and not is_rest_listed {
     keep_is_as_chosen(listing, at, file, choices, offset, file.size)
   } else {
@@ -169,7 +160,6 @@ proof fn last_lines_are_as_chosen(
 
   dumping.end_line_reads_back(file.size, checksum_of(file))
   steps.line_is_found(listing, listing.size - last.size, last)
-  prove are_as_chosen(listing, listing.size - last.size, last.size, file, choices)
 }
 
 proof fn line_is_as_chosen(

@@ -13,30 +13,6 @@ spec fn has_match(window: [u8], pattern: [u8], index: Int, limit: Int) -> Bool {
   }
 }
 
-// The first match at or after `from` is at `at`, and the next search starts at `next`.
-proof fn skipped_matches_add_no_rows(
-  window: [u8],
-  pattern: [u8],
-  from: Int,
-  at: Int,
-  next: Int,
-  count: Int,
-) {
-  require 0 <= from <= at < next, pattern.size > 0, at <= window.size
-  require appears_at(window[from..], pattern, at - from)
-  require every j in 0..at - from { not appears_at(window[from..], pattern, j) }
-  require (next + pattern.size - 2) / row_size == (at + pattern.size - 1) / row_size
-  claim every k in 0..count {
-    has_match(window, pattern, k, next)
-      == (has_match(window, pattern, k, from) or overlaps(k, at, at + pattern.size))
-  }
-
-  prove appears_at(window, pattern, at)
-  prove every j in from..at {
-    appears_at(window, pattern, j) == appears_at(window[from..], pattern, j - from)
-  }
-}
-
 proof fn window_decides(choice: Choice, file: [u8], window: [u8], offset: Int, index: Int) {
   spec margin = if choice is :pattern(_) { choices.max_pattern_size } else { 0 }
   spec row = offset + row_size * index
@@ -65,7 +41,6 @@ proof fn window_decides(choice: Choice, file: [u8], window: [u8], offset: Int, i
           selects_row(choice, file, row)
         }
       } by {
-        prove appears_at(file, pattern, offset + at)
         prove selects(choice, file, max(offset + at, row))
       }
     }
