@@ -33,17 +33,48 @@ standard input. `rebuild -o` may name the original. The exit code is 1 for a lis
 and 2 for a wrong command line or a file that can't be read or written. It's 2 as well if the
 original that would be replaced has changed during the run.
 
+## Listing only some parts
+A large file's listing is too long for an editor, so name the places that you want. A keep line
+stands for each stretch between them, and `rebuild` copies those bytes from the original.
+
+    $ hexed dump greeting.bin --find bye --range 0x20+1
+    00000000  keep until 00000020
+    00000020  00 00 00 00 00 00 00 00  00 00 00 00 00 00 00 00  |................|
+    00000030  keep until 00000040
+    00000040  62 79 65                                          |bye|
+    00000043  end, original checksum c3a2e510
+
+A row is listed if it holds a byte that any of these options selects. They may be repeated and mixed.
+- `--range START..END`, which leaves out END, `--range START+LENGTH` or `--range START..`. Numbers
+  are decimal, or hexadecimal after `0x`. A decimal with a leading zero is refused, since it's
+  probably an offset that was copied from a listing. A range stops at the file's end.
+- `--find TEXT` selects every occurrence of those bytes, even if they overlap or cross rows.
+- `--find-hex 'de ad BEEF'` does the same for pairs of digits. Either pattern has 1 to 256 bytes.
+
+An option that selects nothing is named on standard error, and the exit code is still 0.
+
 ## The listing
 - Offsets are hexadecimal, and each line has to start just where the one above stops.
 - `* 3` means that the row appears three times in all, and an edit changes all three. To change just
   one, split the line into several, each with its own offset and count. Counts are decimal.
 - A byte that isn't printable ASCII is shown as a dot, and stays as it is if you leave it alone.
+- A keep line stands for the original's bytes from its first offset up to, but not including, its
+  second. You can type one in any listing, at any offsets within the original.
 - The end line has the file's size. To make the file longer or shorter, add or remove bytes at the
-  end, in both columns, and correct that size.
-- A row is compared with the original at the offset that it has now. So if you move rows to other
-  offsets, make any edits to them in both columns.
+  end, in both columns, and correct that size. Rows may follow a last keep line, and its second
+  offset may be lowered.
 - Leave the checksum alone. It's how `rebuild` knows that it has the file that was listed, so after
   you replace the original, dump it again.
+
+## Limits
+- **Moved rows.** You can renumber rows to insert or remove bytes, but a row is compared with the
+  original at the offset that it has now. An edit to just one column of a moved row may be refused,
+  or silently dropped, so make it in both. A keep line never moves bytes: if you renumber one, it
+  stands for the original's bytes at its new offsets. So list all that has to move.
+- **`crc32` listings.** Earlier versions ended a listing with `original crc32`, and those still
+  rebuild. But that can't tell apart two versions of a file that holds its own CRC-32, as firmware
+  often does. The wrong version is then accepted, and an edit may be silently undone. To be safe, dump
+  such a file again.
 
 ## Speed
 Rows are drawn and read with vector shuffles, and both commands stream, in about 5 MB of memory or
@@ -56,6 +87,9 @@ rows were edited or one in five. Nearly all of that is the time that the disk ta
 - `dump -o` takes two cores, and `rebuild` up to eight. Both take one if the output is a device, or
   a link to anything but the original, and so does a rebuild that reads a pipe.
 - A line whose spacing was changed is parsed, which takes about twenty times as long.
+- A partial dump of 1 GiB takes about a second, and so does its rebuild. A pattern that matches
+  nearly every row adds about 2 s. The slowest one found adds 8 s: it's a run of zeros, in a file
+  whose own runs are all one byte shorter.
 
 ## What's proved, and what's tested
 src/model/ says plainly how a line reads, which file a listing asks for, and which listing a file
@@ -65,20 +99,25 @@ though no line of a listing can crash the parser.
 
 Proved of the code, for every input:
 - A rebuild writes exactly the file that the listing asks for, and refuses a listing only if it asks
-  for none. That covers the parser, the vector code, folds and the checksum, on one core or several,
-  and the hand-over from the cores' stretches to the last pass.
-- A dump, with its vector code and its folding, draws exactly the model's listing.
+  for none. That covers the parser, the vector code, folds, keep lines and the checksum, on one core
+  or several, and the hand-over from the cores' stretches to the last pass.
+- A dump, with its vector code, its folding and its search, draws exactly the model's listing for its
+  ranges and patterns, wherever its reads end. With none, every row is listed.
 - Once a row is found to disagree, some report follows, and the byte that's picked for that row is
   the first that disagrees.
 - A rebuild's temporary file only replaces an ordinary output once the whole listing is accepted.
 
 Proved of the model, and so of the code:
-- An unedited listing is accepted, and gives the file back exactly, folded rows included.
+- An unedited listing, whole or partial, is accepted, and gives the file back exactly, folded rows
+  included.
+- Every selected byte is on a listed row. Every listed row, and each copy of a folded one, starts at a
+  multiple of 16, is whole, and holds a selected byte.
+- If a listing is accepted, each keep line's bytes are the original's, at the same offsets.
 - If a listing is accepted, what was typed in either column is in the file, in every copy of a folded
   row, and a byte that wasn't touched is the original's at that row's offset. So a byte whose columns
   were edited to disagree is never accepted.
-- If a listing is accepted, no two of its rows overlap, every byte of the file is on some row, and its
-  end line has the file's size and the original's checksum.
+- If a listing is accepted, no two of its rows or keep lines overlap, every byte of the file is on one
+  of them, and its end line has the file's size and the original's checksum.
 - Changing any one byte of a file changes the checksum that a dump gives it.
 
 Where the proofs stop:
@@ -94,6 +133,8 @@ Checked at run time:
   first, and that the record behind it is exact.
 
 Only tested:
+- That the command line's ranges and patterns are read rightly, and that just those that select
+  nothing are named.
 - That main passes the right files to the proved code, and that its blocks reach the disk. That
   includes the two cores of `dump -o`, and the saves that are left to std.
 - That a refusal, a signal, a failing disk or a power cut never leaves part of an output file.
@@ -102,7 +143,8 @@ Only tested:
 - That each row that disagrees gets its own report, the words and line numbers of reports, that
   they're the same on several cores, and that the rows after a first conflict are still compared with
   the right bytes.
-- That the model's rows are those of `hexdump -C`. Dumps and generated edits are also compared with
-  plain versions that are separate from the model.
+- That the model's rows are those of `hexdump -C`, and that its folds and keep lines are as long as
+  they can be. Dumps and generated edits are also compared with plain versions that are separate from
+  the model.
 - That the vector code takes ordinary lines itself, and the stretches most of a good listing. If they
   didn't, a rebuild would still be right, but slow.

@@ -26,7 +26,7 @@ const max_line_size = rows.max_text_size + " * ".size + 19 + 1
 const max_ending_size = 3 * max_line_size
 
 // Rows that follow one another and become one line, because they're identical, or because none of
-// them is listed. `count` is 0 before the first row.
+// them is listed. `count` is 0 before its first row.
 type Run { offset: Size, is_listed: Bool, row: Row, count: Size }
 
 fn Run.end(self) -> Size { @offset + row_size * @count }
@@ -109,8 +109,9 @@ type Block { at: Size, text: List<u8> }
 type Blocks { lister: Lister, size: drafts.Step, rest: Block = Block { at: 0, text: [] } }
 
 // One core draws the next block while another writes the last. A file takes one write at a time,
-// and that's the slower half, so more cores wouldn't help. Returns whether each choice
-// selected any byte.
+// and that's the slower half, so more cores wouldn't help.
+//
+// Returns whether each choice selected any byte.
 pub fn save_listing(
   take input: io.Reader,
   take selection: Selection,
