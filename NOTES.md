@@ -1,7 +1,10 @@
 # Notes
 
 ## Open questions about the spec
-None.
+- Should a row that's short of characters be refused, if its comment has a bar just where the row's
+  last bar belongs? `61 62 63 64 |a| #|` may be a row that lost three characters, with the comment
+  `|`. But it's also exactly how `a| #` is typed over four bytes, and a dump shows such characters too.
+  Rules 1 and 2 outrank rule 10 here, so they're read as characters.
 
 ## Rules that must always hold
 1. A listing that I haven't edited gives me my file back exactly, whether it's whole or partial, and
@@ -15,6 +18,8 @@ None.
    only in kept bytes.
 7. Kept bytes come out exactly as they are in the original, at the same offsets.
 8. Every byte that I select is on a listed row, and every listed row holds one.
+9. Adding comments to a good listing, within the limit for a line, never changes the file that I get.
+10. Nothing that I write in a comment is taken for a byte, a count or an offset.
 
 ## Other rules
 - A deleted row leaves a gap, which is refused, as an overlap is. To leave bytes alone, put a keep
@@ -36,6 +41,11 @@ None.
   byte 2e, unless the digits were changed to an unprintable byte.
 - Blank lines, extra blanks outside the bars, capital digits, CR LF and a byte-order mark are
   accepted.
+- A `#` starts a comment, except among a row's characters, which are as many as its pairs of digits.
+  So a comment on a row comes after its last bar, and after any count.
+- A comment runs to the next LF, and may hold any other bytes, even a CR or ones that aren't UTF-8.
+- A line with just a comment counts as a blank one, and line numbers count it. So a row that's
+  commented out leaves a gap, and a byte-order mark has to come before a first comment.
 - A keep line's words are in lower case, with any blanks between them. It takes no count.
 - A keep line that's both out of place and past the end is reported as out of place.
 - A number in a range is too large for any file if it's above 2^56. A start and a length may add up
@@ -45,8 +55,8 @@ None.
 - "selects nothing" is reported once the listing is complete, in the order of the command line. An
   empty file's listing is just its end line, whatever is selected.
 - With a pattern, a dump of a pipe waits for the 256 bytes after a row before it decides on that row.
-- A line of over 4,096 bytes is refused, so that a binary file that's given as the listing can't fill
-  memory.
+- A line of over 4,096 bytes, with its comment and its ending, is refused, so that a binary file
+  that's given as the listing can't fill memory.
 - `rebuild` needs `-o`, which can't be a pipe, since bytes that were sent there couldn't be taken back.
 - `-o` is refused if it names the file that's being dumped, or the listing that's being rebuilt.
   A shell's `>>` isn't checked.
