@@ -1,5 +1,5 @@
 // Reads one line of an edited listing. Blanks between its parts and the case of its digits are
-// free.
+// free, and it may end with a comment.
 must not panic
 
 import ./checksums
@@ -55,7 +55,7 @@ const blanks = ascii_set(" \t")
 pub fn parse(line: [u8]) -> Line {
   claim reading.reading_of(line) == if succeeds { some(result.reading()) } else { none }
 
-  text = line.trim()
+  text = line[..comment_start(line)].trim()
   if text.is_empty() { return :blank }
   (first_word, after) = text.cut_in(blanks)
   number = first_word.parse_digits(16) else fail Mistake.bad_offset
@@ -64,6 +64,22 @@ pub fn parse(line: [u8]) -> Line {
   if rest.trim().starts_with("end") { return :end(offset, parse_checksum(rest.trim())) }
   if rest.trim().starts_with("keep") { return :keep(offset, parse_keep(offset, rest)) }
   :row(parse_row(offset, rest))
+}
+
+// Returns the line's size if it has no comment. A row's characters and its comment may both hold
+// bars and `#`, so only the number of its digits can tell where the characters end.
+fn comment_start(line: [u8]) -> Size {
+  claim result == reading.comment_start(line)
+
+  hash = line.find('#') else return line.size
+  bar = line[..hash].find('|') else return hash
+  pairs = line[..bar].words().count() - 1  // The first word is the offset.
+
+  // If no bar follows that many characters, the row will be refused. The next bar then does for
+  // its last, so that the report is about its columns, and not about its comment.
+  size = if line.get(bar + 1 + pairs) == '|' { pairs } else { line[bar + 1..].find_or_end('|') }
+  last_bar = bar + 1 + size
+  last_bar + line[last_bar..].find_or_end('#')
 }
 
 // Returns the second offset.

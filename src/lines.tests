@@ -79,3 +79,54 @@ test "each mistake is named" {
     "0 61 |a|{each(" 2", " *", " * 0", " * -1", " * 1f", " * 99999999999999999999")}"
   ) fails :bad_count
 }
+
+test "a comment may have a line to itself, or follow any line" {
+  comment = each("", " note", "#", "5", " * 3", "|", "a| * 2", " é\t→\r!", " 0 62 |b| * 2")
+  after = each("", " ", " \t") + "#{comment}" + each("", "\n", "\r\n")
+  expect parse(after) == :blank
+  expect parse("0 61 |a|{after}") == listed(0, "a", "a", 1)
+  expect parse("0 61 |a| * 2{after}") == listed(0, "a", "a", 2)
+  expect parse("0 keep until 10{after}") == :keep(0, 16)
+  expect parse("10 end, original checksum 0000beef{after}") == :end(16, :own(0xbeef))
+  expect parse("10 end, original crc32 0000beef{after}") == :end(16, :crc32(0xbeef))
+}
+
+// What could be taken for another part of a line.
+table Mark | text: Str {
+  bar      | "|"
+  hash     | "#"
+  blank    | " "
+  star     | "*"
+  digit    | "2"
+}
+
+type Marks = List<Mark> where 1 <= it.size <= row_size
+
+test "characters and comments are told apart, however alike they look" (
+  marks: Marks,
+  comment: List<Mark>,
+  count: Count,
+) {
+  characters = marks.map(mark => mark.text).join("")
+  row = plain_columns(0, characters, characters)
+  after = each("", " ") + "#" + comment.map(mark => mark.text).join("")
+  expect parse(row) == listed(0, characters, characters, 1)
+  expect parse(row + after) == listed(0, characters, characters, 1)
+  expect parse("{row} * {count}{after}") == listed(0, characters, characters, count)
+}
+
+test "a comment doesn't supply what a line lacks, or change its report" {
+  after = each("", " ") + "#" + each("", "1", " 10", " 61 |a|", " é | x", "|a| * 2")
+  expect parse("0{after}") fails :no_bars
+  expect parse("0 61{after}") fails :no_bars
+  expect parse("0 61 |a| *{after}") fails :bad_count
+  expect parse("0 61 |a#b|{after}") fails :uneven_columns
+  expect parse("0 {"61 ".repeat(16)}|aa#|{after}") fails :uneven_columns
+  expect parse("0 keep until{after}") fails :bad_keep
+  expect parse("0 end, original checksum 1234567{after}") fails :bad_end
+}
+
+// It could be a row that's three characters short, with a comment. NOTES.md says why it isn't.
+test "characters that look like a last bar and a comment are still characters" {
+  expect parse("0 61 62 63 64 |a| #|") == listed(0, "abcd", "a| #", 1)
+}

@@ -24,7 +24,33 @@ pub spec fn reading_of(line: [u8]) -> Reading? {
   claim if result is some(:row(entry)) { entry.is_well_formed() }
   claim if result is some(:keep(start, end)) { 0 <= start < end }
 
-  text = line.trim()
+  bare_reading_of(line[..comment_start(line)].trim())
+}
+
+// A comment starts at the first `#` that isn't among a row's characters, or else the line has none.
+pub spec fn comment_start(line: [u8]) -> Int {
+  opaque
+
+  claim 0 <= result <= line.size
+
+  hash = line.find_or_end('#')
+  bar = line[..hash].find('|') else return hash
+  end = characters_end(line, bar)
+  end + line[end..].find_or_end('#')
+}
+
+// A row has a character for each word between its offset and its first bar, and then another bar.
+// One that doesn't is a mistake, wherever its comment starts.
+pub spec fn characters_end(line: [u8], bar: Int) -> Int {
+  require 0 <= bar < line.size
+  claim bar <= result <= line.size
+
+  end = bar + line[..bar].word_list().size
+  if line.get(end) == '|' { end } else { bar + 1 + line[bar + 1..].find_or_end('|') }
+}
+
+// How a line reads without its comment, and without the white space around it.
+pub spec fn bare_reading_of(text: [u8]) -> Reading? {
   if text.is_empty() { return :blank }
   gap = try text.find_in(blanks)
   offset = try size_in(text[..gap], 16)
