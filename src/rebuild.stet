@@ -160,11 +160,13 @@ pub fn write_file(
   rebuild.output.sent
 }
 
-// Rebuilds some whole lines from the middle of a listing. Returns none, and reports nothing, if any
-// has a mistake or is the end line. No later line confirms the last one's count, so this also gives
-// up at the original's end, and a mistyped count can't fill the disk.
+// Rebuilds some whole lines from the middle of a listing, which have to begin at the offset
+// `start`. Returns none, and reports nothing, if any has a mistake or is the end line. No later
+// line confirms the last one's count, so this also gives up at the original's end, and a mistyped
+// count can't fill the disk.
 pub fn try_stretch(
   take listing: io.Reader,
+  start: Size,
   original: io.File,
   write: fn(Size, [u8]) fails io.Error,
 ) -> Stretch? {
@@ -185,7 +187,6 @@ pub fn try_stretch(
   }
 
   text_start = listing.position()
-  start = try first_offset(edit listing)
   original_size = original.size()
   if start > original_size { return none }
   var rebuild = Rebuild(listing, original.reader(at: start), Sent.nothing_at(start))
@@ -216,18 +217,6 @@ pub fn try_stretch(
     sent: rebuild.output.sent,
     checksums: rebuild.original.checksums,
   }
-}
-
-// Looks at the offset of the first line that isn't blank, without taking it from the reader.
-fn first_offset(edit listing: io.Reader) -> Size? {
-  claim listing.position() == (old listing).position()
-    and listing.name == old listing.name
-    and listing.end == old listing.end
-
-  _ = listing.fill(listings.max_line_bytes)
-  text = listing.buffered()
-  word = try (text.strip_prefix("\u{feff}") else text).words().first()
-  Size.of(try word.parse_digits(16))
 }
 
 fn Rebuild.run_stretch(

@@ -128,14 +128,35 @@ fn try_stretch(
   if Stop.is_set() { return none }
   (start, end) = (try line_start(listing, from), try line_start(listing, to))
   if end < start { return none }
+  offset = try first_offset(listing.reader(at: start, max_bytes: end - start))
 
   // If two stretches overlap, the draft refuses whichever comes to those bytes second.
   rebuild.try_stretch(
     listing.reader(at: start, max_bytes: end - start),
+    offset,
     original,
     (at, block) => draft.write_at(at, block),
   ) catch io.Error { reason: :exists, .. } {
     none
+  }
+}
+
+// Returns the offset of the first line that isn't blank or a comment, if it's a row or a keep line.
+fn first_offset(take listing: io.Reader) -> Size? {
+  loop {
+    line = listings.next_line(edit listing) catch e {
+      match e {
+        io.Error(error) => fail error
+        else => none
+      }
+    }
+
+    match try line {
+      :blank => {}
+      :row(listed) => return listed.offset
+      :keep(start, _) => return start
+      :end(_, _) => return none
+    }
   }
 }
 

@@ -26,6 +26,9 @@ type Change =
   | delete
   | double
   | blank_after
+  | comment_above
+  | comment_after
+  | comment_out
   | indent
   | bom
   | digits
@@ -42,6 +45,9 @@ fn changed(line: Str, change: Change, end_line: Str) -> Text {
     :delete => ""
     :double => "{line}\n{line}"
     :blank_after => line + "\n".repeat(200)
+    :comment_above => "# 10 is next\n".repeat(10) + line
+    :comment_after => "{line}# was {line}"
+    :comment_out => "#{line}"
     :indent => "  {line}\r"
     :bom => "\u{feff}{line}"
     :digits => line.replace(" 00", " 41")
@@ -97,6 +103,20 @@ test "the stretches cover all but the end of a good listing, and have its checks
     expect done.text_size > io.open("listing").size() - 10_000
     expect done.checksums.own == plain_checksum(file[..done.sent.end])
     expect done.checksums.crc32 == crc.crc32(0, file[..done.sent.end])
+  })
+
+  expect outcome(10_000) == (file, [])
+}
+
+// Otherwise the rest would be left to one core.
+test "a stretch may start with comments, even with more than one read of them" {
+  file = long_file()
+  save_inputs(file, [(5, :comment_after)])
+  header = each("# Why.\n", "\u{feff}#10\r\n\n", "# {"x".repeat(4000)}\n".repeat(2))
+  io.save("listing", header + io.read_text("listing").replace("|\n", "|\n  # A note on the row.\n"))
+  expect drafts.try_save("out", draft => {
+    done = write_most(io.open("listing"), io.open("in"), draft, 10_000)
+    expect done.text_size > io.open("listing").size() - 10_000
   })
 
   expect outcome(10_000) == (file, [])
