@@ -1,0 +1,27 @@
+#!/bin/sh
+# Runs a large listing with comments through the built program, $PROGRAM.
+set -eu
+
+# The listing is long enough for all cores, and its characters are full of bars and #.
+seq 3000000 | tr 12 '|#' > text
+tr 7 x < text > expected
+"$PROGRAM" dump text | sed '$!s/ 37/ 78/g' > listing
+
+# It starts with more than one read of comments, and one row in a thousand has a copy of itself.
+{
+  seq 2000 | sed 's/^/# /'
+  awk 'NR % 1000 == 0 { print "\t# " $0; $0 = $0 "# was " $0 " * 2" } 1' listing
+  printf '# Révision 2'
+} > edited
+"$PROGRAM" rebuild edited text -o rebuilt
+cmp expected rebuilt
+cat edited | "$PROGRAM" rebuild - text -o piped
+cmp expected piped
+
+# A row that's commented out leaves a gap, and the report counts the 3,000 comments above it.
+sed '/^00f423f0/s/^/#/' edited > gap
+code=0
+"$PROGRAM" rebuild gap text -o rebuilt 2> err || code=$?
+[ "$code" = 1 ]
+grep -q 'gap:1003001: offset 00f42400 leaves a gap, so expected 00f423f0' err
+cmp expected rebuilt
