@@ -229,6 +229,8 @@ pub proof fn keep_line_reads_back(start: Int, end: Int) {
     line[k] == digits[k - width - 13] and digit_of(line[k]) < 16
   }
 
+  prove every k in 0..line.size { line[k] != '#' }
+  prove reading.comment_start(line) == line.size
   layout.trims_to(line, 0, line.size - 1)
   text = line[..line.size - 1]
   prove text.find_in(reading.blanks) == width
@@ -321,6 +323,8 @@ pub proof fn end_line_reads_back(size: Int, checksum: u32) {
     line[k] == hex_text(checksum, 8)[k - width - 25] and digit_of(line[k]) < 16
   }
 
+  prove every k in 0..line.size { line[k] != '#' }
+  prove reading.comment_start(line) == line.size
   layout.trims_to(line, 0, line.size - 1)
   text = line[..line.size - 1]
   prove text.find_in(reading.blanks) == width
