@@ -190,17 +190,6 @@ pub fn try_stretch(
   original_size = original.size()
   if start > original_size { return none }
   var rebuild = Rebuild(listing, original.reader(at: start), Sent.nothing_at(start))
-  spec at_first = rebuild
-  prove at_first.listing.position() == text_start and at_first.bytes() == []
-  prove every text: List<u8> {
-    every file: List<u8> {
-      if io.holds(original.name, file) and listings.is_line_boundary(text, rebuild.listing.end) {
-        original_size == file.size and at_first.is_in_step(text, file)
-      }
-    }
-  } by {
-    prove file[start..start] == []
-  }
 
   is_accepted = rebuild.run_stretch(original_size, write) catch e {
     match e {

@@ -53,16 +53,6 @@ pub proof fn comments_can_be_added() {
   spec listing = "0 23 |#|\n".bytes
   spec commented = "#\n0 23 |#| #|\n".bytes
   claim adds_comments(listing, 0, commented, 0)
-
-  prove line_end(listing, 0) == 9 and text_at(listing, 0) == listing
-  prove line_end(commented, 0) == 2 and line_end(commented, 2) == 14
-  prove text_at(commented, 0)[0] == '#' and has_comment_at(text_at(commented, 0), 0)
-  row = text_at(commented, 2)
-  prove row[9] == '#' and has_comment_at(row, 8)
-  prove listing[..8] == row[..8] and is_white(listing, 8, 9)
-  prove has_comment_added(listing, row)
-  prove adds_comments(listing, 9, commented, 14)
-  prove adds_comments(listing, 0, commented, 2)
 }
 
 // Whatever the comments hold, a good listing is still accepted, and gives the same file.
@@ -81,7 +71,6 @@ pub proof fn nothing_is_read_from_a_comment(line: [u8], hash: Int) {
 
   if hash >= comment_start(line) {
     comment_is_found(line, line[..hash], hash)
-    prove line[..hash][..comment_start(line)] == line[..comment_start(line)]
   } else if line.find('|') is some(bar) {
     bars_enclose_the_characters(line, bar)
   }
@@ -134,7 +123,6 @@ proof fn rest_stays_blank(listing: [u8], at: Int, commented: [u8], from: Int) {
   if from < commented.size {
     (text, next) = (text_at(commented, from), line_end(commented, from))
     if has_comment_at(text, 0) and adds_comments(listing, at, commented, next) {
-      comment_reads_as_blank(text)
       rest_stays_blank(listing, at, commented, next)
     } else {
       line_reads_alike(text_at(listing, at), text)
@@ -146,11 +134,6 @@ proof fn rest_stays_blank(listing: [u8], at: Int, commented: [u8], from: Int) {
 proof fn comment_reads_as_blank(text: [u8]) {
   require has_comment_at(text, 0)
   claim reading_of(text) == :blank
-
-  hash = text.find_or_end('#')
-  prove is_white(text, 0, hash)
-  prove comment_start(text) == hash
-  trailing_space_is_trimmed(text[..hash], 0)
 }
 
 proof fn line_reads_alike(line: [u8], commented: [u8]) {
@@ -174,15 +157,11 @@ proof fn comment_changes_no_line(line: [u8], commented: [u8], at: Int) {
   claim reading_of(commented) == reading_of(line)
 
   comment_is_found(line, commented, at)
-  if comment_start(line) < at {
-    prove commented[..comment_start(line)] == line[..comment_start(line)]
-  } else {
+  if at <= comment_start(line) {
     hash = at + commented[at..].find_or_end('#')
     prove is_white(commented, at, hash)
     prove comment_start(line) == line.size and comment_start(commented) == hash
-    trailing_space_is_trimmed(line, at)
     trailing_space_is_trimmed(commented[..hash], at)
-    prove commented[..hash][..at] == line[..at]
   }
 }
 
@@ -201,16 +180,10 @@ proof fn comment_is_found(line: [u8], other: [u8], at: Int) {
     }
 
   prove every k in 0..at { other[k] == line[k] }
-  prove is_white(other, at, at + other[at..].find_or_end('#'))
 
   if line[..line.find_or_end('#')].find('|') is some(bar) {
     bars_enclose_the_characters(line, bar)
-    end = characters_end(line, bar)
-    prove end < at and other[..bar] == line[..bar]
     prove other[..other.find_or_end('#')].find('|') == bar
-    prove characters_end(other, bar) == end
-  } else {
-    prove other[..other.find_or_end('#')].find('|') is none
   }
 }
 
@@ -223,14 +196,10 @@ proof fn bars_enclose_the_characters(line: [u8], bar: Int) {
   claim reading_of(line) is some(:row(entry)) and end == bar + 1 + entry.digits.size
 
   code = line[..comment_start(line)]
-  prove bar < code.size
   start = code.word_start(0)
-  trimming_keeps_the_middle(code, bar)
   text = code.trim()
-  prove every k in 0..text.size { text[k] == line[start + k] }
   only_a_row_has_bars(text, bar - start)
-  layout.space_is_no_word(line[..bar], start)
-  prove line[..bar][start..] == text[..bar - start]
+  space_is_no_word(line[..bar], start)
 }
 
 proof fn only_a_row_has_bars(text: [u8], bar: Int) {
@@ -241,23 +210,18 @@ proof fn only_a_row_has_bars(text: [u8], bar: Int) {
   claim text.get(bar + 1 + pairs) == '|'
 
   if text.find_in(reading.blanks) is some(gap) {
-    prove every k in 0..gap { digit_of(text[..gap][k]) < 16 }
     prove gap < bar
     (rest, at) = (text[gap + 1..], bar - gap - 1)
     prove rest.find('|') == at
     end_line_has_no_bar(rest, at)
     keep_line_has_no_bar(rest, at, reading.size_in(text[..gap], 16) else 0)
     layout.offset_is_one_word(text[..bar], gap)
-    prove text[..bar][gap + 1..] == rest[..at]
   }
 }
 
 proof fn end_line_has_no_bar(rest: [u8], at: Int) {
   require rest.get(at) == '|'
   claim reading.checksum_in(rest.trim()) is none
-
-  trimming_keeps_the_middle(rest, at)
-  prove rest.trim()[at - rest.word_start(0)] == '|'
 }
 
 proof fn keep_line_has_no_bar(rest: [u8], at: Int, start: Int) {
@@ -274,20 +238,12 @@ proof fn bar_is_in_a_word(text: [u8], at: Int) {
 
   start = text.word_start(0)
   end = text.word_end(start + 1)
-  prove text.word_list() == [text[start..end]] + text[end..].word_list()
-  if at < end {
-    prove text.word_list()[0][at - start] == '|'
-  } else {
-    bar_is_in_a_word(text[end..], at - end)
-  }
+  if at >= end { bar_is_in_a_word(text[end..], at - end) }
 }
 
-proof fn trimming_keeps_the_middle(text: [u8], at: Int) {
-  require 0 <= at < text.size, not text[at].is_space()
-
-  spec start = text.word_start(0)
-  claim start <= at < start + text.trim().size <= text.size
-  claim text.trim() == text[start..start + text.trim().size]
+proof fn space_is_no_word(text: [u8], size: Int) {
+  require is_white(text, 0, size)
+  claim text.word_list() == text[size..].word_list()
 }
 
 proof fn trailing_space_is_trimmed(text: [u8], at: Int) {

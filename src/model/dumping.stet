@@ -251,7 +251,6 @@ proof fn keep_words_read_back(text: [u8], digits: [u8]) {
 
   prove text[11..].word_list() == [digits]
   prove text[5..].word_start(0) == 1 and text[5..].word_end(2) == 6
-  prove text.word_start(0) == 1 and text.word_end(2) == 5
   prove text.word_list() == [text[1..5]] + text[5..].word_list()
 }
 
@@ -323,9 +322,7 @@ pub proof fn end_line_reads_back(size: Int, checksum: u32) {
     line[k] == hex_text(checksum, 8)[k - width - 25] and digit_of(line[k]) < 16
   }
 
-  prove every k in 0..line.size { line[k] != '#' }
   prove reading.comment_start(line) == line.size
-  layout.trims_to(line, 0, line.size - 1)
   text = line[..line.size - 1]
   prove text.find_in(reading.blanks) == width
   rest = text[width + 1..]

@@ -120,22 +120,17 @@ pub proof fn laid_out_line_reads_back(line: [u8], width: Int, entry: Entry) {
   digits_read_back(line[width..], entry.digits)
   ending_reads_back(line[last_bar..], entry.count)
   prove line[last_bar..].ends_with("\r\n") == line.ends_with("\r\n")
-  prove every k in 0..width { digit_of(line[k]) < 16 }
 
   // Any `#` is among the characters, so the line has no comment.
   offset_is_one_word(line[..bar], width)
-  prove line[..bar][width + 1..] == line[width..][1..bar_column]
   prove line[..bar].word_list().size == 1 + entry.characters.size
-  prove reading.characters_end(line, bar) == last_bar
   prove every k in 0..bar { line[k] != '#' and line[k] != '|' }
-  prove every k in last_bar..line.size { line[k] != '#' }
   prove reading.comment_start(line) == line.size
 
   text = line[..end]
   prove line.trim() == text
   prove text.find_in(reading.blanks) == width
   rest = text[width + 1..]
-  prove rest.find('|') == bar_column - 1
   prove rest[bar_column..][entry.characters.size + 1..] == line[last_bar..][1..end - last_bar]
   prove reading.entry_in(entry.offset, rest) == entry
 }
@@ -144,23 +139,6 @@ pub proof fn offset_is_one_word(text: [u8], width: Int) {
   require 0 < width < text.size, text[width].is_space()
   require every k in 0..width { digit_of(text[k]) < 16 }
   claim text.word_list().size == 1 + text[width + 1..].word_list().size
-
-  prove text.word_start(0) == 0 and text.word_end(1) == width
-
-  space_is_no_word(text[width..], 1)
-}
-
-pub proof fn space_is_no_word(text: [u8], size: Int) {
-  require 0 <= size <= text.size, every k in 0..size { text[k].is_space() }
-  claim text.word_list() == text[size..].word_list()
-
-  start = text.word_start(0)
-  prove text[size..].word_start(0) == start - size
-  if start < text.size {
-    end = text.word_end(start + 1)
-    prove text[size..].word_end(start - size + 1) == end - size
-    prove text[size..][end - size..] == text[end..]
-  }
 }
 
 pub spec fn is_visible(byte: u8) -> Bool { byte > ' ' }
