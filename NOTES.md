@@ -41,8 +41,6 @@
   byte 2e, unless the digits were changed to an unprintable byte.
 - Blank lines, extra blanks outside the bars, capital digits, CR LF and a byte-order mark are
   accepted.
-- A `#` starts a comment, except among a row's characters, which are as many as its pairs of digits.
-  So a comment on a row comes after its last bar, and after any count.
 - A comment runs to the next LF, and may hold any other bytes, even a CR or ones that aren't UTF-8.
 - A line with just a comment counts as a blank one, and line numbers count it. So a row that's
   commented out leaves a gap, and a byte-order mark has to come before a first comment.

@@ -66,11 +66,28 @@ An option that selects nothing is named on standard error, and the exit code is 
 - Leave the checksum alone. It's how `rebuild` knows that it has the file that was listed, so after
   you replace the original, dump it again.
 
+## Comments
+A `#` starts a comment, which runs to the end of its line, and which `rebuild` ignores. So a listing
+can say why a byte was changed:
+
+    # Make the last word a sentence.
+    00000000  keep until 00000040  # the greeting and its padding
+    00000040  62 79 65                                          |Bye|  # was |bye|
+    00000043  end, original checksum c3a2e510
+
+- A comment may have a line to itself, anywhere, or follow a row, a count, a keep line or the end line.
+- It may hold any text, as long as its whole line has at most 4,096 bytes.
+- A row has a character for each pair of digits, and a `#` among those is just a character.
+- `dump` writes no comments.
+
 ## Limits
 - **Moved rows.** You can renumber rows to insert or remove bytes, but a row is compared with the
   original at the offset that it has now. An edit to just one column of a moved row may be refused,
   or silently dropped, so make it in both. A keep line never moves bytes: if you renumber one, it
   stands for the original's bytes at its new offsets. So list all that has to move.
+- **A comment on a row that's short of characters.** The row is refused, unless the comment has a bar
+  just where the row's last bar belongs. `61 62 63 64 |a| #|` can't be told from typing `a| #` over
+  four bytes, so that's how it's read.
 - **`crc32` listings.** Earlier versions ended a listing with `original crc32`, and those still
   rebuild. But that can't tell apart two versions of a file that holds its own CRC-32, as firmware
   often does. The wrong version is then accepted, and an edit may be silently undone. To be safe, dump
@@ -86,7 +103,8 @@ rows were edited or one in five. Nearly all of that is the time that the disk ta
   instead of written.
 - `dump -o` takes two cores, and `rebuild` up to eight. Both take one if the output is a device, or
   a link to anything but the original, and so does a rebuild that reads a pipe.
-- A line whose spacing was changed is parsed, which takes about twenty times as long.
+- A line whose spacing was changed is parsed, which takes about twenty times as long. A row with a
+  comment takes about thirty times as long, and doesn't slow the rows around it.
 - A partial dump of 1 GiB takes about a second, and so does its rebuild. A pattern that matches
   nearly every row adds about 2 s. The slowest one found adds 8 s: it's a run of zeros, in a file
   whose own runs are all one byte shorter.
@@ -99,8 +117,8 @@ though no line of a listing can crash the parser.
 
 Proved of the code, for every input:
 - A rebuild writes exactly the file that the listing asks for, and refuses a listing only if it asks
-  for none. That covers the parser, the vector code, folds, keep lines and the checksum, on one core
-  or several, and the hand-over from the cores' stretches to the last pass.
+  for none. That covers the parser, the vector code, folds, keep lines, comments and the checksum,
+  on one core or several, and the hand-over from the cores' stretches to the last pass.
 - A dump, with its vector code, its folding and its search, draws exactly the model's listing for its
   ranges and patterns, wherever its reads end. With none, every row is listed.
 - Once a row is found to disagree, some report follows, and the byte that's picked for that row is
@@ -118,6 +136,11 @@ Proved of the model, and so of the code:
   were edited to disagree is never accepted.
 - If a listing is accepted, no two of its rows or keep lines overlap, every byte of the file is on one
   of them, and its end line has the file's size and the original's checksum.
+- Adding comments to a listing that's accepted, after its lines or on new ones, gives the same file,
+  whatever they hold, if no line gets too long.
+- A line that's accepted reads the same if it's cut off at any `#` that isn't one of a row's
+  characters. So nothing is read from a comment, and none makes up for a mistake, apart from the short
+  row under Limits.
 - Changing any one byte of a file changes the checksum that a dump gives it.
 
 Where the proofs stop:
@@ -146,5 +169,5 @@ Only tested:
 - That the model's rows are those of `hexdump -C`, and that its folds and keep lines are as long as
   they can be. Dumps and generated edits are also compared with plain versions that are separate from
   the model.
-- That the vector code takes ordinary lines itself, and the stretches most of a good listing. If they
-  didn't, a rebuild would still be right, but slow.
+- That the vector code takes ordinary lines itself, and the stretches most of a good listing, even
+  one with comments. If they didn't, a rebuild would still be right, but slow.
