@@ -58,6 +58,7 @@ An option that selects nothing is named on standard error, and the exit code is 
 - `* 3` means that the row appears three times in all, and an edit changes all three. To change just
   one, split the line into several, each with its own offset and count. Counts are decimal.
 - A byte that isn't printable ASCII is shown as a dot, and stays as it is if you leave it alone.
+  Typing a dot over it changes nothing, so to put a real dot there, set its digits to `2e`.
 - A keep line stands for the original's bytes from its first offset up to, but not including, its
   second. You can type one in any listing, at any offsets within the original.
 - The end line has the file's size. To make the file longer or shorter, add or remove bytes at the
@@ -85,9 +86,9 @@ can say why a byte was changed:
   original at the offset that it has now. An edit to just one column of a moved row may be refused,
   or silently dropped, so make it in both. A keep line never moves bytes: if you renumber one, it
   stands for the original's bytes at its new offsets. So list all that has to move.
-- **A comment on a row that's short of characters.** The row is refused, unless the comment has a bar
-  just where the row's last bar belongs. `61 62 63 64 |a| #|` can't be told from typing `a| #` over
-  four bytes, so that's how it's read.
+- **A `#` on a row with too few or too many characters.** The row is refused, unless another bar is
+  just where its last bar belongs. `61 62 63 64 |a| #|` can't be told from typing `a| #` over four
+  bytes, so that's how it's read. Likewise, `61 62 |ab|#c|` is read as `ab` and a comment.
 - **`crc32` listings.** Earlier versions ended a listing with `original crc32`, and those still
   rebuild. But that can't tell apart two versions of a file that holds its own CRC-32, as firmware
   often does. The wrong version is then accepted, and an edit may be silently undone. To be safe, dump
@@ -111,55 +112,58 @@ rows were edited or one in five. Nearly all of that is the time that the disk ta
 
 ## What's proved, and what's tested
 src/model/ says plainly how a line reads, which file a listing asks for, and which listing a file
-gets. The code is proved to follow it, and the rules are proved of it. The proofs are about runs that
-finish, on inputs that don't change meanwhile. They don't show that a run ends or never panics,
-though no line of a listing can crash the parser.
+gets. The code is proved to follow that model, and the rules for listings are proved of the model.
 
 Proved of the code, for every input:
-- A rebuild writes exactly the file that the listing asks for, and refuses a listing only if it asks
-  for none. That covers the parser, the vector code, folds, keep lines, comments and the checksum,
-  on one core or several, and the hand-over from the cores' stretches to the last pass.
-- A dump, with its vector code, its folding and its search, draws exactly the model's listing for its
-  ranges and patterns, wherever its reads end. With none, every row is listed.
-- Once a row is found to disagree, some report follows, and the byte that's picked for that row is
-  the first that disagrees.
-- A rebuild's temporary file only replaces an ordinary output once the whole listing is accepted.
+- A rebuild works out exactly the file that the listing asks for, on one core or several. It refuses a
+  listing only if the model does.
+- A dump draws exactly the model's listing for its ranges and patterns, from a file or a pipe. With
+  none, every row is listed.
+- Once a row's columns are found to disagree, at least one report follows. The byte that's picked for
+  that row is the first that disagrees.
+- A rebuild's temporary file only replaces the output once the whole listing is accepted. For an
+  output that's a link, that's only tested.
 
 Proved of the model, and so of the code:
 - An unedited listing, whole or partial, is accepted, and gives the file back exactly, folded rows
   included.
 - Every selected byte is on a listed row. Every listed row, and each copy of a folded one, starts at a
   multiple of 16, is whole, and holds a selected byte.
-- If a listing is accepted, each keep line's bytes are the original's, at the same offsets.
-- If a listing is accepted, what was typed in either column is in the file, in every copy of a folded
-  row, and a byte that wasn't touched is the original's at that row's offset. So a byte whose columns
-  were edited to disagree is never accepted.
-- If a listing is accepted, no two of its rows or keep lines overlap, every byte of the file is on one
-  of them, and its end line has the file's size and the original's checksum.
-- Adding comments to a listing that's accepted, after its lines or on new ones, gives the same file,
-  whatever they hold, if no line gets too long.
-- A line that's accepted reads the same if it's cut off at any `#` that isn't one of a row's
-  characters. So nothing is read from a comment, and none makes up for a mistake, apart from the short
-  row under Limits.
+- If a listing is accepted:
+  - An edit in either column is in the file, in every copy of a folded row. A byte that wasn't edited
+    is the original's, and no byte's columns were edited to disagree.
+  - Each keep line's bytes are the original's, at the same offsets.
+  - No two rows or keep lines overlap, and every byte of the file is on one of them.
+  - The end line has the file's size and the original's checksum.
+  - Adding comments, after its lines or on new ones, gives the same file, whatever they hold. No line
+    may get too long, and a byte-order mark has to stay first.
+- Nothing is read from a comment: an accepted line reads the same without it. On a row with the wrong
+  number of characters, the comment may not start where you meant it to, as Limits explains.
 - Changing any one byte of a file changes the checksum that a dump gives it.
 
 Where the proofs stop:
-- They start at what std's readers return, and end at the blocks that `Sent.add` is given or
-  `Blocks.next` returns. Passing those on to the save, at their offsets, is only tested.
-- They assume that std keeps its claims, and that its fold on several cores has a plain loop's result.
+- An "edit" is a difference from what the original shows at the offset that the row has now. So a
+  dot that's typed over an unprintable byte is lost without a report, and a change to a moved row can
+  be too. A fold is only compared with the original at its first copy.
+- They cover working out the right bytes from those that were read. Getting them onto the disk, at
+  the right offsets, is only tested.
+- They're about runs that finish, on inputs that don't change meanwhile. They don't show that a run
+  ends or never crashes. The plain parser is proved not to crash, but the vector code isn't.
+- They assume that Stet's standard library keeps its claims, and that its loop on several cores gives
+  the same result as on one.
 
 Checked at run time:
 - That the original is the file that was listed, by a 32-bit CRC. That misses about one wrong file in
-  four billion, and any forgery. Its polynomial is our own, so a CRC inside the file doesn't blind it.
-- That no byte of a temporary file is written twice, so no core can spoil another's bytes, and zeros
-  are only skipped where nothing was written. It's proved that each `Draft.write_at` makes this check
-  first, and that the record behind it is exact.
+  four billion, and any forgery. Its polynomial is our own, so a CRC inside the file doesn't blind it,
+  except in the `crc32` listings under Limits.
+- That no byte of a temporary file is written twice, so no core can spoil another's bytes. It's proved
+  that each of `hexed`'s own writes to that file makes this check first.
 
 Only tested:
 - That the command line's ranges and patterns are read rightly, and that just those that select
   nothing are named.
-- That main passes the right files to the proved code, and that its blocks reach the disk. That
-  includes the two cores of `dump -o`, and the saves that are left to std.
+- That the right files are passed to the proved code, and that its bytes reach the disk. That includes
+  the two cores of `dump -o`, and an output that's a link or a device.
 - That a refusal, a signal, a failing disk or a power cut never leaves part of an output file.
 - That an input isn't overwritten, and that a rebuild in place keeps what others save meanwhile.
 - That a listing with valid edits is accepted as a whole. It's proved of each row.
@@ -169,5 +173,5 @@ Only tested:
 - That the model's rows are those of `hexdump -C`, and that its folds and keep lines are as long as
   they can be. Dumps and generated edits are also compared with plain versions that are separate from
   the model.
-- That the vector code takes ordinary lines itself, and the stretches most of a good listing, even
-  one with comments. If they didn't, a rebuild would still be right, but slow.
+- That ordinary lines are read by the vector code, and most of a long listing on several cores, even
+  if it has comments. If they weren't, a rebuild would still be right, but slow.
