@@ -323,6 +323,20 @@ test "no CRC inside a file hides that it isn't the one that was listed" (
   })
 }
 
+// A CRC doesn't see the zeros that follow these four bytes.
+fn padded_header(zeros: Size) -> List<u8> {
+  concat([[0xff; 4], List.filled(zeros, u8(0)), "mode=old;port=80"])
+}
+
+test "an original with more padding is refused, though its checksum is the same" with scenarios {
+  with_file(padded_header(12), () => {
+    listing = run_command("dump in --range 0+1").stdout
+    write_file("in", padded_header(28))
+    expect run_command("rebuild - in -o in", input: listing).exit_code == 1
+    expect read_file_bytes("in") == padded_header(28)
+  })
+}
+
 // Against the new file, the digits would look like an edit that puts the old letter back.
 test "a listing that's applied twice doesn't undo its own edit" with scenarios {
   with_file(sample(), () => {
