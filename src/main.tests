@@ -8,8 +8,8 @@ import server/scenarios {
   start_command, write_file,
 }
 import ./plain {
-  Few, Pieces, file_of, long_file, plain_character, plain_columns, plain_listing, plain_matches,
-  plain_partial_listing,
+  Few, Pieces, file_of, long_file, plain_character, plain_checksum, plain_columns, plain_listing,
+  plain_matches, plain_partial_listing,
 }
 
 fn sample() -> List<u8> { concat(["Hello, world!\n", [0; 50], "|a * 2|"]) }
@@ -334,6 +334,28 @@ test "an original with more padding is refused, though its checksum is the same"
     write_file("in", padded_header(28))
     expect run_command("rebuild - in -o in", input: listing).exit_code == 1
     expect read_file_bytes("in") == padded_header(28)
+  })
+}
+
+// The four bytes after `head` cancel it, so the checksum depends on `tail` alone.
+fn with_checksum_of_tail(head: [u8], tail: [u8]) -> List<u8> {
+  concat([head, (~plain_checksum(head)).le_bytes(), tail])
+}
+
+test "an original of another size is refused, whatever its checksum" (
+  head: List<u8>,
+  other_head: List<u8>,
+  tail: List<u8>,
+) with scenarios {
+  if head.size == other_head.size { return }
+  (file, other) = (with_checksum_of_tail(head, tail), with_checksum_of_tail(other_head, tail))
+  expect plain_checksum(file) == plain_checksum(other)
+  with_file(file, () => {
+    listing = run_command("dump in").stdout
+    write_file("in", other)
+    expect_refused(listing, [
+      "{listing.lines().size}: this listing wasn't made from in, or that file has changed",
+    ])
   })
 }
 

@@ -96,6 +96,16 @@ pub proof fn an_unedited_listing_rebuilds_the_file(file: [u8], choices: [Choice]
   lines_read_back(listing_of(file, choices), 0, file, choices, 0, [], 0)
 }
 
+// A dump's end line fits the file that was listed, and no file of another size.
+pub proof fn an_end_line_fits_no_other_size(file: [u8], other: [u8]) {
+  require file.size <= max_file_size
+  claim reading.reading_of(end_line(file.size, checksum_of(file))) is some(:end(_, checksum))
+    and checksum.fits(file)
+    and if checksum.fits(other) { other.size == file.size }
+
+  end_line_reads_back(file.size, checksum_of(file))
+}
+
 proof fn lines_read_back(
   listing: [u8],
   at: Int,
