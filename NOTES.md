@@ -15,7 +15,8 @@
    keep lines as it does for rows.
 5. If my listing is refused, or the run is cut short, nothing is written.
 6. My edits are never worked out against a file other than the one that I listed, even if it differs
-   only in kept bytes.
+   only in kept bytes. A listing that gives its original's size is never accepted with an original of
+   another size.
 7. Kept bytes come out exactly as they are in the original, at the same offsets.
 8. Every byte that I select is on a listed row, and every listed row holds one.
 9. Adding comments to a good listing, within the limit for a line, never changes the file that I get.
@@ -31,8 +32,8 @@
   original at its new offset, so an edit to just one of its columns may be refused or silently dropped.
 - A fold may be stretched over other bytes, and fills them. Only its first copy is compared with the
   original, and the result is repeated, so `61 |X| * 4` over `ab` gives `XXXX`.
-- Listings from earlier versions, whose end line says `crc32`, are accepted. That can't tell apart two
-  versions of a file that holds its own CRC-32, so rule 6 is weaker for them.
+- Listings from earlier versions, whose end line has no original size, are accepted. Rule 6 is weaker
+  for them, as README.md's limits say.
 - Every row whose columns disagree is reported, with its first such byte. Any other mistake ends the
   run at its line.
 - Lines have to be in order. One that starts before the end of the line above counts as an overlap.

@@ -11,7 +11,7 @@ Build it with `stet build -o tmp/hexed`, and put that on your PATH.
     00000000  48 65 6c 6c 6f 2c 20 77  6f 72 6c 64 21 0a 00 00  |Hello, world!...|
     00000010  00 00 00 00 00 00 00 00  00 00 00 00 00 00 00 00  |................| * 3
     00000040  62 79 65                                          |bye|
-    00000043  end, original checksum c3a2e510
+    00000043  end, original size 67, checksum c3a2e510
 
 Type over a byte's digits or its character, whichever is easier:
 
@@ -42,7 +42,7 @@ stands for each stretch between them, and `rebuild` copies those bytes from the 
     00000020  00 00 00 00 00 00 00 00  00 00 00 00 00 00 00 00  |................|
     00000030  keep until 00000040
     00000040  62 79 65                                          |bye|
-    00000043  end, original checksum c3a2e510
+    00000043  end, original size 67, checksum c3a2e510
 
 A row is listed if it holds a byte that any of these options selects. They may be repeated and mixed.
 - `--range START..END`, which leaves out END, `--range START+LENGTH` or `--range START..`. Numbers
@@ -61,11 +61,11 @@ An option that selects nothing is named on standard error, and the exit code is 
   Typing a dot over it changes nothing, so to put a real dot there, set its digits to `2e`.
 - A keep line stands for the original's bytes from its first offset up to, but not including, its
   second. You can type one in any listing, at any offsets within the original.
-- The end line has the file's size. To make the file longer or shorter, add or remove bytes at the
-  end, in both columns, and correct that size. Rows may follow a last keep line, and its second
-  offset may be lowered.
-- Leave the checksum alone. It's how `rebuild` knows that it has the file that was listed, so after
-  you replace the original, dump it again.
+- The end line starts with the new file's size. To make the file longer or shorter, add or remove
+  bytes at the end, in both columns, and correct that first number. Rows may follow a last keep line,
+  and its second offset may be lowered.
+- Leave the original's size, which is decimal, and its checksum alone. They're how `rebuild` knows
+  that it has the file that was listed, so after you replace the original, dump it again.
 
 ## Comments
 A `#` starts a comment, which runs to the end of its line, and which `rebuild` ignores. So a listing
@@ -74,7 +74,7 @@ can say why a byte was changed:
     # Make the last word a sentence.
     00000000  keep until 00000040  # the greeting and its padding
     00000040  62 79 65                                          |Bye|  # was |bye|
-    00000043  end, original checksum c3a2e510
+    00000043  end, original size 67, checksum c3a2e510
 
 - A comment may have a line to itself, anywhere, or follow a row, a count, a keep line or the end line.
 - It may hold any text, as long as its whole line has at most 4,096 bytes.
@@ -89,10 +89,11 @@ can say why a byte was changed:
 - **A `#` on a row with too few or too many characters.** The row is refused, unless another bar is
   just where its last bar belongs. `61 62 63 64 |a| #|` can't be told from typing `a| #` over four
   bytes, so that's how it's read. Likewise, `61 62 |ab|#c|` is read as `ab` and a comment.
-- **`crc32` listings.** Earlier versions ended a listing with `original crc32`, and those still
-  rebuild. But that can't tell apart two versions of a file that holds its own CRC-32, as firmware
-  often does. The wrong version is then accepted, and an edit may be silently undone. To be safe, dump
-  such a file again.
+- **Listings from earlier versions.** Those that end with `original checksum` or `original crc32` still
+  rebuild, but don't give the original's size. So they can't tell apart files that start with
+  `ff ff ff ff` and differ only in how many zeros follow. Nor can `crc32` tell apart two versions of a
+  file that holds its own CRC-32, as firmware often does. The wrong file is then accepted, and its data
+  may be lost, or an edit silently undone. To be safe, dump the file again.
 
 ## Speed
 Rows are drawn and read with vector shuffles, and both commands stream, in about 5 MB of memory or
@@ -134,7 +135,8 @@ Proved of the model, and so of the code:
     is the original's, and no byte's columns were edited to disagree.
   - Each keep line's bytes are the original's, at the same offsets.
   - No two rows or keep lines overlap, and every byte of the file is on one of them.
-  - The end line has the file's size and the original's checksum.
+  - The end line has the new file's size and the original's checksum. If it gives the original's size,
+    as every dump's does, the original has that size.
   - Adding comments, after its lines or on new ones, gives the same file, whatever they hold. No line
     may get too long, and a byte-order mark has to stay first.
 - Nothing is read from a comment: an accepted line reads the same without it. On a row with the wrong
@@ -153,9 +155,9 @@ Where the proofs stop:
   the same result as on one.
 
 Checked at run time:
-- That the original is the file that was listed, by a 32-bit CRC. That misses about one wrong file in
-  four billion, and any forgery. Its polynomial is our own, so a CRC inside the file doesn't blind it,
-  except in the `crc32` listings under Limits.
+- That the original is the file that was listed, by its size and a 32-bit CRC. Of wrong files that
+  have the right size, that misses about one in four billion, and any forgery. Its polynomial is our
+  own, so a CRC inside the file doesn't blind it. Limits says what earlier listings miss.
 - That no byte of a temporary file is written twice, so no core can spoil another's bytes. It's proved
   that each of `hexed`'s own writes to that file makes this check first.
 

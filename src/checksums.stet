@@ -15,13 +15,15 @@ pub fn update(earlier: u32, bytes: [u8]) -> u32 {
   ~own_crc.update_raw(~earlier, bytes)
 }
 
-// What an end line has. Only earlier versions wrote a CRC-32.
-pub type Listed = own(u32) | crc32(u32)
+// What an end line says of the original. A dump gives its size, since a CRC can miss any number of
+// zeros. The other two are from earlier versions.
+pub type Listed = sized(size: Size, own: u32) | own(u32) | crc32(u32)
 
 pub spec fn Listed.reading(self) -> Checksum {
   match self {
-    :own(value) => Checksum { polynomial: own_polynomial, value }
-    :crc32(value) => Checksum { polynomial: crc32_polynomial, value }
+    :sized(size, value) => Checksum { polynomial: own_polynomial, value, size: Int(size) }
+    :own(value) => Checksum { polynomial: own_polynomial, value, size: none }
+    :crc32(value) => Checksum { polynomial: crc32_polynomial, value, size: none }
   }
 }
 
@@ -36,14 +38,16 @@ pub spec fn Checksums.are_of(self, bytes: [u8]) -> Bool {
   @own == checksum_of(bytes) and @crc32 == crc_of(crc32_polynomial, 0, bytes)
 }
 
-pub fn Checksums.has(self, listed: Listed) -> Bool {
+// Whether an end line fits a file that has these checksums and this size.
+pub fn Listed.fits(self, checksums: Checksums, file_size: Size) -> Bool {
   claim every file: List<u8> {
-    if @are_of(file) { result == listed.reading().fits(file) }
+    if checksums.are_of(file) and file_size == file.size { result == @reading().fits(file) }
   }
 
-  match listed {
-    :own(value) => value == @own
-    :crc32(value) => value == @crc32
+  match self {
+    :sized(size, value) => size == file_size and value == checksums.own
+    :own(value) => value == checksums.own
+    :crc32(value) => value == checksums.crc32
   }
 }
 

@@ -273,7 +273,7 @@ fn write_end_line(file_size: Size, checksum: u32, edit out: [u8]) -> Size {
   require out.size >= max_line_size
   claim result <= max_line_size and out[..result] == end_line(file_size, checksum)
 
-  words = "  end, original checksum "
+  words = "  end, original size {file_size}, checksum "
   width = rows.write_number(file_size, edit out)
   out[width..width + words.size].copy_from(words)
   size = width + words.size + rows.write_number(checksum, edit out[width + words.size..])

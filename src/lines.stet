@@ -47,7 +47,7 @@ pub table Mistake | message: Str {
   bad_keep        | "expected the keep line to go on with until and an offset, and nothing else"
   empty_keep      | "a keep line's second offset has to be above its first"
   endless_keep    | "the keep line goes past the end of any file"
-  bad_end         | "expected the end line to go on with the original's checksum, as it was listed"
+  bad_end         | "expected the end line to go on with the original's size and checksum, as they were listed"
 }
 
 const blanks = ascii_set(" \t")
@@ -97,6 +97,13 @@ fn parse_keep(start: Size, text: [u8]) -> Size {
 
 fn parse_checksum(text: [u8]) -> checksums.Listed {
   claim reading.checksum_in(text) == if succeeds { some(result.reading()) } else { none }
+
+  if text.strip_prefix("end, original size ") is some(rest) {
+    (size_digits, some(after)) = rest.cut(',') else fail Mistake.bad_end
+    number = size_digits.parse_digits(10) else fail Mistake.bad_end
+    size = Size.of(number) else fail Mistake.bad_end
+    return :sized(size, parse_crc(after.strip_prefix(" checksum ") else fail Mistake.bad_end))
+  }
 
   if text.strip_prefix("end, original checksum ") is some(digits) { return :own(parse_crc(digits)) }
   :crc32(parse_crc(text.strip_prefix("end, original crc32 ") else fail Mistake.bad_end))

@@ -32,6 +32,8 @@ test "a row reads back as it was written" (
 test "blanks and the case of digits are free, except among the characters" {
   expect parse(" 1F\t4A  6b| k|*2 \r") == listed(31, "Jk", " k", 2)
   expect parse(" \t") == :blank
+  expect parse("00000047  end, original size 32, checksum 0000BEef ")
+    == :end(0x47, :sized(32, 0xbeef))
   expect parse("00000047  end, original checksum 0000BEef ") == :end(0x47, :own(0xbeef))
   expect parse("00000047  end, original crc32 0000BEef ") == :end(0x47, :crc32(0xbeef))
 }
@@ -56,6 +58,15 @@ test "each mistake in a keep line is named" {
   ) fails :bad_keep
   expect parse("10 keep until {each("10", "f", "0")}") fails :empty_keep
   expect parse("0 keep until {each("100000000000001", "f".repeat(20))}") fails :endless_keep
+}
+
+test "an end line's size is a decimal, and its checksum has to follow" {
+  expect parse("0 end, original size {1 << 56}, checksum 0000beef")
+    == :end(0, :sized(1 << 56, 0xbeef))
+  size = each("", "-1", "+1", "1f", "0x10", "1,000", "{(1 << 56) + 1}", "9".repeat(30))
+  expect parse("0 end, original size {size}, checksum 0000beef") fails :bad_end
+  rest = each("", ",", " checksum 0000beef", ", checksum beef", ", crc32 0000beef")
+  expect parse("0 end, original size 1{rest}") fails :bad_end
 }
 
 test "each mistake is named" {
@@ -87,6 +98,7 @@ test "a comment may have a line to itself, or follow any line" {
   expect parse("0 61 |a|{after}") == listed(0, "a", "a", 1)
   expect parse("0 61 |a| * 2{after}") == listed(0, "a", "a", 2)
   expect parse("0 keep until 10{after}") == :keep(0, 16)
+  expect parse("10 end, original size 9, checksum 0000beef{after}") == :end(16, :sized(9, 0xbeef))
   expect parse("10 end, original checksum 0000beef{after}") == :end(16, :own(0xbeef))
   expect parse("10 end, original crc32 0000beef{after}") == :end(16, :crc32(0xbeef))
 }

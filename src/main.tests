@@ -18,7 +18,7 @@ const sample_listing = """
   00000000  48 65 6c 6c 6f 2c 20 77  6f 72 6c 64 21 0a 00 00  |Hello, world!...|
   00000010  00 00 00 00 00 00 00 00  00 00 00 00 00 00 00 00  |................| * 3
   00000040  7c 61 20 2a 20 32 7c                              ||a * 2||
-  00000047  end, original checksum 0a055fa9
+  00000047  end, original size 71, checksum 0a055fa9
 
   """
 
@@ -269,12 +269,14 @@ test "a file that isn't the one that was listed is refused" with scenarios {
 }
 
 test "a listing from an earlier version still rebuilds its own original" with scenarios {
+  (words, mislabeled) =
+    each(("crc32 24634a1e", "checksum 24634a1e"), ("checksum 0a055fa9", "crc32 0a055fa9"))
   with_file(sample(), () => {
-    listing = sample_listing.replace("checksum 0a055fa9", "crc32 24634a1e")
+    listing = sample_listing.replace("size 71, checksum 0a055fa9", words)
     expect rebuilt(listing.replace("Hello", "Jello")) == sample().replace("Hello", "Jello")
 
     wrong_original = "4: this listing wasn't made from in, or that file has changed"
-    expect_refused(listing.replace("crc32", "checksum"), [wrong_original])
+    expect_refused(listing.replace(words, mislabeled), [wrong_original])
     write_file("in", sample().replace("world", "World"))
     expect_refused(listing, [wrong_original])
   })
@@ -334,6 +336,23 @@ test "an original with more padding is refused, though its checksum is the same"
     write_file("in", padded_header(28))
     expect run_command("rebuild - in -o in", input: listing).exit_code == 1
     expect read_file_bytes("in") == padded_header(28)
+  })
+}
+
+test "the end line gives the new file's size, and then the original's" with scenarios {
+  with_file("", () => {
+    row_lines = """
+      00000000  ff ff ff ff 00 00 00 00  00 00 00 00 00 00 00 00  |................|
+      00000010  00 00 00 00 00 00 00 00  00 00 00 00 00 00 00 00  |................|
+      00000020  6d 6f 64 65 3d 6f 6c 64  3b 70 6f 72 74 3d 38 30  |mode=old;port=80|
+      """
+    listing = "{row_lines}\n00000030  end, original size 0, checksum 00000000\n"
+    expect rebuilt(listing) == padded_header(28)
+    expect run_command("dump out").stdout
+      == "{row_lines}\n00000030  end, original size 48, checksum f30b8876\n"
+    expect_refused(listing.replace("size 0", "size 48"), [
+      "4: this listing wasn't made from in, or that file has changed",
+    ])
   })
 }
 
@@ -470,7 +489,7 @@ test "a line may have 4,096 bytes with its ending, and only the first a byte-ord
 const image =
   "BOOT v1.0 ready\n{"-".repeat(64)}set host=old.example.org port=80filler row here\nend"
 
-const image_end = "00000083  end, original checksum 7c285621\n"
+const image_end = "00000083  end, original size 131, checksum 7c285621\n"
 
 test "rows among keep lines are edited, and may follow the last one" with scenarios {
   with_file(image, () => {
@@ -483,7 +502,7 @@ test "rows among keep lines are edited, and may follow the last one" with scenar
         00000050  73 65 74 20 68 6f 73 74  3d 6f 6c 64 2e 65 78 61  |set host=new.exa|
         00000060  keep until 00000083
         00000083  21 0a                                             |!.|
-        00000085  end, original checksum 7c285621
+        00000085  end, original size 131, checksum 7c285621
 
         """,
     )
@@ -498,7 +517,7 @@ test "rows among keep lines are edited, and may follow the last one" with scenar
       00000060  6d 70 6c 65 2e 6f 72 67  20 70 6f 72 74 3d 38 30  |mple.org port=80|
       00000070  66 69 6c 6c 65 72 20 72  6f 77 20 68 65 72 65 0a  |filler row here.|
       00000080  65 6e 64 21 0a                                    |end!.|
-      00000085  end, original checksum 48ef84c9
+      00000085  end, original size 133, checksum 48ef84c9
 
       """
   })
@@ -508,7 +527,8 @@ test "a keep line may have any offsets, and the last may shorten the file" with 
   with_file(image, () => {
     expect rebuilt("0 keep until 1\r\n1\tkeep  until\t6\n6 32 |1|\n7 keep until 83\n{image_end}")
       == image.replace("v1", "v2").bytes
-    expect rebuilt("0 keep until 7A\n7a end, original checksum 7c285621") == image.bytes[..0x7a]
+    expect rebuilt("0 keep until 7A\n7a end, original size 131, checksum 7c285621")
+      == image.bytes[..0x7a]
   })
 }
 
@@ -557,7 +577,7 @@ test "a keep line that goes beyond the original is refused" with scenarios {
       """
         00000000  42 4f 4f 54 20 76 31 2e  30 20 72 65 61 64 79 0a  |BOOT v1.0 ready.|
         00000010  keep until 00000084
-        00000084  end, original checksum 7c285621
+        00000084  end, original size 131, checksum 7c285621
         """,
       ["2: keeping until 00000084 goes past the end of in"],
     )
@@ -598,7 +618,7 @@ test "ranges list their rows, whole and once, and the rest is kept" with scenari
         00000040  keep until 00000060
         00000060  6d 70 6c 65 2e 6f 72 67  20 70 6f 72 74 3d 38 30  |mple.org port=80|
         00000070  keep until 00000083
-        00000083  end, original checksum 7c285621
+        00000083  end, original size 131, checksum 7c285621
 
         """,
     }
@@ -635,7 +655,7 @@ test "patterns list every row that they touch, and mix with ranges" with scenari
           00000060  6d 70 6c 65 2e 6f 72 67  20 70 6f 72 74 3d 38 30  |mple.org port=80|
           00000070  keep until 00000080
           00000080  65 6e 64                                          |end|
-          00000083  end, original checksum 7c285621
+          00000083  end, original size 131, checksum 7c285621
 
           """,
       }
@@ -739,7 +759,7 @@ test "each option that selects nothing is named, and the listing is still comple
 test "nothing is selected in an empty file" with scenarios {
   with_file("", () => {
     expect run_command("dump in --range 0..") == CommandResult {
-      stdout: "00000000  end, original checksum 00000000\n",
+      stdout: "00000000  end, original size 0, checksum 00000000\n",
       stderr: "hexed: --range '0..' selects nothing\n",
     }
   })
@@ -756,14 +776,15 @@ test "comments may come before, among and after the lines of a partial listing" 
         00000050  73 65 74 20 68 6f 73 74  3d 6f 6c 64 2e 65 78 61  |set host=new.exa|  # was old
           \t# 00000050  73 65 74 20 68 6f 73 74  3d 6f 6c 64 2e 65 78 61  |set host=old.exa|
         00000060  keep until 00000083#the rest
-        00000083  end, original checksum 7c285621 # version 1.0
+        00000083  end, original size 131, checksum 7c285621 # version 1.0
         # Checked on the bench.
 
         """,
     )
     expect run_command("rebuild edited.hex in -o new") == CommandResult {}
     expect read_file("new") == image.replace("old", "new")
-    expect run_command("dump new").stdout.ends_with("00000083  end, original checksum f08fb931\n")
+    expect run_command("dump new").stdout
+      .ends_with("00000083  end, original size 131, checksum f08fb931\n")
   })
 }
 
@@ -778,11 +799,12 @@ test "a comment may hold any text, even a copy of the old row" with scenarios {
       00000060  6d 70 6c 65 2e 6f 72 67  20 70 6f 72 74 3d 38 30  |mple.org port=80| ## port
       00000070  66 69 6c 6c 65 72 20 72  6f 77 20 68 65 72 65 0a  |filler row here.|
       00000080  65 6e 64                                          |end| #
-      00000083  end, original checksum 7c285621#1
+      00000083  end, original size 131, checksum 7c285621#1
       """
     expect rebuilt(listing.replace("\n", "\r\n"))
       == concat(["BOOT v2.0 ready\n", "={"-".repeat(15)}".repeat(2), image[0x30..]])
-    expect run_command("dump out").stdout.ends_with("00000083  end, original checksum 8ae9a4f4\n")
+    expect run_command("dump out").stdout
+      .ends_with("00000083  end, original size 131, checksum 8ae9a4f4\n")
   })
 }
 

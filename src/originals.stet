@@ -76,16 +76,16 @@ pub fn Original.skip(edit self, size: Size) {
   }
 }
 
-// Reads the rest of the file, and returns the checksums of all of it.
-pub fn Original.finish(edit self) -> Checksums {
+// Reads the rest of the file, and returns its size. The checksums then cover all of it.
+pub fn Original.finish(edit self) -> Size {
   claim every file: List<u8> {
     every offset: Size {
       if succeeds and io.holds(@name(), file) and (old self).is_at(file, offset) {
-        result.are_of(file[@start..])
+        result == file.size and @checksums.are_of(file[@start..])
       }
     }
   }
 
   @skip(Size.largest())
-  @checksums
+  @reader.position()
 }

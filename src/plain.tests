@@ -53,7 +53,7 @@ pub fn plain_partial_listing(file: [u8], selected: [Bool]) -> Text {
     at += count
   }
 
-  "{text}{file.size.hex(8)}  end, original checksum {plain_checksum(file).hex(8)}\n"
+  "{text}{file.size.hex(8)}  end, original size {file.size}, checksum {plain_checksum(file).hex(8)}\n"
 }
 
 // A generated file is made of these, so that its rows often repeat.

@@ -332,7 +332,10 @@ fn Rebuild.accept_end(
   }
 
   @coverage.check(offset)
-  if not @original.finish().has(checksum) { fail Problem.wrong_original(@original.name()) }
+  original_size = @original.finish()
+  if not checksum.fits(@original.checksums, original_size) {
+    fail Problem.wrong_original(@original.name())
+  }
 
   listings.expect_only_blanks(edit @listing, edit @line_number)
   @finish(write)

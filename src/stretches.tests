@@ -149,6 +149,19 @@ test "an original that isn't the one that was listed is refused, wherever it dif
     )
 }
 
+test "so is one that differs only in size" {
+  file = concat([[0xff; 4], [0; 12], sample()])
+  save_inputs(file, [])
+  io.save("in", concat([[0xff; 4], [0; 28], sample()]))
+  expect plain_checksum(io.read("in")) == plain_checksum(file)
+  end_line = plain_listing(file).lines().size
+  expect outcome(each(79, 200))
+    == (
+      none,
+      ["hexed: listing:{end_line}: this listing wasn't made from in, or that file has changed"],
+    )
+}
+
 test "stretches that overlap get the report of one core, whichever writes first" {
   save_inputs(sample(), [])
   all_lines = io.read_text("listing").lines().map(line => copy line)

@@ -51,7 +51,7 @@ cat > expected <<'END'
 00000000  00 00 00 00 00 00 00 00  00 00 00 00 00 00 00 00  |................| * 268435455
 fffffff0  54 68 65 20 6c 61 73 74  20 72 6f 77 20 6f 66 20  |The last row of |
 100000000  38 20 64 69 67 69 74 73  2c 20 61 6e 64 20 39 2e  |8 digits, and 9.|
-100000010  end, original checksum 3128b2ec
+100000010  end, original size 4294967312, checksum 3128b2ec
 END
 cmp expected listing
 sed 's/and 9/and X/' listing | "$PROGRAM" rebuild - sparse -o /dev/null

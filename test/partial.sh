@@ -11,7 +11,7 @@ cat > expected <<'END'
 00001010  keep until fffffff0
 fffffff0  54 68 65 20 6c 61 73 74  20 72 6f 77 20 6f 66 20  |The last row of |
 100000000  keep until 100000010
-100000010  end, original checksum 3128b2ec
+100000010  end, original size 4294967312, checksum 3128b2ec
 END
 cmp expected listing
 "$PROGRAM" rebuild listing sparse -o /dev/null

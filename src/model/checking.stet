@@ -17,11 +17,11 @@ pub spec fn crc_of(polynomial: u32, earlier: u32, data: [u8]) -> u32 {
 // What a dump puts on a file's end line.
 pub spec fn checksum_of(file: [u8]) -> u32 { crc_of(own_polynomial, 0, file) }
 
-// What an end line says of the original.
-pub spec data Checksum { polynomial: u32, value: Int }
+// What an end line says of the original. Those of earlier versions don't give its size.
+pub spec data Checksum { polynomial: u32, value: Int, size: Int? }
 
 pub spec fn Checksum.fits(self, original: [u8]) -> Bool {
-  @value == crc_of(@polynomial, 0, original)
+  @value == crc_of(@polynomial, 0, original) and (@size is none or @size == original.size)
 }
 
 pub proof fn crcs_add_up(polynomial: u32, first: [u8], second: [u8]) {

@@ -83,7 +83,9 @@ pub spec fn end_line(size: Int, checksum: Int) -> List<u8> {
   opaque
 
   hex_text(size, width_of(size))
-    + "  end, original checksum ".bytes
+    + "  end, original size ".bytes
+    + decimal(size)
+    + ", checksum ".bytes
     + hex_text(checksum, 8)
     + ['\n']
 }
@@ -315,28 +317,57 @@ pub proof fn end_line_reads_back(size: Int, checksum: u32) {
     and line.find('\n') == line.size - 1
     and line[0] < 128
   claim reading.reading_of(line)
-    == :end(size, Checksum { polynomial: own_polynomial, value: checksum })
+    == :end(size, Checksum { polynomial: own_polynomial, value: checksum, size })
 
-  width = width_of(size)
-  prove width <= 15 and line.size == width + 34
+  (width, digits) = (width_of(size), decimal(size))
+  comma = width + 21 + digits.size
+  number_reads_back(size, 0)
+  prove width <= 15 and digits.size <= 17 and line.size == comma + 20
   layout.hex_text_reads_back(size, width)
   layout.hex_text_reads_back(checksum, 8)
   prove line[..width] == hex_text(size, width)
-  prove line[width..width + 25] == "  end, original checksum "
-  prove line[width + 25..width + 33] == hex_text(checksum, 8)
+  prove line[width..width + 21] == "  end, original size "
+  prove line[width + 21..comma] == digits
+  prove line[comma..comma + 11] == ", checksum "
+  prove line[comma + 11..comma + 19] == hex_text(checksum, 8)
   prove every k in 0..width {
     line[k] == hex_text(size, width)[k] and digit_of(line[k]) < 16
   }
 
-  prove every k in width + 25..width + 33 {
-    line[k] == hex_text(checksum, 8)[k - width - 25] and digit_of(line[k]) < 16
+  prove every k in width + 21..comma {
+    line[k] == digits[k - width - 21] and digit_of(line[k]) < 10
   }
 
+  prove every k in comma + 11..comma + 19 {
+    line[k] == hex_text(checksum, 8)[k - comma - 11] and digit_of(line[k]) < 16
+  }
+
+  prove every k in 0..line.size - 1 { line[k] is not '#' | '\n' }
   prove reading.comment_start(line) == line.size
+  layout.trims_to(line, 0, line.size - 1)
   text = line[..line.size - 1]
   prove text.find_in(reading.blanks) == width
   rest = text[width + 1..]
   layout.trims_to(rest, 1, rest.size)
-  prove rest.trim() == "end, original checksum ".bytes + hex_text(checksum, 8)
-  prove rest.trim().strip_prefix("end, original checksum ") == hex_text(checksum, 8)
+  prove rest.trim() == end_words(size, checksum)
+  end_words_read_back(size, checksum)
+}
+
+spec fn end_words(size: Int, checksum: Int) -> List<u8> {
+  "end, original size ".bytes + decimal(size) + ", checksum ".bytes + hex_text(checksum, 8)
+}
+
+proof fn end_words_read_back(size: Int, checksum: u32) {
+  require 0 <= size <= max_file_size
+  claim reading.checksum_in(end_words(size, checksum))
+    == Checksum { polynomial: own_polynomial, value: checksum, size }
+
+  number_reads_back(size, 0)
+  layout.hex_text_reads_back(checksum, 8)
+  digits = decimal(size)
+  rest = digits + ", checksum ".bytes + hex_text(checksum, 8)
+  prove end_words(size, checksum).strip_prefix("end, original size ") == rest
+  prove rest.find(',') == digits.size
+  prove rest[..digits.size] == digits
+  prove rest[digits.size + 1..].strip_prefix(" checksum ") == hex_text(checksum, 8)
 }

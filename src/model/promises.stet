@@ -132,6 +132,15 @@ pub proof fn another_original_is_refused(listing: [u8], original: [u8], other: [
   one_checksum(listing, 0, original, other, 0)
 }
 
+// A listing that gives its original's size is never accepted with an original of another size.
+pub proof fn another_size_is_refused(listing: [u8], original: [u8], at: Int, size: Int) {
+  require is_line_start(listing, at)
+  require line_at(listing, at) is some(:end(_, checksum)) and checksum.size == size
+  claim if original.size != size { rebuilt(listing, original) is none }
+
+  if rebuilt(listing, original) is not none { end_line_fits(listing, 0, original, 0, at) }
+}
+
 spec fn fits_both(listing: [u8], original: [u8], other: [u8]) -> Bool {
   any at in 0..listing.size {
     is_line_start(listing, at)
@@ -207,6 +216,22 @@ proof fn end_is_reached(listing: [u8], from: Int, original: [u8], offset: Int, r
     next = line_end(listing, from)
     end = offset_after(listing, from, offset)
     end_is_reached(listing, next, original, end, rest[end - offset..])
+  }
+}
+
+proof fn end_line_fits(listing: [u8], from: Int, original: [u8], offset: Int, at: Int) {
+  require rebuilt_from(listing, from, original, offset) is not none
+  require is_line_start(listing, at), from <= at, from <= 0 or listing.get(from - 1) == '\n'
+  decreases listing.size - from
+  claim if line_at(listing, at) is some(:end(_, checksum)) { checksum.fits(original) }
+
+  if from < at {
+    next = line_end(listing, from)
+    if line_at(listing, from) is some(:end(_, _)) {
+      line_is_blank(listing, next, at)
+    } else {
+      end_line_fits(listing, next, original, offset_after(listing, from, offset), at)
+    }
   }
 }
 

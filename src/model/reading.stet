@@ -91,13 +91,23 @@ pub spec fn keep_end_in(start: Int, text: [u8]) -> Int? {
 }
 
 pub spec fn checksum_in(text: [u8]) -> Checksum? {
+  if text.strip_prefix("end, original size ") is some(rest) {
+    comma = try rest.find(',')
+    return Checksum {
+      polynomial: own_polynomial,
+      value: try crc_in(try rest[comma + 1..].strip_prefix(" checksum ")),
+      size: try size_in(rest[..comma], 10),
+    }
+  }
+
   if text.strip_prefix("end, original checksum ") is some(digits) {
-    return Checksum { polynomial: own_polynomial, value: try crc_in(digits) }
+    return Checksum { polynomial: own_polynomial, value: try crc_in(digits), size: none }
   }
 
   Checksum {
     polynomial: crc32_polynomial,
     value: try crc_in(try text.strip_prefix("end, original crc32 ")),
+    size: none,
   }
 }
 
