@@ -219,6 +219,20 @@ test "every row whose columns disagree is reported" with scenarios {
   })
 }
 
+const host_listing = """
+  00000000  68 6f 73 74 3d 61 00 00  00 00 00 00 00 00 00 00  |host=a..........|
+  00000010  end, original size 16, checksum eab84b3d
+
+  """
+
+test "a dot that's typed over a zero, in the middle of a name, isn't lost" with scenarios {
+  with_file(concat(["host=a", [0; 10]]), () => {
+    outcome = run_command("rebuild - in -o out", input: host_listing.replace("a......", "ab.c.io"))
+    expect outcome.exit_code == 1 and outcome.stderr.contains("byte 00000007")
+    expect read_file_bytes("out") is none
+  })
+}
+
 test "overlapping offsets are refused, even if the rows have the same bytes" with scenarios {
   with_file(sample(), () => {
     first_row = sample_listing.lines()[0]
