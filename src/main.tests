@@ -233,6 +233,29 @@ test "a dot that's typed over a zero, in the middle of a name, isn't lost" with 
   })
 }
 
+// Words with a dot between each two, as in a host name or a version.
+type Word = Int where 1 <= it <= 3
+type Words = List<Word> where 1 <= it.size <= 4
+
+test "text that's typed over padding is either all in the file, or refused" (
+  words: Words,
+  start: u8,
+) with scenarios {
+  text = each("", ".") + words.map(size => "w".repeat(size)).join(".")
+  (padding, at) = (each(u8(0), 0xff), start % (17 - text.size))
+  file = concat(["x".repeat(at), List.filled(48 - at, padding)])
+  typed = concat([file[..at], text, file[at + text.size..]])
+  with_file(file, () => {
+    listing = run_command("dump in").stdout.replace(
+      "|{file[..16].map(plain_character).utf8_lossy()}|",
+      "|{typed[..16].map(plain_character).utf8_lossy()}|",
+    )
+    outcome = run_command("rebuild - in -o out", input: listing)
+    expect outcome.exit_code == if text.has('.') { 1 } else { 0 }
+    if read_file_bytes("out") is some(out) { expect out[..16] == typed[..16] }
+  })
+}
+
 test "overlapping offsets are refused, even if the rows have the same bytes" with scenarios {
   with_file(sample(), () => {
     first_row = sample_listing.lines()[0]

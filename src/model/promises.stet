@@ -87,6 +87,33 @@ pub proof fn edits_end_up_in_the_file(
   }
 }
 
+// Where a character is typed over an unprintable byte, in that column alone, a single dot before it
+// means what it seems to: it's a real dot in the file, unless its own digits were edited.
+pub proof fn a_dot_in_typed_text_is_never_lost(
+  listing: [u8],
+  original: [u8],
+  file: [u8],
+  at: Int,
+  entry: Entry,
+  dot: Int,
+) {
+  require rebuilt(listing, original) == file, has_row(listing, at, entry), entry.is_well_formed()
+  require 0 <= dot < entry.digits.size - 1, entry.characters[dot] == '.'
+  require dot == 0 or entry.characters[dot - 1] != '.'
+
+  spec next = dot + 1
+
+  require original.get(entry.offset + next) == entry.digits[next]
+  require not reading.is_printable(entry.digits[next]), entry.characters[next] != '.'
+
+  claim if original.get(entry.offset + dot) == entry.digits[dot] {
+    file.get(entry.offset + dot) == '.'
+  }
+
+  line_is_reached(listing, 0, original, 0, file, at, Span { start: entry.offset, end: entry.end() })
+  edits_end_up_in_the_file(listing, original, file, at, entry, 0, dot)
+}
+
 // Kept bytes are the original's, at the same offsets.
 pub proof fn kept_bytes_stay_as_they_are(
   listing: [u8],
