@@ -9,7 +9,9 @@
 ## Rules that must always hold
 1. A listing that I haven't edited gives me my file back exactly, whether it's whole or partial, and
    folded rows included.
-2. What I change in the digits or in the characters ends up in the file, and no other byte changes.
+2. What I change in the digits or in the characters ends up in the file, and no other byte changes. The
+   exception is a row with a dot that I may or may not have typed, which is refused, as README.md says.
+   A byte that I type in both columns, in agreement, is never refused for a dot before it.
 3. If I edit a byte's digits and its character to disagree, I'm told which row it is.
 4. Offsets that overlap are always refused, and so is a listing with a part missing. That goes for
    keep lines as it does for rows.
@@ -34,8 +36,8 @@
   original, and the result is repeated, so `61 |X| * 4` over `ab` gives `XXXX`.
 - Listings from earlier versions, whose end line has no original size, are accepted. Rule 6 is weaker
   for them, as README.md's limits say.
-- Every row whose columns disagree is reported, with its first such byte. Any other mistake ends the
-  run at its line.
+- Every row whose columns disagree is reported, with its first such byte. So is every other row that
+  has an unclear dot, with its first one. Any other mistake ends the run at its line.
 - Lines have to be in order. One that starts before the end of the line above counts as an overlap.
 - Any row may have from 1 to 16 bytes, at any offset, but needs as many characters as pairs of digits.
 - Only printable ASCII can be typed as a character. A dot that's typed over another character is the

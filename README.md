@@ -59,6 +59,12 @@ An option that selects nothing is named on standard error, and the exit code is 
   one, split the line into several, each with its own offset and count. Counts are decimal.
 - A byte that isn't printable ASCII is shown as a dot, and stays as it is if you leave it alone.
   Typing a dot over it changes nothing, so to put a real dot there, set its digits to `2e`.
+- A row is refused if such a dot looks typed, as in `|host=ab.c.io....|` over zeros. That's when:
+  - a character is typed over an unprintable byte, whose digits are unchanged,
+  - just before it is the dot of another unprintable byte, whose digits are unchanged too, and
+  - that dot is first on the row, or follows a character other than a dot.
+
+  Either set the dot's digits to `2e`, or keep its byte by typing the next one's digits too.
 - A keep line stands for the original's bytes from its first offset up to, but not including, its
   second. You can type one in any listing, at any offsets within the original.
 - The end line starts with the new file's size. To make the file longer or shorter, add or remove
@@ -82,6 +88,12 @@ can say why a byte was changed:
 - `dump` writes no comments.
 
 ## Limits
+- **Typed dots that are still missed.** A dot over an unprintable byte is lost without a report if:
+  - it ends the text that you typed, as in `v1.`, or is last on its row, even if the text goes on below
+  - it's next to another dot, as in `a..b` or `../x`
+  - the next byte was printable, has new digits, or is past the original's end.
+
+  So set the digits of every dot that you type over a dot to `2e`.
 - **Moved rows.** You can renumber rows to insert or remove bytes, but a row is compared with the
   original at the offset that it has now. An edit to just one column of a moved row may be refused,
   or silently dropped, so make it in both. A keep line never moves bytes: if you renumber one, it
@@ -120,8 +132,9 @@ Proved of the code, for every input:
   listing only if the model does.
 - A dump draws exactly the model's listing for its ranges and patterns, from a file or a pipe. With
   none, every row is listed.
-- Once a row's columns are found to disagree, at least one report follows. The byte that's picked for
-  that row is the first that disagrees.
+- Once a row's columns are found to disagree, or to have a dot that looks typed, at least one report
+  follows. The byte that's picked for that row is the first that disagrees, or if none does, the first
+  such dot. A dot is never picked if the next byte's two columns agree.
 - A rebuild's temporary file only replaces the output once the whole listing is accepted. For an
   output that's a link, that's only tested.
 
@@ -133,6 +146,7 @@ Proved of the model, and so of the code:
 - If a listing is accepted:
   - An edit in either column is in the file, in every copy of a folded row. A byte that wasn't edited
     is the original's, and no byte's columns were edited to disagree.
+  - No row has a dot that looks typed, by the three conditions above.
   - Each keep line's bytes are the original's, at the same offsets.
   - No two rows or keep lines overlap, and every byte of the file is on one of them.
   - The end line has the new file's size and the original's checksum. If it gives the original's size,
@@ -144,9 +158,9 @@ Proved of the model, and so of the code:
 - Changing any one byte of a file changes the checksum that a dump gives it.
 
 Where the proofs stop:
-- An "edit" is a difference from what the original shows at the offset that the row has now. So a
-  dot that's typed over an unprintable byte is lost without a report, and a change to a moved row can
-  be too. A fold is only compared with the original at its first copy.
+- An "edit" is a difference from what the original shows at the offset that the row has now. So the
+  typed dots under Limits are lost without a report, and a change to a moved row can be too. A fold is
+  only compared with the original at its first copy.
 - They cover working out the right bytes from those that were read. Getting them onto the disk, at
   the right offsets, is only tested.
 - They're about runs that finish, on inputs that don't change meanwhile. They don't show that a run
@@ -169,7 +183,7 @@ Only tested:
 - That a refusal, a signal, a failing disk or a power cut never leaves part of an output file.
 - That an input isn't overwritten, and that a rebuild in place keeps what others save meanwhile.
 - That a listing with valid edits is accepted as a whole. It's proved of each row.
-- That each row that disagrees gets its own report, the words and line numbers of reports, that
+- That each row that's in doubt gets its own report, the words and line numbers of reports, that
   they're the same on several cores, and that the rows after a first conflict are still compared with
   the right bytes.
 - That the model's rows are those of `hexdump -C`, and that its folds and keep lines are as long as

@@ -1,12 +1,15 @@
 // Works out what a row's two columns ask for, by comparing each of them with the original.
 must not panic
 
+import masks
 import ./lines { ListedRow }
-import ./model/meaning { byte_asked, row_asked }
+import ./model/meaning { byte_asked, is_unclear_dot, row_asked }
 import ./rows { Row, character_of, row_size }
 
-// The first byte of a row whose digits and character disagree.
-pub data Conflict { index: Size, digits: u8, character: u8 }
+// Why a row doesn't say which bytes it asks for. `index` is the first byte that's in doubt.
+pub type Conflict =
+  | disagreement(index: Size, digits: u8, character: u8)
+  | unclear_dot(index: Size, digits: u8)
 
 // Returns none if the digits and the character were edited to disagree. `original` is none for a
 // byte past the end of the original file, where both columns count as edited.
@@ -45,10 +48,49 @@ pub inline fn merge_lane(original: u8, digits: u8, character: u8) -> (u8, Bool) 
   (merged, has_old_character | (character == character_of(merged)))
 }
 
+// An unprintable byte is shown as a dot already, so typing one over it leaves no trace. That's
+// likely to have happened if the next character was typed, unless the dot ends a run of them.
+fn find_unclear_dot(original: [u8], digits: [u8], characters: [u8]) -> Size? {
+  proved require characters.size == digits.size
+  claim if result is some(dot) { is_unclear_dot(digits, characters, original, dot) }
+  claim every k in 0..(result else digits.size) {
+    not is_unclear_dot(digits, characters, original, k)
+  }
+
+  for dot in 0..min(digits.size, original.size) - 1 {
+    if is_still_unprintable(original[dot + 1], digits[dot + 1])
+        and characters[dot + 1] != '.'
+        and is_still_unprintable(original[dot], digits[dot])
+        and characters[dot] == '.'
+        and characters.get(dot - 1) != '.' {
+      return dot
+    }
+  }
+
+  none
+}
+
+// Whether `find_unclear_dot` would find one in a whole row, for vector code.
+pub inline fn has_unclear_dot(original: Row, digits: Row, characters: Row) -> Bool {
+  claim result == meaning.has_unclear_dot(digits, characters, original)
+
+  dots = masks.bitmask_x16(k => characters[k] == '.')
+  unprintable = masks.bitmask_x16(k => is_still_unprintable(original[k], digits[k]))
+  typed = unprintable & ~dots
+  (unprintable & dots & (typed >> 1) & ~(dots <<% 1)) != 0
+}
+
+inline fn is_still_unprintable(original: u8, digits: u8) -> Bool {
+  (digits == original) & (character_of(original) != original)
+}
+
 // `original` starts at the row's offset, and is shorter than the row only where the file ends.
 pub fn merge_row(original: [u8], listed: ListedRow) -> Row {
-  claim succeeds == every k in 0..listed.size {
-    merge_byte(original.get(k), listed.digits[k], listed.characters[k]) is not none
+  spec entry = listed.entry()
+
+  // A row that disagrees anywhere is reported for that, whatever dots it has.
+  claim (fails :disagreement(_, _, _)) == any k in 0..listed.size {
+    merge_byte(original.get(k), listed.digits[k], listed.characters[k]) is none
   }
 
   claim if succeeds {
@@ -58,7 +100,7 @@ pub fn merge_row(original: [u8], listed: ListedRow) -> Row {
   }
 
   // The byte that's reported is the first that disagrees.
-  claim if fails Conflict { index, digits, character } {
+  claim if fails :disagreement(index, digits, character) {
     index < listed.size
       and (digits, character) == (listed.digits[index], listed.characters[index])
       and byte_asked(original.get(index), digits, character) is none
@@ -67,11 +109,21 @@ pub fn merge_row(original: [u8], listed: ListedRow) -> Row {
       }
   }
 
-  claim if listed.entry().is_well_formed() {
+  // Or else it's the first unclear dot. The byte after that wasn't typed in both columns.
+  claim if fails :unclear_dot(index, digits) {
+    is_unclear_dot(entry.digits, entry.characters, original, index)
+      and digits == listed.digits[index]
+      and (every k in 0..index {
+        not is_unclear_dot(entry.digits, entry.characters, original, k)
+      })
+      and character_of(listed.digits[index + 1]) != listed.characters[index + 1]
+  }
+
+  claim if entry.is_well_formed() {
     if succeeds {
-      row_asked(listed.entry(), original) == result[..listed.size]
+      row_asked(entry, original) == result[..listed.size]
     } else {
-      row_asked(listed.entry(), original) is none
+      row_asked(entry, original) is none
     }
   }
 
@@ -79,8 +131,11 @@ pub fn merge_row(original: [u8], listed: ListedRow) -> Row {
   for index in 0..listed.size {
     (digits, character) = (listed.digits[index], listed.characters[index])
     merged[index] = merge_byte(original.get(index), digits, character)
-      else fail Conflict { index, digits, character }
+      else fail Conflict.disagreement(index, digits, character)
   }
+
+  dot = find_unclear_dot(original, listed.digits[..listed.size], listed.characters[..listed.size])
+  if dot is some(index) { fail Conflict.unclear_dot(index, listed.digits[index]) }
 
   merged
 }

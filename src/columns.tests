@@ -1,4 +1,5 @@
 import ./lines
+import ./plain { plain_unclear_dot }
 
 test merge_byte {
   'A', 'A', 'A'  => 'A'
@@ -29,5 +30,52 @@ test "one row can have edits in both columns" {
 }
 
 test "a conflict names the first byte that disagrees" {
-  expect merged("abc", "0 61 58 58 |aYZ|") fails Conflict { index: 1, digits: 'X', character: 'Y' }
+  expect merged("abc", "0 61 58 58 |aYZ|") fails :disagreement(1, 'X', 'Y')
+}
+
+test "a dot is unclear if it's first on its row, or follows another character" {
+  expect merged([0, 0], "0 00 00 |.a|") fails :unclear_dot(0, 0)
+  expect merged(['x', 0xff, 0], "0 78 ff 00 |x.a|") fails :unclear_dot(1, 0xff)
+  expect merged([0; 5], "0 00 00 00 00 00 |a.b.c|") fails :unclear_dot(1, 0)
+  expect merged([0; 3], "0 00 00 00 |..a|") == [0, 0, 'a']
+  expect merged(['.', 0, 0], "0 2e 00 00 |..a|") == ['.', 0, 'a']
+}
+
+test "digits settle it, and so does a printable byte or the original's end" {
+  expect merged([0, 0], "0 2e 00 |.a|") == ".a".bytes
+  expect merged([0, 0], "0 01 00 |.a|") == [1, 'a']
+  expect merged([0, 0], "0 00 61 |.a|") == [0, 'a']
+  expect merged([0, 'x'], "0 00 78 |.a|") == [0, 'a']
+  expect merged([each('.', 'x'), 0], "0 2e 00 |.a|") == ".a".bytes
+  expect merged([0], "0 00 61 |.a|") == [0, 'a']
+}
+
+test "a row that also disagrees is reported for that" {
+  expect merged([0; 3], "0 00 00 41 |.aB|") fails :disagreement(2, 'A', 'B')
+}
+
+test "the vector code finds the dots that the plain version does, in any lane" {
+  // The original, the digits and the character of each kind of byte.
+  kinds: [[u8; 3]; 6] = [
+    [0, 0, '.'],
+    [0, 0, 'a'],
+    [0, 1, '.'],
+    [0, 'a', 'a'],
+    ['.', '.', '.'],
+    ['x', 'x', 'a'],
+  ]
+  for at in 0..row_size {
+    for n in 0..6 * 6 * 6 {
+      var original = [u8('x'); row_size], digits = copy original, characters = copy original
+      for k, kind in [n % 6, n / 6 % 6, n / 36] {
+        lane = (at + k) % row_size
+        (original[lane], digits[lane], characters[lane]) =
+          (kinds[kind][0], kinds[kind][1], kinds[kind][2])
+      }
+
+      dot = plain_unclear_dot(original, digits, characters)
+      expect find_unclear_dot(original, digits, characters) == dot
+      expect has_unclear_dot(original, digits, characters) == (dot is not none)
+    }
+  }
 }

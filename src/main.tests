@@ -9,7 +9,7 @@ import server/scenarios {
 }
 import ./plain {
   Few, Pieces, file_of, long_file, plain_character, plain_checksum, plain_columns, plain_listing,
-  plain_matches, plain_partial_listing,
+  plain_matches, plain_partial_listing, plain_unclear_dot,
 }
 
 fn sample() -> List<u8> { concat(["Hello, world!\n", [0; 50], "|a * 2|"]) }
@@ -141,7 +141,7 @@ test "generated edits do what a model of the spec says" (runs: EditedRuns) with 
 
     merged =
       List.filled_by(16, k => model_byte(row[k], digits[k], characters[k])).filter_map(byte => byte)
-    if merged.size < 16 {
+    if merged.size < 16 or plain_unclear_dot(row, digits, characters) is not none {
       conflicts.push("hexed: listing:{number + 1}: in row {file.size.hex(8)}")
     }
 
@@ -230,6 +230,71 @@ test "a dot that's typed over a zero, in the middle of a name, isn't lost" with 
     outcome = run_command("rebuild - in -o out", input: host_listing.replace("a......", "ab.c.io"))
     expect outcome.exit_code == 1 and outcome.stderr.contains("byte 00000007")
     expect read_file_bytes("out") is none
+  })
+}
+
+fn unclear_dot_report(line_number: Int, row: Int, byte: Int) -> Text {
+  "{line_number}: in row {row.hex(8)}, byte {byte.hex(8)} has a dot that may have been typed: set "
+    + "its digits to 2e for a real dot, or keep its 00 by typing the next byte's digits too"
+}
+
+test "a row's first unclear dot is reported, with both ways out" with scenarios {
+  with_file(concat(["host=a", [0; 10]]), () => {
+    typed = host_listing.replace("a......", "ab.c.io")
+    expect_refused(typed, [unclear_dot_report(1, 0, 7)])
+    expect_refused(typed.replace("61 00 00", "61 00 2e"), [unclear_dot_report(1, 0, 9)])
+    expect rebuilt(typed.replace("61 00 00  00 00", "61 00 2e  00 2e"))
+      == concat(["host=ab.c.io", [0; 4]])
+    expect rebuilt(typed.replace("61 00 00  00 00 00", "61 00 00  63 00 69"))
+      == concat(["host=ab\0c\0io", [0; 4]])
+    expect_refused(host_listing.replace("size 16", "size 10"), [
+      "2: this listing wasn't made from in, or that file has changed",
+    ])
+  })
+}
+
+test "a dot that starts a row is unclear, whatever is above it" with scenarios {
+  with_file(concat(["server=primary-a", [0; 16]]), () => {
+    expect_refused(
+      """
+        00000000  keep until 00000010
+        00000010  00 00 00 00 00 00 00 00  00 00 00 00 00 00 00 00  |.io.............|
+        00000020  end, original size 32, checksum 1efdfd49
+        """,
+      [unclear_dot_report(2, 0x10, 0x10)],
+    )
+  })
+}
+
+test "each row with an unclear dot is reported, but only once if it disagrees too" with scenarios {
+  with_file([0; 9], () => {
+    end_line = plain_listing([0; 9]).lines()[1]
+    expect_refused("0 00 00 |.a| * 2\n4 00 00 41 |.aB|\n7 00 00 |.a|\n{end_line}", [
+      unclear_dot_report(1, 0, 0),
+      "2: in row 00000004, byte 00000006 has the digits 41, but the character 'B', which is 42",
+      unclear_dot_report(3, 7, 7),
+    ])
+  })
+}
+
+test "dots are clear after digits, in UTF-16 and in a run" with scenarios {
+  file = concat(["host=a", [0; 10], "key", [0; 13], "H\0i\0 \0t\0h\0e\0r\0e\0", [0; 16]])
+  with_file(file, () => {
+    _ = rebuilt("""
+      00000000  68 6f 73 74 3d 61 00 2e  00 2e 00 00 00 00 00 00  |host=ab.c.io....|
+      00000010  6b 65 79 00 76 00 00 00  00 00 00 00 00 00 00 00  |key.val.........|
+      00000020  48 00 69 00 20 00 74 00  68 00 65 00 72 00 65 00  |H.o. .w.h.e.r.e.|
+      00000030  00 00 00 00 00 00 00 00  00 00 00 00 00 00 00 00  |....name........|
+      00000040  end, original size 64, checksum c2342c3c
+      """)
+    expect run_command("dump out").stdout == """
+      00000000  68 6f 73 74 3d 61 62 2e  63 2e 69 6f 00 00 00 00  |host=ab.c.io....|
+      00000010  6b 65 79 00 76 61 6c 00  00 00 00 00 00 00 00 00  |key.val.........|
+      00000020  48 00 6f 00 20 00 77 00  68 00 65 00 72 00 65 00  |H.o. .w.h.e.r.e.|
+      00000030  00 00 00 00 6e 61 6d 65  00 00 00 00 00 00 00 00  |....name........|
+      00000040  end, original size 64, checksum d02c43b9
+
+      """
   })
 }
 

@@ -170,7 +170,7 @@ inline fn merge_group(
   count
 }
 
-// Returns none if the line isn't laid out as a row at this offset, or its columns disagree.
+// Returns none if the line isn't laid out as a row at this offset, or its columns have a conflict.
 inline fn merge_line(line: [u8], offset: Int, width: Width, original: Row) -> Row? {
   require line.size >= rows.max_text_size
   proved require 0 <= offset < 1 << (4 * width)
@@ -199,6 +199,7 @@ inline fn merge_line(line: [u8], offset: Int, width: Width, original: Row) -> Ro
   }
 
   if masks.bitmask_x16(k => faults[k] == 0) != 0xffff { return none }
+  if columns.has_unclear_dot(original, digits, characters) { return none }
   prove every k in 0..16 { faults[k] == 0 }
   prove every k in 0..32 { faults[k % 16] == 0 and digit_faults[k] == 0 }
   proof line_is_merged(line, offset, width, original, digits, merged)

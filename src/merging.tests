@@ -1,5 +1,5 @@
 import ./lines
-import ./plain { Few, plain_character, plain_columns, plain_row }
+import ./plain { Few, plain_character, plain_columns, plain_row, plain_unclear_dot }
 
 // What the fast path stands in for: the parser and the checks, on a listing's first lines. It
 // returns none if they wouldn't accept that many.
@@ -46,7 +46,13 @@ test "it stops where offsets gain a digit, and goes on from there" {
 }
 
 // `in_digits` and `in_characters` have a bit for each byte that's typed over in that column.
-test "edits are merged" (row: Row, typed: Row, in_digits: u16, in_characters: u16, count: Few) {
+test "edits are merged, unless a dot is unclear" (
+  row: Row,
+  typed: Row,
+  in_digits: u16,
+  in_characters: u16,
+  count: Few,
+) {
   digits = List.filled_by(16, k => if (in_digits >> k) & 1 == 1 { typed[k] } else { row[k] })
   characters = List.filled_by(16, k => {
     plain_character(if (in_characters >> k) & 1 == 1 { typed[k] } else { row[k] })
@@ -55,7 +61,8 @@ test "edits are merged" (row: Row, typed: Row, in_digits: u16, in_characters: u1
   line = plain_columns(32, digits, characters)
   text = if each(true, false) { line[..60].upper_ascii() + line[60..] } else { line }
   ending = each("\n", "\r\n", " * {count}\n", " * {count}\r\n")
-  expect checked_lines(text + ending, row.repeat(count), 32) == 1
+  is_clear = plain_unclear_dot(row, digits, characters) is none
+  expect checked_lines(text + ending, row.repeat(count), 32) == Int(is_clear)
 }
 
 test "whatever byte is typed anywhere in a line, the result is the parser's" {
@@ -95,6 +102,14 @@ test "a row whose columns disagree is left for the parser" {
   original = List.filled(48, u8('a'))
   listing = listing_of(original, 0, "\n").replace("10  61", "10  62").replace("|a", "|c")
   expect checked_lines(listing, original, 0) == 1
+}
+
+test "so is one with an unclear dot" {
+  original = List.filled(48, u8(0))
+  listing = listing_of(original, 0, each("\n", "\r\n"))
+  var typed = copy listing
+  typed[listing.size / 3 + 62] = 'a'
+  expect checked_lines(typed, original, 0) == 1
 }
 
 test "so is a line that's only partly buffered, or doesn't fit" {

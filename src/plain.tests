@@ -20,6 +20,21 @@ pub fn plain_row(offset: Int, bytes: [u8]) -> Text {
   plain_columns(offset, bytes, bytes.map(plain_character))
 }
 
+// The first dot for which a row is refused, by the three conditions in README.md.
+pub fn plain_unclear_dot(original: [u8], digits: [u8], characters: [u8]) -> Int? {
+  unprintable = List.filled_by(
+    original.size,
+    at => not 32 <= original[at] <= 126 and digits[at] == original[at],
+  )
+  for at in 1..original.size {
+    is_typed = unprintable[at] and characters[at] != '.'
+    is_after_dot = unprintable[at - 1] and characters[at - 1] == '.'
+    if is_typed and is_after_dot and (at == 1 or characters[at - 2] != '.') { return at - 1 }
+  }
+
+  none
+}
+
 pub fn plain_checksum(file: [u8]) -> u32 {
   var register = ~u32(0)
   for byte in file {

@@ -102,9 +102,9 @@ fn Rebuild.new(
 
 // Rebuilds all that isn't `done`, which is where both readers have to start.
 //
-// Reports every row whose columns disagree. Any other mistake ends the run, since the lines after
-// it can't be matched with the original. After a failure, the caller has to discard what was
-// written.
+// Reports every row whose columns disagree, or that has an unclear dot. Any other mistake ends the
+// run, since the lines after it can't be matched with the original. After a failure, the caller has
+// to discard what was written.
 pub fn write_file(
   take listing: io.Reader,
   take original: io.Reader,
@@ -126,7 +126,7 @@ pub fn write_file(
     }
   }
 
-  // A listing is never accepted once a row has disagreed, or a line has been out of place.
+  // A listing is never accepted once a row has had a conflict, or a line has been out of place.
   claim if succeeds { columns.merge_row never failed _ }
   claim if succeeds {
     Coverage.place never failed _ and Coverage.check never failed _
@@ -266,8 +266,8 @@ fn Rebuild.run(edit self, write: fn(Size, [u8]) fails io.Error) {
   proved require not @has_conflicts and @original.start == 0 and @listing.end == system.no_limit
   claim if succeeds and not @has_conflicts { columns.merge_row never failed _ }
 
-  // Each row whose columns disagree gets a report.
-  claim after Rebuild.add_row failed columns.Conflict { .. } { Rebuild.report called }
+  // Each row that has a conflict gets a report.
+  claim after Rebuild.add_row failed columns.Conflict(_) { Rebuild.report called }
   claim if succeeds {
     Coverage.place never failed _ and Coverage.check never failed _
   }
@@ -481,7 +481,7 @@ fn Rebuild.next_line(edit self) -> lines.Line? {
 // a conflict, the rebuild can go on with the next line.
 fn Rebuild.add_row(edit self, listed: ListedRow, write: fn(Size, [u8]) fails io.Error) {
   claim if succeeds { columns.merge_row never failed _ }
-  claim if succeeds or fails columns.Conflict { .. } {
+  claim if succeeds or fails columns.Conflict(_) {
     Coverage.place never failed _ and Coverage.check never failed _
   }
 
@@ -588,9 +588,13 @@ fn Rebuild.report(self, message: Str) {
 }
 
 fn describe_conflict(row_offset: Size, conflict: columns.Conflict) -> Text {
-  "in row {row_offset.hex(8)}, byte {(row_offset + conflict.index).hex(8)} has the digits "
-    + "{conflict.digits.hex(2)}, but the character '{Char(conflict.character)}', which is "
-    + conflict.character.hex(2)
+  "in row {row_offset.hex(8)}, byte " + match conflict {
+    :disagreement(index, digits, character) =>
+      "{(row_offset + index).hex(8)} has the digits {digits.hex(2)}, but the character "
+        + "'{Char(character)}', which is {character.hex(2)}"
+    :unclear_dot(index, digits) => "{(row_offset + index).hex(8)} has a dot that may have been typed: set its digits to 2e for a "
+      + "real dot, or keep its {digits.hex(2)} by typing the next byte's digits too"
+  }
 }
 
 fn describe_misplaced(misplaced: offsets.Misplaced) -> Text {

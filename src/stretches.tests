@@ -34,6 +34,7 @@ type Change =
   | digits
   | character
   | both
+  | unclear_dot
   | count
   | end_here
   | long
@@ -53,6 +54,7 @@ fn changed(line: Str, change: Change, end_line: Str) -> Text {
     :digits => line.replace(" 00", " 41")
     :character => line.replace("|.", "|B")
     :both => line.replace(" 00", " 41").replace("|.", "|B")
+    :unclear_dot => line.replace("|..", "|.B")
     :count => "{line} * 1099511627776"
     :end_here => "{line.cut(' ').0} {end_line.cut(' ').1 else ""}"
     :long => line + " ".repeat(5000)

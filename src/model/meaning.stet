@@ -1,7 +1,7 @@
 // The file that a listing asks for, given the original. This is the spec, written as plainly as it
 // can be, and a rebuild is proved to follow it.
 import ./layout { shown }
-import ./reading { Entry, Reading, max_file_size, reading_of }
+import ./reading { Entry, Reading, is_printable, max_file_size, reading_of }
 
 // A line's ending counts toward this.
 pub const max_line_size = 4096
@@ -14,23 +14,49 @@ pub spec fn byte_asked(original: u8?, digits: u8, character: u8) -> u8? {
   if character == shown(digits) { digits } else { none }
 }
 
-// Whether a row's columns ask for these bytes. `original` starts at the row's offset.
-pub spec fn asks_for(entry: Entry, original: [u8], row: [u8]) -> Bool {
-  entry.is_well_formed() and row.size == entry.digits.size and every k in 0..row.size {
-    byte_asked(original.get(k), entry.digits[k], entry.characters[k]) == row[k]
-  }
+// Whether a row's byte is unprintable in the original, and its digits are unchanged.
+pub spec fn is_still_unprintable(digits: [u8], original: [u8], at: Int) -> Bool {
+  0 <= at < min(digits.size, original.size)
+    and digits[at] == original[at]
+    and not is_printable(original[at])
 }
 
-// The bytes of one copy of a row, or none if its columns disagree.
+// Whether there's no telling if a dot was typed or left alone. It stands for an unprintable byte,
+// a character is typed over the next one, and no dot comes before it.
+pub spec fn is_unclear_dot(digits: [u8], characters: [u8], original: [u8], at: Int) -> Bool {
+  is_still_unprintable(digits, original, at)
+    and is_still_unprintable(digits, original, at + 1)
+    and characters.get(at) == '.'
+    and characters.get(at + 1) != '.'
+    and characters.get(at - 1) != '.'
+}
+
+pub spec fn has_unclear_dot(digits: [u8], characters: [u8], original: [u8]) -> Bool {
+  any at in 0..digits.size { is_unclear_dot(digits, characters, original, at) }
+}
+
+// Whether a row's columns ask for these bytes. `original` starts at the row's offset.
+pub spec fn asks_for(entry: Entry, original: [u8], row: [u8]) -> Bool {
+  entry.is_well_formed()
+    and row.size == entry.digits.size
+    and not has_unclear_dot(entry.digits, entry.characters, original)
+    and every k in 0..row.size {
+      byte_asked(original.get(k), entry.digits[k], entry.characters[k]) == row[k]
+    }
+}
+
+// The bytes of one copy of a row, or none if its columns disagree, or it has an unclear dot.
 pub spec fn row_asked(entry: Entry, original: [u8]) -> List<u8>? {
   opaque
 
   require entry.is_well_formed()
   claim if result is some(row) { asks_for(entry, original, row) }
-  claim (result is none) == any k in 0..entry.digits.size {
-    byte_asked(original.get(k), entry.digits[k], entry.characters[k]) is none
-  }
+  claim (result is none)
+    == (has_unclear_dot(entry.digits, entry.characters, original) or any k in 0..entry.digits.size {
+      byte_asked(original.get(k), entry.digits[k], entry.characters[k]) is none
+    })
 
+  if has_unclear_dot(entry.digits, entry.characters, original) { return none }
   bytes = range_list(0, entry.digits.size).map(k => {
     byte_asked(original.get(k), entry.digits[k], entry.characters[k])
   })

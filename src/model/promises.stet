@@ -111,7 +111,11 @@ pub proof fn a_dot_in_typed_text_is_never_lost(
   }
 
   line_is_reached(listing, 0, original, 0, file, at, Span { start: entry.offset, end: entry.end() })
-  edits_end_up_in_the_file(listing, original, file, at, entry, 0, dot)
+  part = meaning.tail(original, entry.offset)
+  if meaning.row_asked(entry, part) is some(row) {
+    prove not meaning.is_unclear_dot(entry.digits, entry.characters, part, dot)
+    steps.copy_in_repeat(row, entry.count, 0, dot)
+  }
 }
 
 // Kept bytes are the original's, at the same offsets.
