@@ -500,11 +500,33 @@ test "rebuild may replace the original, but not the listing" with scenarios {
   })
 }
 
-// Makes "link" a symbolic link to "in".
-fn make_link() {
+// Makes "link" a symbolic link.
+fn make_link(target: Path = "in") {
   scenarios.main_host().edit_disk(disk => {
-    with Fs, Disk, FileInfo, FileControl = edit disk { file_details.make_symlink("in", "link") }
+    with Fs, Disk, FileInfo, FileControl = edit disk { file_details.make_symlink(target, "link") }
   })
+}
+
+fn set_mode(path: Path, mode: Int) {
+  scenarios.main_host().edit_disk(disk => {
+    with Fs, Disk, FileInfo, FileControl = edit disk { file_details.chmod(path, mode) }
+  })
+}
+
+// The mode of each regular file, including hidden ones.
+fn modes() -> Map<Text, Int> {
+  var found = Map<Text, Int>()
+  scenarios.main_host().edit_disk(disk => {
+    with Fs, Disk, FileInfo, FileControl = edit disk {
+      for name in Fs.files.keys() {
+        if file_details.metadata("./{name}", false) is some(file) and file.kind is :file {
+          found[name] = file.mode
+        }
+      }
+    }
+  })
+
+  found
 }
 
 test "a rebuild doesn't replace an original that has changed since it began" with scenarios {
@@ -574,6 +596,15 @@ test "whatever fails, a saved listing is the old one or the new one" with scenar
   with_file(sample(), () => {
     write_file("listing", "old")
     check_all_or_nothing("dump in -o listing")
+  })
+}
+
+test "a private file's listing is private, and so is what's rebuilt from it" with scenarios {
+  with_file(sample(), () => {
+    set_mode("in", 0o600)
+    expect run_command("dump in -o listing") == CommandResult {}
+    expect run_command("rebuild listing in -o out") == CommandResult {}
+    expect modes() == Map.of_pairs([("in", 0o600), ("listing", 0o600), ("out", 0o600)])
   })
 }
 
