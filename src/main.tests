@@ -608,6 +608,87 @@ test "a private file's listing is private, and so is what's rebuilt from it" wit
   })
 }
 
+// Each way to save a file that's made from "in".
+table Save | command: Str {
+  whole    | "dump in"
+  partial  | "dump in --find world"
+  rebuild  | "rebuild listing in"
+  piped    | "rebuild - in"
+}
+
+fn Save.run(self, out: Str) -> CommandResult {
+  run_command("{@command} -o {out}", input: sample_listing)
+}
+
+// Runs a test's commands where `Save` has its inputs, and "link" leads to "out", which is missing.
+fn with_mode(mode: Int, scene: fn()) {
+  with_file(sample(), () => {
+    write_file("listing", sample_listing)
+    set_mode("in", mode)
+    make_link("out")
+    scene()
+  })
+}
+
+// A save makes fewer calls to the disk than this.
+const max_calls = 60
+
+fn remove_output() {
+  scenarios.main_host().edit_disk(disk => _ = disk.files.swap_remove("out"))
+}
+
+fn new_modes() -> List<Int> {
+  modes().filter_map((name, mode) => if name is "in" | "listing" { none } else { mode })
+}
+
+test "a new output is private just if others can't read its source" with scenarios {
+  (mode, expected) =
+    each((0o400, 0o600), (0o640, 0o600), (0o773, 0o600), (0o404, 0o644), (0o777, 0o644))
+  with_mode(mode, () => {
+    expect each(Save.all).run(each("out", "link")) == CommandResult {}
+    expect new_modes() == [expected]
+  })
+}
+
+test "others can't read a private file's new output at any point in the run" with scenarios {
+  (save, out) = (each(Save.all), each("out", "link"))
+  with_mode(0o600, () => {
+    var operation = 0, seen = List<Int>()
+    loop {
+      operation += 1
+      (_, some(now)) =
+        sim.pause_at_file_operation(operation, 1m, () => save.run(out), _ => new_modes()) else break
+      seen.append(now)
+      remove_output()
+    }
+
+    expect seen.size > 2 and seen.all(mode => mode == 0o600)
+  })
+}
+
+test "nor if any one call to the disk fails" with scenarios {
+  (save, out) = (each(Save.all), each("out", "link"))
+  with_mode(0o600, () => {
+    for calls_before in 0..max_calls {
+      scenarios.main_host().edit_disk(disk => disk.failing_calls = [calls_before])
+      outcome = save.run(out)
+      scenarios.main_host().edit_disk(disk => disk.failing_calls = [])
+      expect new_modes().all(mode => mode == 0o600)
+      expect outcome.exit_code == 0 or calls_before < max_calls - 1
+      remove_output()
+    }
+  })
+}
+
+test "an output that exists keeps its mode, and standard input isn't a named file" with scenarios {
+  with_mode(0o600, () => {
+    expect run_command("dump - -o out", input: sample()) == CommandResult {}
+    expect new_modes() == [0o644]
+    expect each(Save.all).run(each("out", "link")) == CommandResult {}
+    expect new_modes() == [0o644]
+  })
+}
+
 test "a line may have 4,096 bytes with its ending, and only the first a byte-order mark"
     with scenarios {
   with_file(sample(), () => {
