@@ -1,6 +1,9 @@
 # Notes
 
 ## Open questions about the spec
+- Should a rebuild's new output be private if only its listing is? A whole listing holds all of a
+  file's bytes, so `rebuild secret.hex empty -o out` can make them readable by all. The ticket names
+  just the original, and says that other new files are as before, so the listing's mode is ignored.
 - Should a row that's short of characters be refused, if its comment has a bar just where the row's
   last bar belongs? `61 62 63 64 |a| #|` may be a row that lost three characters, with the comment
   `|`. But it's also exactly how `a| #` is typed over four bytes, and a dump shows such characters too.
@@ -23,6 +26,8 @@
 8. Every byte that I select is on a listed row, and every listed row holds one.
 9. Adding comments to a good listing, within the limit for a line, never changes the file that I get.
 10. Nothing that I write in a comment is taken for a byte, a count or an offset.
+11. Others can never read a new file that `-o` makes from a named private one, even unfinished. That's
+    the file that's dumped, or a rebuild's original.
 
 ## Other rules
 - A deleted row leaves a gap, which is refused, as an overlap is. To leave bytes alone, put a keep
@@ -64,5 +69,7 @@
 - A rebuild in place writes nothing if the original's size, time or identity changed during the run,
   or if another `hexed` is saving it. Another program's change just before the rename is still lost.
 - An output that already exists keeps its permissions, apart from set-user-ID, and its other hard
-  links keep the old bytes. A new one doesn't get the original's permissions.
+  links keep the old bytes.
+- A new output that's reached through a link is as private as any other. A named pipe is judged by its
+  own mode, so `dump <(…) -o` usually gives a private listing. `dump - -o` never does.
 - A signal or a failing disk just after the rename is reported, though the whole output is in place.

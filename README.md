@@ -33,6 +33,10 @@ standard input. `rebuild -o` may name the original. The exit code is 1 for a lis
 and 2 for a wrong command line or a file that can't be read or written. It's 2 as well if the
 original that would be replaced has changed during the run.
 
+If others can't read the file that's named for a dump, or a rebuild's original, then a new file that
+`-o` makes has mode 600, less the umask, and so does its temporary file. An output that already exists
+keeps its mode.
+
 ## Listing only some parts
 A large file's listing is too long for an editor, so name the places that you want. A keep line
 stands for each stretch between them, and `rebuild` copies those bytes from the original.
@@ -115,8 +119,8 @@ rows were edited or one in five. Nearly all of that is the time that the disk ta
 
 - A save is synced as it's written, and a rebuilt file's long runs of zeros are reserved on the disk
   instead of written.
-- `dump -o` takes two cores, and `rebuild` up to eight. Both take one if the output is a device, or
-  a link to anything but the original, and so does a rebuild that reads a pipe.
+- `dump -o` takes two cores, and `rebuild` up to eight. Both take one if the output is a device, and
+  so does a rebuild that reads a pipe.
 - A line whose spacing was changed is parsed, which takes about twenty times as long. A row with a
   comment takes about thirty times as long, and doesn't slow the rows around it.
 - A partial dump of 1 GiB takes about a second, and so does its rebuild. A pattern that matches
@@ -135,8 +139,7 @@ Proved of the code, for every input:
 - Once a row's columns are found to disagree, or to have a dot that looks typed, at least one report
   follows. The byte that's picked for that row is the first that disagrees, or if none does, the first
   such dot. A dot is never picked if the next byte's two columns agree.
-- A rebuild's temporary file only replaces the output once the whole listing is accepted. For an
-  output that's a link, that's only tested.
+- A rebuild's temporary file only replaces the output once the whole listing is accepted.
 
 Proved of the model, and so of the code:
 - An unedited listing, whole or partial, is accepted, and gives the file back exactly, folded rows
@@ -181,6 +184,7 @@ Only tested:
 - That the right files are passed to the proved code, and that its bytes reach the disk. That includes
   the two cores of `dump -o`, and an output that's a link or a device.
 - That a refusal, a signal, a failing disk or a power cut never leaves part of an output file.
+- The modes of outputs and temporary files, including that a private file's stay private.
 - That an input isn't overwritten, and that a rebuild in place keeps what others save meanwhile.
 - That a listing with valid edits is accepted as a whole. It's proved of each row.
 - That each row that's in doubt gets its own report, the words and line numbers of reports, that

@@ -4,10 +4,24 @@
 import io
 import system { FileId, OpenFile, Stat }
 import tasks
+import unix { Metadata }
 import ./extents { Extents }
 
 // How many bytes apart two things happen, such as the ends of blocks.
 pub type Step = Size where it > 0
+
+// Who may read a file that a save creates. One that's replaced keeps its own mode.
+pub table Access | mode: Int? {
+  usual          | none
+  private        | 0o600
+}
+
+const others_may_read = 0o004
+
+// A file that others can't read mustn't become readable by way of one that's made from it.
+pub fn access_like(source: Metadata?) -> Access {
+  if source is some(file) and (file.mode & others_may_read) != 0 { :usual } else { :private }
+}
 
 const grown = tasks.Notify.new()
 
@@ -47,19 +61,20 @@ fn Records.cut_to(edit self, draft: Size, size: Size) {
   @drafts[draft].cut_to(size)
 }
 
-// Returns false, without calling `fill`, if `path` is a link, a pipe or a device, or if no draft
-// can be made there. Those are left to std's saves, which either handle them or say what's wrong.
+// Follows a link. Returns false, without calling `fill`, if `path` is no place for a regular file,
+// as with a pipe or a device. Those are left to std's saves, which either handle them or say what's
+// wrong. They're never left a regular file, since they can't be told its mode.
 //
 // If the new file is worked out from the old one, `based_on` is how that was before it was read.
-// The save then fails if the old one has changed, or if another save of it is under way. It
-// follows a link too, since std's saves don't take turns.
+// The save then fails if the old one has changed, or if another save of it is under way.
 pub fn try_save<E>(
   path: Path,
+  access: Access,
   based_on: Stat? = none,
   sync_step: Step = 4 << 20,
   fill: fn(Draft) fails E | io.Error,
 ) -> Bool {
-  (folder, file) = create(path, is_in_turn: based_on is not none) else return false
+  (folder, file) = create(path, access, is_in_turn: based_on is not none) else return false
   draft = Draft { file: file.id(), name: path.display(), sync_step, number: Written.add_draft() }
   {
     draft.fill_and_sync(fill)
@@ -86,30 +101,51 @@ fn target_of(path: Path) -> Path {
 }
 
 // Returns the folder that `path` is in, and a new draft there.
-fn create(path: Path, is_in_turn: Bool) -> (OpenFile, OpenFile)? {
+fn create(path: Path, access: Access, is_in_turn: Bool) -> (OpenFile, OpenFile)? {
   if is_special(path.display()) { return none }
-  target = if is_in_turn { target_of(path) } else { path }
-  existing = io.stat_no_follow(target) catch _ { return none }
-  if existing is some(stat) and stat.kind is not :file { return none }
+  target = target_of(path)
   name = try target.name()
-  :ok(folder) = Disk.open_to_change(:path(target)) else return none
-  if not is_in_turn {
-    :ok(file) = Disk.draft(folder, name.bytes, :writable, none) else return none
-    return (folder, file)
+  existing = io.stat_no_follow(target)
+
+  // std might follow this on a second try, and create the file.
+  if existing?.kind == :link and io.stat(target) is none {
+    fail io.Error {
+      path: "{path.display()} (it's a link that this program can't follow)",
+      reason: :denied,
+    }
   }
 
-  match Disk.draft_in_turn(folder, name.bytes, :writable, none) {
-    :ok(file) => (folder, file)
-    :failed(:busy) => fail io.error(path, :busy)
-    :failed(_) => none
+  if is_special(target.display()) or (existing is some(stat) and stat.kind is not :file) {
+    return none
   }
+
+  folder = match Disk.open_to_change(:path(target)) {
+    :ok(opened) => opened
+    :failed(reason) => fail io.error(target, reason)
+  }
+
+  reason = if is_in_turn {
+    match Disk.draft_in_turn(folder, name.bytes, :writable, access.mode) {
+      :ok(file) => return (folder, file)
+      :failed(why) => why
+    }
+  } else {
+    match Disk.draft(folder, name.bytes, :writable, access.mode) {
+      :ok(file) => return (folder, file)
+      :failed(why) => why
+    }
+  }
+
+  fail io.error(if reason is :busy { path } else { target }, reason)
 }
 
 // Whether a path names a folder or a device, even if there's nothing there.
 fn is_special(path: Str) -> Bool {
-  path.ends_with("/")
-    or path.starts_with("/sys/")
-    or (path.starts_with("/dev/") and not path.starts_with("/dev/shm/"))
+  if path.ends_with("/") { return true }
+
+  // One such as /dev/../tmp/out may be an ordinary file's, so what's there has to decide.
+  if path.contains("/../") or path.contains("/./") or path.contains("//") { return false }
+  path.starts_with("/sys/") or (path.starts_with("/dev/") and not path.starts_with("/dev/shm/"))
 }
 
 // Each byte is written once: this fails with `:exists`, and changes nothing, if any of these has

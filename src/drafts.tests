@@ -9,6 +9,7 @@ with Fs, Disk, FileInfo, FileControl = FakeDisk.new()
 fn save_slowly() -> Bool {
   try_save(
     "out",
+    :usual,
     sync_step: 2,
     draft => for at in 0..12 by 3 {
       draft.write_at(at, "new")
@@ -40,10 +41,25 @@ test "whatever fails, and in any order, a save that succeeds lasts" {
   expect contents == "newnewnewnew" or (contents == "old" and not is_saved)
 }
 
-test "a link, a device and a missing folder are left to std's saves" {
+test "a device and a folder are left to std's saves" {
+  file_details.make_symlink(each("/dev/null", "/dev/new"), "link")
+  path: Path = each("link", "/dev/null", "/dev/new", "missing/", "missing/.")
+  expect not try_save(path, :usual, _ => panic("there's no draft to fill"))
+}
+
+test "a link is followed, and stays a link" {
   file_details.make_symlink("out", "link")
-  path: Path = each("link", "/dev/null", "/dev/new", "missing/out", "missing/", "missing/.")
-  expect not try_save(path, _ => panic("there's no draft to fill"))
+  if each(true, false) { io.save("out", "old") }
+  expect try_save("link", :usual, draft => draft.write_at(0, "new"))
+  expect io.read_text("out") == "new" and file_details.link_target("link") == "out".bytes
+}
+
+test "a missing folder fails the save" {
+  expect try_save("missing/out", :usual, _ => panic("there's no draft to fill")) fails io.Error {
+    path: "missing/out",
+    reason: :missing,
+    ..,
+  }
 }
 
 test "a disk that can't sync a folder can still save" {
@@ -54,7 +70,7 @@ test "a disk that can't sync a folder can still save" {
 test "zeros are saved, whether or not the disk can reserve space" {
   io.save("out", "old contents")
   if each(true, false) { Disk.reserve.answer_next(:failed(:unsupported)) }
-  expect try_save("out", draft => {
+  expect try_save("out", :usual, draft => {
     draft.write_at(4, [0; 4])
     draft.write_at(0, [0, 0])
     draft.write_at(2, [0, 1])
@@ -66,7 +82,7 @@ test "zeros are saved, whether or not the disk can reserve space" {
 
 test "zeros that don't fit on the disk fail the save" {
   Fs.free_bytes = 10_000
-  expect try_save("out", draft => draft.write_at(0, [0; 20_000])) fails io.Error {
+  expect try_save("out", :usual, draft => draft.write_at(0, [0; 20_000])) fails io.Error {
     reason: :full,
     ..,
   }
@@ -74,7 +90,7 @@ test "zeros that don't fit on the disk fail the save" {
 
 test "no byte is written twice, unless it was cut off" {
   again = each("\0\0", "xy")
-  expect try_save("out", draft => {
+  expect try_save("out", :usual, draft => {
     draft.write_at(0, "abcd")
     expect draft.write_at(each(0, 1, 3), again) fails io.Error { reason: :exists, .. }
     draft.cut_to(2)
@@ -87,7 +103,7 @@ test "no byte is written twice, unless it was cut off" {
 test "of several cores that write the same bytes, just one succeeds" {
   texts = ["aaaa", "\0\0\0\0", "cccc"]
   var outcomes = List<Bool>()
-  expect simulate(only: [], () => try_save("out", draft => {
+  expect simulate(only: [], () => try_save("out", :usual, draft => {
     outcomes = cores.map(texts, text => {
       draft.write_at(0, text) catch io.Error { reason: :exists, .. } { return false }
       true

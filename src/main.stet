@@ -1,5 +1,6 @@
 // The command line, the files that it names, and the exit codes.
 import cli
+import file_details
 import io
 import sockets
 import system { Stat }
@@ -98,7 +99,13 @@ fn write_dump(file: Path?, selection: Selection, out: Path?) -> List<Bool> {
   input = open_input(file, out)
   if out is some(path) {
     var has_matched = List<Bool>()
-    is_saved = drafts.try_save(path, draft => {
+    access = if file is not none and input is some(named) {
+      drafts.access_like(file_details.metadata_of(named))
+    } else {
+      drafts.Access.usual
+    }
+
+    is_saved = drafts.try_save(path, access, draft => {
       has_matched = dump.save_listing(reader_of(input), selection, draft)
     })
 
@@ -125,7 +132,8 @@ fn run_rebuild(listing: Path?, original: Path, out: Path) {
 
   input = open_input(listing, out)
   based_on = if io.is_same_file(original, out) { io.stat(out) } else { none }
-  is_saved = drafts.try_save(out, based_on, draft => {
+  access = drafts.access_like(file_details.metadata(original, true))
+  is_saved = drafts.try_save(out, access, based_on, draft => {
     if input is some(file) {
       _ = stretches.write_file(file, io.open(original), draft)
     } else {

@@ -519,6 +519,7 @@ fn modes() -> Map<Text, Int> {
   scenarios.main_host().edit_disk(disk => {
     with Fs, Disk, FileInfo, FileControl = edit disk {
       for name in Fs.files.keys() {
+        if name.starts_with("\0") { continue }  // The fake keeps removed files under such keys.
         if file_details.metadata("./{name}", false) is some(file) and file.kind is :file {
           found[name] = file.mode
         }
@@ -633,10 +634,6 @@ fn with_mode(mode: Int, scene: fn()) {
 // A save makes fewer calls to the disk than this.
 const max_calls = 60
 
-fn remove_output() {
-  scenarios.main_host().edit_disk(disk => _ = disk.files.swap_remove("out"))
-}
-
 fn new_modes() -> List<Int> {
   modes().filter_map((name, mode) => if name is "in" | "listing" { none } else { mode })
 }
@@ -659,7 +656,7 @@ test "others can't read a private file's new output at any point in the run" wit
       (_, some(now)) =
         sim.pause_at_file_operation(operation, 1m, () => save.run(out), _ => new_modes()) else break
       seen.append(now)
-      remove_output()
+      if read_file_bytes("out") is not none { scenarios.remove_file("out") }
     }
 
     expect seen.size > 2 and seen.all(mode => mode == 0o600)
@@ -675,7 +672,7 @@ test "nor if any one call to the disk fails" with scenarios {
       scenarios.main_host().edit_disk(disk => disk.failing_calls = [])
       expect new_modes().all(mode => mode == 0o600)
       expect outcome.exit_code == 0 or calls_before < max_calls - 1
-      remove_output()
+      if read_file_bytes("out") is not none { scenarios.remove_file("out") }
     }
   })
 }

@@ -10,7 +10,7 @@ with Fs, Disk, FileInfo, FileControl = FakeDisk.new(), Log = FakeLog {}
 fn outcome(stretch_size: Step) -> (List<u8>?, List<Text>) {
   io.remove("out")
   earlier = Log.lines.size
-  _ = drafts.try_save("out", draft => {
+  _ = drafts.try_save("out", :usual, draft => {
     _ = write_file(io.open("listing"), io.open("in"), draft, stretch_size)
   }) catch rebuild.Refused(_) {
     false
@@ -100,7 +100,7 @@ test "so does each change, at a stretch's start, middle or end" {
 test "the stretches cover all but the end of a good listing, and have its checksum" {
   file = long_file()
   save_inputs(file, [(0, :bom), (5, :indent), (7, :keep)])
-  expect drafts.try_save("out", draft => {
+  expect drafts.try_save("out", :usual, draft => {
     done = write_most(io.open("listing"), io.open("in"), draft, 10_000)
     expect done.text_size > io.open("listing").size() - 10_000
     expect done.checksums.own == plain_checksum(file[..done.sent.end])
@@ -116,7 +116,7 @@ test "a stretch may start with comments, even with more than one read of them" {
   save_inputs(file, [(5, :comment_after)])
   header = each("# Why.\n", "\u{feff}#10\r\n\n", "# {"x".repeat(4000)}\n".repeat(2))
   io.save("listing", header + io.read_text("listing").replace("|\n", "|\n  # A note on the row.\n"))
-  expect drafts.try_save("out", draft => {
+  expect drafts.try_save("out", :usual, draft => {
     done = write_most(io.open("listing"), io.open("in"), draft, 10_000)
     expect done.text_size > io.open("listing").size() - 10_000
   })
