@@ -686,6 +686,13 @@ test "an output that exists keeps its mode, and standard input isn't a named fil
   })
 }
 
+test "a program that's patched in place keeps its set-group-ID bit" with scenarios {
+  with_mode(0o2755, () => {
+    expect run_command("rebuild listing in -o in") == CommandResult {}
+    expect modes().get("in") == 0o2755
+  })
+}
+
 test "a line may have 4,096 bytes with its ending, and only the first a byte-order mark"
     with scenarios {
   with_file(sample(), () => {
