@@ -693,6 +693,18 @@ test "a program that's patched in place keeps its set-group-ID bit" with scenari
   })
 }
 
+type Mode = Int where 0 <= it <= 0o7777
+
+test "an output that exists keeps all of its mode but set-user-ID" (drawn: Mode) with scenarios {
+  mode = drawn | 0o200  // A read-only file isn't replaced.
+  with_mode(each(0o600, 0o644), () => {
+    write_file("out", "old")
+    set_mode("out", mode)
+    expect each(Save.all).run(each("out", "link")) == CommandResult {}
+    expect new_modes() == [mode & ~0o4000]
+  })
+}
+
 test "a line may have 4,096 bytes with its ending, and only the first a byte-order mark"
     with scenarios {
   with_file(sample(), () => {

@@ -27,3 +27,19 @@ for command in "dump in" "rebuild listing in"; do
     done
   done
 done
+
+# An output that exists keeps all of its mode but set-user-ID. The folder may have given it a group
+# that isn't ours, and then it couldn't be made set-group-ID.
+for command in "dump in" "rebuild listing in" "rebuild listing out"; do
+  for out in out link "/dev/..$PWD/out"; do
+    for modes in "2755 2755" "1755 1755" "2644 2644" "4755 755" "7770 3770"; do
+      set -- $modes
+      cp in out
+      chgrp "$(id -g)" out
+      chmod "$1" out
+      "$PROGRAM" $command -o "$out"
+      expect_mode "$2" out
+      rm out
+    done
+  done
+done
