@@ -68,8 +68,8 @@
   A shell's `>>` isn't checked.
 - A rebuild in place writes nothing if the original's size, time or identity changed during the run,
   or if another `hexed` is saving it. Another program's change just before the rename is still lost.
-- An output that already exists keeps its permissions, apart from set-user-ID, and its other hard
-  links keep the old bytes.
+- The other hard links of an output that already exists keep the old bytes.
+- If an output's set-group-ID or sticky bit can't be set again, the run fails and nothing is written.
 - A new output that's reached through a link is as private as any other. A named pipe is judged by its
   own mode, so `dump <(…) -o` usually gives a private listing. `dump - -o` never does.
 - A signal or a failing disk just after the rename is reported, though the whole output is in place.

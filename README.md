@@ -35,7 +35,8 @@ original that would be replaced has changed during the run.
 
 If others can't read the file that's named for a dump, or a rebuild's original, then a new file that
 `-o` makes has mode 600, less the umask, and so does its temporary file. An output that already exists
-keeps its mode.
+keeps its mode, with its sticky bit. It loses set-user-ID, and keeps set-group-ID only if it keeps
+its group.
 
 ## Listing only some parts
 A large file's listing is too long for an editor, so name the places that you want. A keep line

@@ -1,6 +1,7 @@
 // Saves a file all or nothing, by the same steps as `io.save_with`: write a hidden draft, sync it,
 // rename it and sync its folder. `save_with` leaves the disk idle until the last byte is written,
 // and this keeps it busy from the start.
+import file_details
 import io
 import system { FileId, OpenFile, Stat }
 import tasks
@@ -16,7 +17,10 @@ pub table Access | mode: Int? {
   private        | 0o600
 }
 
-const others_may_read = 0o004
+// Bits of a file's mode.
+const others_may_read = 0o0004
+const sticky = 0o1000
+const set_group_id = 0o2000
 
 // A file that others can't read mustn't become readable by way of one that's made from it.
 pub fn access_like(source: Metadata?) -> Access {
@@ -74,10 +78,17 @@ pub fn try_save<E>(
   sync_step: Step = 4 << 20,
   fill: fn(Draft) fails E | io.Error,
 ) -> Bool {
-  (folder, file) = create(path, access, is_in_turn: based_on is not none) else return false
+  (folder, file, replaced) =
+    create(path, access, is_in_turn: based_on is not none) else return false
   draft = Draft { file: file.id(), name: path.display(), sync_step, number: Written.add_draft() }
   {
-    draft.fill_and_sync(fill)
+    draft.fill_and_sync(() => {
+      fill(draft)
+      if replaced is some(old_file) {
+        keep_special_bits(old_file, file) catch e { fail draft.error(e.reason) }
+      }
+    })
+
     expect_unchanged(path, based_on)
     draft.publish()
   } catch e {
@@ -100,12 +111,12 @@ fn target_of(path: Path) -> Path {
   if Disk.save_target(path) is :other(target) { system.any_path(target) } else { path }
 }
 
-// Returns the folder that `path` is in, and a new draft there.
-fn create(path: Path, access: Access, is_in_turn: Bool) -> (OpenFile, OpenFile)? {
+// Returns the folder that `path` is in, a new draft there, and any file that it's to replace.
+fn create(path: Path, access: Access, is_in_turn: Bool) -> (OpenFile, OpenFile, Metadata?)? {
   if is_special(path.display()) { return none }
   target = target_of(path)
   name = try target.name()
-  existing = io.stat_no_follow(target)
+  existing = file_details.metadata(target, false)
 
   // std might follow this on a second try, and create the file.
   if existing?.kind == :link and io.stat(target) is none {
@@ -126,17 +137,29 @@ fn create(path: Path, access: Access, is_in_turn: Bool) -> (OpenFile, OpenFile)?
 
   reason = if is_in_turn {
     match Disk.draft_in_turn(folder, name.bytes, :writable, access.mode) {
-      :ok(file) => return (folder, file)
+      :ok(file) => return (folder, file, existing)
       :failed(why) => why
     }
   } else {
     match Disk.draft(folder, name.bytes, :writable, access.mode) {
-      :ok(file) => return (folder, file)
+      :ok(file) => return (folder, file, existing)
       :failed(why) => why
     }
   }
 
   fail io.error(if reason is :busy { path } else { target }, reason)
+}
+
+// A draft only inherits the nine ordinary bits. This has to follow the last write, since a write
+// may clear set-group-ID.
+fn keep_special_bits(replaced: Metadata, draft: OpenFile) {
+  special = replaced.mode & (sticky | set_group_id)
+  if special == 0 { return }
+
+  // With another group, a program would run with rights that nobody gave it.
+  now = file_details.metadata_of(draft)
+  kept = if now.group == replaced.group { special } else { special & sticky }
+  file_details.set_metadata(draft, mode: now.mode | kept)
 }
 
 // Whether a path names a folder or a device, even if there's nothing there.
@@ -185,10 +208,10 @@ pub fn Draft.cut_to(self, size: Size) {
 }
 
 // Calls `fill`, syncing as the file grows, and then makes all of the file durable.
-fn Draft.fill_and_sync<E>(self, fill: fn(Draft) fails E | io.Error) {
+fn Draft.fill_and_sync<E>(self, fill: fn() fails E | io.Error) {
   (_, is_sync_under_way) = tasks.all(
     () => {
-      fill(self)
+      fill()
       tasks.cancel_siblings()
     },
     () => @sync_as_it_grows(),

@@ -113,3 +113,29 @@ test "of several cores that write the same bytes, just one succeeds" {
   expect outcomes.count(is_written => is_written) == 1
   expect io.read_text("out") == texts[outcomes.find(true) else panic("one was written")]
 }
+
+test "set-group-ID is only kept along with the group, and a sticky bit always is" {
+  (group, expected) = each((1000, 0o3777), (7, 0o1777))
+  io.make_folders("shared")
+  file_details.chmod("shared", 0o777)
+  io.save("shared/out", "old")
+  file_details.chown("shared/out", 7, group)
+  file_details.chmod("shared/out", 0o7777)
+  (Disk.user, Disk.group) = (1000, 1000)
+  expect try_save("shared/out", :usual, draft => draft.write_at(0, "new"))
+
+  Disk.restart(each(0..10))
+  expect file_details.metadata("shared/out", false) is some(saved)
+    and (saved.group, saved.mode) == (1000, expected)
+}
+
+test "a save that can't keep those bits fails, and leaves the old file" {
+  io.save("out", "old")
+  file_details.chmod("out", 0o2755)
+  expect try_save("out", :usual, draft => {
+    draft.write_at(0, "new")
+    FileControl.chmod_in.answer_next(:failed(:denied))
+  }) fails io.Error { path: "out", reason: :denied, .. }
+
+  expect io.list_names(".") == ["out"] and io.read_text("out") == "old"
+}
