@@ -1,5 +1,5 @@
 import system { FakeDisk }
-import ./plain { plain_listing }
+import ./plain { Few, plain_listing }
 
 with Fs, Disk, FileInfo, FileControl = FakeDisk.new()
 
@@ -43,4 +43,50 @@ test "one comment doesn't slow the folded rows after it" {
 test "nor does a fold that crosses the end of a read or a block" {
   file = file_of_folds(List.filled(6000, 3))
   expect parsed_line_count(plain_listing(file), file) < 60
+}
+
+// What sends a line to the parser.
+type Detour = comment | comment_above | blank_above | indent | keep
+
+fn with_detour(line: Str, detour: Detour, end: Int) -> Text {
+  match detour {
+    :comment => "{line}  # note"
+    :comment_above => "# note\n{line}"
+    :blank_above => "\n{line}"
+    :indent => " {line}"
+    :keep => "{line.cut(' ').0}  keep until {end.hex(8)}"
+  }
+}
+
+// A long fold may be more than a read or a block.
+type Many = Int where 1 <= it <= 10_000
+type Copies = few(Few) | many(Many)
+type Oddities = List<(Copies, Detour?)> where it.size <= 3
+
+test "whatever a line is, the ordinary ones after it take the fast path" (
+  oddities: Oddities,
+  usual_counts: [Few; 2],
+) {
+  // Each odd line is followed by 100 ordinary ones.
+  var counts = List<Int>()
+  for (copies, _) in oddities {
+    counts.push(match copies {
+      :few(count) => Int(count)
+      :many(count) => Int(count)
+    })
+
+    for at in 0..100 { counts.push(usual_counts[at % 2]) }
+  }
+
+  file = file_of_folds(counts)
+  var all_lines = plain_listing(file).lines().map(line => copy line)
+  for number, (_, detour) in oddities {
+    at = 101 * number
+    if detour is some(kind) {
+      all_lines[at] = with_detour(all_lines[at], kind, 16 * counts[..=at].sum())
+    }
+  }
+
+  // An odd line may take the next one with it, and a fold may cross the end of a read or a block.
+  expect parsed_line_count(all_lines.join("\n"), file) <= 5 * oddities.size + 1
 }
