@@ -195,4 +195,4 @@ Only tested:
   they can be. Dumps and generated edits are also compared with plain versions that are separate from
   the model.
 - That ordinary lines are read by the vector code, and most of a long listing on several cores, even
-  if it has comments. If they weren't, a rebuild would still be right, but slow.
+  after comments and folds. If they weren't, a rebuild would still be right, but slow.

@@ -24,6 +24,9 @@ type Problem = no_end | past_the_end(end: Size, name: Text) | wrong_original(nam
 // Rows that have been worked out, but not written yet.
 type Fold { row: Row, size: lines.RowSize, count: lines.Count }
 
+// Writing this many bytes takes far longer than parsing a line.
+const max_short_fold_size = 64 << 10
+
 // How many of the listing's bytes and lines have been accepted, what was written for them, and the
 // checksums of the same part of the original.
 pub data Progress {
@@ -78,8 +81,8 @@ type Rebuild {
   line_number: Size,
   has_conflicts: Bool = false,
 
-  // A line waits here until the next line's offset has confirmed its count. Otherwise a mistyped
-  // count could fill the disk before it was refused.
+  // A long fold waits here until the next line's offset has confirmed its count. Otherwise a
+  // mistyped count could fill the disk before it was refused.
   pending: Fold? = none,
 }
   claim every method { @setup() == (old self).setup() }
@@ -367,8 +370,9 @@ fn Rebuild.merge_usual_lines(edit self, write: fn(Size, [u8]) fails io.Error) {
     }
   }
 
-  // The line after a fold is parsed, since it has to confirm the count before the fold is written.
-  if @pending is some(fold) and fold.count > 1 { return }
+  // The line after a long fold is parsed, since it has to confirm the count before that's written.
+  // A short one can't fill the disk, and waiting for each would keep a run of them off this path.
+  if @pending is some(fold) and fold.size * fold.count > max_short_fold_size { return }
   @write_pending(write)
   while @merge_buffered_lines(write) {
     invariant @setup() == (old self).setup() and @pending is none

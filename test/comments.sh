@@ -25,3 +25,10 @@ code=0
 [ "$code" = 1 ]
 grep -q 'gap:1003001: offset 00f42400 leaves a gap, so expected 00f423f0' err
 cmp expected rebuilt
+
+# Every row is folded, one has a comment, and some cross the end of a read or a block.
+for copies in 'p' 'p;p'; do
+  seq 100000000000001 100000001000000 | sed "$copies" > folded
+  "$PROGRAM" dump folded | sed '5s/$/  # note/' | "$PROGRAM" rebuild - folded -o rebuilt
+  cmp folded rebuilt
+done
