@@ -134,6 +134,8 @@ pub fn merge_row(original: [u8], listed: ListedRow) -> Row {
       else fail Conflict.disagreement(index, digits, character)
   }
 
+  // There's no unclear dot unless a byte was taken from its character.
+  if merged == listed.digits { return merged }
   dot = find_unclear_dot(original, listed.digits[..listed.size], listed.characters[..listed.size])
   if dot is some(index) { fail Conflict.unclear_dot(index, listed.digits[index]) }
 
