@@ -4,10 +4,6 @@
 - Should a rebuild's new output be private if only its listing is? A whole listing holds all of a
   file's bytes, so `rebuild secret.hex empty -o out` can make them readable by all. The ticket names
   just the original, and says that other new files are as before, so the listing's mode is ignored.
-- Should a row that's short of characters be refused, if its comment has a bar just where the row's
-  last bar belongs? `61 62 63 64 |a| #|` may be a row that lost three characters, with the comment
-  `|`. But it's also exactly how `a| #` is typed over four bytes, and a dump shows such characters too.
-  Rules 1 and 2 outrank rule 10 here, so they're read as characters.
 
 ## Rules that must always hold
 1. A listing that I haven't edited gives me my file back exactly, whether it's whole or partial, and
@@ -25,7 +21,9 @@
 7. Kept bytes come out exactly as they are in the original, at the same offsets.
 8. Every byte that I select is on a listed row, and every listed row holds one.
 9. Adding comments to a good listing, within the limit for a line, never changes the file that I get.
-10. Nothing that I write in a comment is taken for a byte, a count or an offset.
+10. Nothing that I write in a comment is taken for a byte, a count or an offset. The exception is a row
+    that's short of characters, whose comment has a bar just where the row's last bar belongs.
+    `61 62 63 64 |a| #|` is four characters, since a dump writes such rows.
 11. Others can never read a new file that `-o` makes from a named private one, even unfinished. That's
     the file that's dumped, or a rebuild's original.
 

@@ -103,6 +103,8 @@ can say why a byte was changed:
   original at the offset that it has now. An edit to just one column of a moved row may be refused,
   or silently dropped, so make it in both. A keep line never moves bytes: if you renumber one, it
   stands for the original's bytes at its new offsets. So list all that has to move.
+- **Stretched folds.** A fold is only compared with the original at its first copy, so raising its
+  count overwrites other bytes without a report. `0 61 |X| * 4` over `ab` gives `XXXX`.
 - **A `#` on a row with too few or too many characters.** The row is refused, unless another bar is
   just where its last bar belongs. `61 62 63 64 |a| #|` can't be told from typing `a| #` over four
   bytes, so that's how it's read. Likewise, `61 62 |ab|#c|` is read as `ab` and a comment.
@@ -111,6 +113,13 @@ can say why a byte was changed:
   `ff ff ff ff` and differ only in how many zeros follow. Nor can `crc32` tell apart two versions of a
   file that holds its own CRC-32, as firmware often does. The wrong file is then accepted, and its data
   may be lost, or an edit silently undone. To be safe, dump the file again.
+- **Sparse files.** A rebuilt file takes its full size on the disk, even where the original had holes.
+- **Replacing a file.** An output that already exists is replaced by a new file, so:
+  - A `chmod` during the run is undone.
+  - Its file capabilities are cleared, as set-user-ID is, even if no byte changed. Run `setcap` again.
+  - Unless you're root, a colleague's file becomes yours. If you aren't in its group, it loses that too.
+- **A run that's killed.** `kill -9` or Ctrl-\ leaves a hidden `.NAME.….saving~` beside the output,
+  which may be gigabytes. The next save to that name removes it.
 
 ## Speed
 Rows are drawn and read with vector shuffles, and both commands stream, in about 5 MB of memory or

@@ -67,7 +67,7 @@ fn Records.cut_to(edit self, draft: Size, size: Size) {
 
 // Follows a link. Returns false, without calling `fill`, if `path` is no place for a regular file,
 // as with a pipe or a device. Those are left to std's saves, which either handle them or say what's
-// wrong. They're never left a regular file, since they can't be told its mode.
+// wrong. They're never left a file to create, since they can't be told its mode.
 //
 // If the new file is worked out from the old one, `based_on` is how that was before it was read.
 // The save then fails if the old one has changed, or if another save of it is under way.
