@@ -364,10 +364,4 @@ proof fn end_words_read_back(size: Int, checksum: u32) {
 
   number_reads_back(size, 0)
   layout.hex_text_reads_back(checksum, 8)
-  digits = decimal(size)
-  rest = digits + ", checksum ".bytes + hex_text(checksum, 8)
-  prove end_words(size, checksum).strip_prefix("end, original size ") == rest
-  prove rest.find(',') == digits.size
-  prove rest[..digits.size] == digits
-  prove rest[digits.size + 1..].strip_prefix(" checksum ") == hex_text(checksum, 8)
 }

@@ -113,6 +113,7 @@ pub proof fn a_dot_in_typed_text_is_never_lost(
   line_is_reached(listing, 0, original, 0, file, at, Span { start: entry.offset, end: entry.end() })
   part = meaning.tail(original, entry.offset)
   if meaning.row_asked(entry, part) is some(row) {
+    // The row was accepted, so the dot's byte was printable, and a dot over that is a real one.
     prove not meaning.is_unclear_dot(entry.digits, entry.characters, part, dot)
     steps.copy_in_repeat(row, entry.count, 0, dot)
   }
