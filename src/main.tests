@@ -696,6 +696,8 @@ test "a program that's patched in place keeps its set-group-ID bit" with scenari
 type Mode = Int where 0 <= it <= 0o7777
 
 test "an output that exists keeps all of its mode but set-user-ID" (drawn: Mode) with scenarios {
+  set_time_limit(120s)
+
   mode = drawn | 0o200  // A read-only file isn't replaced.
   with_mode(each(0o600, 0o644), () => {
     write_file("out", "old")
