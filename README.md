@@ -71,10 +71,11 @@ An option that selects nothing is named on standard error, and the exit code is 
 
   Either set the dot's digits to `2e`, or keep its byte by typing the next one's digits too.
 - A keep line stands for the original's bytes from its first offset up to, but not including, its
-  second. You can type one in any listing, at any offsets within the original.
+  second. You can type one in any listing, at any offsets within the original. So to leave out rows
+  that you don't need, put a keep line in their place.
 - The end line starts with the new file's size. To make the file longer or shorter, add or remove
-  bytes at the end, in both columns, and correct that first number. Rows may follow a last keep line,
-  and its second offset may be lowered.
+  bytes at the end, in both columns, and correct that first number. A new byte's digits and character
+  have to agree. Rows may follow a last keep line, and its second offset may be lowered.
 - Leave the original's size, which is decimal, and its checksum alone. They're how `rebuild` knows
   that it has the file that was listed, so after you replace the original, dump it again.
 
@@ -113,6 +114,9 @@ can say why a byte was changed:
   `ff ff ff ff` and differ only in how many zeros follow. Nor can `crc32` tell apart two versions of a
   file that holds its own CRC-32, as firmware often does. The wrong file is then accepted, and its data
   may be lost, or an edit silently undone. To be safe, dump the file again.
+- **A private listing.** A rebuild's new output goes by the original's mode, and not the listing's. A
+  whole listing holds all of a file's bytes, so rebuilding a private one against an original that
+  others can read makes those bytes readable too.
 - **Sparse files.** A rebuilt file takes its full size on the disk, even where the original had holes.
 - **Replacing a file.** An output that already exists is replaced by a new file, so:
   - A `chmod` during the run is undone.
