@@ -8,25 +8,39 @@ import server/scenarios {
   start_command, write_file,
 }
 import ./plain {
-  Few, Pieces, file_of, long_file, plain_character, plain_checksum, plain_columns, plain_listing,
-  plain_matches, plain_partial_listing, plain_unclear_dot,
+  Few, Pieces, file_of, long_file, plain_byte, plain_character, plain_checksum, plain_columns,
+  plain_listing, plain_matches, plain_partial_listing, plain_unclear_dot,
 }
-
-fn sample() -> List<u8> { concat(["Hello, world!\n", [0; 50], "|a * 2|"]) }
-
-const sample_listing = """
-  00000000  48 65 6c 6c 6f 2c 20 77  6f 72 6c 64 21 0a 00 00  |Hello, world!...|
-  00000010  00 00 00 00 00 00 00 00  00 00 00 00 00 00 00 00  |................| * 3
-  00000040  7c 61 20 2a 20 32 7c                              ||a * 2||
-  00000047  end, original size 71, checksum 0a055fa9
-
-  """
+import ./tests/samples { image, image_end, sample, sample_listing, wrong_original_report }
 
 // Runs a test's commands on a machine where the file "in" has these bytes.
-fn with_file(file: [u8], scene: fn()) {
+pub fn with_file(file: [u8], scene: fn()) {
   scenarios.run(main, autostart: false, () => {
     write_file("in", file)
     scene()
+  })
+}
+
+// Returns the file that the listing makes from "in".
+pub fn rebuilt(listing: Str) -> List<u8> {
+  expect run_command("rebuild - in -o out", input: listing) == CommandResult {}
+  read_file_bytes("out") else panic("a rebuild that succeeds saves its output")
+}
+
+// Expects these reports, each starting with its line's number, and that the output is left alone.
+pub fn expect_refused(listing: Str, reports: [Text]) {
+  write_file("listing", listing)
+  write_file("out", "old")
+  stderr =
+    reports.map(report => "hexed: listing:{report}\n").join("") + "hexed: nothing was written\n"
+  expect run_command("rebuild listing in -o out") == CommandResult { exit_code: 1, stderr }
+  expect read_file("out") == "old"
+}
+
+// Makes "link" a symbolic link.
+pub fn make_link(target: Path = "in") {
+  scenarios.main_host().edit_disk(disk => {
+    with Fs, Disk, FileInfo, FileControl = edit disk { file_details.make_symlink(target, "link") }
   })
 }
 
@@ -71,22 +85,6 @@ test "a reader that goes away ends the tool with 141" with scenarios {
   })
 }
 
-// Returns the file that the listing makes from "in".
-fn rebuilt(listing: Str) -> List<u8> {
-  expect run_command("rebuild - in -o out", input: listing) == CommandResult {}
-  read_file_bytes("out") else panic("a rebuild that succeeds saves its output")
-}
-
-// Expects these reports, each starting with its line's number, and that the output is left alone.
-fn expect_refused(listing: Str, reports: [Text]) {
-  write_file("listing", listing)
-  write_file("out", "old")
-  stderr =
-    reports.map(report => "hexed: listing:{report}\n").join("") + "hexed: nothing was written\n"
-  expect run_command("rebuild listing in -o out") == CommandResult { exit_code: 1, stderr }
-  expect read_file("out") == "old"
-}
-
 test "an unedited listing rebuilds the file" (pieces: Pieces) with scenarios {
   file = file_of(pieces)
   with_file(file, () => { expect rebuilt(run_command("dump in").stdout) == file })
@@ -120,13 +118,6 @@ data EditedRun { bytes: [Value; 16], count: Few, edits: List<Edit> }
 data Edit { index: u8, digits: Value?, character: Value? }
 type EditedRuns = List<EditedRun> where it.size <= 6
 
-// The spec's rule for one byte.
-fn model_byte(original: u8, digits: u8, character: u8) -> u8? {
-  if character == plain_character(original) { return digits }
-  if digits == original { return character }
-  if character == plain_character(digits) { digits } else { none }
-}
-
 test "generated edits do what a model of the spec says" (runs: EditedRuns) with scenarios {
   var file = List<u8>(), listing = "", expected = List<u8>(), conflicts = List<Text>()
   for number, edited in runs {
@@ -140,7 +131,7 @@ test "generated edits do what a model of the spec says" (runs: EditedRuns) with 
     }
 
     merged =
-      List.filled_by(16, k => model_byte(row[k], digits[k], characters[k])).filter_map(byte => byte)
+      List.filled_by(16, k => plain_byte(row[k], digits[k], characters[k])).filter_map(byte => byte)
     if merged.size < 16 or plain_unclear_dot(row, digits, characters) is not none {
       conflicts.push("hexed: listing:{number + 1}: in row {file.size.hex(8)}")
     }
@@ -247,9 +238,7 @@ test "a row's first unclear dot is reported, with both ways out" with scenarios 
       == concat(["host=ab.c.io", [0; 4]])
     expect rebuilt(typed.replace("61 00 00  00 00 00", "61 00 00  63 00 69"))
       == concat(["host=ab\0c\0io", [0; 4]])
-    expect_refused(host_listing.replace("size 16", "size 10"), [
-      "2: this listing wasn't made from in, or that file has changed",
-    ])
+    expect_refused(host_listing.replace("size 16", "size 10"), [wrong_original_report(2)])
   })
 }
 
@@ -363,11 +352,7 @@ test "a listing with a part missing or a line that's wrong is refused" with scen
 
 test "a file that isn't the one that was listed is refused" with scenarios {
   other = each(sample().replace("world", "World"), sample()[..70].list(), sample() + [0], [])
-  with_file(other, () => {
-    expect_refused(sample_listing, [
-      "4: this listing wasn't made from in, or that file has changed",
-    ])
-  })
+  with_file(other, () => { expect_refused(sample_listing, [wrong_original_report(4)]) })
 }
 
 test "a listing from an earlier version still rebuilds its own original" with scenarios {
@@ -377,10 +362,9 @@ test "a listing from an earlier version still rebuilds its own original" with sc
     listing = sample_listing.replace("size 71, checksum 0a055fa9", words)
     expect rebuilt(listing.replace("Hello", "Jello")) == sample().replace("Hello", "Jello")
 
-    wrong_original = "4: this listing wasn't made from in, or that file has changed"
-    expect_refused(listing.replace(words, mislabeled), [wrong_original])
+    expect_refused(listing.replace(words, mislabeled), [wrong_original_report(4)])
     write_file("in", sample().replace("world", "World"))
-    expect_refused(listing, [wrong_original])
+    expect_refused(listing, [wrong_original_report(4)])
   })
 }
 
@@ -389,7 +373,7 @@ test "another version of a firmware image that ends with its own CRC-32 is refus
   with_file(concat(["version 1", crc.crc32(0, "version 1").le_bytes()]), () => {
     listing = run_command("dump in").stdout.replace("version 1", "version 2")
     write_file("in", concat(["version 2", crc.crc32(0, "version 2").le_bytes()]))
-    expect_refused(listing, ["2: this listing wasn't made from in, or that file has changed"])
+    expect_refused(listing, [wrong_original_report(2)])
   })
 }
 
@@ -421,9 +405,7 @@ test "no CRC inside a file hides that it isn't the one that was listed" (
   with_file(concat([header, sealed(record, seal), trailer]), () => {
     listing = run_command("dump in").stdout
     write_file("in", concat([header, sealed(other_record, seal), trailer]))
-    expect_refused(listing, [
-      "{listing.lines().size}: this listing wasn't made from in, or that file has changed",
-    ])
+    expect_refused(listing, [wrong_original_report(listing.lines().size)])
   })
 }
 
@@ -452,9 +434,7 @@ test "the end line gives the new file's size, and then the original's" with scen
     expect rebuilt(listing) == padded_header(28)
     expect run_command("dump out").stdout
       == "{row_lines}\n00000030  end, original size 48, checksum f30b8876\n"
-    expect_refused(listing.replace("size 0", "size 48"), [
-      "4: this listing wasn't made from in, or that file has changed",
-    ])
+    expect_refused(listing.replace("size 0", "size 48"), [wrong_original_report(4)])
   })
 }
 
@@ -474,9 +454,7 @@ test "an original of another size is refused, whatever its checksum" (
   with_file(file, () => {
     listing = run_command("dump in").stdout
     write_file("in", other)
-    expect_refused(listing, [
-      "{listing.lines().size}: this listing wasn't made from in, or that file has changed",
-    ])
+    expect_refused(listing, [wrong_original_report(listing.lines().size)])
   })
 }
 
@@ -497,13 +475,6 @@ test "rebuild may replace the original, but not the listing" with scenarios {
       == CommandResult { exit_code: 2, stderr: "hexed: --out would overwrite the input\n" }
     expect run_command("rebuild listing in -o in") == CommandResult {}
     expect read_file_bytes("in") == sample().replace("Hello", "Jello")
-  })
-}
-
-// Makes "link" a symbolic link.
-fn make_link(target: Path = "in") {
-  scenarios.main_host().edit_disk(disk => {
-    with Fs, Disk, FileInfo, FileControl = edit disk { file_details.make_symlink(target, "link") }
   })
 }
 
@@ -718,11 +689,6 @@ test "a line may have 4,096 bytes with its ending, and only the first a byte-ord
   })
 }
 
-const image =
-  "BOOT v1.0 ready\n{"-".repeat(64)}set host=old.example.org port=80filler row here\nend"
-
-const image_end = "00000083  end, original size 131, checksum 7c285621\n"
-
 test "rows among keep lines are edited, and may follow the last one" with scenarios {
   with_file(image, () => {
     write_file(
@@ -823,9 +789,7 @@ test "a keep line that goes beyond the original is refused" with scenarios {
 
 test "an original that differs only in kept bytes is refused" with scenarios {
   with_file(each(image.replace("old", "new"), image + "!"), () => {
-    expect_refused("0 keep until 83\n{image_end}", [
-      "2: this listing wasn't made from in, or that file has changed",
-    ])
+    expect_refused("0 keep until 83\n{image_end}", [wrong_original_report(2)])
   })
 }
 

@@ -20,6 +20,13 @@ pub fn plain_row(offset: Int, bytes: [u8]) -> Text {
   plain_columns(offset, bytes, bytes.map(plain_character))
 }
 
+// The spec's rule for one byte, which gives none if its columns were edited to disagree.
+pub fn plain_byte(original: u8, digits: u8, character: u8) -> u8? {
+  if character == plain_character(original) { return digits }
+  if digits == original { return character }
+  if character == plain_character(digits) { digits } else { none }
+}
+
 // The first dot for which a row is refused, by the three conditions in README.md.
 pub fn plain_unclear_dot(original: [u8], digits: [u8], characters: [u8]) -> Int? {
   unprintable = List.filled_by(

@@ -3,6 +3,7 @@ import sim
 import system { FakeDisk, FakeLog }
 import ./lines
 import ./plain { Pieces, file_of, long_file, plain_checksum, plain_listing }
+import ./tests/samples { wrong_original_report }
 
 with Fs, Disk, FileInfo, FileControl = FakeDisk.new(), Log = FakeLog {}
 
@@ -144,11 +145,7 @@ test "an original that isn't the one that was listed is refused, wherever it dif
 
   io.save("in", others[each(0..others.size)])
   end_line = plain_listing(file).lines().size
-  expect outcome(each(79, 200))
-    == (
-      none,
-      ["hexed: listing:{end_line}: this listing wasn't made from in, or that file has changed"],
-    )
+  expect outcome(each(79, 200)) == (none, ["hexed: listing:{wrong_original_report(end_line)}"])
 }
 
 test "so is one that differs only in size" {
@@ -157,11 +154,7 @@ test "so is one that differs only in size" {
   io.save("in", concat([[0xff; 4], [0; 28], sample()]))
   expect plain_checksum(io.read("in")) == plain_checksum(file)
   end_line = plain_listing(file).lines().size
-  expect outcome(each(79, 200))
-    == (
-      none,
-      ["hexed: listing:{end_line}: this listing wasn't made from in, or that file has changed"],
-    )
+  expect outcome(each(79, 200)) == (none, ["hexed: listing:{wrong_original_report(end_line)}"])
 }
 
 test "stretches that overlap get the report of one core, whichever writes first" {
