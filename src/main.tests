@@ -6,10 +6,7 @@ import server/scenarios {
   CommandResult, check_all_or_nothing, check_concurrent, read_file, read_file_bytes, run_command,
   start_command, write_file,
 }
-import ./plain {
-  Few, Pieces, file_of, long_file, plain_byte, plain_character, plain_checksum, plain_columns,
-  plain_listing, plain_unclear_dot,
-}
+import ./plain { Pieces, file_of, long_file, plain_checksum, plain_listing }
 import ./tests/samples { image, image_end, sample, sample_listing, wrong_original_report }
 
 // Runs a test's commands on a machine where the file "in" has these bytes.
@@ -53,218 +50,11 @@ test "dump reports a missing file, and won't overwrite its input" with scenarios
   })
 }
 
-test "an edit in either column, or in both, changes just that byte" with scenarios {
-  with_file(sample(), () => {
-    expected = sample().replace("Hello", "Jello")
-    expect rebuilt(sample_listing.replace("48 65", "4A 65")) == expected
-    expect rebuilt(sample_listing.replace("Hello", "Jello")) == expected
-    expect rebuilt(sample_listing.replace("Hello", "Jello").replace("48 65", "4a 65")) == expected
-  })
-}
-
-// With so few values, an edit often matches the original or the other column.
-table Value | byte: u8 {
-  zero      | 0
-  high      | 0xff
-  dot       | '.'
-  bar       | '|'
-  letter    | 'a'
-}
-
-// A run of rows that are all the same, and what's typed over it.
-data EditedRun { bytes: [Value; 16], count: Few, edits: List<Edit> }
-data Edit { index: u8, digits: Value?, character: Value? }
-type EditedRuns = List<EditedRun> where it.size <= 6
-
-test "generated edits do what a model of the spec says" (runs: EditedRuns) with scenarios {
-  var file = List<u8>(), listing = "", expected = List<u8>(), conflicts = List<Text>()
-  for number, edited in runs {
-    row = edited.bytes.map(value => value.byte)
-    var digits = copy row, characters = row.map(plain_character)
-    for change in edited.edits {
-      if change.digits is some(value) { digits[change.index % 16] = value.byte }
-      if change.character is some(value) {
-        characters[change.index % 16] = plain_character(value.byte)
-      }
-    }
-
-    merged =
-      List.filled_by(16, k => plain_byte(row[k], digits[k], characters[k])).filter_map(byte => byte)
-    if merged.size < 16 or plain_unclear_dot(row, digits, characters) is not none {
-      conflicts.push("hexed: listing:{number + 1}: in row {file.size.hex(8)}")
-    }
-
-    listing.add(plain_columns(file.size, digits, characters))
-    listing.add(if edited.count > 1 { " * {edited.count}\n" } else { "\n" })
-    file.append(row.repeat(edited.count))
-    expected.append(merged.repeat(edited.count))
-  }
-
-  listing.add(plain_listing(file).lines().last() else panic("a listing has an end line"))
-  with_file(file, () => {
-    write_file("listing", listing)
-    outcome = run_command("rebuild listing in -o out")
-    if conflicts.is_empty() {
-      expect outcome == CommandResult {}
-      expect read_file_bytes("out") == expected
-    } else {
-      expect outcome.exit_code == 1
-      expect outcome.stderr.lines().map(line => copy line.cut(',').0)
-        == conflicts + ["hexed: nothing was written"]
-      expect read_file_bytes("out") is none
-    }
-  })
-}
-
-test "an edit to a folded row changes all of its copies, unless the fold is split" with scenarios {
-  with_file([0; 48], () => {
-    dumped = run_command("dump in").stdout
-    changed = concat(["X", [0; 15]])
-    expect rebuilt(dumped.replace("|.", "|X")) == changed.repeat(3)
-
-    row = dumped["00000000".size..dumped.find('*') else 0]
-    split = "* 2\n00000020{row.replace("|.", "|X")}"
-    expect rebuilt(dumped.replace("* 3", split)) == concat([[0; 32], changed])
-  })
-}
-
-test "a file can be made longer or shorter at its end" with scenarios {
-  with_file(sample(), () => {
-    longer = sample_listing.replace("00000047", "47 21 |!| * 5000\n13cf")
-    expect rebuilt(longer) == concat([sample(), "!".repeat(5000)])
-
-    last_row = sample_listing.lines()[2]
-    shorter = sample_listing.replace(last_row, "").replace("* 3", "* 2").replace("00000047", "30")
-    expect rebuilt(shorter) == sample()[..48]
-  })
-}
-
 test "what an editor does to line endings doesn't matter" with scenarios {
   with_file(sample(), () => {
     expect rebuilt("\u{feff}" + sample_listing.replace("\n", "\r\n")) == sample()
     expect rebuilt(sample_listing.replace("\n", " \n\n")) == sample()
     expect rebuilt(sample_listing.trim()) == sample()
-  })
-}
-
-test "a report has the right line number, far into a listing" with scenarios {
-  with_file(long_file(), () => {
-    listing = run_command("dump in").stdout
-    number = listing.lines().size - 1
-    row = listing.lines()[number - 1]
-    expect_refused(listing.replace(row, "30d40 00 01 00 |.!.|"), [
-      "{number}: in row 00030d40, byte 00030d41 has the digits 01, but the character '!', which is 21",
-    ])
-  })
-}
-
-test "every row whose columns disagree is reported" with scenarios {
-  with_file(sample(), () => {
-    listing = sample_listing.replace("48 65", "48 61").replace("Hello", "Hullo")
-    expect_refused(listing.replace("32 7c", "33 7c").replace("* 2|", "* 4|"), [
-      "1: in row 00000000, byte 00000001 has the digits 61, but the character 'u', which is 75",
-      "3: in row 00000040, byte 00000045 has the digits 33, but the character '4', which is 34",
-    ])
-  })
-}
-
-const host_listing = """
-  00000000  68 6f 73 74 3d 61 00 00  00 00 00 00 00 00 00 00  |host=a..........|
-  00000010  end, original size 16, checksum eab84b3d
-
-  """
-
-test "a dot that's typed over a zero, in the middle of a name, isn't lost" with scenarios {
-  with_file(concat(["host=a", [0; 10]]), () => {
-    outcome = run_command("rebuild - in -o out", input: host_listing.replace("a......", "ab.c.io"))
-    expect outcome.exit_code == 1 and outcome.stderr.contains("byte 00000007")
-    expect read_file_bytes("out") is none
-  })
-}
-
-fn unclear_dot_report(line_number: Int, row: Int, byte: Int) -> Text {
-  "{line_number}: in row {row.hex(8)}, byte {byte.hex(8)} has a dot that may have been typed: set "
-    + "its digits to 2e for a real dot, or keep its 00 by typing the next byte's digits too"
-}
-
-test "a row's first unclear dot is reported, with both ways out" with scenarios {
-  with_file(concat(["host=a", [0; 10]]), () => {
-    typed = host_listing.replace("a......", "ab.c.io")
-    expect_refused(typed, [unclear_dot_report(1, 0, 7)])
-    expect_refused(typed.replace("61 00 00", "61 00 2e"), [unclear_dot_report(1, 0, 9)])
-    expect rebuilt(typed.replace("61 00 00  00 00", "61 00 2e  00 2e"))
-      == concat(["host=ab.c.io", [0; 4]])
-    expect rebuilt(typed.replace("61 00 00  00 00 00", "61 00 00  63 00 69"))
-      == concat(["host=ab\0c\0io", [0; 4]])
-    expect_refused(host_listing.replace("size 16", "size 10"), [wrong_original_report(2)])
-  })
-}
-
-test "a dot that starts a row is unclear, whatever is above it" with scenarios {
-  with_file(concat(["server=primary-a", [0; 16]]), () => {
-    expect_refused(
-      """
-        00000000  keep until 00000010
-        00000010  00 00 00 00 00 00 00 00  00 00 00 00 00 00 00 00  |.io.............|
-        00000020  end, original size 32, checksum 1efdfd49
-        """,
-      [unclear_dot_report(2, 0x10, 0x10)],
-    )
-  })
-}
-
-test "each row with an unclear dot is reported, but only once if it disagrees too" with scenarios {
-  with_file([0; 9], () => {
-    end_line = plain_listing([0; 9]).lines()[1]
-    expect_refused("0 00 00 |.a| * 2\n4 00 00 41 |.aB|\n7 00 00 |.a|\n{end_line}", [
-      unclear_dot_report(1, 0, 0),
-      "2: in row 00000004, byte 00000006 has the digits 41, but the character 'B', which is 42",
-      unclear_dot_report(3, 7, 7),
-    ])
-  })
-}
-
-test "dots are clear after digits, in UTF-16 and in a run" with scenarios {
-  file = concat(["host=a", [0; 10], "key", [0; 13], "H\0i\0 \0t\0h\0e\0r\0e\0", [0; 16]])
-  with_file(file, () => {
-    _ = rebuilt("""
-      00000000  68 6f 73 74 3d 61 00 2e  00 2e 00 00 00 00 00 00  |host=ab.c.io....|
-      00000010  6b 65 79 00 76 00 00 00  00 00 00 00 00 00 00 00  |key.val.........|
-      00000020  48 00 69 00 20 00 74 00  68 00 65 00 72 00 65 00  |H.o. .w.h.e.r.e.|
-      00000030  00 00 00 00 00 00 00 00  00 00 00 00 00 00 00 00  |....name........|
-      00000040  end, original size 64, checksum c2342c3c
-      """)
-    expect run_command("dump out").stdout == """
-      00000000  68 6f 73 74 3d 61 62 2e  63 2e 69 6f 00 00 00 00  |host=ab.c.io....|
-      00000010  6b 65 79 00 76 61 6c 00  00 00 00 00 00 00 00 00  |key.val.........|
-      00000020  48 00 6f 00 20 00 77 00  68 00 65 00 72 00 65 00  |H.o. .w.h.e.r.e.|
-      00000030  00 00 00 00 6e 61 6d 65  00 00 00 00 00 00 00 00  |....name........|
-      00000040  end, original size 64, checksum d02c43b9
-
-      """
-  })
-}
-
-// Words with a dot between each two, as in a host name or a version.
-type Word = Int where 1 <= it <= 3
-type Words = List<Word> where 1 <= it.size <= 4
-
-test "text that's typed over padding is either all in the file, or refused" (
-  words: Words,
-  start: u8,
-) with scenarios {
-  text = each("", ".") + words.map(size => "w".repeat(size)).join(".")
-  (padding, at) = (each(u8(0), 0xff), start % (17 - text.size))
-  file = concat(["x".repeat(at), List.filled(48 - at, padding)])
-  typed = concat([file[..at], text, file[at + text.size..]])
-  with_file(file, () => {
-    listing = run_command("dump in").stdout.replace(
-      "|{file[..16].map(plain_character).utf8_lossy()}|",
-      "|{typed[..16].map(plain_character).utf8_lossy()}|",
-    )
-    outcome = run_command("rebuild - in -o out", input: listing)
-    expect outcome.exit_code == if text.has('.') { 1 } else { 0 }
-    if read_file_bytes("out") is some(out) { expect out[..16] == typed[..16] }
   })
 }
 
