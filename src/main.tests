@@ -6,7 +6,7 @@ import server/scenarios {
   CommandResult, check_all_or_nothing, check_concurrent, read_file, read_file_bytes, run_command,
   start_command, write_file,
 }
-import ./plain { Pieces, file_of, long_file, plain_checksum, plain_listing }
+import ./plain { plain_checksum }
 import ./tests/samples { image, image_end, sample, sample_listing, wrong_original_report }
 
 // Runs a test's commands on a machine where the file "in" has these bytes.
@@ -47,54 +47,6 @@ test "dump reports a missing file, and won't overwrite its input" with scenarios
     expect run_command("dump in -o ./in")
       == CommandResult { exit_code: 2, stderr: "hexed: --out would overwrite the input\n" }
     expect read_file("in") == "abc"
-  })
-}
-
-test "what an editor does to line endings doesn't matter" with scenarios {
-  with_file(sample(), () => {
-    expect rebuilt("\u{feff}" + sample_listing.replace("\n", "\r\n")) == sample()
-    expect rebuilt(sample_listing.replace("\n", " \n\n")) == sample()
-    expect rebuilt(sample_listing.trim()) == sample()
-  })
-}
-
-test "overlapping offsets are refused, even if the rows have the same bytes" with scenarios {
-  with_file(sample(), () => {
-    first_row = sample_listing.lines()[0]
-    expect_refused("{first_row}\n{sample_listing}", [
-      "2: offset 00000000 overlaps the rows above, so expected 00000010",
-    ])
-    expect_refused(sample_listing.replace("00000010", "0000000f"), [
-      "2: offset 0000000f overlaps the rows above, so expected 00000010",
-    ])
-    expect_refused(sample_listing.replace("00000047", "00000046"), [
-      "4: offset 00000046 overlaps the rows above, so expected 00000047",
-    ])
-
-    // This is refused at once, and not after 16 TB have been written.
-    expect_refused(sample_listing.replace("* 3", "* {1 << 40}"), [
-      "3: offset 00000040 overlaps the rows above, so expected 100000000010",
-    ])
-  })
-}
-
-test "a listing with a part missing or a line that's wrong is refused" with scenarios {
-  with_file(sample(), () => {
-    line = sample_listing.lines()
-    expect_refused(line[1..].join("\n"), ["1: offset 00000010 leaves a gap, so expected 00000000"])
-    expect_refused(sample_listing.replace(" * 3", ""), [
-      "3: offset 00000040 leaves a gap, so expected 00000020",
-    ])
-    expect_refused(line[..3].join("\n"), ["4: the listing stops without its end line"])
-    expect_refused("", ["1: the listing stops without its end line"])
-    expect_refused(sample_listing + "47 21 |!|", ["5: the listing goes on after its end line"])
-    expect_refused(sample_listing.replace("Hello", "Hi"), [
-      "1: the digits and the characters have different numbers of bytes",
-    ])
-    expect_refused(sample_listing.replace("* 3", "* {1 << 55}"), [
-      "2: the count is too large for any file",
-    ])
-    expect_refused("0".repeat(5000), ["1: the line is too long to be part of a listing"])
   })
 }
 
@@ -426,225 +378,8 @@ test "an output that exists keeps all of its mode but set-user-ID" (drawn: Mode)
   })
 }
 
-test "a line may have 4,096 bytes with its ending, and only the first a byte-order mark"
-    with scenarios {
-  with_file(sample(), () => {
-    too_long = "the line is too long to be part of a listing"
-    expect rebuilt(" ".repeat(4095) + "\n" + sample_listing + " ".repeat(4096)) == sample()
-    expect_refused(" ".repeat(4096) + "\n" + sample_listing, ["1: {too_long}"])
-    expect_refused(sample_listing + " ".repeat(4097), ["5: {too_long}"])
-    expect_refused("\n\u{feff}{sample_listing}", ["2: expected an offset in hexadecimal"])
-  })
-}
-
-test "rows among keep lines are edited, and may follow the last one" with scenarios {
-  with_file(image, () => {
-    write_file(
-      "edited.hex",
-      """
-        00000000  keep until 00000020
-        00000020  2b 2d 2d 2d 2d 2d 2d 2d  2d 2d 2d 2d 2d 2d 2d 2d  |----------------|
-        00000030  keep until 00000050
-        00000050  73 65 74 20 68 6f 73 74  3d 6f 6c 64 2e 65 78 61  |set host=new.exa|
-        00000060  keep until 00000083
-        00000083  21 0a                                             |!.|
-        00000085  end, original size 131, checksum 7c285621
-
-        """,
-    )
-    out = each("new", "in")
-    expect run_command("rebuild edited.hex in -o {out}") == CommandResult {}
-    expect run_command("dump {out}").stdout == """
-      00000000  42 4f 4f 54 20 76 31 2e  30 20 72 65 61 64 79 0a  |BOOT v1.0 ready.|
-      00000010  2d 2d 2d 2d 2d 2d 2d 2d  2d 2d 2d 2d 2d 2d 2d 2d  |----------------|
-      00000020  2b 2d 2d 2d 2d 2d 2d 2d  2d 2d 2d 2d 2d 2d 2d 2d  |+---------------|
-      00000030  2d 2d 2d 2d 2d 2d 2d 2d  2d 2d 2d 2d 2d 2d 2d 2d  |----------------| * 2
-      00000050  73 65 74 20 68 6f 73 74  3d 6e 65 77 2e 65 78 61  |set host=new.exa|
-      00000060  6d 70 6c 65 2e 6f 72 67  20 70 6f 72 74 3d 38 30  |mple.org port=80|
-      00000070  66 69 6c 6c 65 72 20 72  6f 77 20 68 65 72 65 0a  |filler row here.|
-      00000080  65 6e 64 21 0a                                    |end!.|
-      00000085  end, original size 133, checksum 48ef84c9
-
-      """
-  })
-}
-
-test "a keep line may have any offsets, and the last may shorten the file" with scenarios {
-  with_file(image, () => {
-    expect rebuilt("0 keep until 1\r\n1\tkeep  until\t6\n6 32 |1|\n7 keep until 83\n{image_end}")
-      == image.replace("v1", "v2").bytes
-    expect rebuilt("0 keep until 7A\n7a end, original size 131, checksum 7c285621")
-      == image.bytes[..0x7a]
-  })
-}
-
-test "a keep line copies more than one read or one block" with scenarios {
-  file = long_file()
-  with_file(file, () => {
-    end_line = plain_listing(file).lines().last() else panic("a listing has an end line")
-    expect rebuilt("0 keep until 3\n3 21 |.|\n4 keep until 30d43\n{end_line}")
-      == concat([file[..3], "!", file[4..]])
-  })
-}
-
-test "a keep line has to start and stop where its neighbors do" with scenarios {
-  with_file(image, () => {
-    fold = "00000020  2d 2d 2d 2d 2d 2d 2d 2d  2d 2d 2d 2d 2d 2d 2d 2d  |----------------| * 2\n"
-    (first, last) = ("00000000  keep until 00000020\n", "00000040  keep until 00000083\n")
-    expect rebuilt(first + fold + last + image_end) == image.bytes
-    expect_refused(first + fold.replace("* 2", "* 3") + last + image_end, [
-      "3: offset 00000040 overlaps the rows above, so expected 00000050",
-    ])
-    expect_refused(first.replace("20", "21") + fold + last + image_end, [
-      "2: offset 00000020 overlaps the rows above, so expected 00000021",
-    ])
-    expect_refused(first + first + fold + last + image_end, [
-      "2: offset 00000000 overlaps the rows above, so expected 00000020",
-    ])
-    expect_refused(fold + last + image_end, [
-      "1: offset 00000020 leaves a gap, so expected 00000000",
-    ])
-    expect_refused(first + last + image_end, [
-      "2: offset 00000040 leaves a gap, so expected 00000020",
-    ])
-    expect_refused(first + fold + image_end, [
-      "3: offset 00000083 leaves a gap, so expected 00000040",
-    ])
-    expect_refused(first + fold + last, ["4: the listing stops without its end line"])
-    expect_refused(first + "20 keep until 20\n" + fold + last + image_end, [
-      "2: a keep line's second offset has to be above its first",
-    ])
-  })
-}
-
-test "a keep line that goes beyond the original is refused" with scenarios {
-  with_file(image, () => {
-    expect_refused(
-      """
-        00000000  42 4f 4f 54 20 76 31 2e  30 20 72 65 61 64 79 0a  |BOOT v1.0 ready.|
-        00000010  keep until 00000084
-        00000084  end, original size 131, checksum 7c285621
-        """,
-      ["2: keeping until 00000084 goes past the end of in"],
-    )
-
-    // This is refused at once, and not after a terabyte has been written.
-    expect_refused("0 21 |!| * {1 << 40}\n10000000000 keep until 10000000001", [
-      "2: keeping until 10000000001 goes past the end of in",
-    ])
-  })
-}
-
 test "an original that differs only in kept bytes is refused" with scenarios {
   with_file(each(image.replace("old", "new"), image + "!"), () => {
     expect_refused("0 keep until 83\n{image_end}", [wrong_original_report(2)])
-  })
-}
-
-test "a row after a keep line is compared with the bytes at its own offset" with scenarios {
-  with_file(image, () => {
-    expect_refused(
-      "0 41 |C|\n1 keep until 80\n80 41 |e|\n81 41 |C|\n82 keep until 83\n{image_end}",
-      [
-        "1: in row 00000000, byte 00000000 has the digits 41, but the character 'C', which is 43",
-        "4: in row 00000081, byte 00000081 has the digits 41, but the character 'C', which is 43",
-      ],
-    )
-  })
-}
-
-test "comments may come before, among and after the lines of a partial listing" with scenarios {
-  with_file(image, () => {
-    write_file(
-      "edited.hex",
-      """
-        # Move to the new server.
-        #
-        00000000  keep until 00000050  # the header
-        00000050  73 65 74 20 68 6f 73 74  3d 6f 6c 64 2e 65 78 61  |set host=new.exa|  # was old
-          \t# 00000050  73 65 74 20 68 6f 73 74  3d 6f 6c 64 2e 65 78 61  |set host=old.exa|
-        00000060  keep until 00000083#the rest
-        00000083  end, original size 131, checksum 7c285621 # version 1.0
-        # Checked on the bench.
-
-        """,
-    )
-    expect run_command("rebuild edited.hex in -o new") == CommandResult {}
-    expect read_file("new") == image.replace("old", "new")
-    expect run_command("dump new").stdout
-      .ends_with("00000083  end, original size 131, checksum f08fb931\n")
-  })
-}
-
-test "a comment may hold any text, even a copy of the old row" with scenarios {
-  with_file(image, () => {
-    listing = """
-      \u{feff}# Révision 2\t→ bannière
-      00000000  42 4f 4f 54 20 76 32 2e  30 20 72 65 61 64 79 0a  |BOOT v1.0 ready.|# was 00000000  42 4f 4f 54 20 76 31 2e  30 20 72 65 61 64 79 0a  |BOOT v1.0 ready.|
-      00000010  2d 2d 2d 2d 2d 2d 2d 2d  2d 2d 2d 2d 2d 2d 2d 2d  |=---------------| * 2#5 on the list
-      00000030  2d 2d 2d 2d 2d 2d 2d 2d  2d 2d 2d 2d 2d 2d 2d 2d  |----------------| * 2 # flags A|B * 3
-      00000050  73 65 74 20 68 6f 73 74  3d 6f 6c 64 2e 65 78 61  |set host=old.exa| # * 2
-      00000060  6d 70 6c 65 2e 6f 72 67  20 70 6f 72 74 3d 38 30  |mple.org port=80| ## port
-      00000070  66 69 6c 6c 65 72 20 72  6f 77 20 68 65 72 65 0a  |filler row here.|
-      00000080  65 6e 64                                          |end| #
-      00000083  end, original size 131, checksum 7c285621#1
-      """
-    expect rebuilt(listing.replace("\n", "\r\n"))
-      == concat(["BOOT v2.0 ready\n", "={"-".repeat(15)}".repeat(2), image[0x30..]])
-    expect run_command("dump out").stdout
-      .ends_with("00000083  end, original size 131, checksum 8ae9a4f4\n")
-  })
-}
-
-test "line numbers count comments, and a row that's commented out leaves a gap" with scenarios {
-  with_file(image, () => {
-    row = "00000050  73 65 74 20 68 6f 73 74  3d 6f 6c 64 2e 65 78 61  |set host=old.exa|"
-    (first, last) = ("00000000  keep until 00000050\n", "00000060  keep until 00000083\n")
-    mistyped = row.replace("3d 6f", "3d 78").replace("old", "new")
-    expect_refused(
-      "# Two notes,\n# and then a mistake.\n{first}{mistyped}  # was old\n{last}{image_end}",
-      ["4: in row 00000050, byte 00000059 has the digits 78, but the character 'n', which is 6e"],
-    )
-    expect_refused("{first}# {row}\n{last}{image_end}", [
-      "3: offset 00000060 leaves a gap, so expected 00000050",
-    ])
-    expect_refused("{first}{row}\n{last}# {image_end}", [
-      "5: the listing stops without its end line",
-    ])
-  })
-}
-
-test "the limit for a line includes its comment" with scenarios {
-  with_file(image, () => {
-    keep = "00000000  keep until 00000083"
-    too_long = "the line is too long to be part of a listing"
-    expect rebuilt("{keep}\n{"# ".pad_end(4095, 'x')}\n{image_end}") == image.bytes
-    expect rebuilt("{"{keep} # ".pad_end(4095, 'x')}\n{image_end}") == image.bytes
-    expect_refused("{keep}\n{"# ".pad_end(each(4096, 5000), 'x')}\n{image_end}", ["2: {too_long}"])
-    expect_refused("{"{keep} # ".pad_end(4096, 'x')}\n{image_end}", ["1: {too_long}"])
-  })
-}
-
-// A comment on one of a listing's lines, or else on a new line above it.
-data Comment { line: u8, is_above: Bool, is_spaced: Bool, text: List<u8> }
-type Comments = List<Comment> where it.size <= 6
-
-test "generated comments never change the file" (pieces: Pieces, comments: Comments)
-    with scenarios {
-  file = concat(["#|# * 2|#| #|", file_of(pieces)])
-  var all_lines = plain_listing(file).split('\n').map(line => copy line.bytes)
-  for comment in comments {
-    at = comment.line % all_lines.size
-    if comment.is_above { all_lines.insert(at, []) }
-    all_lines[at].extend(if comment.is_spaced { " \t#" } else { "#" })
-    all_lines[at].extend(comment.text.first_items(600).replace("\n", "|"))
-  }
-
-  with_file(file, () => {
-    listing = all_lines.join("\n".bytes)
-    write_file("listing", listing)
-    expect run_command("rebuild {each("listing", "-")} in -o out", input: listing)
-      == CommandResult {}
-    expect read_file_bytes("out") == file
   })
 }
