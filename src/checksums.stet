@@ -206,7 +206,7 @@ test "two checksums combine into that of the whole" (first: List<u8>, second: Li
     == empty.after(first + second)
 }
 
-test "it agrees with std at any size" (first: u32, second: u32, size: Size) {
+test "checksums combine as std's do, at any size" (first: u32, second: u32, size: Size) {
   polynomial = each(own_polynomial, crc32_polynomial)
   expect combine(polynomial, first, second, size)
     == u32(crc.Crc64.of(polynomial).combine(first, second, size))

@@ -41,7 +41,7 @@ test "a dot is unclear if it's first on its row, or follows another character" {
   expect merged(['.', 0, 0], "0 2e 00 00 |..a|") == ['.', 0, 'a']
 }
 
-test "digits settle it, and so does a printable byte or the original's end" {
+test "a dot is clear with new digits, beside a printable byte or at the original's end" {
   expect merged([0, 0], "0 2e 00 |.a|") == ".a".bytes
   expect merged([0, 0], "0 01 00 |.a|") == [1, 'a']
   expect merged([0, 0], "0 00 61 |.a|") == [0, 'a']
@@ -50,7 +50,7 @@ test "digits settle it, and so does a printable byte or the original's end" {
   expect merged([0], "0 00 61 |.a|") == [0, 'a']
 }
 
-test "a row that also disagrees is reported for that" {
+test "a row with an unclear dot and a disagreement is reported for the disagreement" {
   expect merged([0; 3], "0 00 00 41 |.aB|") fails :disagreement(2, 'A', 'B')
 }
 

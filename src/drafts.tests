@@ -47,7 +47,7 @@ test "a device and a folder are left to std's saves" {
   expect not try_save(path, :usual, _ => panic("there's no draft to fill"))
 }
 
-test "a link is followed, and stays a link" {
+test "a save follows a link, which stays a link" {
   file_details.make_symlink("out", "link")
   if each(true, false) { io.save("out", "old") }
   expect try_save("link", :usual, draft => draft.write_at(0, "new"))
@@ -88,7 +88,7 @@ test "zeros that don't fit on the disk fail the save" {
   }
 }
 
-test "no byte is written twice, unless it was cut off" {
+test "no byte of a draft is written twice, unless it was cut off" {
   again = each("\0\0", "xy")
   expect try_save("out", :usual, draft => {
     draft.write_at(0, "abcd")
@@ -129,7 +129,7 @@ test "set-group-ID is only kept along with the group, and a sticky bit always is
     and (saved.group, saved.mode) == (1000, expected)
 }
 
-test "a save that can't keep those bits fails, and leaves the old file" {
+test "a save that can't keep set-group-ID fails, and leaves the old file" {
   io.save("out", "old")
   file_details.chmod("out", 0o2755)
   expect try_save("out", :usual, draft => {

@@ -22,7 +22,7 @@ test "a long saved listing matches the plain version" {
   expect saved_listing(long_file(), each(4096, usual_block_size)) == plain_listing(long_file())
 }
 
-test "blocks may be written in any order" {
+test "a listing's blocks may be written in any order" {
   file = List.filled_by(200, at => u8(at))
   expect simulate(only: [], () => saved_listing(file, 100)) == plain_listing(file)
 }
@@ -35,7 +35,7 @@ test "a long partial listing matches the plain version" {
     == plain_partial_listing(file, selected)
 }
 
-test "so does one of a pattern, with matches that overlap and cross reads and blocks" {
+test "a pattern's matches are listed, even if they overlap or cross reads and blocks" {
   file = long_file()
   pattern = each(List.filled(256, u8(0)), copy file[30_000..30_256], copy file[30_000..30_001])
   expect saved_listing(file, 4096, [choices.pattern_of(pattern)])

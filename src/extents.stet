@@ -46,7 +46,7 @@ pub fn Extents.cut_to(edit self, size: Size) {
   @all.retain(extent => extent.start < extent.end)
 }
 
-test "neighbors are merged, in whichever order they come" {
+test "neighboring extents are merged, in whichever order they come" {
   var extents = Extents()
   for start in [20, 0, 40, 10, 30] { expect extents.try_add(start, start + 10) }
   expect extents.all == [Extent { start: 0, end: 50 }]

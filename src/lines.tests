@@ -69,7 +69,7 @@ test "an end line's size is a decimal, and its checksum has to follow" {
   expect parse("0 end, original size 1{rest}") fails :bad_end
 }
 
-test "each mistake is named" {
+test "each mistake in an offset, a row or an end line is named" {
   expect parse(
     each("x 61 |a|", "-0 61 |a|", "0: 61 |a|", "*", "100000000000001 end")
   ) fails :bad_offset

@@ -37,7 +37,7 @@ test "unedited rows are merged, with either line ending" (original: [u8; 48]) {
   expect checked_lines(listing_of(original, offset, each("\n", "\r\n")), original, offset) == 3
 }
 
-test "it stops where offsets gain a digit, and goes on from there" {
+test "the fast path stops where offsets gain a digit, and goes on from there" {
   original = List.filled(48, u8('a'))
   listing = listing_of(original, 0xffff_fff0, "\n")
   expect checked_lines(listing, original, 0xffff_fff0) == 1
@@ -65,7 +65,7 @@ test "edits are merged, unless a dot is unclear" (
   expect checked_lines(text + ending, row.repeat(count), 32) == Int(is_clear)
 }
 
-test "whatever byte is typed anywhere in a line, the result is the parser's" {
+test "whatever byte is typed anywhere in a line, the fast path agrees with the parser" {
   set_time_limit(120s)
 
   original = List.filled_by(48, at => u8(5 * at + 16))
@@ -104,7 +104,7 @@ test "a row whose columns disagree is left for the parser" {
   expect checked_lines(listing, original, 0) == 1
 }
 
-test "so is one with an unclear dot" {
+test "a row with an unclear dot is left for the parser" {
   original = List.filled(48, u8(0))
   listing = listing_of(original, 0, each("\n", "\r\n"))
   var typed = copy listing
@@ -112,7 +112,7 @@ test "so is one with an unclear dot" {
   expect checked_lines(typed, original, 0) == 1
 }
 
-test "so is a line that's only partly buffered, or doesn't fit" {
+test "a line that's only partly buffered, or doesn't fit, is left for the parser" {
   original = List.filled(48, u8('a'))
   listing = listing_of(original, 0, "\n")
   var out = [u8(0); 48]

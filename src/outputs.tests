@@ -1,7 +1,11 @@
 data Fold { row: List<u8> where 1 <= it.size <= 16, count: u8 }
 type Small = Int where 1 <= it <= 100
 
-test "rows come out in order, in whole blocks" (folds: List<Fold>, start: u8, block_size: Small) {
+test "an output passes on folded rows in order, in whole blocks" (
+  folds: List<Fold>,
+  start: u8,
+  block_size: Small,
+) {
   var output = Output(Sent.nothing_at(start), block_size), written = List<u8>()
   for fold in folds {
     output.repeat(fold.row, fold.count, (at, block) => {
@@ -18,7 +22,11 @@ test "rows come out in order, in whole blocks" (folds: List<Fold>, start: u8, bl
   expect written == folds.flat_map(fold => fold.row.repeat(fold.count))
 }
 
-test "so do pieces of any size" (pieces: List<List<u8>>, start: u8, block_size: Small) {
+test "an output passes on pieces of any size in order, in whole blocks" (
+  pieces: List<List<u8>>,
+  start: u8,
+  block_size: Small,
+) {
   var output = Output(Sent.nothing_at(start), block_size), written = List<u8>()
   for piece in pieces {
     output.add(piece, (at, block) => {

@@ -40,7 +40,7 @@ test "one comment doesn't slow the folded rows after it" {
   expect parsed_line_count(commented, file) == parsed_line_count(listing, file) + 1
 }
 
-test "nor does a fold that crosses the end of a read or a block" {
+test "a fold that crosses the end of a read or a block doesn't slow the rows after it" {
   file = file_of_folds(List.filled(6000, 3))
   expect parsed_line_count(plain_listing(file), file) < 60
 }

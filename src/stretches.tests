@@ -93,7 +93,7 @@ fn sample() -> List<u8> {
   List.filled_by(200, at => if at % 100 < 50 { u8(0) } else { u8(at % 16 * at / 20) })
 }
 
-test "so does each change, at a stretch's start, middle or end" {
+test "each change at a stretch's start, middle or end has the same outcome as on one core" {
   save_inputs(sample(), [(u8(each(0..10)), each(Change.all))])
   expect outcome(each(79, 200)) == outcome(one_stretch)
 }
@@ -133,7 +133,7 @@ test "stretches may finish in any order" {
 
 // Each stretch is accepted here, since columns that agree pass for an edit. Only the checksum
 // that's put together from theirs can tell.
-test "an original that isn't the one that was listed is refused, wherever it differs" {
+test "stretches refuse an original that isn't the one that was listed, wherever it differs" {
   file = sample()
   save_inputs(file, [])
   var others: List<List<u8>> = [file[..199], file[..100], file + [0], file[64..] + file[..64]]
@@ -148,7 +148,7 @@ test "an original that isn't the one that was listed is refused, wherever it dif
   expect outcome(each(79, 200)) == (none, ["hexed: listing:{wrong_original_report(end_line)}"])
 }
 
-test "so is one that differs only in size" {
+test "stretches refuse an original that has the right checksum but another size" {
   file = concat([[0xff; 4], [0; 12], sample()])
   save_inputs(file, [])
   io.save("in", concat([[0xff; 4], [0; 28], sample()]))

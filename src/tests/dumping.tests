@@ -37,7 +37,7 @@ test "an unedited listing rebuilds an empty file and a long one" with scenarios 
   with_file(file, () => { expect rebuilt(run_command("dump in").stdout) == file })
 }
 
-test "a reader that goes away ends the tool with 141" with scenarios {
+test "a dump whose reader goes away exits with 141" with scenarios {
   with_file(sample(), () => {
     process = start_command("dump in")
     process.close_output()

@@ -73,7 +73,7 @@ data EditedRun { bytes: [Value; 16], count: Few, edits: List<Edit> }
 data Edit { index: u8, digits: Value?, character: Value? }
 type EditedRuns = List<EditedRun> where it.size <= 6
 
-test "generated edits do what a model of the spec says" (runs: EditedRuns) with scenarios {
+test "generated edits do what the plain version says" (runs: EditedRuns) with scenarios {
   var file = List<u8>(), listing = "", expected = List<u8>(), conflicts = List<Text>()
   for number, edited in runs {
     row = edited.bytes.map(value => value.byte)

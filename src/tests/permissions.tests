@@ -91,7 +91,7 @@ test "others can't read a private file's new output at any point in the run" wit
 // A save makes fewer calls to the disk than this.
 const max_calls = 60
 
-test "nor if any one call to the disk fails" with scenarios {
+test "a private file's new output stays private if any one call to the disk fails" with scenarios {
   (save, out) = (each(Save.all), each("out", "link"))
   with_mode(0o600, () => {
     for calls_before in 0..max_calls {

@@ -82,7 +82,7 @@ test "of two rebuilds in place, neither loses the other's edit" with scenarios {
   })
 }
 
-test "whatever fails, the output is the old file or the new one" with scenarios {
+test "whatever fails, a rebuild's output is the old file or the new one" with scenarios {
   with_file(sample(), () => {
     write_file("listing", sample_listing.replace("Hello", "Jello"))
     write_file("out", "old")

@@ -58,7 +58,7 @@ test "patterns list every row that they touch, and mix with ranges" with scenari
   })
 }
 
-test "only an occurrence that overlaps another may reach the next row" with scenarios {
+test "a row is listed even if only an overlapping occurrence reaches it" with scenarios {
   with_file("..............---...............end", () => {
     expect run_command("dump in --find --") == run_command("dump in --range 0..32")
   })
