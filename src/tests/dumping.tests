@@ -27,6 +27,13 @@ test "dump matches the plain version on an empty file and a long one" with scena
   })
 }
 
+test "an empty standard input is listed as just an end line" with scenarios {
+  with_file("", () => {
+    expect run_command("dump -")
+      == CommandResult { stdout: "00000000  end, original size 0, checksum 00000000\n" }
+  })
+}
+
 test "an unedited listing rebuilds the file" (pieces: Pieces) with scenarios {
   file = file_of(pieces)
   with_file(file, () => { expect rebuilt(run_command("dump in").stdout) == file })

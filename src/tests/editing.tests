@@ -4,7 +4,7 @@ import ../main { expect_refused, rebuilt, with_file }
 import ../plain {
   Few, long_file, plain_byte, plain_character, plain_columns, plain_listing, plain_unclear_dot,
 }
-import ./samples { sample, sample_listing }
+import ./samples { sample, sample_listing, short_image, short_image_listing }
 
 test "an edit in either column, or in both, changes just that byte" with scenarios {
   with_file(sample(), () => {
@@ -38,12 +38,61 @@ test "a file can be made longer or shorter at its end" with scenarios {
   })
 }
 
+test "a listing from an earlier version may split a fold and shorten the file" with scenarios {
+  with_file(short_image, () => {
+    _ = rebuilt("""
+      00000000  42 4f 4f 54 20 76 31 2e  30 20 72 65 61 64 79 0a  |BOOT v1.0 ready.|
+      00000010  2d 2d 2d 2d 2d 2d 2d 2d  2d 2d 2d 2d 2d 2d 2d 2d  |=---------------| * 2
+      00000030  2d 2d 2d 2d 2d 2d 2d 2d  2d 2d 2d 2d 2d 2d 2d 2d  |----------------|
+      00000040  6d 6f 64 65 3d 6f 6c 64                           |mode=new|
+      00000048  end, original crc32 793e64c5
+
+      """)
+    expect run_command("dump out").stdout == """
+      00000000  42 4f 4f 54 20 76 31 2e  30 20 72 65 61 64 79 0a  |BOOT v1.0 ready.|
+      00000010  3d 2d 2d 2d 2d 2d 2d 2d  2d 2d 2d 2d 2d 2d 2d 2d  |=---------------| * 2
+      00000030  2d 2d 2d 2d 2d 2d 2d 2d  2d 2d 2d 2d 2d 2d 2d 2d  |----------------|
+      00000040  6d 6f 64 65 3d 6e 65 77                           |mode=new|
+      00000048  end, original size 72, checksum eca10580
+
+      """
+  })
+}
+
+test "short rows may be typed by hand, and a fold may be stretched past the end" with scenarios {
+  with_file("abcdefgh", () => {
+    _ = rebuilt("""
+      0 61 62 63 64 |a| #|
+      4\t4A |e|
+      5 66 |X| * 13
+      00000012  end, original size 8, checksum 441eab80
+
+      """)
+    expect run_command("dump out").stdout == """
+      00000000  61 7c 20 23 4a 58 58 58  58 58 58 58 58 58 58 58  |a| #JXXXXXXXXXXX|
+      00000010  58 58                                             |XX|
+      00000012  end, original size 18, checksum c910a259
+
+      """
+  })
+}
+
 test "every row whose columns disagree is reported" with scenarios {
   with_file(sample(), () => {
     listing = sample_listing.replace("48 65", "48 61").replace("Hello", "Hullo")
     expect_refused(listing.replace("32 7c", "33 7c").replace("* 2|", "* 4|"), [
       "1: in row 00000000, byte 00000001 has the digits 61, but the character 'u', which is 75",
       "3: in row 00000040, byte 00000045 has the digits 33, but the character '4', which is 34",
+    ])
+  })
+}
+
+test "a row that disagrees is reported below another, with a fold between them" with scenarios {
+  with_file(short_image, () => {
+    listing = short_image_listing.replace("76 31", "76 32").replace("v1", "v3")
+    expect_refused(listing.replace("38 30", "38 31").replace("=80", "=82"), [
+      "1: in row 00000000, byte 00000006 has the digits 32, but the character '3', which is 33",
+      "3: in row 00000040, byte 0000004f has the digits 31, but the character '2', which is 32",
     ])
   })
 }

@@ -1,7 +1,7 @@
 // What a listing needs as a whole: lines that can be read, in order, and then its end line.
 import server/scenarios
 import ../main { expect_refused, rebuilt, with_file }
-import ./samples { sample, sample_listing }
+import ./samples { sample, sample_listing, short_image, short_image_listing }
 
 test "overlapping offsets are refused, even if the rows have the same bytes" with scenarios {
   with_file(sample(), () => {
@@ -40,6 +40,13 @@ test "a listing with a part missing or a line that's wrong is refused" with scen
       "2: the count is too large for any file",
     ])
     expect_refused("0".repeat(5000), ["1: the line is too long to be part of a listing"])
+  })
+}
+
+test "a row in the dump's layout is refused after the end line" with scenarios {
+  with_file(short_image, () => {
+    row = "00000057  21                                                |!|\n"
+    expect_refused(short_image_listing + row, ["6: the listing goes on after its end line"])
   })
 }
 
