@@ -1,11 +1,12 @@
 #!/bin/sh
 # Runs a large listing with comments through the built program, $PROGRAM.
 set -eu
+. "$(dirname "$0")/helpers.sh"
 
 # The listing is long enough for all cores, and its characters are full of bars and #.
-seq 3000000 | tr 12 '|#' > text
-tr 7 x < text > expected
-"$PROGRAM" dump text | sed '$!s/ 37/ 78/g' > listing
+long_text | tr 12 '|#' > text
+edit_file < text > expected
+"$PROGRAM" dump text | edit_digits > listing
 
 # It starts with more than one read of comments, and one row in a thousand has a copy of itself.
 {
@@ -20,10 +21,7 @@ cmp expected piped
 
 # A row that's commented out leaves a gap, and the report counts the 3,000 comments above it.
 sed '/^00f423f0/s/^/#/' edited > gap
-code=0
-"$PROGRAM" rebuild gap text -o rebuilt 2> err || code=$?
-[ "$code" = 1 ]
-grep -q 'gap:1003001: offset 00f42400 leaves a gap, so expected 00f423f0' err
+expect_refused 'gap:1003001: offset 00f42400 leaves a gap, so expected 00f423f0' gap text -o rebuilt
 cmp expected rebuilt
 
 # Every row is folded, one has a comment, and some cross the end of a read or a block.

@@ -1,6 +1,7 @@
 #!/bin/sh
 # Runs large files through the built program, $PROGRAM. Listings are piped, to spare the disk.
 set -eu
+. "$(dirname "$0")/helpers.sh"
 
 # A round trip of 256 MiB, with long folds between rows that don't repeat.
 for _ in 1 2 3 4; do
@@ -12,40 +13,34 @@ cmp mixed rebuilt
 
 # Every row of a text is edited, first in its characters and then in its digits.
 seq 1000000 > text
-tr 7 x < text > expected
+edit_file < text > expected
 "$PROGRAM" dump text > listing
 awk -F '|' -v OFS='|' 'NF > 1 { gsub(/7/, "x", $2) } 1' listing | "$PROGRAM" rebuild - text -o rebuilt
 cmp expected rebuilt
-sed '$!s/ 37/ 78/g' listing | "$PROGRAM" rebuild - text -o rebuilt
+edit_digits < listing | "$PROGRAM" rebuild - text -o rebuilt
 cmp expected rebuilt
 
 # A listing in a file is rebuilt on all cores, and a mistake far into it has the same report.
-seq 3000000 > text
-tr 7 x < text > expected
+long_text > text
+edit_file < text > expected
 "$PROGRAM" dump text -o listing
-sed '$!s/ 37/ 78/g' listing > edited
+edit_digits < listing > edited
 "$PROGRAM" rebuild edited text -o rebuilt
 cmp expected rebuilt
 sed 1000000d edited > gap
-code=0
-"$PROGRAM" rebuild gap text -o rebuilt 2> err || code=$?
-[ "$code" = 1 ]
-grep -q 'gap:1000000: offset 00f42400 leaves a gap, so expected 00f423f0' err
+expect_refused 'gap:1000000: offset 00f42400 leaves a gap, so expected 00f423f0' gap text -o rebuilt
 cmp expected rebuilt
 
 # An original is refused if one byte differs, in the first stretch, a middle one or the last pass.
 for at in 0 11000000 22888894; do
   cp text other
   printf x | dd of=other bs=1 seek=$at conv=notrunc 2> /dev/null
-  code=0
-  "$PROGRAM" rebuild listing other -o rebuilt 2> err || code=$?
-  [ "$code" = 1 ]
-  grep -q "listing:1430557: this listing wasn't made from other" err
+  expect_refused "listing:1430557: this listing wasn't made from other" listing other -o rebuilt
   cmp expected rebuilt
 done
 
 # Past 4 GiB, offsets have a ninth digit. The file is sparse, and the result is thrown away.
-printf 'The last row of 8 digits, and 9.' | dd of=sparse bs=16 seek=268435455 2> /dev/null
+make_sparse_file
 "$PROGRAM" dump sparse > listing
 cat > expected <<'END'
 00000000  00 00 00 00 00 00 00 00  00 00 00 00 00 00 00 00  |................| * 268435455
@@ -55,7 +50,5 @@ fffffff0  54 68 65 20 6c 61 73 74  20 72 6f 77 20 6f 66 20  |The last row of |
 END
 cmp expected listing
 sed 's/and 9/and X/' listing | "$PROGRAM" rebuild - sparse -o /dev/null
-code=0
-sed 's/and 9/and X/; s/39 2e/30 2e/' listing | "$PROGRAM" rebuild - sparse -o /dev/null 2> err || code=$?
-[ "$code" = 1 ]
-grep -q 'in row 100000000, byte 10000000e has the digits 30' err
+sed 's/and 9/and X/; s/39 2e/30 2e/' listing |
+  expect_refused 'in row 100000000, byte 10000000e has the digits 30' - sparse -o /dev/null

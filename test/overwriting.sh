@@ -2,6 +2,7 @@
 # No command replaces its input, however that was opened and whatever the output calls it. Each of
 # them can still save to another file.
 set -eu
+. "$(dirname "$0")/helpers.sh"
 
 echo contents > original
 
@@ -35,10 +36,9 @@ fail() {
 for command in dump rebuild; do
   for way in by_name by_link by_descriptor by_stdin_name redirected open_for_writing partly_read; do
     for out in input "$PWD/input" symbolic hard; do
-      code=0
-      $way 2> err || code=$?
+      (expect_exit 2 $way) || fail "it wasn't refused"
       cmp -s "$out" expected || fail "the input was overwritten"
-      [ "$code $(cat err)" = "2 hexed: --out would overwrite the input" ] || fail "$code $(cat err)"
+      [ "$(cat err)" = "hexed: --out would overwrite the input" ] || fail "$(cat err)"
     done
 
     out=other

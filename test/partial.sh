@@ -1,9 +1,10 @@
 #!/bin/sh
 # Runs partial listings of large files through the built program, $PROGRAM.
 set -eu
+. "$(dirname "$0")/helpers.sh"
 
 # Past 4 GiB, offsets have a ninth digit. The file is sparse, and the result is thrown away.
-printf 'The last row of 8 digits, and 9.' | dd of=sparse bs=16 seek=268435455 2> /dev/null
+make_sparse_file
 "$PROGRAM" dump sparse --range 0x1000+1 --find 'row of ' > listing
 cat > expected <<'END'
 00000000  keep until 00001000
@@ -17,7 +18,7 @@ cmp expected listing
 "$PROGRAM" rebuild listing sparse -o /dev/null
 
 # A string that crosses a row's end is found in a long file, and edited in place.
-seq 3000000 > text
+long_text > text
 sed 's/^123456\([89]\)$/edited\1/' text > expected
 "$PROGRAM" dump text --find "$(printf '1234568\n1234569')" -o listing
 [ "$(wc -l < listing)" = 5 ]
@@ -27,10 +28,10 @@ cp text other
 cmp expected other
 
 # Here the listing is long enough for all cores, and keep lines are all through it.
-tr 7 x < text > expected
+edit_file < text > expected
 cat text | "$PROGRAM" dump - --find 7 > listing
 [ "$(wc -c < listing)" -gt 33554432 ]
-sed '$!s/ 37/ 78/g' listing > edited
+edit_digits < listing > edited
 "$PROGRAM" rebuild edited text -o rebuilt
 cmp expected rebuilt
 

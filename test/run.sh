@@ -1,6 +1,7 @@
 #!/bin/sh
 # Tests the built program, $PROGRAM, whose vector code is real here. It runs in an empty folder.
 set -eu
+. "$(dirname "$0")/helpers.sh"
 
 # Random rows don't repeat, so apart from its last line the listing is what hexdump prints.
 head -c 1000003 /dev/urandom > random
@@ -17,25 +18,13 @@ dd if=random bs=1001 2> /dev/null | "$PROGRAM" dump - | cmp - listing
 "$PROGRAM" dump random -o saved
 cmp saved listing
 
-# Runs the program, saves its messages in the file err, and checks its exit code.
-expect_exit() {
-  expected_code=$1
-  shift
-  code=0
-  "$PROGRAM" "$@" 2> err || code=$?
-  if [ "$code" != "$expected_code" ]; then
-    echo "$*: expected exit code $expected_code, but got $code: $(cat err)"
-    exit 1
-  fi
-}
-
 # An input isn't overwritten, even if the shell opened it.
 cp random input
-expect_exit 2 dump - -o input < input
-{ read -r _header; expect_exit 2 dump - -o input; } < input
+expect_exit 2 "$PROGRAM" dump - -o input < input
+{ read -r _header; expect_exit 2 "$PROGRAM" dump - -o input; } < input
 cmp input random
 cp listing input
-expect_exit 2 rebuild - random -o input < input
+expect_exit 2 "$PROGRAM" rebuild - random -o input < input
 cmp input listing
 
 # An output keeps its permissions, a link stays a link, and a missing folder is reported.
@@ -43,21 +32,21 @@ chmod 751 input
 ln -s input link
 for out in input link; do
   echo old > input
-  expect_exit 0 dump random -o $out
+  expect_exit 0 "$PROGRAM" dump random -o $out
   cmp input listing
-  expect_exit 0 rebuild listing random -o $out
+  expect_exit 0 "$PROGRAM" rebuild listing random -o $out
   cmp input random
 done
 [ -L link ]
 [ -n "$(find input -perm 751)" ]
-expect_exit 2 dump random -o missing/listing
-expect_exit 2 rebuild listing random -o missing/file
+expect_exit 2 "$PROGRAM" dump random -o missing/listing
+expect_exit 2 "$PROGRAM" rebuild listing random -o missing/file
 
 # Redirected files and named pipes can be read.
 "$PROGRAM" dump - < random | cmp - listing
 mkfifo pipe
 cat listing > pipe &
-expect_exit 0 rebuild pipe random -o rebuilt
+expect_exit 0 "$PROGRAM" rebuild pipe random -o rebuilt
 cmp rebuilt random
 
 # A run that's stopped halfway leaves nothing behind, not even its temporary file.
@@ -76,9 +65,7 @@ done
 kill $dumping $rebuilding
 trap - EXIT
 for process in $dumping $rebuilding; do
-  code=0
-  wait "$process" || code=$?
-  [ "$code" = 143 ]
+  expect_exit 143 wait "$process"
 done
 [ -z "$(ls -A stopped)" ]
 
@@ -87,9 +74,7 @@ done
 dumping=$!
 until [ -n "$(find stopped -type f -size +20000)" ]; do kill -0 $dumping; done
 kill $dumping
-code=0
-wait $dumping || code=$?
-[ "$code" = 143 ]
+expect_exit 143 wait $dumping
 [ -z "$(ls -A stopped)" ]
 
 # So does one that's in the middle of a fold, here of a terabyte.
@@ -99,9 +84,7 @@ printf '0 00 |.| * 1099511627776\n10000000000 end, original checksum 00000000\n'
 rebuilding=$!
 until [ -n "$(find stopped -type f -size +1)" ]; do kill -0 $rebuilding; done
 kill $rebuilding
-code=0
-wait $rebuilding || code=$?
-[ "$code" = 143 ]
+expect_exit 143 wait $rebuilding
 [ -z "$(ls -A stopped)" ]
 
 # A text is matched by its bytes, even if they aren't UTF-8.
