@@ -5,7 +5,7 @@ import system
 import tasks
 import ./checksums
 import ./choices { Choice }
-import ./drafts { Draft }
+import ./saving/drafts { Draft }
 import ./model/checking { checksum_of }
 import ./model/choosing { is_listed }
 import ./model/dumping {

@@ -6,7 +6,8 @@ import sockets
 import system { Stat }
 import tasks
 import ./choices { Choice }
-import ./drafts
+import ./saving/drafts
+import ./saving/modes
 import ./dump
 import ./rebuild { Progress }
 import ./selections { Selection }
@@ -100,9 +101,9 @@ fn write_dump(file: Path?, selection: Selection, out: Path?) -> List<Bool> {
   if out is some(path) {
     var has_matched = List<Bool>()
     access = if file is not none and input is some(named) {
-      drafts.access_like(file_details.metadata_of(named))
+      modes.access_like(file_details.metadata_of(named))
     } else {
-      drafts.Access.usual
+      modes.Access.usual
     }
 
     is_saved = drafts.try_save(path, access, draft => {
@@ -132,7 +133,7 @@ fn run_rebuild(listing: Path?, original: Path, out: Path) {
 
   input = open_input(listing, out)
   based_on = if io.is_same_file(original, out) { io.stat(out) } else { none }
-  access = drafts.access_like(file_details.metadata(original, true))
+  access = modes.access_like(file_details.metadata(original, true))
   is_saved = drafts.try_save(out, access, based_on, draft => {
     if input is some(file) {
       _ = stretches.write_file(file, io.open(original), draft)

@@ -1,6 +1,6 @@
 // Gathers a rebuilt file's bytes into blocks that end at multiples of their size.
 import io
-import ./drafts { Step }
+import ./saving/drafts { Step }
 import ./rows { row_size }
 
 // Each core has a block. Larger ones are no faster, and smaller ones are slower.

@@ -5,7 +5,7 @@
 // leaves the rest to `rebuild.write_file`, so the reports are those of a run on one core.
 import cores
 import io
-import ./drafts { Draft, Step }
+import ./saving/drafts { Draft, Step }
 import ./listings
 import ./model/meaning { rebuilt }
 import ./model/steps

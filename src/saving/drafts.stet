@@ -6,64 +6,17 @@ import io
 import system { FileId, OpenFile, Stat }
 import tasks
 import unix { Metadata }
-import ./extents { Extents }
+import ./modes { Access }
+import ./written { Written }
 
 // How many bytes apart two things happen, such as the ends of blocks.
 pub type Step = Size where it > 0
-
-// Who may read a file that a save creates. One that's replaced keeps its own mode.
-pub table Access | mode: Int? {
-  usual          | none
-  private        | 0o600
-}
-
-// Bits of a file's mode.
-const others_may_read = 0o0004
-const sticky = 0o1000
-const set_group_id = 0o2000
-
-// A file that others can't read mustn't become readable by way of one that's made from it.
-pub fn access_like(source: Metadata?) -> Access {
-  if source is some(file) and (file.mode & others_may_read) != 0 { :usual } else { :private }
-}
 
 const grown = tasks.Notify.new()
 
 // A file that's being saved, which doesn't have its name yet. A sync begins whenever it has grown
 // by `sync_step` bytes, so a small file gets only the last one.
 pub type Draft { file: FileId, name: Text, sync_step: Step, number: Size }
-
-// What has been written to each draft, by its number. All cores share it.
-type Records { drafts: List<Extents> = [] }
-
-locked port Written = Records { add_draft, try_add, cut_to }
-default Written = Records {}
-
-fn Records.add_draft(edit self) -> Size {
-  @drafts.push(Extents())
-  @drafts.size - 1
-}
-
-fn Records.try_add(edit self, draft: Size, start: Size, end: Size) -> Bool {
-  require draft < @drafts.size
-  claim @drafts.size == old @drafts.size
-  claim result == every byte in start..end { not (old @drafts)[draft].has(byte) }
-  claim every byte: Int {
-    @drafts[draft].has(byte) == ((old @drafts)[draft].has(byte) or (result and start <= byte < end))
-  }
-
-  @drafts[draft].try_add(start, end)
-}
-
-fn Records.cut_to(edit self, draft: Size, size: Size) {
-  require draft < @drafts.size
-  claim @drafts.size == old @drafts.size
-  claim every byte: Int {
-    @drafts[draft].has(byte) == ((old @drafts)[draft].has(byte) and byte < size)
-  }
-
-  @drafts[draft].cut_to(size)
-}
 
 // Follows a link. Returns false, without calling `fill`, if `path` is no place for a regular file,
 // as with a pipe or a device. Those are left to std's saves, which either handle them or say what's
@@ -85,7 +38,7 @@ pub fn try_save<E>(
     draft.fill_and_sync(() => {
       fill(draft)
       if replaced is some(old_file) {
-        keep_special_bits(old_file, file) catch e { fail draft.error(e.reason) }
+        modes.keep_special_bits(old_file, file) catch e { fail draft.error(e.reason) }
       }
     })
 
@@ -148,18 +101,6 @@ fn create(path: Path, access: Access, is_in_turn: Bool) -> (OpenFile, OpenFile, 
   }
 
   fail io.error(if reason is :busy { path } else { target }, reason)
-}
-
-// A draft only inherits the nine ordinary bits. This has to follow the last write, since a write
-// may clear set-group-ID.
-fn keep_special_bits(replaced: Metadata, draft: OpenFile) {
-  special = replaced.mode & (sticky | set_group_id)
-  if special == 0 { return }
-
-  // With another group, a program would run with rights that nobody gave it.
-  now = file_details.metadata_of(draft)
-  kept = if now.group == replaced.group { special } else { special & sticky }
-  file_details.set_metadata(draft, mode: now.mode | kept)
 }
 
 // Whether a path names a folder or a device, even if there's nothing there.
