@@ -1,6 +1,8 @@
 // Saves a file all or nothing, by the same steps as `io.save_with`: write a hidden draft, sync it,
 // rename it and sync its folder. `save_with` leaves the disk idle until the last byte is written,
 // and this keeps it busy from the start.
+part syncing
+
 import file_details
 import io
 import system { FileId, OpenFile, Stat }
@@ -11,8 +13,6 @@ import ./written { Written }
 
 // How many bytes apart two things happen, such as the ends of blocks.
 pub type Step = Size where it > 0
-
-const grown = tasks.Notify.new()
 
 // A file that's being saved, which doesn't have its name yet. A sync begins whenever it has grown
 // by `sync_step` bytes, so a small file gets only the last one.
@@ -49,8 +49,7 @@ pub fn try_save<E>(
     fail e
   }
 
-  // Some disks can't sync a folder, and there the name lasts as well as they make it.
-  as_cleanup(() => draft.sync(folder)) catch io.Error { reason: :invalid | :unsupported, .. } {}
+  draft.sync_folder(folder)
   true
 }
 
@@ -88,19 +87,26 @@ fn create(path: Path, access: Access, is_in_turn: Bool) -> (OpenFile, OpenFile, 
     :failed(reason) => fail io.error(target, reason)
   }
 
-  reason = if is_in_turn {
-    match Disk.draft_in_turn(folder, name.bytes, :writable, access.mode) {
-      :ok(file) => return (folder, file, existing)
-      :failed(why) => why
-    }
-  } else {
-    match Disk.draft(folder, name.bytes, :writable, access.mode) {
-      :ok(file) => return (folder, file, existing)
-      :failed(why) => why
-    }
+  file = open_draft(folder, name.bytes, access, is_in_turn) catch reason {
+    fail io.error(if reason is :busy { path } else { target }, reason)
   }
 
-  fail io.error(if reason is :busy { path } else { target }, reason)
+  (folder, file, existing)
+}
+
+// Each of the disk's operations has an answer of its own type, so the two can't share a match.
+fn open_draft(folder: OpenFile, name: [u8], access: Access, is_in_turn: Bool) -> OpenFile {
+  if is_in_turn {
+    match Disk.draft_in_turn(folder, name, :writable, access.mode) {
+      :ok(file) => file
+      :failed(reason) => fail reason
+    }
+  } else {
+    match Disk.draft(folder, name, :writable, access.mode) {
+      :ok(file) => file
+      :failed(reason) => fail reason
+    }
+  }
 }
 
 // Whether a path names a folder or a device, even if there's nothing there.
@@ -132,7 +138,7 @@ pub fn Draft.write_at(self, at: Size, bytes: [u8]) {
   if not Written.try_add(@number, at, at + bytes.size) { fail @error(:exists) }
   is_reserved = is_zeros(bytes) and Disk.reserve(@file, at, bytes.size) is :done
   if not is_reserved and Disk.write_at(@file, at, bytes) is :failed(reason) { fail @error(reason) }
-  if at / @sync_step != (at + bytes.size) / @sync_step { grown.wake_all() }
+  @note_growth(at, bytes.size)
 
   // A write never waits, so this is where the next sync gets to start, and Ctrl-C is noticed.
   if not tasks.yield_now() { fail @error(:canceled) }
@@ -148,53 +154,15 @@ pub fn Draft.cut_to(self, size: Size) {
   Written.cut_to(@number, size)
 }
 
-// Calls `fill`, syncing as the file grows, and then makes all of the file durable.
-fn Draft.fill_and_sync<E>(self, fill: fn() fails E | io.Error) {
-  (_, is_sync_under_way) = tasks.all(
-    () => {
-      fill()
-      tasks.cancel_siblings()
-    },
-    () => @sync_as_it_grows(),
-  )
-
-  // The next call only reports on a sync that's under way, which may have missed the last writes.
-  if is_sync_under_way { @sync(@file) }
-  @sync(@file)
-}
-
-// Runs until it's canceled, and returns whether that left a sync running.
-fn Draft.sync_as_it_grows(self) -> Bool {
-  var synced = 0
-  while grown.wait_until(forever, () => @size() / @sync_step > synced / @sync_step) {
-    synced = @size()
-    @sync(@file) catch io.Error { reason: :canceled, .. } { return true }
-  }
-
-  false
-}
-
-fn Draft.size(self) -> Int {
-  @file.size() catch reason { fail @error(reason) }
-}
-
-// Syncs the draft or its folder. Unlike `OpenFile.sync`, it lets the writing go on meanwhile.
-fn Draft.sync(self, handle: OpenFile) {
-  match Disk.sync_yielding(handle, true) {
-    :done => {}
-    :failed(reason) => fail @error(reason)
-    :canceled => fail @error(:canceled)
-    :timed_out | :malformed => fail @error(:other)
-  }
-}
-
 fn Draft.publish(self) {
-  match Disk.publish(@file, false, false) {
-    :done => {}
-    :failed(reason) => fail @error(reason)
-    :canceled => fail @error(:canceled)
-    :timed_out | :malformed => fail @error(:other)
-  }
+  answer = Disk.publish(@file, false, false)
+  if answer is :failed(reason) { fail @error(reason) }
+  if answer is not :done { fail @cut_short(is_canceled: answer is :canceled) }
+}
+
+// The error for a wait that ended before the disk had answered.
+fn Draft.cut_short(self, is_canceled: Bool) -> io.Error {
+  @error(if is_canceled { :canceled } else { :other })
 }
 
 fn Draft.error(self, reason: system.FsError) -> io.Error { io.Error { path: @name, reason } }
