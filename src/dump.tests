@@ -5,11 +5,10 @@ with Fs, Disk, FileInfo, FileControl = FakeDisk.new()
 
 fn saved_listing(file: [u8], block_size: drafts.Step, chosen: List<Choice> = []) -> Text {
   io.save("in", file)
-  expect drafts.try_save(
-    "out",
-    :usual,
-    draft => _ = save_listing(io.reader("in"), Selection(chosen), draft, block_size),
-  )
+  drafts.save_to("out", draft => {
+    _ = save_listing(io.reader("in"), Selection(chosen), draft, block_size)
+  })
+
   io.read_text("out")
 }
 
@@ -50,7 +49,7 @@ test "a save knows what matched, whether or not it took a second core" {
     choices.pattern_of([255]),
     choices.pattern_of([0]),
   ]
-  expect drafts.try_save("out", :usual, draft => {
+  drafts.save_to("out", draft => {
     has_matched = save_listing(io.reader("in"), Selection(chosen), draft, each(4096, 1 << 20))
     expect has_matched == [false, true, false, true]
   })

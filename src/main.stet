@@ -1,13 +1,11 @@
 // The command line, the files that it names, and the exit codes.
 import cli
-import file_details
 import io
 import sockets
 import system { Stat }
-import tasks
 import ./choices { Choice }
 import ./saving/drafts
-import ./saving/modes
+import ./saving/saves
 import ./dump
 import ./rebuild { Progress }
 import ./selections { Selection }
@@ -95,22 +93,15 @@ fn run_dump(file: Path?, parts: [Part], out: Path?) {
   }
 }
 
-// Returns whether each choice selected any byte.
+// Returns whether each choice selected any byte. A draft is written on two cores, and any other
+// output, which may be a pipe, is written in order.
 fn write_dump(file: Path?, selection: Selection, out: Path?) -> List<Bool> {
   input = open_input(file, out)
-  if out is some(path) {
+  source: read io.File? = if file is none { none } else { input }
+  if out is some(path) and saves.for_dump(path, source) is :draft(plan) {
     var has_matched = List<Bool>()
-    access = if file is not none and input is some(named) {
-      modes.access_like(file_details.metadata_of(named))
-    } else {
-      modes.Access.usual
-    }
-
-    is_saved = drafts.try_save(path, access, draft => {
-      has_matched = dump.save_listing(reader_of(input), selection, draft)
-    })
-
-    if is_saved { return has_matched }
+    drafts.save(plan, draft => has_matched = dump.save_listing(reader_of(input), selection, draft))
+    return has_matched
   }
 
   var lister = dump.Lister(reader_of(input), selection)
@@ -118,45 +109,29 @@ fn write_dump(file: Path?, selection: Selection, out: Path?) -> List<Bool> {
   lister.selection.has_matched
 }
 
-// Either save writes a temporary file, which replaces `out` only if the whole listing is accepted.
-// That's also why `out` can't be a pipe, and why it can be the original.
+// `out` is only replaced if the whole listing is accepted, so it may be the original.
 fn run_rebuild(listing: Path?, original: Path, out: Path) {
   // The output only gets its name once the whole listing has been accepted.
   claim before drafts.Draft.publish(_) { rebuild.write_file returned _ }
   claim never uses files except [
     files.read,
-    drafts.try_save,
+    drafts.save,
     drafts.Draft.write_at,
     drafts.Draft.cut_to,
     io.save_with,
   ]
 
   input = open_input(listing, out)
-  based_on = if io.is_same_file(original, out) { io.stat(out) } else { none }
-  access = modes.access_like(file_details.metadata(original, true))
-  is_saved = drafts.try_save(out, access, based_on, draft => {
-    if input is some(file) {
-      _ = stretches.write_file(file, io.open(original), draft)
-    } else {
-      _ = rebuild.write_file(
-        io.stdin(),
-        io.reader(original),
-        Progress {},
-        (at, block) => draft.write_at(at, block),
-      )
-    }
-  })
+  save = saves.for_rebuild(out, original)
 
-  if is_saved { return }
-  io.save_with(out, add => {
-    _ = rebuild.write_file(reader_of(input), io.reader(original), Progress {}, (_, block) => {
-      // Writing never waits, so a long fold wouldn't otherwise notice Ctrl-C.
-      if not tasks.yield_now() { fail io.error(out, :canceled) }
-      add(block)
+  // Several cores can only share the work if they can read and write at any offset.
+  if input is some(file) and save is :draft(plan) {
+    drafts.save(plan, draft => _ = stretches.write_file(file, io.open(original), draft))
+  } else {
+    save.all_or_nothing(write => {
+      _ = rebuild.write_file(reader_of(input), io.reader(original), Progress {}, write)
     })
-
-    drafts.expect_unchanged(out, based_on)
-  })
+  }
 }
 
 fn run(command: Command) {

@@ -11,11 +11,9 @@ with Fs, Disk, FileInfo, FileControl = FakeDisk.new(), Log = FakeLog {}
 fn outcome(stretch_size: Step) -> (List<u8>?, List<Text>) {
   io.remove("out")
   earlier = Log.lines.size
-  _ = drafts.try_save("out", :usual, draft => {
+  drafts.save_to("out", draft => {
     _ = write_file(io.open("listing"), io.open("in"), draft, stretch_size)
-  }) catch rebuild.Refused(_) {
-    false
-  }
+  }) catch rebuild.Refused(_) {}
 
   (if io.exists("out") { io.read("out") } else { none }, copy Log.lines[earlier..])
 }
@@ -101,7 +99,7 @@ test "each change at a stretch's start, middle or end has the same outcome as on
 test "the stretches cover all but the end of a good listing, and have its checksum" {
   file = long_file()
   save_inputs(file, [(0, :bom), (5, :indent), (7, :keep)])
-  expect drafts.try_save("out", :usual, draft => {
+  drafts.save_to("out", draft => {
     done = write_most(io.open("listing"), io.open("in"), draft, 10_000)
     expect done.text_size > io.open("listing").size() - 10_000
     expect done.checksums.own == plain_checksum(file[..done.sent.end])
@@ -117,7 +115,7 @@ test "a stretch may start with comments, even with more than one read of them" {
   save_inputs(file, [(5, :comment_after)])
   header = each("# Why.\n", "\u{feff}#10\r\n\n", "# {"x".repeat(4000)}\n".repeat(2))
   io.save("listing", header + io.read_text("listing").replace("|\n", "|\n  # A note on the row.\n"))
-  expect drafts.try_save("out", :usual, draft => {
+  drafts.save_to("out", draft => {
     done = write_most(io.open("listing"), io.open("in"), draft, 10_000)
     expect done.text_size > io.open("listing").size() - 10_000
   })

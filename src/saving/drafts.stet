@@ -3,36 +3,35 @@
 // and this keeps it busy from the start.
 part syncing
 
-import file_details
 import io
 import system { FileId, OpenFile, Stat }
 import tasks
-import unix { Metadata }
+import ./destinations { RegularFile }
 import ./modes { Access }
 import ./written { Written }
 
 // How many bytes apart two things happen, such as the ends of blocks.
 pub type Step = Size where it > 0
 
+const usual_sync_step = 4 << 20
+
+// Where a draft is to go, and who may read it. If the new file is worked out from the old one,
+// `based_on` is how that was before it was read. The save then fails if the old one has changed, or
+// if another save of it is under way.
+pub data Plan { file: RegularFile, access: Access, based_on: Stat? }
+
 // A file that's being saved, which doesn't have its name yet. A sync begins whenever it has grown
 // by `sync_step` bytes, so a small file gets only the last one.
 pub type Draft { file: FileId, name: Text, sync_step: Step, number: Size }
 
-// Follows a link. Returns false, without calling `fill`, if `path` is no place for a regular file,
-// as with a pipe or a device. Those are left to std's saves, which either handle them or say what's
-// wrong. They're never left a file to create, since they can't be told its mode.
-//
-// If the new file is worked out from the old one, `based_on` is how that was before it was read.
-// The save then fails if the old one has changed, or if another save of it is under way.
-pub fn try_save<E>(
-  path: Path,
-  access: Access,
-  based_on: Stat? = none,
-  sync_step: Step = 4 << 20,
-  fill: fn(Draft) fails E | io.Error,
-) -> Bool {
-  (folder, file, replaced) =
-    create(path, access, is_in_turn: based_on is not none) else return false
+// Writes a draft with `fill`, and puts it in the planned file's place unless that fails.
+pub fn save<E>(plan: Plan, sync_step: Step = usual_sync_step, fill: fn(Draft) fails E | io.Error) {
+  RegularFile { path, target, replaced, .. } = plan.file
+  folder = open_folder(target)
+  file = open_draft(folder, plan) catch reason {
+    fail io.error(if reason is :busy { path } else { target }, reason)
+  }
+
   draft = Draft { file: file.id(), name: path.display(), sync_step, number: Written.add_draft() }
   {
     draft.fill_and_sync(() => {
@@ -42,7 +41,7 @@ pub fn try_save<E>(
       }
     })
 
-    expect_unchanged(path, based_on)
+    expect_unchanged(path, plan.based_on)
     draft.publish()
   } catch e {
     _ = Disk.unlink(file)
@@ -50,7 +49,6 @@ pub fn try_save<E>(
   }
 
   draft.sync_folder(folder)
-  true
 }
 
 // Fails if replacing the file would lose what someone else has done to it since it was read.
@@ -58,64 +56,28 @@ pub fn expect_unchanged(path: Path, based_on: Stat?) {
   if based_on is not none and io.stat(path) != based_on { fail io.error(path, :changed) }
 }
 
-// The file that std would save to, if `path` is a link. The program's limits still apply to it.
-fn target_of(path: Path) -> Path {
-  if Disk.save_target(path) is :other(target) { system.any_path(target) } else { path }
-}
-
-// Returns the folder that `path` is in, a new draft there, and any file that it's to replace.
-fn create(path: Path, access: Access, is_in_turn: Bool) -> (OpenFile, OpenFile, Metadata?)? {
-  if is_special(path.display()) { return none }
-  target = target_of(path)
-  name = try target.name()
-  existing = file_details.metadata(target, false)
-
-  // std might follow this on a second try, and create the file.
-  if existing?.kind == :link and io.stat(target) is none {
-    fail io.Error {
-      path: "{path.display()} (it's a link that this program can't follow)",
-      reason: :denied,
-    }
+// Opens the folder that a file is in.
+fn open_folder(file: Path) -> OpenFile {
+  match Disk.open_to_change(:path(file)) {
+    :ok(folder) => folder
+    :failed(reason) => fail io.error(file, reason)
   }
-
-  if is_special(target.display()) or (existing is some(stat) and stat.kind is not :file) {
-    return none
-  }
-
-  folder = match Disk.open_to_change(:path(target)) {
-    :ok(opened) => opened
-    :failed(reason) => fail io.error(target, reason)
-  }
-
-  file = open_draft(folder, name.bytes, access, is_in_turn) catch reason {
-    fail io.error(if reason is :busy { path } else { target }, reason)
-  }
-
-  (folder, file, existing)
 }
 
 // Each of the disk's operations has an answer of its own type, so the two can't share a match.
-fn open_draft(folder: OpenFile, name: [u8], access: Access, is_in_turn: Bool) -> OpenFile {
-  if is_in_turn {
-    match Disk.draft_in_turn(folder, name, :writable, access.mode) {
+fn open_draft(folder: OpenFile, plan: Plan) -> OpenFile {
+  (name, mode) = (plan.file.name.bytes, plan.access.mode)
+  if plan.based_on is not none {
+    match Disk.draft_in_turn(folder, name, :writable, mode) {
       :ok(file) => file
       :failed(reason) => fail reason
     }
   } else {
-    match Disk.draft(folder, name, :writable, access.mode) {
+    match Disk.draft(folder, name, :writable, mode) {
       :ok(file) => file
       :failed(reason) => fail reason
     }
   }
-}
-
-// Whether a path names a folder or a device, even if there's nothing there.
-fn is_special(path: Str) -> Bool {
-  if path.ends_with("/") { return true }
-
-  // One such as /dev/../tmp/out may be an ordinary file's, so what's there has to decide.
-  if path.contains("/../") or path.contains("/./") or path.contains("//") { return false }
-  path.starts_with("/sys/") or (path.starts_with("/dev/") and not path.starts_with("/dev/shm/"))
 }
 
 // Each byte is written once: this fails with `:exists`, and changes nothing, if any of these has

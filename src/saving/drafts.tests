@@ -5,21 +5,28 @@ import system { FakeDisk }
 
 with Fs, Disk, FileInfo, FileControl = FakeDisk.new()
 
+// Saves a file that anyone may read.
+pub fn save_to<E>(
+  path: Path,
+  sync_step: Step = usual_sync_step,
+  fill: fn(Draft) fails E | io.Error,
+) {
+  file = destinations.regular_file_at(path) else panic("the test's output is a regular file")
+  save(Plan { file, access: :usual, based_on: none }, sync_step, fill)
+}
+
 // Saves "newnewnewnew" as "out", with time for a sync after each word.
-fn save_slowly() -> Bool {
-  try_save(
-    "out",
-    :usual,
-    sync_step: 2,
-    draft => for at in 0..12 by 3 {
+fn save_slowly() {
+  save_to("out", sync_step: 2, draft => {
+    for at in 0..12 by 3 {
       draft.write_at(at, "new")
       _ = tasks.sleep(1ms)
-    },
-  )
+    }
+  })
 }
 
 test "a draft is synced as it grows, and lasts once it's saved" {
-  expect save_slowly()
+  expect save_slowly() succeeds
   expect Disk.sync_yielding.calls.size > 2
   Disk.restart(each(0..10))
   expect io.read_text("out") == "newnewnewnew"
@@ -35,27 +42,25 @@ test "a sync that fails along the way fails the save, and the draft is removed" 
 
 test "whatever fails, and in any order, a save that succeeds lasts" {
   io.save("out", "old")
-  is_saved = simulate(() => save_slowly() catch _ { false })
+  is_saved = simulate(() => {
+    save_slowly() catch _ { return false }
+    true
+  })
+
   Disk.restart(Sim.below(9))
   contents = io.read_text("out")
   expect contents == "newnewnewnew" or (contents == "old" and not is_saved)
 }
 
-test "a device and a folder are left to std's saves" {
-  file_details.make_symlink(each("/dev/null", "/dev/new"), "link")
-  path: Path = each("link", "/dev/null", "/dev/new", "missing/", "missing/.")
-  expect not try_save(path, :usual, _ => panic("there's no draft to fill"))
-}
-
 test "a save follows a link, which stays a link" {
   file_details.make_symlink("out", "link")
   if each(true, false) { io.save("out", "old") }
-  expect try_save("link", :usual, draft => draft.write_at(0, "new"))
+  save_to("link", draft => draft.write_at(0, "new"))
   expect io.read_text("out") == "new" and file_details.link_target("link") == "out".bytes
 }
 
 test "a missing folder fails the save" {
-  expect try_save("missing/out", :usual, _ => panic("there's no draft to fill")) fails io.Error {
+  expect save_to("missing/out", _ => panic("there's no draft to fill")) fails io.Error {
     path: "missing/out",
     reason: :missing,
     ..,
@@ -64,13 +69,13 @@ test "a missing folder fails the save" {
 
 test "a disk that can't sync a folder can still save" {
   Disk.can_sync_folders = false
-  expect save_slowly()
+  expect save_slowly() succeeds
 }
 
 test "zeros are saved, whether or not the disk can reserve space" {
   io.save("out", "old contents")
   if each(true, false) { Disk.reserve.answer_next(:failed(:unsupported)) }
-  expect try_save("out", :usual, draft => {
+  save_to("out", draft => {
     draft.write_at(4, [0; 4])
     draft.write_at(0, [0, 0])
     draft.write_at(2, [0, 1])
@@ -82,7 +87,7 @@ test "zeros are saved, whether or not the disk can reserve space" {
 
 test "zeros that don't fit on the disk fail the save" {
   Fs.free_bytes = 10_000
-  expect try_save("out", :usual, draft => draft.write_at(0, [0; 20_000])) fails io.Error {
+  expect save_to("out", draft => draft.write_at(0, [0; 20_000])) fails io.Error {
     reason: :full,
     ..,
   }
@@ -90,7 +95,7 @@ test "zeros that don't fit on the disk fail the save" {
 
 test "no byte of a draft is written twice, unless it was cut off" {
   again = each("\0\0", "xy")
-  expect try_save("out", :usual, draft => {
+  save_to("out", draft => {
     draft.write_at(0, "abcd")
     expect draft.write_at(each(0, 1, 3), again) fails io.Error { reason: :exists, .. }
     draft.cut_to(2)
@@ -103,7 +108,7 @@ test "no byte of a draft is written twice, unless it was cut off" {
 test "of several cores that write the same bytes, just one succeeds" {
   texts = ["aaaa", "\0\0\0\0", "cccc"]
   var outcomes = List<Bool>()
-  expect simulate(only: [], () => try_save("out", :usual, draft => {
+  simulate(only: [], () => save_to("out", draft => {
     outcomes = cores.map(texts, text => {
       draft.write_at(0, text) catch io.Error { reason: :exists, .. } { return false }
       true
@@ -122,7 +127,7 @@ test "set-group-ID is only kept along with the group, and a sticky bit always is
   file_details.chown("shared/out", 7, group)
   file_details.chmod("shared/out", 0o7777)
   (Disk.user, Disk.group) = (1000, 1000)
-  expect try_save("shared/out", :usual, draft => draft.write_at(0, "new"))
+  save_to("shared/out", draft => draft.write_at(0, "new"))
 
   Disk.restart(each(0..10))
   expect file_details.metadata("shared/out", false) is some(saved)
@@ -132,7 +137,7 @@ test "set-group-ID is only kept along with the group, and a sticky bit always is
 test "a save that can't keep set-group-ID fails, and leaves the old file" {
   io.save("out", "old")
   file_details.chmod("out", 0o2755)
-  expect try_save("out", :usual, draft => {
+  expect save_to("out", draft => {
     draft.write_at(0, "new")
     FileControl.chmod_in.answer_next(:failed(:denied))
   }) fails io.Error { path: "out", reason: :denied, .. }
