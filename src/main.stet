@@ -126,7 +126,7 @@ fn run_rebuild(listing: Path?, original: Path, out: Path) {
 
   // Several cores can only share the work if they can read and write at any offset.
   if input is some(file) and save is :draft(plan) {
-    drafts.save(plan, draft => _ = stretches.write_file(file, io.open(original), draft))
+    drafts.save(plan, draft => _ = stretches.rebuild_on_all_cores(file, io.open(original), draft))
   } else {
     save.all_or_nothing(write => {
       _ = rebuild.write_file(reader_of(input), io.reader(original), Progress {}, write)

@@ -14,12 +14,11 @@ import ./model/steps { makes }
 import ./offsets { Coverage }
 import ./originals { Original }
 import ./outputs { Output, Sent }
+import ./reports { Problem }
 import ./rows { Row, row_size }
 
 // What's wrong with the listing has been reported.
 pub type Refused {}
-
-type Problem = no_end | past_the_end(end: Size, name: Text) | wrong_original(name: Text)
 
 // Rows that have been worked out, but not written yet.
 type Fold { row: Row, size: lines.RowSize, count: lines.Count }
@@ -149,10 +148,10 @@ pub fn write_file(
   rebuild.run(write) catch e {
     rebuild.report(match e {
       lines.Mistake(mistake) => copy mistake.message
-      listings.LineTooLong(_) => "the line is too long to be part of a listing"
-      listings.NotBlank(_) => "the listing goes on after its end line"
-      offsets.Misplaced(misplaced) => describe_misplaced(misplaced)
-      Problem(problem) => describe_problem(problem)
+      listings.LineTooLong(_) => reports.line_too_long
+      listings.NotBlank(_) => reports.text_after_the_end
+      offsets.Misplaced(misplaced) => reports.describe_misplaced(misplaced)
+      Problem(problem) => reports.describe_problem(problem)
       io.Error(error) => fail error
     })
 
@@ -307,7 +306,7 @@ fn Rebuild.run(edit self, write: fn(Size, [u8]) fails io.Error) {
       :blank => {}
       :row(listed) => @add_row(listed, write) catch columns.Conflict(conflict) {
         @has_conflicts = true
-        @report(describe_conflict(listed.offset, conflict))
+        @report(reports.describe_conflict(listed.offset, conflict))
       }
       :keep(start, end) => @keep(start, end, write)
       :end(offset, checksum) => return @accept_end(offset, checksum, write)
@@ -587,33 +586,4 @@ fn Rebuild.write_pending(edit self, write: fn(Size, [u8]) fails io.Error) {
   @output.repeat(fold.row[..fold.size], fold.count, write)
 }
 
-fn Rebuild.report(self, message: Str) {
-  Log.line("hexed: {system.unquoted_line("{@listing.name}:{@line_number}: {message}")}")
-}
-
-fn describe_conflict(row_offset: Size, conflict: columns.Conflict) -> Text {
-  "in row {row_offset.hex(8)}, byte " + match conflict {
-    :disagreement(index, digits, character) =>
-      "{(row_offset + index).hex(8)} has the digits {digits.hex(2)}, but the character "
-        + "'{Char(character)}', which is {character.hex(2)}"
-    :unclear_dot(index, digits) => "{(row_offset + index).hex(8)} has a dot that may have been typed: set its digits to 2e for a "
-      + "real dot, or keep its {digits.hex(2)} by typing the next byte's digits too"
-  }
-}
-
-fn describe_misplaced(misplaced: offsets.Misplaced) -> Text {
-  match misplaced {
-    :overlap(offset, expected) =>
-      "offset {offset.hex(8)} overlaps the rows above, so expected {expected.hex(8)}"
-    :gap(offset, expected) => "offset {offset.hex(8)} leaves a gap, so expected {expected.hex(8)}"
-    :too_large => "the count is too large for any file"
-  }
-}
-
-fn describe_problem(problem: Problem) -> Text {
-  match problem {
-    :no_end => "the listing stops without its end line"
-    :past_the_end(end, name) => "keeping until {end.hex(8)} goes past the end of {name}"
-    :wrong_original(name) => "this listing wasn't made from {name}, or that file has changed"
-  }
-}
+fn Rebuild.report(self, message: Str) { reports.print(@listing.name, @line_number, message) }

@@ -25,8 +25,8 @@ spec fn reads(listing: io.File, text: [u8], original: io.File, file: [u8]) -> Bo
   io.holds(listing.name, text) and io.holds(original.name, file)
 }
 
-// Does what `rebuild.write_file` does.
-pub fn write_file(
+// Gives the same file and reports as `rebuild.write_file`.
+pub fn rebuild_on_all_cores(
   listing: io.File,
   original: io.File,
   draft: Draft,
@@ -62,7 +62,7 @@ fn write_most(listing: io.File, original: io.File, draft: Draft, stretch_size: S
 
   // What later stretches wrote doesn't stay in the draft.
   claim if succeeds {
-    try_stretch never called or Draft.cut_to(size: result.sent.end) returned _
+    try_lines_between never called or Draft.cut_to(size: result.sent.end) returned _
   }
 
   nothing = no_progress()
@@ -79,7 +79,7 @@ fn write_most(listing: io.File, original: io.File, draft: Draft, stretch_size: S
       List.filled_by(count, index => index * stretch_size),
       :in_order,
       nothing,
-      at => try_stretch(listing, at, at + stretch_size, original, draft),
+      at => try_lines_between(listing, at, at + stretch_size, original, draft),
       (edit progress, take stretch) => add(edit progress, stretch),
     )
   }
@@ -110,7 +110,7 @@ fn add(edit progress: Progress, next: Stretch?) {
 }
 
 // Rebuilds the lines that start from `from` up to `to` in the listing.
-fn try_stretch(
+fn try_lines_between(
   listing: io.File,
   from: Size,
   to: Size,

@@ -12,7 +12,7 @@ fn outcome(stretch_size: Step) -> (List<u8>?, List<Text>) {
   io.remove("out")
   earlier = Log.lines.size
   drafts.save_to("out", draft => {
-    _ = write_file(io.open("listing"), io.open("in"), draft, stretch_size)
+    _ = rebuild_on_all_cores(io.open("listing"), io.open("in"), draft, stretch_size)
   }) catch rebuild.Refused(_) {}
 
   (if io.exists("out") { io.read("out") } else { none }, copy Log.lines[earlier..])
