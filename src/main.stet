@@ -7,7 +7,7 @@ import ./choices { Choice }
 import ./saving/drafts
 import ./saving/saves
 import ./dump
-import ./rebuild { Progress }
+import ./rebuild { Stretch }
 import ./selections { Selection }
 import ./stretches
 
@@ -129,7 +129,7 @@ fn run_rebuild(listing: Path?, original: Path, out: Path) {
     drafts.save(plan, draft => _ = stretches.rebuild_on_all_cores(file, io.open(original), draft))
   } else {
     save.all_or_nothing(write => {
-      _ = rebuild.write_file(reader_of(input), io.reader(original), Progress {}, write)
+      _ = rebuild.write_file(reader_of(input), io.reader(original), Stretch {}, write)
     })
   }
 }

@@ -26,50 +26,26 @@ type Fold { row: Row, size: lines.RowSize, count: lines.Count }
 // Writing this many bytes takes far longer than parsing a line.
 const max_short_fold_size = 64 << 10
 
-// How many of the listing's bytes and lines have been accepted, what was written for them, and the
-// checksums of the same part of the original.
-pub data Progress {
-  text_size: Size = 0,
-  line_count: Size = 0,
-  sent: Sent = Sent.nothing_at(0),
-  checksums: Checksums = Checksums {},
-} where sent.start == 0
-
-pub spec fn Progress.is_right(self, listing: [u8], original: [u8]) -> Bool {
-  opaque
-
-  is_rebuilt(listing, 0, @text_size, original, @sent, @checksums)
-}
-
 // Some lines that were accepted by themselves: where they are in the listing, what was written for
 // them, and the checksums of the same part of the original.
 pub data Stretch {
-  text_start: Size,
-  text_end: Size,
-  line_count: Size,
-  sent: Sent,
-  checksums: Checksums,
+  text_start: Size = 0,
+  text_end: Size = 0,
+  line_count: Size = 0,
+  sent: Sent = Sent.nothing_at(0),
+  checksums: Checksums = Checksums {},
 }
 
+// All that a rebuild has done so far, which is `Stretch {}` before its first line.
+pub type FirstStretch = Stretch where it.text_start == 0 and it.sent.start == 0
+
+// Whether its lines ask for what was sent, and the same part of the original has its checksums.
 pub spec fn Stretch.is_right(self, listing: [u8], original: [u8]) -> Bool {
   opaque
 
-  is_rebuilt(listing, @text_start, @text_end, original, @sent, @checksums)
-}
-
-// Whether the lines from `at` up to `next` ask for what was sent, and the same part of the original
-// has these checksums.
-pub spec fn is_rebuilt(
-  listing: [u8],
-  at: Int,
-  next: Int,
-  original: [u8],
-  sent: Sent,
-  checksums: Checksums,
-) -> Bool {
-  steps.leads(listing, at, next, original, sent.start, sent.bytes)
-    and sent.end <= original.size
-    and checksums.are_of(original[sent.start..sent.end])
+  steps.leads(listing, @text_start, @text_end, original, @sent.start, @sent.bytes)
+    and @sent.end <= original.size
+    and @checksums.are_of(original[@sent.start..@sent.end])
 }
 
 type Rebuild {
@@ -110,10 +86,10 @@ fn Rebuild.new(
 pub fn write_file(
   take listing: io.Reader,
   take original: io.Reader,
-  done: Progress,
+  done: FirstStretch,
   write: fn(Size, [u8]) fails io.Error,
 ) -> Sent {
-  proved require listing.position() == done.text_size and listing.end == system.no_limit
+  proved require listing.position() == done.text_end and listing.end == system.no_limit
   proved require original.position() == done.sent.end and original.end == system.no_limit
 
   // It writes just the file that the listing asks for, and refuses only if there's none.

@@ -10,7 +10,7 @@ import ./listings
 import ./model/meaning { rebuilt }
 import ./model/steps
 import ./outputs { Sent }
-import ./rebuild { Progress, Stretch }
+import ./rebuild { FirstStretch, Stretch }
 
 // Set at the first stretch that doesn't fit, so that the later ones are skipped. A fold that failed
 // would stop too, but a proof can't follow one.
@@ -44,7 +44,7 @@ pub fn rebuild_on_all_cores(
 
   done = write_most(listing, original, draft, stretch_size)
   rebuild.write_file(
-    listing.reader(at: done.text_size),
+    listing.reader(at: done.text_end),
     original.reader(at: done.sent.end),
     done,
     (at, block) => draft.write_at(at, block),
@@ -53,7 +53,12 @@ pub fn rebuild_on_all_cores(
 
 // Returns how far it got, and leaves just those bytes in the draft. That never includes the last
 // stretch, which has the end line.
-fn write_most(listing: io.File, original: io.File, draft: Draft, stretch_size: Step) -> Progress {
+fn write_most(
+  listing: io.File,
+  original: io.File,
+  draft: Draft,
+  stretch_size: Step,
+) -> FirstStretch {
   claim every text: List<u8> {
     every file: List<u8> {
       if succeeds and reads(listing, text, original, file) { result.is_right(text, file) }
@@ -65,7 +70,7 @@ fn write_most(listing: io.File, original: io.File, draft: Draft, stretch_size: S
     try_lines_between never called or Draft.cut_to(size: result.sent.end) returned _
   }
 
-  nothing = no_progress()
+  nothing = nothing_done()
   (listing_stat, original_stat) = (listing.stat(), original.stat())
   count = listing_stat.size / stretch_size
   if listing_stat.kind is not :file or original_stat.kind is not :file or count < 2 {
@@ -74,39 +79,39 @@ fn write_most(listing: io.File, original: io.File, draft: Draft, stretch_size: S
 
   // A file takes one write at a time, so more cores than this would only wait and use memory.
   cores.at_most(8)
-  progress = with Stop = Flag {} {
+  done = with Stop = Flag {} {
     cores.fold(
       List.filled_by(count, index => index * stretch_size),
       :in_order,
       nothing,
       at => try_lines_between(listing, at, at + stretch_size, original, draft),
-      (edit progress, take stretch) => add(edit progress, stretch),
+      (edit done, take stretch) => add(edit done, stretch),
     )
   }
 
-  draft.cut_to(progress.sent.end)
-  progress
+  draft.cut_to(done.sent.end)
+  done
 }
 
-fn no_progress() -> Progress {
+fn nothing_done() -> FirstStretch {
   claim every text: List<u8> {
     every file: List<u8> { result.is_right(text, file) }
   }
 
-  Progress {}
+  Stretch {}
 }
 
-fn add(edit progress: Progress, next: Stretch?) {
+fn add(edit done: FirstStretch, next: Stretch?) {
   claim every text: List<u8> {
     every file: List<u8> {
-      if (old progress).is_right(text, file)
+      if (old done).is_right(text, file)
           and (if next is some(stretch) { stretch.is_right(text, file) }) {
-        progress.is_right(text, file)
+        done.is_right(text, file)
       }
     }
   }
 
-  if join(progress, next) is some(joined) { progress = joined } else { Stop.set() }
+  if join(done, next) is some(joined) { done = joined } else { Stop.set() }
 }
 
 // Rebuilds the lines that start from `from` up to `to` in the listing.
@@ -176,14 +181,14 @@ fn line_start(listing: io.File, at: Size) -> Size? {
 }
 
 // Returns none unless the stretch goes on just where the earlier ones stop, in both files.
-fn join(earlier: Progress, next: Stretch?) -> Progress? {
+fn join(earlier: FirstStretch, next: Stretch?) -> FirstStretch? {
   // No byte and no line is in two stretches, or left out between them.
   claim (result is not none)
     == (next is some(stretch)
       and stretch.sent.start == earlier.sent.end
-      and stretch.text_start == earlier.text_size)
+      and stretch.text_start == earlier.text_end)
   claim if result is some(joined) and next is some(stretch) {
-    joined.sent.end == stretch.sent.end and joined.text_size == stretch.text_end
+    joined.sent.end == stretch.sent.end and joined.text_end == stretch.text_end
   }
 
   claim every text: List<u8> {
@@ -198,12 +203,12 @@ fn join(earlier: Progress, next: Stretch?) -> Progress? {
   }
 
   stretch = try next
-  if stretch.sent.start != earlier.sent.end or stretch.text_start != earlier.text_size {
+  if stretch.sent.start != earlier.sent.end or stretch.text_start != earlier.text_end {
     return none
   }
 
-  joined = Progress {
-    text_size: stretch.text_end,
+  Stretch {
+    text_end: stretch.text_end,
     line_count: earlier.line_count + stretch.line_count,
     sent: earlier.sent.followed_by(stretch.sent),
     checksums: earlier.checksums.followed_by(
@@ -211,6 +216,4 @@ fn join(earlier: Progress, next: Stretch?) -> Progress? {
       stretch.sent.end - stretch.sent.start,
     ),
   }
-
-  joined
 }

@@ -101,7 +101,7 @@ test "the stretches cover all but the end of a good listing, and have its checks
   save_inputs(file, [(0, :bom), (5, :indent), (7, :keep)])
   drafts.save_to("out", draft => {
     done = write_most(io.open("listing"), io.open("in"), draft, 10_000)
-    expect done.text_size > io.open("listing").size() - 10_000
+    expect done.text_end > io.open("listing").size() - 10_000
     expect done.checksums.own == plain_checksum(file[..done.sent.end])
     expect done.checksums.crc32 == crc.crc32(0, file[..done.sent.end])
   })
@@ -117,7 +117,7 @@ test "a stretch may start with comments, even with more than one read of them" {
   io.save("listing", header + io.read_text("listing").replace("|\n", "|\n  # A note on the row.\n"))
   drafts.save_to("out", draft => {
     done = write_most(io.open("listing"), io.open("in"), draft, 10_000)
-    expect done.text_size > io.open("listing").size() - 10_000
+    expect done.text_end > io.open("listing").size() - 10_000
   })
 
   expect outcome(10_000) == (file, [])
