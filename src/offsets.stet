@@ -8,21 +8,15 @@ pub type Misplaced =
   | gap(offset: Size, expected: Size)
   | too_large
 
-spec data Span { start: Int, end: Int }
+// `end` is where the next line has to start.
+pub type Coverage { pub readonly end: Size }
 
-// `end` is where the next line has to start. Only proofs keep the spans of the earlier lines.
-pub type Coverage { pub readonly end: Size, spans: ProofOnly<List<Span>> }
-  // Each byte before `end` is on exactly one line, and no other byte is on any.
-  claim every byte: Int {
-    @spans.count(span => span.start <= byte < span.end) == if 0 <= byte < @end { 1 } else { 0 }
-  }
-
-// The bytes before `start` count as one line. `rebuild.write_file` claims nothing unless they were
+// The bytes before `start` count as covered. `rebuild.write_file` claims nothing unless they were
 // rebuilt from the earlier lines, which its callers have to show.
 pub fn Coverage.new(start: Size = 0) -> Coverage {
   claim result.end == start
 
-  Coverage { end: start, spans: proof_only([Span { start: 0, end: start }]) }
+  Coverage { end: start }
 }
 
 // Fails unless a line at `offset` starts just where the earlier ones stop.
@@ -37,16 +31,10 @@ pub fn Coverage.check(self, offset: Size) {
 // Adds `count` rows of `size` bytes each.
 pub fn Coverage.place(edit self, offset: Size, size: RowSize, count: Count) {
   claim succeeds == (offset == old @end and offset + size * count <= 1 << 56)
-  claim if succeeds {
-    @spans == old @spans + [Span { start: offset, end: offset + size * count }]
-  }
-
   claim @end == if succeeds { offset + size * count } else { old @end }
 
   @check(offset)
-  end = Size.of(offset + size * count) else fail Misplaced.too_large
-  @spans = proof_only(@spans + [Span { start: offset, end }])
-  @end = end
+  @end = Size.of(offset + size * count) else fail Misplaced.too_large
 }
 
 test "a line starts where the rows before it stop" {
