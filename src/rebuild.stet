@@ -48,6 +48,12 @@ pub spec fn Stretch.is_right(self, listing: [u8], original: [u8]) -> Bool {
     and @checksums.are_of(original[@sent.start..@sent.end])
 }
 
+// Why `add_lines` stopped.
+type Stop =
+  | conflict(row_offset: Size, conflict: columns.Conflict)
+  | end_line(offset: Size, checksum: Listed)
+  | out_of_lines
+
 type Rebuild {
   listing: io.Reader,
   original: Original,
@@ -55,6 +61,9 @@ type Rebuild {
   coverage: Coverage,
   line_number: Size,
   has_conflicts: Bool = false,
+
+  // How many lines missed the fast path. The file comes out the same, so tests watch this.
+  parsed_count: Size = 0,
 
   // A long fold waits here until the next line's offset has confirmed its count. Otherwise a
   // mistyped count could fill the disk before it was refused.
@@ -68,12 +77,15 @@ fn Rebuild.new(
   sent: Sent,
   checksums: Checksums = Checksums {},
   line_number: Size = 0,
+  limit: Size = Size.largest(),
 ) -> Rebuild {
+  proved require sent.end <= limit
+
   Rebuild {
     listing,
     original: Original(original, sent.start, checksums),
     output: Output(sent),
-    coverage: Coverage(sent.end),
+    coverage: Coverage(sent.end, limit),
     line_number,
   }
 }
@@ -167,81 +179,31 @@ pub fn try_stretch(
   text_start = listing.position()
   original_size = original.size()
   if start > original_size { return none }
-  var rebuild = Rebuild(listing, original.reader(at: start), Sent.nothing_at(start))
+  var rebuild =
+    Rebuild(listing, original.reader(at: start), Sent.nothing_at(start), limit: original_size)
 
-  is_accepted = rebuild.run_stretch(original_size, write) catch e {
+  stop = rebuild.add_lines(write) catch e {
     match e {
       io.Error(error) => fail error
-      else => false
+      else => return none
     }
   }
 
-  if not is_accepted { return none }
+  if stop is not :out_of_lines { return none }
+  rebuild.finish(write)
   Stretch {
     text_start,
     text_end: rebuild.listing.position(),
-    line_count: rebuild.line_number,
+    line_count: rebuild.line_number - 1,  // It had gone on to a line that wasn't there.
     sent: rebuild.output.sent,
     checksums: rebuild.original.checksums,
   }
 }
 
-fn Rebuild.run_stretch(
-  edit self,
-  original_size: Size,
-  write: fn(Size, [u8]) fails io.Error,
-) -> Bool {
-  claim if succeeds and result {
-    columns.merge_row never failed _ and Coverage.place never failed _
-  }
-
-  claim every text: List<u8> {
-    every file: List<u8> {
-      if succeeds
-          and result
-          and old @coverage.end <= original_size
-          and original_size == file.size
-          and (old self).reads(text, file) {
-        @original.is_at(file, @output.sent.end)
-          and @output.sent.end <= file.size
-          and (old self).outcome(text, file) == prepend(
-            @output.sent.bytes,
-            rebuilt_from(text, @listing.position(), file, @output.sent.end),
-          )
-      }
-    }
-  }
-
-  loop {
-    invariant @setup() == (old self).setup()
-    invariant every text: List<u8> {
-      every file: List<u8> {
-        if old @coverage.end <= original_size
-            and original_size == file.size
-            and (old self).reads(text, file) {
-          @follows(old self, text, file) and @coverage.end <= file.size
-        }
-      }
-    }
-
-    @merge_usual_lines(write)
-    if @listing.fill(1) == 0 { break }
-    line = @next_line() else return false
-    match line {
-      :blank => {}
-      :row(listed) if listed.size * listed.count <= original_size - listed.offset =>
-        @add_row(listed, write)
-      :keep(start, end) => @keep(start, end, write)
-      else => return false
-    }
-  }
-
-  @finish(write)
-  true
-}
-
+// Goes on to the end of a whole listing, and reports each conflict on the way.
 fn Rebuild.run(edit self, write: fn(Size, [u8]) fails io.Error) {
-  proved require not @has_conflicts and @original.start == 0 and @listing.end == system.no_limit
+  proved require not @has_conflicts and not @has_limit()
+  proved require @original.start == 0 and @listing.end == system.no_limit
   claim if succeeds and not @has_conflicts { columns.merge_row never failed _ }
 
   // Each row that has a conflict gets a report.
@@ -276,16 +238,63 @@ fn Rebuild.run(edit self, write: fn(Size, [u8]) fails io.Error) {
       }
     }
 
+    match @add_lines(write) {
+      :conflict(row_offset, conflict) => {
+        @has_conflicts = true
+        @report(reports.describe_conflict(row_offset, conflict))
+      }
+      :end_line(offset, checksum) => return @accept_end(offset, checksum, write)
+      :out_of_lines => fail Problem.no_end
+    }
+  }
+}
+
+// Adds rows and keep lines until it comes to something that a stretch and a whole listing treat
+// differently. After a conflict, it can be called again for the lines that follow.
+fn Rebuild.add_lines(edit self, write: fn(Size, [u8]) fails io.Error) -> Stop {
+  claim @has_conflicts == old @has_conflicts
+  claim if succeeds {
+    Coverage.place never failed _ and Coverage.check never failed _
+  }
+
+  claim if succeeds and result is not :conflict(_, _) { columns.merge_row never failed _ }
+  claim if not (succeeds and result is :conflict(_, _)) {
+    Rebuild.add_row never failed columns.Conflict(_)
+  }
+
+  claim every text: List<u8> {
+    every file: List<u8> {
+      if not fails io.Error(_) and (old self).reads(text, file) {
+        outcome = (old self).outcome(text, file)
+        if succeeds and result is :out_of_lines {
+          @follows(old self, text, file) and (@listing.end < text.size or outcome is none)
+        } else if succeeds and result is :end_line(offset, checksum) {
+          @is_in_step(text, file)
+            and outcome == @outcome_after(:end(offset, checksum.reading()), text, file)
+        } else {
+          outcome is none or @has_limit()
+        }
+      }
+    }
+  }
+
+  loop {
+    invariant @setup() == (old self).setup() and @has_conflicts == old @has_conflicts
+    invariant every text: List<u8> {
+      every file: List<u8> {
+        if (old self).reads(text, file) { @follows(old self, text, file) }
+      }
+    }
+
     @merge_usual_lines(write)
-    line = @next_line() else fail Problem.no_end
+    line = @next_line() else return :out_of_lines
     match line {
       :blank => {}
       :row(listed) => @add_row(listed, write) catch columns.Conflict(conflict) {
-        @has_conflicts = true
-        @report(reports.describe_conflict(listed.offset, conflict))
+        return :conflict(listed.offset, conflict)
       }
       :keep(start, end) => @keep(start, end, write)
-      :end(offset, checksum) => return @accept_end(offset, checksum, write)
+      :end(offset, checksum) => return :end_line(offset, checksum)
     }
   }
 }
@@ -338,9 +347,7 @@ fn Rebuild.merge_usual_lines(edit self, write: fn(Size, [u8]) fails io.Error) {
   claim every text: List<u8> {
     every file: List<u8> {
       if not fails io.Error(_) and (old self).reads(text, file) {
-        succeeds
-          and @follows(old self, text, file)
-          and @coverage.end <= max(old @coverage.end, file.size)
+        succeeds and @follows(old self, text, file)
       }
     }
   }
@@ -353,9 +360,7 @@ fn Rebuild.merge_usual_lines(edit self, write: fn(Size, [u8]) fails io.Error) {
     invariant @setup() == (old self).setup() and @pending is none
     invariant every text: List<u8> {
       every file: List<u8> {
-        if (old self).reads(text, file) {
-          @follows(old self, text, file) and @coverage.end <= max(old @coverage.end, file.size)
-        }
+        if (old self).reads(text, file) { @follows(old self, text, file) }
       }
     }
   }
@@ -369,9 +374,7 @@ inline fn Rebuild.merge_buffered_lines(edit self, write: fn(Size, [u8]) fails io
   claim every text: List<u8> {
     every file: List<u8> {
       if not fails io.Error(_) and (old self).reads(text, file) {
-        succeeds
-          and @follows(old self, text, file)
-          and @coverage.end <= max(old @coverage.end, file.size)
+        succeeds and @follows(old self, text, file)
       }
     }
   }
@@ -425,7 +428,7 @@ inline fn Rebuild.merge_buffered_lines(edit self, write: fn(Size, [u8]) fails io
 }
 
 fn Rebuild.next_line(edit self) -> lines.Line? {
-  claim @has_conflicts == old @has_conflicts and @coverage.end == old @coverage.end
+  claim @has_conflicts == old @has_conflicts
   claim if succeeds and result is some(:row(listed)) { listed.entry().is_well_formed() }
   claim if succeeds and result is some(:keep(start, end)) { start < end }
   claim every text: List<u8> {
@@ -437,7 +440,8 @@ fn Rebuild.next_line(edit self) -> lines.Line? {
           @is_in_step(text, file)
             and (old self).outcome(text, file) == @outcome_after(line.reading(), text, file)
         } else {
-          @listing.end < text.size or (old self).outcome(text, file) is none
+          @follows(old self, text, file)
+            and (@listing.end < text.size or (old self).outcome(text, file) is none)
         }
       }
     }
@@ -445,6 +449,7 @@ fn Rebuild.next_line(edit self) -> lines.Line? {
 
   spec at = @listing.position()
   @line_number += 1
+  @parsed_count += 1
   prove every text: List<u8> {
     every file: List<u8> {
       if (old self).reads(text, file) {
@@ -468,7 +473,6 @@ fn Rebuild.add_row(edit self, listed: ListedRow, write: fn(Size, [u8]) fails io.
 
   spec entry = listed.entry()
   proved require entry.is_well_formed()
-  claim if succeeds { @coverage.end == entry.end() }
   claim every text: List<u8> {
     every file: List<u8> {
       if not fails io.Error(_) and (old self).reads(text, file) {
@@ -476,7 +480,7 @@ fn Rebuild.add_row(edit self, listed: ListedRow, write: fn(Size, [u8]) fails io.
         if succeeds {
           @is_in_step(text, file) and @outcome(text, file) == outcome
         } else {
-          outcome is none
+          outcome is none or @has_limit()
         }
       }
     }
@@ -518,7 +522,7 @@ fn Rebuild.keep(edit self, start: Size, end: Size, write: fn(Size, [u8]) fails i
       if not fails io.Error(_) and (old self).reads(text, file) {
         outcome = (old self).outcome_after(:keep(start, end), text, file)
         if succeeds {
-          @is_in_step(text, file) and @outcome(text, file) == outcome and @coverage.end <= file.size
+          @is_in_step(text, file) and @outcome(text, file) == outcome
         } else {
           outcome is none
         }

@@ -9,21 +9,10 @@ fn parsed_line_count(listing: Str, file: [u8]) -> Int {
   io.save("listing", listing)
   io.save("in", file)
   var rebuild = Rebuild(io.reader("listing"), io.reader("in"), Sent.nothing_at(0))
-  var written = List<u8>(), count = 0
-  loop {
-    rebuild.merge_usual_lines((_, block) => written.extend(block))
-    count += 1
-    match rebuild.next_line() else panic("a listing has an end line") {
-      :blank => {}
-      :row(listed) => rebuild.add_row(listed, (_, block) => written.extend(block))
-      :keep(start, end) => rebuild.keep(start, end, (_, block) => written.extend(block))
-      :end(_, _) => break
-    }
-  }
-
-  rebuild.finish((_, block) => written.extend(block))
+  var written = List<u8>()
+  rebuild.run((_, block) => written.extend(block))
   expect written == file
-  count
+  rebuild.parsed_count
 }
 
 // Each count gives a line of its own.

@@ -8,6 +8,7 @@ spec data Setup {
   original: List<u8>,
   original_start: Int,
   output_start: Int,
+  limit: Int,
 }
 
 spec fn Rebuild.setup(self) -> Setup {
@@ -17,8 +18,12 @@ spec fn Rebuild.setup(self) -> Setup {
     original: @original.name(),
     original_start: @original.start,
     output_start: @output.sent.start,
+    limit: @coverage.limit,
   }
 }
+
+// Whether it gives up at some offset that a listing may go past, as a stretch does.
+spec fn Rebuild.has_limit(self) -> Bool { @coverage.limit < reading.max_file_size }
 
 // The bytes of all the rows so far, including those that wait to be written.
 spec fn Rebuild.bytes(self) -> List<u8> {
@@ -39,6 +44,7 @@ spec fn Rebuild.is_in_step(self, text: [u8], file: [u8]) -> Bool {
   listings.is_line_boundary(text, @listing.end)
     and @original.is_at(file, @coverage.end)
     and @output.sent.start + @bytes().size == @coverage.end
+    and file.size <= @coverage.limit
 }
 
 // The condition of a method's claims: it starts in step, and the two files hold these bytes.
