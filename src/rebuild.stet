@@ -48,6 +48,14 @@ pub spec fn Stretch.is_right(self, listing: [u8], original: [u8]) -> Bool {
     and @checksums.are_of(original[@sent.start..@sent.end])
 }
 
+// These are about the checks that a call has made, so they need no condition on what the files
+// hold. A method only claims them if it has a loop, which its caller's proof can't see through.
+spec fn had_no_conflict() -> Bool { columns.merge_row never failed _ }
+
+spec fn had_no_misplaced_line() -> Bool {
+  Coverage.place never failed _ and Coverage.check never failed _
+}
+
 // Why `add_lines` stopped.
 type Stop =
   | conflict(row_offset: Size, conflict: columns.Conflict)
@@ -116,11 +124,9 @@ pub fn write_file(
     }
   }
 
-  // A listing is never accepted once a row has had a conflict, or a line has been out of place.
-  claim if succeeds { columns.merge_row never failed _ }
-  claim if succeeds {
-    Coverage.place never failed _ and Coverage.check never failed _
-  }
+  // That says nothing if a file changes while it's read. Even then, a listing is never accepted
+  // once a row has had a conflict, or a line has been out of place.
+  claim if succeeds { had_no_conflict() and had_no_misplaced_line() }
 
   var rebuild = Rebuild(listing, original, done.sent, done.checksums, done.line_count)
 
@@ -160,9 +166,8 @@ pub fn try_stretch(
   original: io.File,
   write: fn(Size, [u8]) fails io.Error,
 ) -> Stretch? {
-  claim if succeeds and result is not none {
-    columns.merge_row never failed _ and Coverage.place never failed _
-  }
+  // This holds even if a file changes while it's read, when the next claim says nothing.
+  claim if succeeds and result is not none { had_no_conflict() and had_no_misplaced_line() }
 
   claim every text: List<u8> {
     every file: List<u8> {
@@ -204,13 +209,12 @@ pub fn try_stretch(
 fn Rebuild.run(edit self, write: fn(Size, [u8]) fails io.Error) {
   proved require not @has_conflicts and not @has_limit()
   proved require @original.start == 0 and @listing.end == system.no_limit
-  claim if succeeds and not @has_conflicts { columns.merge_row never failed _ }
+  claim if succeeds and not @has_conflicts { had_no_conflict() }
 
-  // Each row that has a conflict gets a report.
+  claim if succeeds { had_no_misplaced_line() }
+
+  // Each row that has a conflict gets a report. The model only says that the listing is refused.
   claim after Rebuild.add_row failed columns.Conflict(_) { Rebuild.report called }
-  claim if succeeds {
-    Coverage.place never failed _ and Coverage.check never failed _
-  }
 
   claim every text: List<u8> {
     every file: List<u8> {
@@ -253,11 +257,10 @@ fn Rebuild.run(edit self, write: fn(Size, [u8]) fails io.Error) {
 // differently. After a conflict, it can be called again for the lines that follow.
 fn Rebuild.add_lines(edit self, write: fn(Size, [u8]) fails io.Error) -> Stop {
   claim @has_conflicts == old @has_conflicts
-  claim if succeeds {
-    Coverage.place never failed _ and Coverage.check never failed _
-  }
+  claim if succeeds { had_no_misplaced_line() }
+  claim if succeeds and result is not :conflict(_, _) { had_no_conflict() }
 
-  claim if succeeds and result is not :conflict(_, _) { columns.merge_row never failed _ }
+  // No conflict is passed over, so that each can be reported.
   claim if not (succeeds and result is :conflict(_, _)) {
     Rebuild.add_row never failed columns.Conflict(_)
   }
@@ -307,7 +310,6 @@ fn Rebuild.accept_end(
   write: fn(Size, [u8]) fails io.Error,
 ) {
   proved require @original.start == 0 and @listing.end == system.no_limit
-  claim if succeeds { Coverage.check never failed _ }
   claim @has_conflicts == old @has_conflicts
   claim every text: List<u8> {
     every file: List<u8> {
@@ -338,10 +340,7 @@ fn Rebuild.finish(edit self, write: fn(Size, [u8]) fails io.Error) {
 
 // Takes the fast path for as long as it accepts the lines.
 fn Rebuild.merge_usual_lines(edit self, write: fn(Size, [u8]) fails io.Error) {
-  claim if succeeds {
-    Coverage.place never failed _ and Coverage.check never failed _
-  }
-
+  claim if succeeds { had_no_misplaced_line() }
   claim @has_conflicts == old @has_conflicts
 
   claim every text: List<u8> {
@@ -369,7 +368,7 @@ fn Rebuild.merge_usual_lines(edit self, write: fn(Size, [u8]) fails io.Error) {
 // Returns false if the fast path doesn't take the next line.
 inline fn Rebuild.merge_buffered_lines(edit self, write: fn(Size, [u8]) fails io.Error) -> Bool {
   proved require @pending is none
-  claim if succeeds { @pending is none and Coverage.place never failed _ }
+  claim if succeeds { @pending is none }
   claim @has_conflicts == old @has_conflicts
   claim every text: List<u8> {
     every file: List<u8> {
@@ -464,11 +463,6 @@ fn Rebuild.next_line(edit self) -> lines.Line? {
 // A folded row is compared with the original once, at its own offset, and then repeated. After
 // a conflict, the rebuild can go on with the next line.
 fn Rebuild.add_row(edit self, listed: ListedRow, write: fn(Size, [u8]) fails io.Error) {
-  claim if succeeds { columns.merge_row never failed _ }
-  claim if succeeds or fails columns.Conflict(_) {
-    Coverage.place never failed _ and Coverage.check never failed _
-  }
-
   claim @has_conflicts == old @has_conflicts
 
   spec entry = listed.entry()
@@ -512,10 +506,7 @@ fn Rebuild.add_row(edit self, listed: ListedRow, write: fn(Size, [u8]) fails io.
 // Copies the original's bytes from `start` up to `end`.
 fn Rebuild.keep(edit self, start: Size, end: Size, write: fn(Size, [u8]) fails io.Error) {
   proved require start < end
-  claim if succeeds {
-    Coverage.place never failed _ and Coverage.check never failed _
-  }
-
+  claim if succeeds { had_no_misplaced_line() }
   claim @has_conflicts == old @has_conflicts
   claim every text: List<u8> {
     every file: List<u8> {
