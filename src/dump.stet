@@ -1,11 +1,8 @@
 // Turns a file into a listing, a batch of rows at a time.
-import cores
 import io
 import system
-import tasks
 import ./checksums
 import ./choices { Choice }
-import ./saving/drafts { Draft }
 import ./model/checking { checksum_of }
 import ./model/choosing { is_listed }
 import ./model/dumping {
@@ -17,13 +14,13 @@ import ./selections { Selection }
 
 // The kernel takes a write fastest if it's large, and starts at a multiple of its size. A block
 // should also stay in the processor's cache until it has been written.
-const usual_block_size = 256 << 10
+pub const usual_block_size = 256 << 10
 
 // A row's text, a count of up to 19 digits, and the line's ending.
 const max_line_size = rows.max_text_size + " * ".size + 19 + 1
 
 // The last run, a short row and the end line.
-const max_ending_size = 3 * max_line_size
+pub const max_ending_size = 3 * max_line_size
 
 // Rows that follow one another and become one line, because they're identical, or because none of
 // them is listed. `count` is 0 before its first row.
@@ -45,11 +42,11 @@ spec fn Run.lines_left(self, file: [u8], choices: [Choice]) -> List<u8> {
 // The reader stays the selection's margin behind the run's end, and `checksum` covers the bytes
 // before the reader.
 pub type Lister {
-  input: io.Reader,
+  pub readonly input: io.Reader,
   pub readonly selection: Selection,
   run: Run = Run { offset: 0, is_listed: false, row: [0; row_size], count: 0 },
   checksum: u32 = 0,
-  has_ended: Bool = false,
+  pub readonly has_ended: Bool = false,
 }
 
 pub fn Lister.new(take input: io.Reader, take selection: Selection) -> Lister {
@@ -102,91 +99,8 @@ pub fn Lister.write_listing(edit self, add: fn([u8]) fails io.Error) -> Sent {
   sent
 }
 
-// A part of the listing, and where it goes.
-type Block { at: Size, text: List<u8> }
-
-// Cuts a listing into blocks of one size. `rest` is what ran over the end of the last one.
-type Blocks { lister: Lister, size: drafts.Step, rest: Block = Block { at: 0, text: [] } }
-
-// One core draws the next block while another writes the last. A file takes one write at a time,
-// and that's the slower half, so more cores wouldn't help.
-//
-// Returns whether each choice selected any byte.
-pub fn save_listing(
-  take input: io.Reader,
-  take selection: Selection,
-  draft: Draft,
-  block_size: drafts.Step = usual_block_size,
-) -> List<Bool> {
-  proved require input.position() == 0 and input.end == system.no_limit
-
-  var blocks = Blocks { lister: Lister(input, selection), size: block_size }
-
-  // A short listing isn't worth a thread.
-  for _ in 0..4 {
-    block = blocks.next() else return blocks.lister.selection.has_matched
-    draft.write_at(block.at, block.text)
-  }
-
-  cores.at_most(2)
-  (_, finished) = cores.fold_stream(
-    blocks,
-    Blocks.next,
-    :any_order,
-    (),
-    block => draft.write_at(block.at, block.text),
-    (edit _total, take _result) => {},
-  )
-
-  finished.lister.selection.has_matched
-}
-
-spec fn Blocks.text_left(self, file: [u8]) -> List<u8> { @rest.text + @lister.text_left(file) }
-
-fn Blocks.next(edit self) -> Block? {
-  // Each block is the next part of the listing, at its place, and they go on until its end.
-  claim @lister.input.name == old @lister.input.name
-  claim if succeeds and result is some(block) {
-    block.at == old @rest.at and @rest.at == block.at + block.text.size
-  }
-
-  claim every file: List<u8> {
-    if succeeds and (old @lister).reads(file) {
-      if result is some(block) {
-        @lister.is_in_step(file) and (old self).text_left(file) == block.text + @text_left(file)
-      } else {
-        (old self).text_left(file) == []
-      }
-    }
-  }
-
-  if @lister.has_ended and @rest.text.is_empty() { return none }
-  var text = List.filled(@size + max_ending_size, u8(0)), size = @rest.text.size
-  text[..size].copy_from(@rest.text)
-  while size < @size and not @lister.has_ended {
-    invariant every file: List<u8> {
-      if (old @lister).reads(file) {
-        @lister.is_in_step(file)
-          and (old self).text_left(file) == text[..size] + @lister.text_left(file)
-      }
-    }
-
-    // A long run is read without anything being written, and Ctrl-C still has to stop it.
-    if not tasks.yield_now() {
-      fail io.Error { path: @lister.input.name, reason: :canceled }
-    }
-
-    size += @lister.write_batch(edit text[size..])
-  }
-
-  (at, end) = (@rest.at, min(size, @size))
-  @rest = Block { at: at + end, text: copy text[end..size] }
-  text.truncate(end)
-  Block { at, text }
-}
-
 // Writes the lines for the next piece of the input, or as many as fit, and returns their size.
-fn Lister.write_batch(edit self, edit out: [u8]) -> Size {
+pub fn Lister.write_batch(edit self, edit out: [u8]) -> Size {
   require out.size >= max_ending_size
   proved require not @has_ended
   claim @input.name == old @input.name and if succeeds { result <= out.size }

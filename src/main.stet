@@ -3,6 +3,7 @@ import cli
 import io
 import sockets
 import system { Stat }
+import ./blocks
 import ./choices { Choice }
 import ./saving/drafts
 import ./saving/saves
@@ -100,7 +101,10 @@ fn write_dump(file: Path?, selection: Selection, out: Path?) -> List<Bool> {
   source: read io.File? = if file is none { none } else { input }
   if out is some(path) and saves.for_dump(path, source) is :draft(plan) {
     var has_matched = List<Bool>()
-    drafts.save(plan, draft => has_matched = dump.save_listing(reader_of(input), selection, draft))
+    drafts.save(
+      plan,
+      draft => has_matched = blocks.save_listing(reader_of(input), selection, draft),
+    )
     return has_matched
   }
 

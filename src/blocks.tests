@@ -1,4 +1,5 @@
 import system { FakeDisk }
+import ./choices { Choice }
 import ./plain { Pieces, file_of, long_file, plain_listing, plain_matches, plain_partial_listing }
 
 with Fs, Disk, FileInfo, FileControl = FakeDisk.new()
