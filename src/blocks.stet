@@ -3,7 +3,8 @@ import cores
 import io
 import system
 import tasks
-import ./dump { Lister, max_ending_size, usual_block_size }
+import ./drawing { ending_room }
+import ./dump { Lister, usual_block_size }
 import ./saving/drafts { Draft }
 import ./selections { Selection }
 
@@ -66,7 +67,7 @@ fn Blocks.next(edit self) -> Block? {
   }
 
   if @lister.has_ended and @rest.text.is_empty() { return none }
-  var text = List.filled(@size + max_ending_size, u8(0)), size = @rest.text.size
+  var text = List.filled(@size + ending_room, u8(0)), size = @rest.text.size
   text[..size].copy_from(@rest.text)
   while size < @size and not @lister.has_ended {
     invariant every file: List<u8> {
@@ -81,7 +82,7 @@ fn Blocks.next(edit self) -> Block? {
       fail io.Error { path: @lister.input.name, reason: :canceled }
     }
 
-    size += @lister.write_batch(edit text[size..])
+    size += @lister.list_batch(edit text[size..])
   }
 
   (at, end) = (@rest.at, min(size, @size))

@@ -17,8 +17,11 @@ const layout = "  HL HL HL HL HL HL HL HL  HL HL HL HL HL HL HL HL  |"
 pub const characters_start = layout.size
 pub const columns_size = layout.size + row_size
 
-// The most that `write` touches: an offset of 16 digits, the columns and a bar.
-pub const max_text_size = 16 + columns_size + 1
+// An offset is stored as a whole vector, however few digits it has.
+pub const number_room = 16
+
+// The most that `write` touches: an offset, the columns and a bar.
+pub const max_text_size = number_room + columns_size + 1
 
 const hex_digits: [u8; 16] = [
   '0', '1', '2', '3', '4', '5', '6', '7', '8', '9', 'a', 'b', 'c', 'd', 'e', 'f',
@@ -199,9 +202,9 @@ pub inline fn store(lanes: Row, edit out: [u8], at: Size) {
   for k in 0..row_size { out[at + k] = lanes[k] }
 }
 
-// Writes a number as an offset is written, and returns its size. It may change 16 bytes of `out`.
+// Writes a number as an offset is written, and returns its size.
 pub fn write_number(number: Size, edit out: [u8]) -> Width {
-  require out.size >= 16
+  require out.size >= number_room
   claim out[..result] == hex_text(number, model.width_of(number))
 
   width = offset_width(number)
