@@ -1,6 +1,6 @@
-// The checksums that tell a rebuild that it has the right original.
+// The checksums that, with its size, tell a rebuild that it has the right original.
 import crc { Crc }
-import ./model/checking { Checksum, checksum_of, crc32_polynomial, crc_of, own_polynomial }
+import ./model/checking { checksum_of, crc32_polynomial, crc_of, own_polynomial }
 
 const own_crc = Crc.of(own_polynomial)
 
@@ -17,13 +17,17 @@ pub fn update(earlier: u32, bytes: [u8]) -> u32 {
 
 // What an end line says of the original. A dump gives its size, since a CRC can miss any number of
 // zeros. The other two are from earlier versions.
-pub type Listed = sized(size: Size, own: u32) | own(u32) | crc32(u32)
+pub type Fingerprint = sized(size: Size, own: u32) | own(u32) | crc32(u32)
 
-pub spec fn Listed.reading(self) -> Checksum {
+pub spec fn Fingerprint.reading(self) -> checking.Fingerprint {
   match self {
-    :sized(size, value) => Checksum { polynomial: own_polynomial, value, size: Int(size) }
-    :own(value) => Checksum { polynomial: own_polynomial, value, size: none }
-    :crc32(value) => Checksum { polynomial: crc32_polynomial, value, size: none }
+    :sized(size, checksum) => checking.Fingerprint {
+      polynomial: own_polynomial,
+      checksum,
+      size: Int(size),
+    }
+    :own(checksum) => checking.Fingerprint { polynomial: own_polynomial, checksum, size: none }
+    :crc32(checksum) => checking.Fingerprint { polynomial: crc32_polynomial, checksum, size: none }
   }
 }
 
@@ -39,15 +43,15 @@ pub spec fn Checksums.are_of(self, bytes: [u8]) -> Bool {
 }
 
 // Whether an end line fits a file that has these checksums and this size.
-pub fn Listed.fits(self, checksums: Checksums, file_size: Size) -> Bool {
+pub fn Fingerprint.fits(self, checksums: Checksums, file_size: Size) -> Bool {
   claim every file: List<u8> {
     if checksums.are_of(file) and file_size == file.size { result == @reading().fits(file) }
   }
 
   match self {
-    :sized(size, value) => size == file_size and value == checksums.own
-    :own(value) => value == checksums.own
-    :crc32(value) => value == checksums.crc32
+    :sized(size, checksum) => size == file_size and checksum == checksums.own
+    :own(checksum) => checksum == checksums.own
+    :crc32(checksum) => checksum == checksums.crc32
   }
 }
 

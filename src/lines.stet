@@ -16,7 +16,7 @@ pub type Line =
   | blank
   | row(ListedRow)
   | keep(start: Size, end: Size)
-  | end(offset: Size, checksum: checksums.Listed)
+  | end(offset: Size, fingerprint: checksums.Fingerprint)
 
 pub spec fn ListedRow.entry(self) -> Entry {
   Entry {
@@ -32,7 +32,7 @@ pub spec fn Line.reading(self) -> Reading {
     :blank => :blank
     :row(listed) => :row(listed.entry())
     :keep(start, end) => :keep(start, end)
-    :end(offset, checksum) => :end(offset, checksum.reading())
+    :end(offset, fingerprint) => :end(offset, fingerprint.reading())
   }
 }
 
@@ -61,7 +61,7 @@ pub fn parse(line: [u8]) -> Line {
   number = first_word.parse_digits(16) else fail Mistake.bad_offset
   offset = Size.of(number) else fail Mistake.bad_offset
   rest = after else fail Mistake.no_bars
-  if rest.trim().starts_with("end") { return :end(offset, parse_checksum(rest.trim())) }
+  if rest.trim().starts_with("end") { return :end(offset, parse_fingerprint(rest.trim())) }
   if rest.trim().starts_with("keep") { return :keep(offset, parse_keep(offset, rest)) }
   :row(parse_row(offset, rest))
 }
@@ -95,8 +95,8 @@ fn parse_keep(start: Size, text: [u8]) -> Size {
   end
 }
 
-fn parse_checksum(text: [u8]) -> checksums.Listed {
-  claim reading.checksum_in(text) == if succeeds { some(result.reading()) } else { none }
+fn parse_fingerprint(text: [u8]) -> checksums.Fingerprint {
+  claim reading.fingerprint_in(text) == if succeeds { some(result.reading()) } else { none }
 
   if text.strip_prefix("end, original size ") is some(rest) {
     (size_digits, some(after)) = rest.cut(',') else fail Mistake.bad_end

@@ -3,7 +3,7 @@ part proofs/rebuild
 
 import io
 import system
-import ./checksums { Checksums, Listed }
+import ./checksums { Checksums, Fingerprint }
 import ./columns
 import ./lines { ListedRow }
 import ./listings
@@ -59,7 +59,7 @@ spec fn had_no_misplaced_line() -> Bool {
 // Why `add_lines` stopped.
 type Stop =
   | conflict(row_offset: Size, conflict: columns.Conflict)
-  | end_line(offset: Size, checksum: Listed)
+  | end_line(offset: Size, fingerprint: Fingerprint)
   | out_of_lines
 
 type Rebuild {
@@ -247,7 +247,7 @@ fn Rebuild.run(edit self, write: fn(Size, [u8]) fails io.Error) {
         @has_conflicts = true
         @report(reports.describe_conflict(row_offset, conflict))
       }
-      :end_line(offset, checksum) => return @accept_end(offset, checksum, write)
+      :end_line(offset, fingerprint) => return @accept_end(offset, fingerprint, write)
       :out_of_lines => fail Problem.no_end
     }
   }
@@ -271,9 +271,9 @@ fn Rebuild.add_lines(edit self, write: fn(Size, [u8]) fails io.Error) -> Stop {
         outcome = (old self).outcome(text, file)
         if succeeds and result is :out_of_lines {
           @follows(old self, text, file) and (@listing.end < text.size or outcome is none)
-        } else if succeeds and result is :end_line(offset, checksum) {
+        } else if succeeds and result is :end_line(offset, fingerprint) {
           @is_in_step(text, file)
-            and outcome == @outcome_after(:end(offset, checksum.reading()), text, file)
+            and outcome == @outcome_after(:end(offset, fingerprint.reading()), text, file)
         } else {
           outcome is none or @has_limit()
         }
@@ -297,7 +297,7 @@ fn Rebuild.add_lines(edit self, write: fn(Size, [u8]) fails io.Error) -> Stop {
         return :conflict(listed.offset, conflict)
       }
       :keep(start, end) => @keep(start, end, write)
-      :end(offset, checksum) => return :end_line(offset, checksum)
+      :end(offset, fingerprint) => return :end_line(offset, fingerprint)
     }
   }
 }
@@ -306,7 +306,7 @@ fn Rebuild.add_lines(edit self, write: fn(Size, [u8]) fails io.Error) -> Stop {
 fn Rebuild.accept_end(
   edit self,
   offset: Size,
-  checksum: Listed,
+  fingerprint: Fingerprint,
   write: fn(Size, [u8]) fails io.Error,
 ) {
   proved require @original.start == 0 and @listing.end == system.no_limit
@@ -314,7 +314,7 @@ fn Rebuild.accept_end(
   claim every text: List<u8> {
     every file: List<u8> {
       if not fails io.Error(_) and (old self).reads(text, file) {
-        outcome = (old self).outcome_after(:end(offset, checksum.reading()), text, file)
+        outcome = (old self).outcome_after(:end(offset, fingerprint.reading()), text, file)
         if succeeds { outcome == @output.sent.bytes } else { outcome is none }
       }
     }
@@ -322,7 +322,7 @@ fn Rebuild.accept_end(
 
   @coverage.check(offset)
   original_size = @original.finish()
-  if not checksum.fits(@original.checksums, original_size) {
+  if not fingerprint.fits(@original.checksums, original_size) {
     fail Problem.wrong_original(@original.name())
   }
 

@@ -1,4 +1,4 @@
-// The checksum by which a listing knows its original.
+// The fingerprint by which a listing knows its original: a checksum, and the file's size.
 import crc { Crc }
 
 // A CRC can't see a change to data that's followed by its own CRC, if both have the same
@@ -18,10 +18,10 @@ pub spec fn crc_of(polynomial: u32, earlier: u32, data: [u8]) -> u32 {
 pub spec fn checksum_of(file: [u8]) -> u32 { crc_of(own_polynomial, 0, file) }
 
 // What an end line says of the original. Those of earlier versions don't give its size.
-pub spec data Checksum { polynomial: u32, value: Int, size: Int? }
+pub spec data Fingerprint { polynomial: u32, checksum: Int, size: Int? }
 
-pub spec fn Checksum.fits(self, original: [u8]) -> Bool {
-  @value == crc_of(@polynomial, 0, original) and (@size is none or @size == original.size)
+pub spec fn Fingerprint.fits(self, original: [u8]) -> Bool {
+  @checksum == crc_of(@polynomial, 0, original) and (@size is none or @size == original.size)
 }
 
 pub proof fn crcs_add_up(polynomial: u32, first: [u8], second: [u8]) {

@@ -221,7 +221,7 @@ proof fn only_a_row_has_bars(text: [u8], bar: Int) {
 
 proof fn end_line_has_no_bar(rest: [u8], at: Int) {
   require rest.get(at) == '|'
-  claim reading.checksum_in(rest.trim()) is none
+  claim reading.fingerprint_in(rest.trim()) is none
 }
 
 proof fn keep_line_has_no_bar(rest: [u8], at: Int, start: Int) {

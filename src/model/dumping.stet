@@ -1,6 +1,6 @@
 // The listing that a dump gives a file, and the proof that it rebuilds that file.
 import ../choices { Choice }
-import ./checking { Checksum, checksum_of, own_polynomial }
+import ./checking { Fingerprint, checksum_of, own_polynomial }
 import ./choosing { is_listed }
 import ./layout { hex_text, row_text, shown, width_of }
 import ./meaning { rebuilt, rebuilt_from }
@@ -101,9 +101,9 @@ pub proof fn an_unedited_listing_rebuilds_the_file(file: [u8], choices: [Choice]
 // A dump's end line fits the file that was listed, and no file of another size.
 pub proof fn an_end_line_fits_no_other_size(file: [u8], other: [u8]) {
   require file.size <= max_file_size
-  claim reading.reading_of(end_line(file.size, checksum_of(file))) is some(:end(_, checksum))
-    and checksum.fits(file)
-    and if checksum.fits(other) { other.size == file.size }
+  claim reading.reading_of(end_line(file.size, checksum_of(file))) is some(:end(_, fingerprint))
+    and fingerprint.fits(file)
+    and if fingerprint.fits(other) { other.size == file.size }
 
   end_line_reads_back(file.size, checksum_of(file))
 }
@@ -317,7 +317,7 @@ pub proof fn end_line_reads_back(size: Int, checksum: u32) {
     and line.find('\n') == line.size - 1
     and line[0] < 128
   claim reading.reading_of(line)
-    == :end(size, Checksum { polynomial: own_polynomial, value: checksum, size })
+    == :end(size, Fingerprint { polynomial: own_polynomial, checksum, size })
 
   (width, digits) = (width_of(size), decimal(size))
   comma = width + 21 + digits.size
@@ -359,8 +359,8 @@ spec fn end_words(size: Int, checksum: Int) -> List<u8> {
 
 proof fn end_words_read_back(size: Int, checksum: u32) {
   require 0 <= size <= max_file_size
-  claim reading.checksum_in(end_words(size, checksum))
-    == Checksum { polynomial: own_polynomial, value: checksum, size }
+  claim reading.fingerprint_in(end_words(size, checksum))
+    == Fingerprint { polynomial: own_polynomial, checksum, size }
 
   number_reads_back(size, 0)
   layout.hex_text_reads_back(checksum, 8)

@@ -125,8 +125,8 @@ pub spec fn rebuilt_from(listing: [u8], at: Int, original: [u8], offset: Int) ->
       if start != offset or end > original.size { return none }
       prepend(original[start..end], rebuilt_from(listing, next, original, end))
     }
-    :end(size, checksum) => {
-      is_right = size == offset and checksum.fits(original)
+    :end(size, fingerprint) => {
+      is_right = size == offset and fingerprint.fits(original)
       if is_right and is_blank_from(listing, next) { [] } else { none }
     }
   }

@@ -14,9 +14,9 @@ spec fn has_row(listing: [u8], at: Int, entry: Entry) -> Bool {
 
 spec fn has_end(listing: [u8], at: Int, file_size: Int, original: [u8]) -> Bool {
   is_line_start(listing, at)
-    and line_at(listing, at) is some(:end(size, checksum))
+    and line_at(listing, at) is some(:end(size, fingerprint))
     and size == file_size
-    and checksum.fits(original)
+    and fingerprint.fits(original)
 }
 
 // The bytes that a row or a keep line stands for.
@@ -148,7 +148,7 @@ pub spec fn covers(listing: [u8], at: Int, byte: Int) -> Bool {
   span_at(listing, at) is some(span) and span.start <= byte < span.end
 }
 
-// A listing has an end line, with the size of the new file and the checksum of the original.
+// A listing has an end line, with the size of the new file and the fingerprint of the original.
 pub proof fn the_end_line_matches(listing: [u8], original: [u8], file: [u8]) {
   require rebuilt(listing, original) == file
   claim any at in 0..listing.size { has_end(listing, at, file.size, original) }
@@ -156,7 +156,7 @@ pub proof fn the_end_line_matches(listing: [u8], original: [u8], file: [u8]) {
   end_is_reached(listing, 0, original, 0, file)
 }
 
-// No listing is accepted with two originals, unless a checksum that it gives fits them both.
+// No listing is accepted with two originals, unless a fingerprint that it gives fits them both.
 pub proof fn another_original_is_refused(listing: [u8], original: [u8], other: [u8]) {
   require rebuilt(listing, original) is not none
   claim if not fits_both(listing, original, other) { rebuilt(listing, other) is none }
@@ -167,7 +167,7 @@ pub proof fn another_original_is_refused(listing: [u8], original: [u8], other: [
 // A listing that gives its original's size is never accepted with an original of another size.
 pub proof fn another_size_is_refused(listing: [u8], original: [u8], at: Int, size: Int) {
   require is_line_start(listing, at)
-  require line_at(listing, at) is some(:end(_, checksum)) and checksum.size == size
+  require line_at(listing, at) is some(:end(_, fingerprint)) and fingerprint.size == size
   claim if original.size != size { rebuilt(listing, original) is none }
 
   if rebuilt(listing, original) is not none { end_line_fits(listing, 0, original, 0, at) }
@@ -176,9 +176,9 @@ pub proof fn another_size_is_refused(listing: [u8], original: [u8], at: Int, siz
 spec fn fits_both(listing: [u8], original: [u8], other: [u8]) -> Bool {
   any at in 0..listing.size {
     is_line_start(listing, at)
-      and line_at(listing, at) is some(:end(_, checksum))
-      and checksum.fits(original)
-      and checksum.fits(other)
+      and line_at(listing, at) is some(:end(_, fingerprint))
+      and fingerprint.fits(original)
+      and fingerprint.fits(other)
   }
 }
 
@@ -255,7 +255,7 @@ proof fn end_line_fits(listing: [u8], from: Int, original: [u8], offset: Int, at
   require rebuilt_from(listing, from, original, offset) is not none
   require is_line_start(listing, at), from <= at, from <= 0 or listing.get(from - 1) == '\n'
   decreases listing.size - from
-  claim if line_at(listing, at) is some(:end(_, checksum)) { checksum.fits(original) }
+  claim if line_at(listing, at) is some(:end(_, fingerprint)) { fingerprint.fits(original) }
 
   if from < at {
     next = line_end(listing, from)

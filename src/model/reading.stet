@@ -1,6 +1,6 @@
 // How one line of a listing reads. Like all of this folder, it's only for claims, and calls none of
 // the program.
-import ./checking { Checksum, crc32_polynomial, own_polynomial }
+import ./checking { Fingerprint, crc32_polynomial, own_polynomial }
 
 // A row's line: the bytes that its digits spell, its characters, and how many times it appears.
 pub spec data Entry { offset: Int, digits: List<u8>, characters: List<u8>, count: Int }
@@ -9,7 +9,7 @@ pub spec type Reading =
   | blank
   | row(Entry)
   | keep(start: Int, end: Int)
-  | end(size: Int, checksum: Checksum)
+  | end(size: Int, fingerprint: Fingerprint)
 
 pub const max_file_size = 1 << 56
 
@@ -55,7 +55,7 @@ pub spec fn bare_reading_of(text: [u8]) -> Reading? {
   gap = try text.find_in(blanks)
   offset = try size_in(text[..gap], 16)
   rest = text[gap + 1..]
-  if rest.trim().starts_with("end") { return :end(offset, try checksum_in(rest.trim())) }
+  if rest.trim().starts_with("end") { return :end(offset, try fingerprint_in(rest.trim())) }
   if rest.trim().starts_with("keep") { return :keep(offset, try keep_end_in(offset, rest)) }
   :row(try entry_in(offset, rest))
 }
@@ -90,23 +90,23 @@ pub spec fn keep_end_in(start: Int, text: [u8]) -> Int? {
   if end > start { end } else { none }
 }
 
-pub spec fn checksum_in(text: [u8]) -> Checksum? {
+pub spec fn fingerprint_in(text: [u8]) -> Fingerprint? {
   if text.strip_prefix("end, original size ") is some(rest) {
     comma = try rest.find(',')
-    return Checksum {
+    return Fingerprint {
       polynomial: own_polynomial,
-      value: try crc_in(try rest[comma + 1..].strip_prefix(" checksum ")),
+      checksum: try crc_in(try rest[comma + 1..].strip_prefix(" checksum ")),
       size: try size_in(rest[..comma], 10),
     }
   }
 
   if text.strip_prefix("end, original checksum ") is some(digits) {
-    return Checksum { polynomial: own_polynomial, value: try crc_in(digits), size: none }
+    return Fingerprint { polynomial: own_polynomial, checksum: try crc_in(digits), size: none }
   }
 
-  Checksum {
+  Fingerprint {
     polynomial: crc32_polynomial,
-    value: try crc_in(try text.strip_prefix("end, original crc32 ")),
+    checksum: try crc_in(try text.strip_prefix("end, original crc32 ")),
     size: none,
   }
 }

@@ -91,8 +91,8 @@ spec fn outcome_of(
       if start != offset or not 0 <= start < end <= file.size { return none }
       prepend(bytes + file[start..end], rebuilt_from(text, next, file, end))
     }
-    :end(size, checksum) => {
-      is_right = size == offset and checksum.fits(file)
+    :end(size, fingerprint) => {
+      is_right = size == offset and fingerprint.fits(file)
       if is_right and meaning.is_blank_from(text, next) { bytes } else { none }
     }
   }
