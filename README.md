@@ -64,7 +64,8 @@ An option that selects nothing is named on standard error, and the exit code is 
   one, split the line into several, each with its own offset and count. Counts are decimal.
 - A byte that isn't printable ASCII is shown as a dot, and stays as it is if you leave it alone.
   Typing a dot over it changes nothing, so to put a real dot there, set its digits to `2e`.
-- A row is refused if such a dot looks typed, as in `|host=ab.c.io....|` over zeros. That's when:
+- A row is refused if it has an *unclear dot*, which is such a dot that may have been typed, as in
+  `|host=ab.c.io....|` over zeros. That's when:
   - a character is typed over an unprintable byte, whose digits are unchanged,
   - just before it is the dot of another unprintable byte, whose digits are unchanged too, and
   - that dot is first on the row, or follows a character other than a dot.
@@ -150,7 +151,7 @@ Proved of the code, for every input:
   listing only if the model does.
 - A dump draws exactly the model's listing for its ranges and patterns, from a file or a pipe. With
   none, every row is listed.
-- Once a row's columns are found to disagree, or to have a dot that looks typed, at least one report
+- Once a row's columns are found to disagree, or to have an unclear dot, at least one report
   follows. The byte that's picked for that row is the first that disagrees, or if none does, the first
   such dot. A dot is never picked if the next byte's two columns agree.
 - A rebuild's temporary file only replaces the output once the whole listing is accepted.
@@ -163,7 +164,7 @@ Proved of the model, and so of the code:
 - If a listing is accepted:
   - An edit in either column is in the file, in every copy of a folded row. A byte that wasn't edited
     is the original's, and no byte's columns were edited to disagree.
-  - No row has a dot that looks typed, by the three conditions above.
+  - No row has an unclear dot, by the three conditions above.
   - Each keep line's bytes are the original's, at the same offsets.
   - No two rows or keep lines overlap, and every byte of the file is on one of them.
   - The end line has the new file's size and the original's checksum. If it gives the original's size,

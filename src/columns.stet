@@ -2,7 +2,7 @@
 must not panic
 
 import masks
-import ./lines { ListedRow }
+import ./lines { ParsedRow }
 import ./model/meaning { byte_asked, is_unclear_dot, row_asked }
 import ./rows { Row, character_of, row_size }
 
@@ -70,14 +70,17 @@ fn find_unclear_dot(original: [u8], digits: [u8], characters: [u8]) -> Size? {
   none
 }
 
-// Whether `find_unclear_dot` would find one in a whole row, for vector code.
+// Whether `find_unclear_dot` would find one in a whole row, for vector code. Bit k of each mask is
+// about byte k. So a shift right gives each byte the next one's bit, and a shift left the bit of
+// the one before. Zeros come in at the ends, where a row has no such neighbor.
 pub inline fn has_unclear_dot(original: Row, digits: Row, characters: Row) -> Bool {
   claim result == meaning.has_unclear_dot(digits, characters, original)
 
   dots = masks.bitmask_x16(k => characters[k] == '.')
   unprintable = masks.bitmask_x16(k => is_still_unprintable(original[k], digits[k]))
   typed = unprintable & ~dots
-  (unprintable & dots & (typed >> 1) & ~(dots <<% 1)) != 0
+  (next_is_typed, follows_a_dot) = (typed >> 1, dots <<% 1)
+  (unprintable & dots & next_is_typed & ~follows_a_dot) != 0
 }
 
 inline fn is_still_unprintable(original: u8, digits: u8) -> Bool {
@@ -85,59 +88,59 @@ inline fn is_still_unprintable(original: u8, digits: u8) -> Bool {
 }
 
 // `original` starts at the row's offset, and is shorter than the row only where the file ends.
-pub fn merge_row(original: [u8], listed: ListedRow) -> Row {
-  spec entry = listed.entry()
+pub fn merge_row(original: [u8], parsed: ParsedRow) -> Row {
+  spec entry = parsed.entry()
 
   // A row that disagrees anywhere is reported for that, whatever dots it has.
-  claim (fails :disagreement(_, _, _)) == any k in 0..listed.size {
-    merge_byte(original.get(k), listed.digits[k], listed.characters[k]) is none
+  claim (fails :disagreement(_, _, _)) == any k in 0..parsed.size {
+    merge_byte(original.get(k), parsed.digits[k], parsed.characters[k]) is none
   }
 
   claim if succeeds {
-    every k in 0..listed.size {
-      merge_byte(original.get(k), listed.digits[k], listed.characters[k]) == result[k]
+    every k in 0..parsed.size {
+      merge_byte(original.get(k), parsed.digits[k], parsed.characters[k]) == result[k]
     }
   }
 
   // The byte that's reported is the first that disagrees.
   claim if fails :disagreement(index, digits, character) {
-    index < listed.size
-      and (digits, character) == (listed.digits[index], listed.characters[index])
+    index < parsed.size
+      and (digits, character) == (parsed.digits[index], parsed.characters[index])
       and byte_asked(original.get(index), digits, character) is none
       and every k in 0..index {
-        byte_asked(original.get(k), listed.digits[k], listed.characters[k]) is not none
+        byte_asked(original.get(k), parsed.digits[k], parsed.characters[k]) is not none
       }
   }
 
   // Or else it's the first unclear dot. The byte after that wasn't typed in both columns.
   claim if fails :unclear_dot(index, digits) {
     is_unclear_dot(entry.digits, entry.characters, original, index)
-      and digits == listed.digits[index]
+      and digits == parsed.digits[index]
       and (every k in 0..index {
         not is_unclear_dot(entry.digits, entry.characters, original, k)
       })
-      and character_of(listed.digits[index + 1]) != listed.characters[index + 1]
+      and character_of(parsed.digits[index + 1]) != parsed.characters[index + 1]
   }
 
   claim if entry.is_well_formed() {
     if succeeds {
-      row_asked(entry, original) == result[..listed.size]
+      row_asked(entry, original) == result[..parsed.size]
     } else {
       row_asked(entry, original) is none
     }
   }
 
   var merged = [u8(0); row_size]
-  for index in 0..listed.size {
-    (digits, character) = (listed.digits[index], listed.characters[index])
+  for index in 0..parsed.size {
+    (digits, character) = (parsed.digits[index], parsed.characters[index])
     merged[index] = merge_byte(original.get(index), digits, character)
       else fail Conflict.disagreement(index, digits, character)
   }
 
   // There's no unclear dot unless a byte was taken from its character.
-  if merged == listed.digits { return merged }
-  dot = find_unclear_dot(original, listed.digits[..listed.size], listed.characters[..listed.size])
-  if dot is some(index) { fail Conflict.unclear_dot(index, listed.digits[index]) }
+  if merged == parsed.digits { return merged }
+  dot = find_unclear_dot(original, parsed.digits[..parsed.size], parsed.characters[..parsed.size])
+  if dot is some(index) { fail Conflict.unclear_dot(index, parsed.digits[index]) }
 
   merged
 }

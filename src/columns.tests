@@ -19,9 +19,9 @@ test merge_byte {
 }
 
 fn merged(original: [u8], line: Str) -> List<u8> {
-  :row(listed) = lines.parse(line) else panic("the test's line is a row")
-  row = merge_row(original, listed)
-  copy row[..listed.size]
+  :row(parsed) = lines.parse(line) else panic("the test's line is a row")
+  row = merge_row(original, parsed)
+  copy row[..parsed.size]
 }
 
 test "one row can have edits in both columns" {

@@ -10,15 +10,15 @@ pub type RowSize = Int where 1 <= it <= row_size
 pub type Count = Size where it >= 1
 
 // A row as it's written in the listing. Only the first `size` items of each column are used.
-pub data ListedRow { offset: Size, size: RowSize, digits: Row, characters: Row, count: Count }
+pub data ParsedRow { offset: Size, size: RowSize, digits: Row, characters: Row, count: Count }
 
 pub type Line =
   | blank
-  | row(ListedRow)
+  | row(ParsedRow)
   | keep(start: Size, end: Size)
   | end(offset: Size, fingerprint: checksums.Fingerprint)
 
-pub spec fn ListedRow.entry(self) -> Entry {
+pub spec fn ParsedRow.entry(self) -> Entry {
   Entry {
     offset: @offset,
     digits: @digits[..@size],
@@ -30,7 +30,7 @@ pub spec fn ListedRow.entry(self) -> Entry {
 pub spec fn Line.reading(self) -> Reading {
   match self {
     :blank => :blank
-    :row(listed) => :row(listed.entry())
+    :row(parsed) => :row(parsed.entry())
     :keep(start, end) => :keep(start, end)
     :end(offset, fingerprint) => :end(offset, fingerprint.reading())
   }
@@ -117,7 +117,7 @@ fn parse_crc(digits: [u8]) -> u32 {
   u32.of(number) else fail Mistake.bad_end
 }
 
-fn parse_row(offset: Size, text: [u8]) -> ListedRow {
+fn parse_row(offset: Size, text: [u8]) -> ParsedRow {
   claim reading.entry_in(offset, text) == if succeeds { some(result.entry()) } else { none }
 
   // The characters may include bars, so they lie between the first bar and the last.
@@ -125,7 +125,7 @@ fn parse_row(offset: Size, text: [u8]) -> ListedRow {
   (character_column, some(suffix)) = rest.cut_last('|') else fail Mistake.no_bars
   (digits, size) = parse_digit_column(digit_column)
   characters = parse_character_column(character_column, size)
-  ListedRow { offset, size, digits, characters, count: parse_count(suffix) }
+  ParsedRow { offset, size, digits, characters, count: parse_count(suffix) }
 }
 
 fn parse_digit_column(column: [u8]) -> (Row, RowSize) {

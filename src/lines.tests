@@ -6,8 +6,8 @@ fn padded(bytes: [u8]) -> Row {
   row
 }
 
-fn listed(offset: Size, digits: [u8], characters: [u8], count: Count) -> Line {
-  :row(ListedRow {
+fn row_line(offset: Size, digits: [u8], characters: [u8], count: Count) -> Line {
+  :row(ParsedRow {
     offset,
     size: digits.size,
     digits: padded(digits),
@@ -25,12 +25,12 @@ test "a row reads back as it was written" (
 ) {
   characters = others[..size].map(plain_character)
   text = plain_columns(offset, digits[..size], characters)
-  expect parse(text) == listed(offset, digits[..size], characters, 1)
-  expect parse("{text} * {count}") == listed(offset, digits[..size], characters, count)
+  expect parse(text) == row_line(offset, digits[..size], characters, 1)
+  expect parse("{text} * {count}") == row_line(offset, digits[..size], characters, count)
 }
 
 test "blanks and the case of digits are free, except among the characters" {
-  expect parse(" 1F\t4A  6b| k|*2 \r") == listed(31, "Jk", " k", 2)
+  expect parse(" 1F\t4A  6b| k|*2 \r") == row_line(31, "Jk", " k", 2)
   expect parse(" \t") == :blank
   expect parse("00000047  end, original size 32, checksum 0000BEef ")
     == :end(0x47, :sized(32, 0xbeef))
@@ -39,8 +39,8 @@ test "blanks and the case of digits are free, except among the characters" {
 }
 
 test "characters can look like the rest of a line" {
-  expect parse("0 7c 2a 32 ||*2|") == listed(0, "|*2", "|*2", 1)
-  expect parse("0 65 6e 64 |end|") == listed(0, "end", "end", 1)
+  expect parse("0 7c 2a 32 ||*2|") == row_line(0, "|*2", "|*2", 1)
+  expect parse("0 65 6e 64 |end|") == row_line(0, "end", "end", 1)
 }
 
 test "a keep line's blanks and the case of its digits are as free as a row's" {
@@ -95,8 +95,8 @@ test "a comment may have a line to itself, or follow any line" {
   comment = each("", " note", "#", "5", " * 3", "|", "a| * 2", " é\t→\r!", " 0 62 |b| * 2")
   after = each("", " ", " \t") + "#{comment}" + each("", "\n", "\r\n")
   expect parse(after) == :blank
-  expect parse("0 61 |a|{after}") == listed(0, "a", "a", 1)
-  expect parse("0 61 |a| * 2{after}") == listed(0, "a", "a", 2)
+  expect parse("0 61 |a|{after}") == row_line(0, "a", "a", 1)
+  expect parse("0 61 |a| * 2{after}") == row_line(0, "a", "a", 2)
   expect parse("0 keep until 10{after}") == :keep(0, 16)
   expect parse("10 end, original size 9, checksum 0000beef{after}") == :end(16, :sized(9, 0xbeef))
   expect parse("10 end, original checksum 0000beef{after}") == :end(16, :own(0xbeef))
@@ -122,9 +122,9 @@ test "characters and comments are told apart, however alike they look" (
   characters = marks.map(mark => mark.text).join("")
   row = plain_columns(0, characters, characters)
   after = each("", " ") + "#" + comment.map(mark => mark.text).join("")
-  expect parse(row) == listed(0, characters, characters, 1)
-  expect parse(row + after) == listed(0, characters, characters, 1)
-  expect parse("{row} * {count}{after}") == listed(0, characters, characters, count)
+  expect parse(row) == row_line(0, characters, characters, 1)
+  expect parse(row + after) == row_line(0, characters, characters, 1)
+  expect parse("{row} * {count}{after}") == row_line(0, characters, characters, count)
 }
 
 test "a comment doesn't supply what a line lacks, or change its report" {
@@ -140,5 +140,5 @@ test "a comment doesn't supply what a line lacks, or change its report" {
 
 // It could be a row that's three characters short, with a comment. NOTES.md says why it isn't.
 test "characters that look like a last bar and a comment are still characters" {
-  expect parse("0 61 62 63 64 |a| #|") == listed(0, "abcd", "a| #", 1)
+  expect parse("0 61 62 63 64 |a| #|") == row_line(0, "abcd", "a| #", 1)
 }

@@ -6,7 +6,7 @@ import ./lines
 import ./model/meaning { is_blank_from, line_at, line_end }
 
 // Far longer than any row. Without it, a binary file that's given as the listing could fill memory.
-pub const max_line_bytes = 4096
+pub const max_line_size = 4096
 
 pub type LineTooLong {}
 pub type NotBlank {}
@@ -20,7 +20,7 @@ pub spec fn is_line_boundary(listing: [u8], end: Int) -> Bool {
 pub fn next_line(edit reader: io.Reader) -> lines.Line? {
   spec at = (old reader).position()
   claim reader.name == old reader.name and reader.end == old reader.end
-  claim if succeeds and result is some(:row(listed)) { listed.entry().is_well_formed() }
+  claim if succeeds and result is some(:row(parsed)) { parsed.entry().is_well_formed() }
   claim if succeeds and result is some(:keep(start, end)) { start < end }
   claim every listing: List<u8> {
     if io.holds(reader.name, listing)
@@ -39,21 +39,21 @@ pub fn next_line(edit reader: io.Reader) -> lines.Line? {
     }
   }
 
-  if reader.fill(max_line_bytes + 1) == 0 { return none }
+  if reader.fill(max_line_size + 1) == 0 { return none }
   buffered = reader.buffered()
   size = min(buffered.find_or_end('\n') + 1, buffered.size)
   prove every listing: List<u8> {
     if io.holds(reader.name, listing) and is_line_boundary(listing, reader.end) {
       appears_at(listing, buffered, at)
-        and if size > max_line_bytes {
-          line_end(listing, at) - at > max_line_bytes
+        and if size > max_line_size {
+          line_end(listing, at) - at > max_line_size
         } else {
           line_end(listing, at) == at + size and listing[at..at + size] == buffered[..size]
         }
     }
   }
 
-  if size > max_line_bytes { fail LineTooLong {} }
+  if size > max_line_size { fail LineTooLong {} }
   text = buffered[..size]
   line =
     lines.parse(if reader.position() == 0 { text.strip_prefix("\u{feff}") else text } else { text })

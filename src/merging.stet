@@ -18,7 +18,7 @@ pub data Merged { line_count: Size, text_size: Size, size: Size }
 const max_count_digits = 5
 
 // The most that's looked at for one line: its text, a count and CR LF.
-pub const max_line_size = rows.max_text_size + " * ".size + max_count_digits + 2
+pub const lookahead = rows.max_text_size + " * ".size + max_count_digits + 2
 
 // Merges the lines at the start of `listing` with `original`, which starts at `offset`, and puts
 // their bytes in `out`. It also stops near the end of any of the three.
@@ -35,7 +35,7 @@ pub simd fn merge_rows(listing: [u8], original: [u8], offset: Size, edit out: [u
   limit = min(min(original.size, out.size), (1 << (4 * width)) - offset)
   var line_count: Size = 0, at: Size = 0, size: Size = 0
   proof steps.no_lines_make_nothing(offset)
-  while size <= limit - row_size and at <= listing.size - max_line_size {
+  while size <= limit - row_size and at <= listing.size - lookahead {
     invariant at <= listing.size and size <= limit and (size > 0) == (at > 0)
     invariant makes(listing[..at], original[..size], offset, out[..size])
 
@@ -59,7 +59,7 @@ pub simd fn merge_rows(listing: [u8], original: [u8], offset: Size, edit out: [u
       continue
     }
 
-    line = listing[at..at + max_line_size]
+    line = listing[at..at + lookahead]
     row = merge_line(line, offset + size, width, rows.load(original, size)) else break
     (copies, ending_size) = read_ending(line[width + rows.columns_size..]) else break
     if copies * row_size > limit - size { break }
@@ -105,7 +105,7 @@ inline fn merge_group(
   width: Width,
   edit out: [u8],
 ) -> Size {
-  require listing.size >= max_line_size, out.size == original.size, offset >= 0
+  require listing.size >= lookahead, out.size == original.size, offset >= 0
   proved require offset + original.size <= 1 << (4 * width)
   claim result * plain_size(width) <= listing.size and result * row_size <= original.size
   claim makes(
@@ -119,7 +119,7 @@ inline fn merge_group(
   most = min(min(64, rows_in_page), original.size / row_size)
   page = rows.PageOffset(offset, width)
   var count: Size = 0, at: Size = 0, edited: u64 = 0
-  while count < most and at <= listing.size - max_line_size {
+  while count < most and at <= listing.size - lookahead {
     invariant count <= most and at == count * plain_size(width) and at <= listing.size
     invariant every k in 0..count { is_plain(listing, width, k) }
 
@@ -128,7 +128,7 @@ inline fn merge_group(
       has_bit(edited, k) or is_done(listing, original, offset, width, out, k)
     }
 
-    (line, start) = (listing[at..at + max_line_size], count * row_size)
+    (line, start) = (listing[at..at + lookahead], count * row_size)
     if not line[width + rows.columns_size..].starts_with(plain_ending) { break }
     if not rows.has_place_in_page(line, offset + start, width) { break }
     row = rows.load(original, start)

@@ -3,13 +3,18 @@ import ./plain { Few, plain_character, plain_columns, plain_row, plain_unclear_d
 
 // What the fast path stands in for: the parser and the checks, on a listing's first lines. It
 // returns none if they wouldn't accept that many.
-fn parsed(listing: [u8], original: [u8], offset: Size, line_count: Size) -> (Merged, List<u8>)? {
+fn by_the_parser(
+  listing: [u8],
+  original: [u8],
+  offset: Size,
+  line_count: Size,
+) -> (Merged, List<u8>)? {
   var bytes = List<u8>(), text_size = 0
   for line in listing.split('\n').list()[..line_count] {
-    :row(listed) = (lines.parse(line) catch _ { return none }) else return none
-    if listed.offset != offset + bytes.size { return none }
-    row = columns.merge_row(original[bytes.size..], listed) catch _ { return none }
-    bytes.append(row[..listed.size].repeat(listed.count))
+    :row(parsed) = (lines.parse(line) catch _ { return none }) else return none
+    if parsed.offset != offset + bytes.size { return none }
+    row = columns.merge_row(original[bytes.size..], parsed) catch _ { return none }
+    bytes.append(row[..parsed.size].repeat(parsed.count))
     text_size += line.size + 1
   }
 
@@ -18,10 +23,11 @@ fn parsed(listing: [u8], original: [u8], offset: Size, line_count: Size) -> (Mer
 
 // Returns how many lines the fast path takes, once it has checked that the parser agrees on them.
 fn checked_lines(text: [u8], original: [u8], offset: Size) -> Size {
-  listing = concat([text, " ".repeat(max_line_size)])  // Or the listing's end would stop it.
+  listing = concat([text, " ".repeat(lookahead)])  // Or the listing's end would stop it.
   var out = List.filled(original.size, u8(0))
   merged = merge_rows(listing, original, offset, edit out)
-  expect parsed(listing, original, offset, merged.line_count) == (merged, copy out[..merged.size])
+  expect by_the_parser(listing, original, offset, merged.line_count)
+    == (merged, copy out[..merged.size])
   merged.line_count
 }
 

@@ -5,7 +5,7 @@ import io
 import system
 import ./checksums { Checksums, Fingerprint }
 import ./columns
-import ./lines { ListedRow }
+import ./lines { ParsedRow }
 import ./listings
 import ./merging
 import ./model/meaning { prepend, rebuilt, rebuilt_from, row_asked, tail }
@@ -293,8 +293,8 @@ fn Rebuild.add_lines(edit self, write: fn(Size, [u8]) fails io.Error) -> Stop {
     line = @next_line() else return :out_of_lines
     match line {
       :blank => {}
-      :row(listed) => @add_row(listed, write) catch columns.Conflict(conflict) {
-        return :conflict(listed.offset, conflict)
+      :row(parsed) => @add_row(parsed, write) catch columns.Conflict(conflict) {
+        return :conflict(parsed.offset, conflict)
       }
       :keep(start, end) => @keep(start, end, write)
       :end(offset, fingerprint) => return :end_line(offset, fingerprint)
@@ -378,7 +378,7 @@ inline fn Rebuild.merge_buffered_lines(edit self, write: fn(Size, [u8]) fails io
     }
   }
 
-  _ = @listing.fill(merging.max_line_size)
+  _ = @listing.fill(merging.lookahead)
   @original.fill(row_size)
   spec (at, offset, before) = (@listing.position(), @coverage.end, @output.bytes())
   merged = merging.merge_rows(
@@ -428,7 +428,7 @@ inline fn Rebuild.merge_buffered_lines(edit self, write: fn(Size, [u8]) fails io
 
 fn Rebuild.next_line(edit self) -> lines.Line? {
   claim @has_conflicts == old @has_conflicts
-  claim if succeeds and result is some(:row(listed)) { listed.entry().is_well_formed() }
+  claim if succeeds and result is some(:row(parsed)) { parsed.entry().is_well_formed() }
   claim if succeeds and result is some(:keep(start, end)) { start < end }
   claim every text: List<u8> {
     every file: List<u8> {
@@ -462,10 +462,10 @@ fn Rebuild.next_line(edit self) -> lines.Line? {
 
 // A folded row is compared with the original once, at its own offset, and then repeated. After
 // a conflict, the rebuild can go on with the next line.
-fn Rebuild.add_row(edit self, listed: ListedRow, write: fn(Size, [u8]) fails io.Error) {
+fn Rebuild.add_row(edit self, parsed: ParsedRow, write: fn(Size, [u8]) fails io.Error) {
   claim @has_conflicts == old @has_conflicts
 
-  spec entry = listed.entry()
+  spec entry = parsed.entry()
   proved require entry.is_well_formed()
   claim every text: List<u8> {
     every file: List<u8> {
@@ -480,27 +480,27 @@ fn Rebuild.add_row(edit self, listed: ListedRow, write: fn(Size, [u8]) fails io.
     }
   }
 
-  @coverage.place(listed.offset, listed.size, listed.count)
+  @coverage.place(parsed.offset, parsed.size, parsed.count)
   @write_pending(write)
-  @original.fill(listed.size)
+  @original.fill(parsed.size)
   prove every text: List<u8> {
     every file: List<u8> {
       if (old self).reads(text, file) {
-        row_asked(entry, @original.buffered()) == row_asked(entry, tail(file, listed.offset))
+        row_asked(entry, @original.buffered()) == row_asked(entry, tail(file, parsed.offset))
       }
     }
   } by {
-    only_its_own_bytes_matter(entry, @original.buffered(), tail(file, listed.offset))
+    only_its_own_bytes_matter(entry, @original.buffered(), tail(file, parsed.offset))
   }
 
-  row = columns.merge_row(@original.buffered(), listed) catch conflict {
-    @original.skip(listed.size * listed.count)
+  row = columns.merge_row(@original.buffered(), parsed) catch conflict {
+    @original.skip(parsed.size * parsed.count)
     fail conflict
   }
 
-  @original.skip(listed.size * listed.count)
-  @pending = Fold { row, size: listed.size, count: listed.count }
-  prove @bytes() == (old self).bytes() + row[..listed.size].repeat(listed.count)
+  @original.skip(parsed.size * parsed.count)
+  @pending = Fold { row, size: parsed.size, count: parsed.count }
+  prove @bytes() == (old self).bytes() + row[..parsed.size].repeat(parsed.count)
 }
 
 // Copies the original's bytes from `start` up to `end`.

@@ -158,7 +158,7 @@ fn first_offset(take listing: io.Reader) -> Size? {
 
     match try line {
       :blank => {}
-      :row(listed) => return listed.offset
+      :row(parsed) => return parsed.offset
       :keep(start, _) => return start
       :end(_, _) => return none
     }
@@ -175,7 +175,7 @@ fn line_start(listing: io.File, at: Size) -> Size? {
   }
 
   if at == 0 { return 0 }
-  var bytes = [u8(0); listings.max_line_bytes]
+  var bytes = [u8(0); listings.max_line_size]
   size = listing.read_at(at - 1, edit bytes)
   at + try bytes[..size].find('\n')
 }

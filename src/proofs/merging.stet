@@ -61,7 +61,7 @@ proof fn merged_line_makes(
 ) {
   spec end = width + rows.columns_size
 
-  require end <= size <= min(line.size, max_line_size), count >= 1, part.size == count * row_size
+  require end <= size <= min(line.size, lookahead), count >= 1, part.size == count * row_size
   require is_merged(line[..end], offset, width, part[..row_size], row),
     layout.is_ending(line[end..size], count)
 
