@@ -19,10 +19,6 @@ pub spec fn leads(
     == prepend(bytes, rebuilt_from(listing, next, original, offset + bytes.size))
 }
 
-pub proof fn prepends_add_up(first: [u8], second: [u8], rest: List<u8>?) {
-  claim prepend(first, prepend(second, rest)) == prepend(first + second, rest)
-}
-
 // The same, for code that sees only a part of each file: whether these lines are accepted and ask
 // for these bytes, in any listing, if the original has `part` at `offset`.
 pub spec fn makes(lines: [u8], part: [u8], offset: Int, bytes: [u8]) -> Bool {
@@ -102,22 +98,6 @@ pub proof fn parts_add_up(lines: [u8], at: Int, part: [u8], offset: Int, bytes: 
       }
     }
   }
-}
-
-pub proof fn lines_lead(
-  listing: [u8],
-  at: Int,
-  lines: [u8],
-  original: [u8],
-  offset: Int,
-  part: [u8],
-  bytes: [u8],
-) {
-  require listing.size <= Size.max_items(), original.size <= Size.max_items()
-  require makes(lines, part, offset, bytes),
-    appears_at(listing, lines, at),
-    appears_at(original, part, offset)
-  claim leads(listing, at, at + lines.size, original, offset, bytes)
 }
 
 pub proof fn copy_in_repeat(row: [u8], count: Int, fold: Int, index: Int) {
