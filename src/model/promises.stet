@@ -1,4 +1,6 @@
 // What a user relies on, proved of the model. Each is about any line of a listing that's accepted.
+part walks
+
 import ./layout { shown }
 import ./meaning { byte_asked, is_blank_from, line_at, line_end, rebuilt, rebuilt_from }
 import ./reading { Entry }
@@ -31,9 +33,17 @@ pub spec fn span_at(listing: [u8], at: Int) -> Span? {
   }
 }
 
-// Where the next line has to start, if the one at `at` starts at `offset`.
-spec fn offset_after(listing: [u8], at: Int, offset: Int) -> Int {
-  span_at(listing, at)?.end else offset
+pub spec fn covers(listing: [u8], at: Int, byte: Int) -> Bool {
+  span_at(listing, at) is some(span) and span.start <= byte < span.end
+}
+
+spec fn fits_both(listing: [u8], original: [u8], other: [u8]) -> Bool {
+  any at in 0..listing.size {
+    is_line_start(listing, at)
+      and line_at(listing, at) is some(:end(_, fingerprint))
+      and fingerprint.fits(original)
+      and fingerprint.fits(other)
+  }
 }
 
 // Of any two rows or keep lines, the later one starts where the earlier one ends, or after that.
@@ -51,10 +61,10 @@ pub proof fn lines_never_overlap(
   claim if rebuilt(listing, original) is not none { first.end <= second.start }
 
   if rebuilt(listing, original) is some(file) {
-    line_is_reached(listing, 0, original, 0, file, first_at, first)
+    line_is_reached(listing, 0, original, 0, file, first_at)
     next = line_end(listing, first_at)
     if rebuilt_from(listing, next, original, first.end) is some(rest) {
-      line_is_reached(listing, next, original, first.end, rest, second_at, second)
+      line_is_reached(listing, next, original, first.end, rest, second_at)
     }
   }
 }
@@ -81,7 +91,7 @@ pub proof fn edits_end_up_in_the_file(
   claim if character_edited { now is some(byte) and shown(byte) == entry.characters[index] }
   claim if not digits_edited and not character_edited { now == was }
 
-  line_is_reached(listing, 0, original, 0, file, at, Span { start: entry.offset, end: entry.end() })
+  line_is_reached(listing, 0, original, 0, file, at)
   if meaning.row_asked(entry, meaning.tail(original, entry.offset)) is some(row) {
     steps.copy_in_repeat(row, entry.count, fold, index)
   }
@@ -110,7 +120,7 @@ pub proof fn a_dot_in_typed_text_is_never_lost(
     file.get(entry.offset + dot) == '.'
   }
 
-  line_is_reached(listing, 0, original, 0, file, at, Span { start: entry.offset, end: entry.end() })
+  line_is_reached(listing, 0, original, 0, file, at)
   part = meaning.tail(original, entry.offset)
   if meaning.row_asked(entry, part) is some(row) {
     // The row was accepted, so the dot's byte was printable, and a dot over that is a real one.
@@ -133,7 +143,7 @@ pub proof fn kept_bytes_stay_as_they_are(
   claim 0 <= start < end <= min(file.size, original.size)
     and file[start..end] == original[start..end]
 
-  line_is_reached(listing, 0, original, 0, file, at, Span { start, end })
+  line_is_reached(listing, 0, original, 0, file, at)
 }
 
 // Every byte of the file is on some row or keep line, so no part of the listing was missing.
@@ -141,11 +151,7 @@ pub proof fn no_byte_is_left_out(listing: [u8], original: [u8], file: [u8], byte
   require rebuilt(listing, original) == file, 0 <= byte < file.size
   claim any at in 0..listing.size { covers(listing, at, byte) }
 
-  byte_is_reached(listing, 0, original, 0, file, byte)
-}
-
-pub spec fn covers(listing: [u8], at: Int, byte: Int) -> Bool {
-  span_at(listing, at) is some(span) and span.start <= byte < span.end
+  lines_go_on_to_the_end(listing, 0, original, 0, file)
 }
 
 // A listing has an end line, with the size of the new file and the fingerprint of the original.
@@ -153,7 +159,7 @@ pub proof fn the_end_line_matches(listing: [u8], original: [u8], file: [u8]) {
   require rebuilt(listing, original) == file
   claim any at in 0..listing.size { has_end(listing, at, file.size, original) }
 
-  end_is_reached(listing, 0, original, 0, file)
+  lines_go_on_to_the_end(listing, 0, original, 0, file)
 }
 
 // No listing is accepted with two originals, unless a fingerprint that it gives fits them both.
@@ -161,7 +167,14 @@ pub proof fn another_original_is_refused(listing: [u8], original: [u8], other: [
   require rebuilt(listing, original) is not none
   claim if not fits_both(listing, original, other) { rebuilt(listing, other) is none }
 
-  one_checksum(listing, 0, original, other, 0)
+  if rebuilt(listing, original) is some(file) and rebuilt(listing, other) is some(other_file) {
+    the_end_line_matches(listing, original, file)
+    prove every at in 0..listing.size {
+      if has_end(listing, at, file.size, original) { fits_both(listing, original, other) }
+    } by {
+      line_is_reached(listing, 0, other, 0, other_file, at)
+    }
+  }
 }
 
 // A listing that gives its original's size is never accepted with an original of another size.
@@ -170,113 +183,5 @@ pub proof fn another_size_is_refused(listing: [u8], original: [u8], at: Int, siz
   require line_at(listing, at) is some(:end(_, fingerprint)) and fingerprint.size == size
   claim if original.size != size { rebuilt(listing, original) is none }
 
-  if rebuilt(listing, original) is not none { end_line_fits(listing, 0, original, 0, at) }
-}
-
-spec fn fits_both(listing: [u8], original: [u8], other: [u8]) -> Bool {
-  any at in 0..listing.size {
-    is_line_start(listing, at)
-      and line_at(listing, at) is some(:end(_, fingerprint))
-      and fingerprint.fits(original)
-      and fingerprint.fits(other)
-  }
-}
-
-proof fn line_is_reached(
-  listing: [u8],
-  from: Int,
-  original: [u8],
-  offset: Int,
-  rest: [u8],
-  at: Int,
-  span: Span,
-) {
-  require rebuilt_from(listing, from, original, offset) == rest,
-    span_at(listing, at) == span,
-    from <= at
-  require from <= 0 or listing.get(from - 1) == '\n'
-  decreases listing.size - from
-  claim offset <= span.start <= offset + rest.size
-  claim rebuilt_from(listing, at, original, span.start) == rest[span.start - offset..]
-
-  if from < at {
-    next = line_end(listing, from)
-    if line_at(listing, from) is some(:end(_, _)) {
-      line_is_blank(listing, next, at)
-    } else {
-      end = offset_after(listing, from, offset)
-      line_is_reached(listing, next, original, end, rest[end - offset..], at, span)
-    }
-  }
-}
-
-proof fn line_is_blank(listing: [u8], from: Int, at: Int) {
-  require is_blank_from(listing, from), is_line_start(listing, at), 0 <= from <= at
-  decreases listing.size - from
-  claim line_at(listing, at) == :blank
-
-  if from < at { line_is_blank(listing, line_end(listing, from), at) }
-}
-
-proof fn byte_is_reached(
-  listing: [u8],
-  from: Int,
-  original: [u8],
-  offset: Int,
-  rest: [u8],
-  byte: Int,
-) {
-  require rebuilt_from(listing, from, original, offset) == rest, offset <= byte < offset + rest.size
-  require from <= 0 or listing.get(from - 1) == '\n'
-  decreases listing.size - from
-  claim any at in 0..listing.size { covers(listing, at, byte) }
-
-  next = line_end(listing, from)
-  end = offset_after(listing, from, offset)
-  if byte < end {} else {
-    byte_is_reached(listing, next, original, end, rest[end - offset..], byte)
-  }
-}
-
-proof fn end_is_reached(listing: [u8], from: Int, original: [u8], offset: Int, rest: [u8]) {
-  require rebuilt_from(listing, from, original, offset) == rest
-  require from <= 0 or listing.get(from - 1) == '\n'
-  decreases listing.size - from
-  claim any at in 0..listing.size { has_end(listing, at, offset + rest.size, original) }
-
-  if line_at(listing, from) is not some(:end(_, _)) {
-    next = line_end(listing, from)
-    end = offset_after(listing, from, offset)
-    end_is_reached(listing, next, original, end, rest[end - offset..])
-  }
-}
-
-proof fn end_line_fits(listing: [u8], from: Int, original: [u8], offset: Int, at: Int) {
-  require rebuilt_from(listing, from, original, offset) is not none
-  require is_line_start(listing, at), from <= at, from <= 0 or listing.get(from - 1) == '\n'
-  decreases listing.size - from
-  claim if line_at(listing, at) is some(:end(_, fingerprint)) { fingerprint.fits(original) }
-
-  if from < at {
-    next = line_end(listing, from)
-    if line_at(listing, from) is some(:end(_, _)) {
-      line_is_blank(listing, next, at)
-    } else {
-      end_line_fits(listing, next, original, offset_after(listing, from, offset), at)
-    }
-  }
-}
-
-proof fn one_checksum(listing: [u8], from: Int, original: [u8], other: [u8], offset: Int) {
-  require not 0 <= from < listing.size or is_line_start(listing, from)
-  decreases listing.size - from
-  claim if rebuilt_from(listing, from, original, offset) is not none
-      and rebuilt_from(listing, from, other, offset) is not none {
-    fits_both(listing, original, other)
-  }
-
-  if 0 <= from < listing.size {
-    end = offset_after(listing, from, offset)
-    one_checksum(listing, line_end(listing, from), original, other, end)
-  }
+  if rebuilt(listing, original) is some(file) { line_is_reached(listing, 0, original, 0, file, at) }
 }
