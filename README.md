@@ -1,9 +1,17 @@
 # hexed
 
-Edit a binary file in a text editor. `hexed dump` turns a file of any size into a hexadecimal
-listing, and `hexed rebuild` turns the edited listing back into bytes.
+`hexed` lets you change a binary file in an ordinary text editor. `hexed dump` turns a file of any size
+into text, which is called its *listing*. You edit that, and `hexed rebuild` turns it back into bytes.
+If the listing has a mistake, you're told which line it's on, and nothing is written.
 
-Build it with `stet build -o tmp/hexed`, and put that on your PATH.
+## Editing a file
+Build the program in this folder, put it on your PATH, and go somewhere to try it:
+
+    $ stet build -o tmp/hexed
+    $ PATH="$PWD/tmp:$PATH"
+    $ cd "$(mktemp -d)"
+
+Make a small file, and list it:
 
     $ { printf 'Hello, world!\n'; head -c 50 /dev/zero; printf 'bye'; } > greeting.bin
     $ hexed dump greeting.bin -o greeting.hex
@@ -13,7 +21,13 @@ Build it with `stet build -o tmp/hexed`, and put that on your PATH.
     00000040  62 79 65                                          |bye|
     00000043  end, original size 67, checksum c3a2e510
 
-Type over a byte's digits or its character, whichever is easier:
+Each *row* has an offset, up to 16 bytes as hexadecimal digits, and the same bytes as characters. Rows
+that repeat are written once, with a count. That's called a *fold*, and the one that ends in `* 3`
+stands for three rows of zeros. The last line is the *end line*, which identifies the file that was
+listed, the *original*.
+
+Type over a byte's digits or its character, whichever is easier. Here `sed` stands in for your editor.
+Then give `rebuild` the edited listing and the original, so that it can tell which column you changed:
 
     $ sed 's/world/there/; s/62 79/42 79/' greeting.hex > edited.hex
     $ hexed rebuild edited.hex greeting.bin -o new.bin
@@ -39,7 +53,7 @@ keeps its mode, with its sticky bit. It loses set-user-ID, and keeps set-group-I
 its group.
 
 ## Listing only some parts
-A large file's listing is too long for an editor, so name the places that you want. A keep line
+A large file's listing is too long for an editor, so name the places that you want. A *keep line*
 stands for each stretch between them, and `rebuild` copies those bytes from the original.
 
     $ hexed dump greeting.bin --find bye --range 0x20+1
@@ -50,9 +64,10 @@ stands for each stretch between them, and `rebuild` copies those bytes from the 
     00000043  end, original size 67, checksum c3a2e510
 
 A row is listed if it holds a byte that any of these options selects. They may be repeated and mixed.
-- `--range START..END`, which leaves out END, `--range START+LENGTH` or `--range START..`. Numbers
-  are decimal, or hexadecimal after `0x`. A decimal with a leading zero is refused, since it's
-  probably an offset that was copied from a listing. A range stops at the file's end.
+- `--range START..END` selects the bytes from START up to, but not including, END. You can also write
+  `--range START+LENGTH`, or `--range START..` for the rest of the file. Numbers are decimal, or
+  hexadecimal after `0x`. A decimal with a leading zero is refused, since it's probably an offset that
+  was copied from a listing. A range stops at the file's end.
 - `--find TEXT` selects every occurrence of those bytes, even if they overlap or cross rows.
 - `--find-hex 'de ad BEEF'` does the same for pairs of digits. Either pattern has 1 to 256 bytes.
 
@@ -60,8 +75,9 @@ An option that selects nothing is named on standard error, and the exit code is 
 
 ## The listing
 - Offsets are hexadecimal, and each line has to start just where the one above stops.
-- `* 3` means that the row appears three times in all, and an edit changes all three. To change just
-  one, split the line into several, each with its own offset and count. Counts are decimal.
+- A fold's count, such as `* 3`, is decimal, and says how many times the row appears in all. An edit
+  changes every copy. To change just one, split the line into several, each with its own offset and
+  count.
 - A byte that isn't printable ASCII is shown as a dot, and stays as it is if you leave it alone.
   Typing a dot over it changes nothing, so to put a real dot there, set its digits to `2e`.
 - A row is refused if it has an *unclear dot*, which is such a dot that may have been typed, as in
@@ -95,7 +111,7 @@ can say why a byte was changed:
 - `dump` writes no comments.
 
 ## Limits
-- **Typed dots that are still missed.** A dot over an unprintable byte is lost without a report if:
+- **Typed dots that are missed.** A dot over an unprintable byte is lost without a report if:
   - it ends the text that you typed, as in `v1.`, or is last on its row, even if the text goes on below
   - it's next to another dot, as in `a..b` or `../x`
   - the next byte was printable, has new digits, or is past the original's end.
@@ -136,77 +152,87 @@ rows were edited or one in five. Nearly all of that is the time that the disk ta
   instead of written.
 - `dump -o` takes two cores, and `rebuild` up to eight. Both take one if the output is a device, and
   so does a rebuild that reads a pipe.
-- A line whose spacing was changed is parsed, which takes about twenty times as long. A row with a
-  comment takes about thirty times as long, and doesn't slow the rows around it.
+- A line whose spacing was changed goes to a slower parser, which takes about twenty times as long. A
+  row with a comment takes about thirty times as long, and doesn't slow the rows around it.
 - A partial dump of 1 GiB takes about a second, and so does its rebuild. A pattern that matches
   nearly every row adds about 2 s. The slowest one found adds 8 s: it's a run of zeros, in a file
   whose own runs are all one byte shorter.
 
 ## What's proved, and what's tested
-src/model/ says plainly how a line reads, which file a listing asks for, and which listing a file
-gets. The code is proved to follow that model, and the rules for listings are proved of the model.
+`hexed` is written in Stet, whose compiler can prove that a statement holds for every input. The rules
+of a listing are written out as a short model, in src/model/. The code is proved to follow that model,
+and the promises below are proved from it. `stet prove` checks the proofs, and `stet test --scripts`
+runs the tests.
 
-Proved of the code, for every input:
-- A rebuild works out exactly the file that the listing asks for, on one core or several. It refuses a
-  listing only if the model does.
-- A dump draws exactly the model's listing for its ranges and patterns, from a file or a pipe. With
-  none, every row is listed.
-- Once a row's columns are found to disagree, or to have an unclear dot, at least one report
-  follows. The byte that's picked for that row is the first that disagrees, or if none does, the first
-  such dot. A dot is never picked if the next byte's two columns agree.
-- A rebuild's temporary file only replaces the output once the whole listing is accepted.
+### Proved
+**An unedited listing gives your file back.** It's always accepted, whether it's whole or partial, and
+the result is exact, folds included.
 
-Proved of the model, and so of the code:
-- An unedited listing, whole or partial, is accepted, and gives the file back exactly, folded rows
-  included.
-- Every selected byte is on a listed row. Every listed row, and each copy of a folded one, starts at a
-  multiple of 16, is whole, and holds a selected byte.
-- If a listing is accepted:
-  - An edit in either column is in the file, in every copy of a folded row. A byte that wasn't edited
-    is the original's, and no byte's columns were edited to disagree.
-  - No row has an unclear dot, by the three conditions above.
-  - Each keep line's bytes are the original's, at the same offsets.
-  - No two rows or keep lines overlap, and every byte of the file is on one of them.
-  - The end line has the new file's size and the original's checksum. If it gives the original's size,
-    as every dump's does, the original has that size.
-  - Adding comments, after its lines or on new ones, gives the same file, whatever they hold. No line
-    may get too long, and a byte-order mark has to stay first.
-- Nothing is read from a comment: an accepted line reads the same without it. On a row with the wrong
-  number of characters, the comment may not start where you meant it to, as Limits explains.
-- Changing any one byte of a file changes the checksum that a dump gives it.
+**A dump lists what you asked for.** Every byte that you select is on a listed row, and every listed
+row is whole, starts at a multiple of 16 and holds a selected byte. That goes for each copy in a fold,
+and for a file or a pipe. With no range or pattern, every row is listed.
 
-Where the proofs stop:
-- An "edit" is a difference from what the original shows at the offset that the row has now. So the
-  typed dots under Limits are lost without a report, and a change to a moved row can be too. A fold is
-  only compared with the original at its first copy.
-- They cover working out the right bytes from those that were read. Getting them onto the disk, at
-  the right offsets, is only tested.
-- They're about runs that finish, on inputs that don't change meanwhile. They don't show that a run
-  ends or never crashes. The plain parser is proved not to crash, but the vector code isn't.
-- They assume that Stet's standard library keeps its claims, and that its loop on several cores gives
-  the same result as on one.
+**Your edits end up in the file, and nothing else changes.** If a listing is accepted, then what you
+changed in either column is in the result, in every copy of a fold. A byte that you left alone is the
+original's, and so are a keep line's bytes, at the same offsets. A rebuild works out the same bytes on
+one core or several, and refuses a listing only if the model's rules do.
 
-Checked at run time:
-- That the original is the file that was listed, by its size and a 32-bit CRC. Of wrong files that
-  have the right size, that misses about one in four billion, and any forgery. Its polynomial is our
-  own, so a CRC inside the file doesn't blind it. Limits says what earlier listings miss.
-- That no byte of a temporary file is written twice, so no core can spoil another's bytes. It's proved
-  that each of `hexed`'s own writes to that file makes this check first.
+**A row that's in doubt is refused.** No listing is accepted if a byte's digits and character were
+edited to disagree, or if a row has an unclear dot. At least one report follows such a row. The byte
+that's picked from it is the first that disagrees, or if none does, the first unclear dot. A dot is
+never picked if the next byte's two columns agree.
 
-Only tested:
-- That the command line's ranges and patterns are read rightly, and that just those that select
-  nothing are named.
-- That the right files are passed to the proved code, and that its bytes reach the disk. That includes
-  the two cores of `dump -o`, and an output that's a link or a device.
-- That a refusal, a signal, a failing disk or a power cut never leaves part of an output file.
-- The modes of outputs and temporary files, including that a private file's stay private.
-- That an input isn't overwritten, and that a rebuild in place keeps what others save meanwhile.
-- That a listing with valid edits is accepted as a whole. It's proved of each row.
-- That each row that's in doubt gets its own report, the words and line numbers of reports, that
-  they're the same on several cores, and that the rows after a first conflict are still compared with
-  the right bytes.
-- That the model's rows are those of `hexdump -C`, and that its folds and keep lines are as long as
-  they can be. Dumps and generated edits are also compared with plain versions that are separate from
-  the model.
-- That ordinary lines are read by the vector code, and most of a long listing on several cores, even
-  after comments and folds. If they weren't, a rebuild would still be right, but slow.
+**Overlaps and gaps are refused.** In a listing that's accepted, no two rows or keep lines overlap,
+every byte of the result is on one of them, and the end line starts with the result's size.
+
+**The original has to match the end line.** It has to have that checksum, and that size if the line
+gives one, as every dump's does. Changing any one byte of a file changes the checksum that it gets.
+
+**Comments change nothing.** You can add any comments to a good listing and get the same file, as long
+as no line gets too long and a byte-order mark stays first. A line that's accepted reads the same
+without its comment. On a row with the wrong number of characters, the comment may not start where you
+meant it to, as Limits explains.
+
+**A rebuild waits for the whole listing.** The temporary file that it makes only gets the output's name
+once every line has been accepted.
+
+### Where the proofs stop
+To a proof, an edit is a difference from what the original shows at the offset that the row has now.
+So the typed dots under Limits are lost without a report, and a change to a moved row can be too. A
+fold is only compared with the original at its first copy.
+
+The proofs cover working out the right bytes from those that were read, and not getting them onto the
+disk. They're about runs that finish, on inputs that don't change meanwhile, so they don't show that a
+run ends or never crashes. The parser for respaced and commented lines is proved not to crash, but the
+vector code that reads the others isn't. They also assume that Stet's standard library keeps its own
+claims, and that its loop on several cores gives the same result as on one.
+
+### Checked on every run
+A rebuild checks that the original is the file that was listed, by its size and a 32-bit CRC. Of wrong
+files that have the right size, that misses about one in four billion, and any forgery. The CRC's
+polynomial is our own, so another CRC inside the file doesn't blind it. Limits says what listings from
+earlier versions miss.
+
+A save checks that no byte of its temporary file is written twice, so that no core can spoil another's
+bytes. It's proved that each of `hexed`'s own writes to that file makes this check first.
+
+### Only tested
+**Saving is tested,** on a simulated disk and a real one. The tests check that the right files are
+opened, and that the bytes reach the disk at the right offsets, even from the two cores of `dump -o`,
+through a link or to a device. They check that a refusal, a signal, a failing disk or a power cut never
+leaves part of an output, that an input isn't overwritten, and that a rebuild in place keeps what
+others save meanwhile. They also cover the modes of outputs and temporary files, including that a
+private file's stay private.
+
+**Options and reports are tested.** That covers reading your ranges and patterns, and naming just those
+that select nothing. It covers the words and line numbers of reports, that they're the same on several
+cores, and that each row in doubt gets its own, with the rows after it still compared with the right
+bytes. That valid edits are accepted is proved of each row, but only tested of a listing as a whole.
+
+**The layout is tested.** Rows look like those of `hexdump -C`, and folds and keep lines are as long as
+they can be. Dumps and generated edits are compared with slow, plain versions, which are separate from
+both the code and the model.
+
+**What makes a rebuild fast is tested.** Ordinary lines are read by the vector code, and most of a long
+listing on several cores, even after comments and folds. If they weren't, a rebuild would still be
+right, but slow.
