@@ -210,7 +210,6 @@ proof fn only_a_row_has_bars(text: [u8], bar: Int) {
   claim text.get(bar + 1 + pairs) == '|'
 
   if text.find_in(reading.blanks) is some(gap) {
-    prove gap < bar
     (rest, at) = (text[gap + 1..], bar - gap - 1)
     prove rest.find('|') == at
     end_line_has_no_bar(rest, at)

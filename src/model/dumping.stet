@@ -362,6 +362,5 @@ proof fn end_words_read_back(size: Int, checksum: u32) {
   claim reading.fingerprint_in(end_words(size, checksum))
     == Fingerprint { polynomial: own_polynomial, checksum, size }
 
-  number_reads_back(size, 0)
   layout.hex_text_reads_back(checksum, 8)
 }

@@ -128,7 +128,6 @@ pub proof fn laid_out_line_reads_back(line: [u8], width: Int, entry: Entry) {
   prove reading.comment_start(line) == line.size
 
   text = line[..end]
-  prove line.trim() == text
   prove text.find_in(reading.blanks) == width
   rest = text[width + 1..]
   prove rest[bar_column..][entry.characters.size + 1..] == line[last_bar..][1..end - last_bar]
