@@ -136,8 +136,9 @@ fn draw_end_line(file_size: Size, checksum: u32, edit out: [u8]) -> Size {
   draw_words_between(file_size, "  end, original size {file_size}, checksum ", checksum, edit out)
 }
 
-// Draws a whole line, whose two numbers are in hexadecimal.
-fn draw_words_between(first: Size, words: [u8], last: Size, edit out: [u8]) -> Size {
+// Draws a whole line, whose two numbers are in hexadecimal. It's inline so that copying a keep
+// line's words needs no call.
+inline fn draw_words_between(first: Size, words: [u8], last: Size, edit out: [u8]) -> Size {
   require words.size <= max_words_size, out.size >= line_room
   claim result <= line_room
   claim out[..result]

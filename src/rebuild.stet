@@ -210,7 +210,6 @@ fn Rebuild.run(edit self, write: fn(Size, [u8]) fails io.Error) {
   proved require not @has_conflicts and not @has_limit()
   proved require @original.start == 0 and @listing.end == system.no_limit
   claim if succeeds and not @has_conflicts { had_no_conflict() }
-
   claim if succeeds { had_no_misplaced_line() }
 
   // Each row that has a conflict gets a report. The model only says that the listing is refused.
